@@ -1,0 +1,78 @@
+// The pieces of ground that a crowd is stepped through, and how fast people can cross them.
+//
+// Speeds follow Weidmann's curve (Transporttechnik der Fussgänger, 1993), and the rates at which a
+// cell sends and receives people follow Daganzo's cell transmission model.
+
+import ./clock { tick_seconds }
+
+// Hundredths of a person per square metre.
+pub type Density = Int
+
+// At this density a crowd stops, and nobody else can walk into it.
+pub const jam_density = 540
+
+// At this density a walkway carries the most people.
+const critical_density = 175
+
+const free_speed_mm = 1340
+
+// Rates are in thousandths of a person per tick.
+pub const one_person = 1000
+
+// Millimetres per second on the level, at each density.
+const speeds_mm: List<Int> = List.filled_by(jam_density + 1, density => weidmann_speed_mm(density))
+
+fn weidmann_speed_mm(density: Density) -> Int {
+  if density == 0 { return free_speed_mm }
+  spare_area = 100.0 / F64(density) - 100.0 / F64(jam_density)
+  speed = F64(free_speed_mm) * (1.0 - (-1.913 * spare_area).exp())
+  speed.round().to_int() else panic("a speed is at most the free speed")
+}
+
+// Walking speed, as a percentage of the speed on the level.
+pub type Pace = Int where 50 <= it <= 100
+
+// A waiting area is one cell, and a walkway is a row of them.
+pub data Cell {
+  area_cm2: Int,
+  stretch: Stretch?,  // This is none for a waiting area.
+} where area_cm2 > 0
+
+pub data Stretch { length_cm: Int, width_cm: Int, pace: Pace } where length_cm > 0
+
+pub fn waiting_area(area_cm2: Int) -> Cell { Cell { area_cm2, stretch: none } }
+
+// Cuts a walkway into equal cells, as short as they can be without letting anyone cross two in a
+// tick. A walkway that's shorter than that, such as a gate, still takes up one whole cell.
+pub fn walkway(length_cm: Int, width_cm: Int, pace: Pace) -> List<Cell> {
+  stride_cm = (free_speed_mm * tick_seconds * pace).ceil_div(1000)
+  count = max(length_cm / stride_cm, 1)
+  stretch = Stretch { length_cm: max(length_cm / count, stride_cm), width_cm, pace }
+  List.filled(count, Cell { area_cm2: stretch.length_cm * width_cm, stretch })
+}
+
+// Rounds up, so that a crowd that's over a limit never looks as if it's at the limit.
+pub fn Cell.density(self, people: Int) -> Density { (people * 1_000_000).ceil_div(@area_cm2) }
+
+// How many more people can walk in before the cell is jammed. A waiting area can be fuller than
+// that, since its own groups gather there whether or not they fit.
+pub fn Cell.room(self, people: Int) -> Int { max(@area_cm2 * jam_density / 1_000_000 - people, 0) }
+
+// What a stretch of walkway can pass on and take in during a tick.
+pub data Rates { sending: Int, receiving: Int }
+
+// A thin crowd leaves at its own speed and lets a full stream in. A dense one leaves as a full
+// stream, but lets people in only as fast as it shuffles, which is how a queue spreads backward.
+pub fn Stretch.rates(self, people: Int) -> Rates {
+  capacity =
+    critical_density * speeds_mm[critical_density] * tick_seconds * @pace * @width_cm / 1_000_000
+  if people == 0 { return Rates { sending: 0, receiving: capacity } }
+
+  density = people * 1_000_000 / (@length_cm * @width_cm)
+  walking = people * speeds_mm[density] * tick_seconds * @pace / @length_cm
+  if density < critical_density {
+    Rates { sending: walking, receiving: capacity }
+  } else {
+    Rates { sending: capacity, receiving: walking }
+  }
+}

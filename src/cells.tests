@@ -1,0 +1,35 @@
+// Ten square metres of level walkway.
+const level = Stretch { length_cm: 500, width_cm: 200, pace: 100 }
+
+test "people slow down as the crowd gets denser, and stop when it's jammed" {
+  expect speeds_mm[0] == 1340 and speeds_mm[100] == 1058 and speeds_mm[jam_density] == 0
+  for density in 0..jam_density { expect speeds_mm[density + 1] <= speeds_mm[density] }
+}
+
+test "a metre of width carries Weidmann's 1.225 people a second" {
+  expect level.rates(0) == Rates { sending: 0, receiving: 7350 }
+}
+
+test "a dense cell still sends a full stream, but takes in less and less" {
+  expect level.rates(30) == Rates { sending: 7350, receiving: 5958 }
+  expect level.rates(54) == Rates { sending: 7350, receiving: 0 }
+}
+
+test "a cell never sends more people than it holds" (length_cm: u16, pace: Pace) {
+  cell = walkway(length_cm, 200, pace)[0]
+  stretch = cell.stretch else panic("a walkway's cells are stretches")
+  for people in 0..=cell.room(0) { expect stretch.rates(people).sending <= people * one_person }
+}
+
+test "a walkway is cut into cells of about four metres, and a ramp into shorter ones" {
+  expect walkway(10_000, 300, 100).size == 24
+  expect walkway(10_000, 300, 100)[0].area_cm2 == 416 * 300
+  expect walkway(10_000, 300, 80).size == 31
+  expect walkway(50, 300, 100).map(cell => cell.area_cm2) == [402 * 300]
+}
+
+test "density is rounded up, and an overfull area has no room" {
+  area = waiting_area(1000 * 10_000)
+  expect area.density(4000) == 400 and area.density(4001) == 401
+  expect area.room(5000) == 400 and area.room(6000) == 0
+}
