@@ -1,0 +1,189 @@
+// Reads a plan from JSON, and refuses one whose parts don't fit together.
+
+import json { Json }
+import ./cells
+import ./clock { Minute }
+import ./plan { Group, Headcount, Place, Plan, Route }
+
+pub data BadPlan { message: Text }
+
+type Name = Text where is_name(it), "must be one line of text, with no space at either end"
+
+fn is_name(text: Str) -> Bool {
+  not text.is_empty()
+    and text.trim() == text
+    and not text.char_list().any(c => c.is_unsafe_to_print())
+}
+
+type Hundredths = Decimal(2)
+
+// Nobody can walk into a jam, so a limit near the jam density would pass even a blocked walkway.
+type Limit = Hundredths where 0 < it <= 5, "must be above 0 and at most 5 people per square metre"
+type Area = Hundredths where 1 <= it <= 10_000_000, "must be from 1 to 10,000,000 square metres"
+type Length = Hundredths where 0 < it <= 100_000, "must be above 0 and at most 100,000 metres"
+type Width = Hundredths where 0.5 <= it <= 1000, "must be from 0.5 to 1,000 metres"
+type Slope = Hundredths where -25 <= it <= 25, "must be from -25 to 25"
+type Names = List<Name> where it.size > 0, "can't be empty"
+
+data PlanFile {
+  density_limit: Limit,
+  waiting_areas: List<AreaEntry>,
+  junctions: List<Name> = [],
+  exits: Names,
+  walkways: List<WalkwayEntry>,
+  routes: List<RouteEntry>,
+  groups: List<GroupEntry>,
+}
+
+PlanFile is Json
+
+data AreaEntry { name: Name, area_m2: Area }
+
+data WalkwayEntry {
+  name: Name,
+  from: Name,
+  to: Name,
+  length_m: Length,
+  width_m: Width,
+  slope_percent: Slope = 0,
+}
+
+data RouteEntry { name: Name, walkways: Names }
+
+data GroupEntry {
+  name: Name,
+  size: Headcount,
+  routes: Names,
+  gathers: Text?,
+  earliest: Text,
+  latest: Text,
+}
+
+// What a name on the map stands for. Each number is a position in the Plan.
+type Feature =
+  | area(place: Size)
+  | junction
+  | exit(Size)
+  | walkway(place: Size, from: Text, to: Text)
+
+// A plan that's being put together, with the names that it has so far.
+type Draft { plan: Plan, features: Map<Text, Feature> = Map() }
+
+pub fn read(source: [u8]) -> Plan {
+  file = json.decode_strict<PlanFile>(source) catch e { fail BadPlan { message: "{e}" } }
+  var draft = Draft {
+    plan: Plan {
+      density_limit: file.density_limit.units,
+      places: [],
+      cells: [],
+      exits: [],
+      routes: [],
+      groups: [],
+    },
+  }
+
+  for area in file.waiting_areas { draft.add_area(area) }
+  for name in file.junctions { draft.define(name, :junction) }
+  for name in file.exits { draft.add_exit(name) }
+  for walkway in file.walkways { draft.add_walkway(walkway) }
+  for route in file.routes { draft.add_route(route) }
+  for group in file.groups { draft.add_group(group) }
+  if file.groups.is_empty() { fail BadPlan { message: "the plan has no groups" } }
+  take draft.plan
+}
+
+fn bad(kind: Str, name: Str, problem: Str) -> BadPlan {
+  BadPlan { message: "{kind} \"{name}\": {problem}" }
+}
+
+fn Draft.define(edit self, name: Str, take feature: Feature) {
+  if @features.has(name) { fail bad("the name", name, "it's used twice") }
+  @features[name] = feature
+}
+
+fn Draft.add_place(edit self, name: Str, take ground: List<cells.Cell>) {
+  first_cell = @plan.cells.size
+  @plan.cells.append(ground)
+  @plan.places.push(Place { name, first_cell, end_cell: @plan.cells.size })
+}
+
+fn Draft.add_area(edit self, area: AreaEntry) {
+  @define(area.name, :area(@plan.places.size))
+  @add_place(area.name, [cells.waiting_area(area.area_m2.units * 100)])
+}
+
+fn Draft.add_exit(edit self, name: Str) {
+  @define(name, :exit(@plan.exits.size))
+  @plan.exits.push(name)
+}
+
+fn Draft.add_walkway(edit self, walkway: WalkwayEntry) {
+  WalkwayEntry { name, from, to, length_m, width_m, slope_percent } = walkway
+  if @features.get(from) is not some(:area(_) | :junction) {
+    fail bad("walkway", name, "\"{from}\" isn't a waiting area or a junction")
+  }
+
+  if @features.get(to) is not some(:area(_) | :junction | :exit(_)) {
+    fail bad("walkway", name, "\"{to}\" isn't a waiting area, a junction or an exit")
+  }
+
+  @define(name, :walkway(@plan.places.size, from, to))
+  @add_place(name, cells.walkway(length_m.units, width_m.units, pace_on(slope_percent)))
+}
+
+// Each percent of slope, up or down, takes two percent off the walking speed.
+fn pace_on(slope: Slope) -> cells.Pace { 100 - (2 * slope.units.abs()).ceil_div(100) }
+
+fn Draft.add_route(edit self, route: RouteEntry) {
+  name = route.name
+  if @plan.routes.any(other => other.name == name) { fail bad("route", name, "it's listed twice") }
+
+  var path = List<Size>(), reached = ""
+  for leg in route.walkways {
+    some(:walkway(place, from, to)) =
+      @features.get(leg) else fail bad("route", name, "\"{leg}\" isn't a walkway")
+    if not path.is_empty() and from != reached {
+      fail bad("route", name, "\"{leg}\" starts at \"{from}\", not at \"{reached}\"")
+    }
+
+    if @features.get(from) is some(:area(area)) { path.push(@plan.places[area].first_cell) }
+    if path.is_empty() { fail bad("route", name, "it has to start at a waiting area") }
+    for cell in @plan.places[place].first_cell..@plan.places[place].end_cell { path.push(cell) }
+    reached = to
+  }
+
+  some(:exit(exit)) =
+    @features.get(reached) else fail bad("route", name, "it has to end at an exit")
+  @plan.routes.push(Route { name, cells: path, exit })
+}
+
+fn Draft.add_group(edit self, group: GroupEntry) {
+  name = group.name
+  if @plan.groups.any(other => other.name == name) { fail bad("group", name, "it's listed twice") }
+
+  var routes = List<Size>()
+  for wanted in group.routes {
+    route = @plan.routes.find_where(each_route => each_route.name == wanted)
+      else fail bad("group", name, "\"{wanted}\" isn't a route")
+    routes.push(route)
+  }
+
+  start_cell = @plan.routes[routes[0]].cells[0]
+  if routes.any(route => @plan.routes[route].cells[0] != start_cell) {
+    fail bad("group", name, "its routes have to start at the same waiting area")
+  }
+
+  earliest = read_time("group", name, group.earliest)
+  latest = read_time("group", name, group.latest)
+  gathers = read_time("group", name, group.gathers else group.earliest)
+  if latest < earliest {
+    fail bad("group", name, "its window ends before it starts (write 01:30 the next day as 25:30)")
+  }
+
+  if earliest < gathers { fail bad("group", name, "it gathers after its window opens") }
+  @plan.groups.push(Group { name, size: group.size, start_cell, gathers, earliest, latest, routes })
+}
+
+fn read_time(kind: Str, name: Str, text: Str) -> Minute {
+  clock.parse(text) else fail bad(kind, name, "{json.quote(text)} isn't a time such as 08:05")
+}

@@ -1,0 +1,73 @@
+import ./samples { edited, merge, plan_of }
+
+// Says why the merge sample is refused after an edit.
+fn refusal(before: Str, after: Str) -> Text {
+  _ = read(edited(merge, [(before, after)])) catch e { return e.message }
+  "it was accepted"
+}
+
+test "routes that merge share the cells after the merge" {
+  plan = plan_of(merge)
+  expect plan.density_limit == 300 and plan.cells.size == 2 + 14 + 14 + 9
+  expect plan.routes[0].cells[..2] == [0, 2] and plan.routes[1].cells[..2] == [1, 16]
+  expect plan.routes[0].cells[15..] == plan.routes[1].cells[15..]
+  expect plan.groups[1] == Group {
+    name: "Badr",
+    size: 500,
+    start_cell: 1,
+    gathers: 480,
+    earliest: 480,
+    latest: 510,
+    routes: [1],
+  }
+}
+
+test "a route passes through a waiting area that's on its way" {
+  plan = plan_of(merge, [
+    (`"junctions": ["Fork"],`, ""),
+    (`500}]`, `500}, {"name": "Fork", "area_m2": 9}]`),
+  ])
+  expect plan.routes[0].cells[15] == 2 and plan.cells[2].area_cm2 == 90_000
+}
+
+test "a slope slows people down, whichever way it goes" {
+  expect pace_on(0) == 100 and pace_on(8.3) == 83 and pace_on(-25) == 50
+}
+
+test "numbers and names are checked as they come in" {
+  expect refusal(`"density_limit": 3`, `"density_limit": 6`)
+    == `"density_limit": must be above 0 and at most 5 people per square metre`
+  expect refusal(`3.00`, `0.2`) == `"walkways[2].width_m": must be from 0.5 to 1,000 metres`
+  expect refusal(`600`, each("0", "-1", "2.5")).starts_with(`"groups[0].size"`)
+  expect refusal(`"Amal"`, each(`""`, `" A"`, `"A\nB"`)).starts_with(`"groups[0].name"`)
+  expect refusal(`"size": 600`, `"size": 600, "gather": "07:00"`).contains("gather")
+}
+
+test "a map whose parts don't fit together is refused" {
+  expect refusal(`["Fork"]`, `["Fork", "Gate"]`) == `the name "Gate": it's used twice`
+  expect refusal(`"from": "Fork"`, `"from": "Gate"`)
+    == `walkway "Bridge": "Gate" isn't a waiting area or a junction`
+  expect refusal(`"to": "Gate"`, `"to": "Gat"`)
+    == `walkway "Bridge": "Gat" isn't a waiting area, a junction or an exit`
+}
+
+test "a route has to lead from a waiting area to an exit without a gap" {
+  east = `["East road", "Bridge"]`
+  expect refusal(east, `["Fork"]`) == `route "East": "Fork" isn't a walkway`
+  expect refusal(east, `["Bridge"]`) == `route "East": it has to start at a waiting area`
+  expect refusal(east, `["East road"]`) == `route "East": it has to end at an exit`
+  expect refusal(east, `["East road", "West road"]`)
+    == `route "East": "West road" starts at "West camp", not at "Fork"`
+  expect refusal(`"name": "West",`, `"name": "East",`) == `route "East": it's listed twice`
+}
+
+test "a group needs its own name, routes from one place, and times in order" {
+  expect refusal(`"Badr"`, `"Amal"`) == `group "Amal": it's listed twice`
+  expect refusal(`["East"]`, `["North"]`) == `group "Amal": "North" isn't a route`
+  expect refusal(`["East"]`, `["East", "West"]`)
+    == `group "Amal": its routes have to start at the same waiting area`
+  expect refusal(`"08:30"`, `"8.30"`) == `group "Amal": "8.30" isn't a time such as 08:05`
+  expect refusal(`"08:30"`, `"07:59"`).starts_with(`group "Amal": its window ends before it starts`)
+  expect refusal(`"size": 600`, `"size": 600, "gathers": "08:01"`)
+    == `group "Amal": it gathers after its window opens`
+}

@@ -1,0 +1,22 @@
+// Plans that several modules' tests use.
+
+import ./plan { Plan }
+import ./plan_file
+
+// Two camps, whose roads merge onto a bridge that's no wider than either of them.
+pub const merge: Str = embed "../test/plans/merge.json"
+
+// Replaces pieces of a plan's text, each of which has to be there exactly once.
+pub fn edited(source: Str, edits: [(Str, Str)]) -> Text {
+  var text: Text = source
+  for (before, after) in edits {
+    if text.count(before) != 1 { panic("an edit has to match once") }
+    text = text.replace(before, after)
+  }
+
+  text
+}
+
+pub fn plan_of(source: Str, edits: [(Str, Str)] = []) -> Plan {
+  plan_file.read(edited(source, edits)) catch _ { panic("a sample is a valid plan") }
+}
