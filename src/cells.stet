@@ -36,6 +36,7 @@ pub type Pace = Int where 50 <= it <= 100
 pub data Cell {
   area_cm2: Int,
   stretch: Stretch?,  // This is none for a waiting area.
+  ends_walkway: Bool = false,
 } where area_cm2 > 0
 
 pub data Stretch { length_cm: Int, width_cm: Int, pace: Pace } where length_cm > 0
@@ -48,7 +49,8 @@ pub fn walkway(length_cm: Int, width_cm: Int, pace: Pace) -> List<Cell> {
   stride_cm = (free_speed_mm * tick_seconds * pace).ceil_div(1000)
   count = max(length_cm / stride_cm, 1)
   stretch = Stretch { length_cm: max(length_cm / count, stride_cm), width_cm, pace }
-  List.filled(count, Cell { area_cm2: stretch.length_cm * width_cm, stretch })
+  area_cm2 = stretch.length_cm * width_cm
+  List.filled_by(count, at => Cell { area_cm2, stretch, ends_walkway: at == count - 1 })
 }
 
 // Rounds up, so that a crowd that's over a limit never looks as if it's at the limit.

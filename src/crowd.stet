@@ -1,0 +1,161 @@
+// Steps the groups along their routes, and keeps count of where everybody is.
+
+import ./cells { Cell }
+import ./clock { Minute, Tick, tick_of, ticks_per_minute }
+import ./flow { Flow }
+import ./plan { Headcount, Plan }
+
+pub type Stage = expected | gathered | released
+
+// How far one of the plan's groups has got.
+pub data Party {
+  size: Headcount,
+  start_cell: Size,
+  route: Size,
+  stage: Stage = :expected,
+  out: Int = 0,           // How many have left by the exit.
+  set_off: Tick? = none,  // When the first of them left the start cell.
+  first_out: Tick? = none,
+  last_out: Tick? = none,
+}
+
+// Some people of one party who are next to each other. They're in the cell at this position on
+// their route.
+data Parcel { party: Size, position: Size, cell: Size, people: Size }
+
+// The most people that a cell has held, and when it first held them.
+pub data Peak { people: Int = 0, tick: Tick = 0 }
+
+pub type Crowd {
+  pub readonly tick: Tick,
+  pub readonly parties: List<Party>,
+  pub readonly peaks: List<Peak>,
+
+  // Everyone who has been released and isn't out, in the order that they entered their cells. Going
+  // through them in order keeps each walkway in file, and at a merge, serves the longest wait
+  // first.
+  parcels: List<Parcel>,
+  loads: List<Int>,  // How many people are in each cell.
+  flow: Flow,
+  last_movement: Tick,
+}
+
+// When nobody anywhere has moved for this long, the crowd is gridlocked.
+const gridlock_ticks = 10 * ticks_per_minute
+
+// Starts with empty ground, just before the first group gathers.
+pub fn Crowd.new(plan: Plan) -> Crowd {
+  start = plan.groups.map(group => group.gathers).min() else panic("a plan has groups")
+  Crowd {
+    tick: tick_of(start) - 1,
+    parties: plan.groups.map(group => {
+      Party { size: group.size, start_cell: group.start_cell, route: group.routes[0] }
+    }),
+    peaks: List.filled(plan.cells.size, Peak {}),
+    parcels: [],
+    loads: List.filled(plan.cells.size, 0),
+    flow: Flow.new(plan.cells.size),
+    last_movement: tick_of(start),
+  }
+}
+
+// Moves on by one tick. A group with no release time stays away altogether.
+pub fn Crowd.step(edit self, plan: Plan, releases: [Minute?]) {
+  @flow.start_tick(plan.cells, @loads)
+  @walk(plan)
+  @tick += 1
+  @admit(plan, releases)
+  @count()
+}
+
+// Whether there's nothing left to happen, because everybody is out or nobody can move.
+pub fn Crowd.is_over(self, releases: [Minute?]) -> Bool {
+  if releases.any(release => release is some(minute) and tick_of(minute) > @tick) { return false }
+  @parcels.is_empty() or @tick - @last_movement > gridlock_ticks
+}
+
+pub fn rehearse(plan: Plan, releases: [Minute?]) -> Crowd {
+  var crowd = Crowd.new(plan)
+  while not crowd.is_over(releases) { crowd.step(plan, releases) }
+  crowd
+}
+
+fn Crowd.walk(edit self, plan: Plan) {
+  var staying = List<Parcel>(), moving = List<Parcel>()
+  for parcel in @parcels {
+    edit party = @parties[parcel.party]
+    next = plan.routes[party.route].cells.get(parcel.position + 1)
+    going = @flow.let_through(plan.cells, parcel.cell, next, parcel.people)
+    if going < parcel.people {
+      staying.push(Parcel { ..parcel, people: parcel.people - going })
+    }
+
+    if going == 0 { continue }
+
+    @last_movement = @tick
+    if party.set_off is none { party.set_off = @tick }
+    if next is some(cell) {
+      moving.push(Parcel { ..parcel, position: parcel.position + 1, cell, people: going })
+    } else {
+      party.leave(going, @tick + 1)
+    }
+  }
+
+  staying.append(moving)
+  @parcels = joined(staying, plan.cells)
+}
+
+fn Party.leave(edit self, people: Size, tick: Tick) {
+  @out += people
+  if @first_out is none { @first_out = tick }
+  if @out == @size { @last_out = tick }
+}
+
+// Joins each parcel to the one just ahead in its cell, if they're of the same party, which keeps
+// the list short. That isn't done at a walkway's end, where newcomers would gain the front parcel's
+// long wait, and so shut the other walkways out of a merge.
+fn joined(parcels: [Parcel], ground: [Cell]) -> List<Parcel> {
+  var fewer = List<Parcel>(), rearmost = List<Size?>.filled(ground.size, none)
+  for parcel in parcels {
+    if rearmost[parcel.cell] is some(ahead)
+        and fewer[ahead].party == parcel.party
+        and fewer[ahead].position == parcel.position {
+      fewer[ahead].people += parcel.people
+    } else {
+      if not ground[parcel.cell].ends_walkway { rearmost[parcel.cell] = fewer.size }
+      fewer.push(parcel)
+    }
+  }
+
+  fewer
+}
+
+// Gathers and releases the groups whose time has come.
+fn Crowd.admit(edit self, plan: Plan, releases: [Minute?]) {
+  for at, release in releases {
+    minute = release else continue
+    edit party = @parties[at]
+    if party.stage is :expected and tick_of(plan.groups[at].gathers) <= @tick {
+      party.stage = :gathered
+    }
+
+    if party.stage is :gathered and tick_of(minute) <= @tick {
+      party.stage = :released
+      @last_movement = @tick
+      @parcels.push(Parcel { party: at, position: 0, cell: party.start_cell, people: party.size })
+    }
+  }
+}
+
+// Counts each cell afresh, and notes any new peak.
+fn Crowd.count(edit self) {
+  @loads = List.filled(@loads.size, 0)
+  for parcel in @parcels { @loads[parcel.cell] += parcel.people }
+  for party in @parties {
+    if party.stage is :gathered { @loads[party.start_cell] += party.size }
+  }
+
+  for cell, people in @loads {
+    if people > @peaks[cell].people { @peaks[cell] = Peak { people, tick: @tick } }
+  }
+}

@@ -1,0 +1,80 @@
+import ./samples { merge, plan_of }
+
+const eight = 8 * 60
+
+// The highest density that any cell of a place has reached.
+fn Crowd.peak_in(self, plan: Plan, name: Str) -> Int {
+  place = plan.places.first_where(each_place => each_place.name == name) else panic("no such place")
+  var peak = 0
+  for cell in place.first_cell..place.end_cell {
+    peak = max(peak, plan.cells[cell].density(@peaks[cell].people))
+  }
+
+  peak
+}
+
+fn seconds_after_eight(tick: Tick?) -> Int {
+  ((tick else panic("it never happened")) - tick_of(eight)) * clock.tick_seconds
+}
+
+test "one person walks 100 metres at 1.34 metres a second, after a tick to set off" {
+  crowd = rehearse(plan_of(merge, [("600", "1")]), [eight, none])
+  expect 72 <= seconds_after_eight(crowd.parties[0].last_out) <= 78
+}
+
+test "a ramp at 25% takes twice as long" {
+  plan = plan_of(merge, [
+    ("600", "1"),
+    (`"width_m": 3}`, `"width_m": 3, "slope_percent": 25}`),
+    (`3.00}`, `3, "slope_percent": -25}`),
+  ])
+  expect 147 <= seconds_after_eight(rehearse(plan, [eight, none]).parties[0].last_out) <= 153
+}
+
+test "a group on its own streams out at the walkway's capacity, with no queue" {
+  plan = plan_of(merge, [("600", "3675")])
+  crowd = rehearse(plan, [eight, none])
+
+  // Three metres carry 3,675 people in 1,000 seconds, and the last then walks for 75 to 145.
+  expect 1075 <= seconds_after_eight(crowd.parties[0].last_out) <= 1145
+  expect crowd.peak_in(plan, each("East road", "Bridge")) <= 185
+  expect crowd.parties[1].stage == :expected and crowd.peak_in(plan, "West camp") == 0
+}
+
+test "a queue at a merge spreads back along both roads, and nobody is lost" {
+  plan = plan_of(merge)
+  crowd = rehearse(plan, [eight, eight])
+  expect crowd.parties.map(party => party.out) == [600, 500]
+
+  // Each road gets half its capacity, which on Weidmann's curve is a queue of about 4 per m².
+  expect 390 <= crowd.peak_in(plan, each("East road", "West road")) <= 430
+  expect crowd.peak_in(plan, "Bridge") <= 185
+
+  // The queue reaches well back from the fork.
+  fork_end = plan.places[2].end_cell - 1
+  expect plan.cells[fork_end - 4].density(crowd.peaks[fork_end - 4].people) > 350
+}
+
+test "two queues share a merge by their widths" {
+  plan = plan_of(merge, [("600", "2000"), (`"size": 500`, `"size": 2000`), ("3.0}", "6}")])
+  var crowd = Crowd.new(plan)
+  while crowd.parties[1].out < 1600 { crowd.step(plan, [eight, eight]) }
+  expect 720 <= crowd.parties[0].out <= 880
+}
+
+test "a group fills its waiting area from when it gathers until it's released" {
+  plan = plan_of(merge, [(`"size": 600`, `"size": 600, "gathers": "07:30"`)])
+  crowd = rehearse(plan, [eight + 10, none])
+  expect crowd.peaks[0] == Peak { people: 600, tick: tick_of(eight - 30) }
+  expect seconds_after_eight(crowd.parties[0].set_off) == 600
+}
+
+test "a route that loops back into its own queue ends in gridlock, not in an endless run" {
+  plan = plan_of(merge, [
+    (`3.00}`, `3}, {"name": "Loop", "from": "Fork", "to": "Fork", "length_m": 8, "width_m": 1}`),
+    (`["East road", "Bridge"]`, `["East road", "Loop", "Loop", "Bridge"]`),
+  ])
+  crowd = rehearse(plan, [eight, none])
+  expect crowd.parties[0].last_out is none
+  expect crowd.parties[0].out + crowd.loads.sum() == 600
+}

@@ -1,0 +1,58 @@
+// Decides how many whole people may cross from one cell into the next during a tick.
+
+import ./cells { Cell, one_person }
+
+// What a cell may still send and take in this tick, in thousandths of a person. Up to a person of
+// each is carried over, so a rate of half a person lets one through every second tick.
+type Allowance {
+  sending: Int = one_person / 2,
+  receiving: Int = one_person,
+  is_blocked: Bool = false,  // Someone at the front can't move on, so nobody behind them can.
+}
+
+pub type Flow { allowances: List<Allowance> }
+
+pub fn Flow.new(cell_count: Size) -> Flow {
+  Flow { allowances: List.filled(cell_count, Allowance {}) }
+}
+
+// Starts a tick. Every rate comes from how full the cells are before anyone has moved.
+pub fn Flow.start_tick(edit self, ground: [Cell], loads: [Int]) {
+  for at, cell in ground { @allowances[at].renew(cell, loads[at]) }
+}
+
+fn Allowance.renew(edit self, cell: Cell, people: Int) {
+  room = cell.room(people) * one_person
+  @is_blocked = false
+  if cell.stretch is some(stretch) {
+    rates = stretch.rates(people)
+    @sending = min(@sending, one_person - 1) + rates.sending
+    @receiving = min(min(@receiving, one_person) + rates.receiving, room)
+  } else {
+    @sending = people * one_person
+    @receiving = room
+  }
+}
+
+// Returns how many of these people get through. `to` is none if they're leaving by an exit.
+// Those who ask first are served first.
+pub fn Flow.let_through(edit self, ground: [Cell], from: Size, to: Size?, people: Size) -> Size {
+  claim result <= people
+
+  if @allowances[from].is_blocked { return 0 }
+  var going = min(people, @allowances[from].sending / one_person)
+  if to is some(next) {
+    room = @allowances[next].receiving / one_person
+    if room < going {
+      going = room
+
+      // In a waiting area, people can walk around a queue to reach another walkway.
+      @allowances[from].is_blocked = ground[from].stretch is not none
+    }
+
+    @allowances[next].receiving -= going * one_person
+  }
+
+  @allowances[from].sending -= going * one_person
+  going
+}
