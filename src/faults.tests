@@ -1,0 +1,38 @@
+import ./samples { merge, plan_of }
+
+const eight = 8 * 60
+
+fn rehearsed(plan: Plan, releases: [Minute?]) -> List<Fault> {
+  faults_of(plan, releases, crowd.rehearse(plan, releases))
+}
+
+test "groups that meet at the merge crowd both roads, and groups that take turns don't" {
+  plan = plan_of(merge)
+  expect rehearsed(plan, [eight, eight]) is [:crowded(2, _), :crowded(3, _)]
+  expect rehearsed(plan, [eight, eight + 4]) == []
+}
+
+test "a waiting area may be at the limit, but not one person over it" {
+  expect rehearsed(plan_of(merge, [("600", "1500")]), [eight, none]) == []
+  expect rehearsed(plan_of(merge, [("600", "1501")]), [eight, none])
+    == [:crowded(0, PlacePeak { density: 301, tick: tick_of(eight) })]
+}
+
+test "a waiting area that's fuller than a jam is reported as it is, and still empties" {
+  expect rehearsed(plan_of(merge, [("600", "5000")]), [eight, none])
+    == [:crowded(0, PlacePeak { density: 1000, tick: tick_of(eight) })]
+}
+
+test "a group can't set off while another is still leaving by the same walkway" {
+  plan = plan_of(merge, [(`["West"]`, `["East"]`)])
+  expect rehearsed(plan, [eight, eight + 1]) == [:held_back(1)]
+  expect rehearsed(plan, [eight, eight + 2]) == []
+}
+
+test "people who never get out are a fault" {
+  plan = plan_of(merge, [
+    (`3.00}`, `3}, {"name": "Loop", "from": "Fork", "to": "Fork", "length_m": 8, "width_m": 1}`),
+    (`["East road", "Bridge"]`, `["East road", "Loop", "Loop", "Bridge"]`),
+  ])
+  expect rehearsed(plan, [eight, none]).last() is some(:gridlocked(0, _))
+}
