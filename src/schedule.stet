@@ -1,0 +1,60 @@
+// When each of a plan's groups is released, or why it isn't.
+
+import csv
+import json
+import ./clock { Minute }
+import ./plan { Group, Plan }
+
+pub type Unplaced = no_time_given | outside_window(Minute)
+
+pub type Slot = released(Minute) | unplaced(Unplaced)
+
+// There's a slot for each group, in the plan's order.
+pub data Schedule { slots: List<Slot> }
+
+pub fn Schedule.releases(self) -> List<Minute?> {
+  @slots.map(slot => if slot is :released(minute) { minute } else { none })
+}
+
+pub fn Schedule.unplaced_count(self) -> Int { @slots.count(slot => slot is :unplaced(_)) }
+
+// Releases the group at this minute, if that's permitted.
+pub fn slot_at(group: Group, minute: Minute) -> Slot {
+  if not group.earliest <= minute <= group.latest { return :unplaced(:outside_window(minute)) }
+  :released(minute)
+}
+
+pub data BadSchedule { message: Text }
+
+data Row { group: Text, release: Text }
+Row is csv.Csv
+
+// Reads a steward's own times, from CSV with the columns `group` and `release`.
+pub fn read(plan: Plan, source: Str) -> Schedule {
+  rows = csv.decode<Row>(source, ',', csv.RecordOptions { trim_cells: true }) catch e {
+    fail BadSchedule { message: "{e}" }
+  }
+
+  var slots = List<Slot>.filled(plan.groups.size, :unplaced(:no_time_given))
+  var seen = Set<Size>()
+  for row in rows {
+    at = plan.groups.find_where(group => group.name == row.group)
+      else fail bad_row(row, "it isn't in the plan")
+    if seen.has(at) {
+      fail bad_row(row, "it's listed twice, but a group is released all at once")
+    }
+
+    seen.add(at)
+    if row.release.is_empty() { continue }
+
+    minute = clock.parse(row.release)
+      else fail bad_row(row, "{json.quote(row.release)} isn't a time such as 08:05")
+    slots[at] = slot_at(plan.groups[at], minute)
+  }
+
+  Schedule { slots }
+}
+
+fn bad_row(row: Row, problem: Str) -> BadSchedule {
+  BadSchedule { message: "group {json.quote(row.group)}: {problem}" }
+}

@@ -1,0 +1,26 @@
+import ./samples { merge, plan_of }
+
+fn slots_for(rows: Str) -> List<Slot> { read(plan_of(merge), "group,release\n{rows}").slots }
+
+fn refusal(rows: Str) -> Text {
+  _ = slots_for(rows) catch e { return e.message }
+  "it was accepted"
+}
+
+test "both ends of a window are permitted, and rows may come in any order" {
+  expect slots_for("Badr, 8:30\r\nAmal,08:00\r\n") == [:released(480), :released(510)]
+}
+
+test "a group with a time outside its window, or with no time, is unplaced" {
+  expect slots_for("Amal,07:59\nBadr,08:31\n")
+    == [:unplaced(:outside_window(479)), :unplaced(:outside_window(511))]
+  expect slots_for("Amal,\n") == [:unplaced(:no_time_given), :unplaced(:no_time_given)]
+}
+
+test "a row that can't be followed is refused" {
+  expect refusal("Amal,08:00\nAmal,08:10\n")
+    == `group "Amal": it's listed twice, but a group is released all at once`
+  expect refusal("Noor,08:00\n") == `group "Noor": it isn't in the plan`
+  expect refusal("Amal,soon\n") == `group "Amal": "soon" isn't a time such as 08:05`
+  expect read(plan_of(merge), "group,time\nAmal,08:00\n") fails BadSchedule { .. }
+}
