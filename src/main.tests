@@ -1,0 +1,55 @@
+// These tests run the real main on a simulated machine.
+import server/scenarios { CommandResult, run_command, write_file }
+import ./samples
+
+const together_report: Str = embed "../test/reports/together.txt"
+
+fn with_tool(scene: fn()) {
+  files: [(Str, [u8])] = [
+    ("merge.json", samples.merge),
+    ("together.csv", "group,release\nAmal,08:00\nBadr,08:00\n"),
+    ("in-turn.csv", "group,release\nAmal,08:00\nBadr,08:04\n"),
+  ]
+
+  scenarios.run(main, autostart: false, files: files, scene)
+}
+
+test "check reports a crowded schedule, and doesn't accept it" with scenarios {
+  with_tool(() => {
+    expect run_command("check merge.json together.csv")
+      == CommandResult { exit_code: 1, stdout: together_report }
+  })
+}
+
+test "check accepts groups that take turns" with scenarios {
+  with_tool(() => {
+    result = run_command("check merge.json in-turn.csv")
+    expect result.exit_code == 0
+    expect result.stdout.ends_with("1,100 of 1,100 people out.\n\nACCEPTABLE\n")
+  })
+}
+
+test "a schedule that leaves a group out isn't acceptable" with scenarios {
+  with_tool(() => {
+    write_file("late.csv", "group,release\nAmal,08:00\nBadr,09:00\n")
+    result = run_command("check merge.json late.csv")
+    expect result.exit_code == 1 and result.stdout.ends_with("\nNOT ACCEPTABLE\n")
+    expect result.stdout.contains("\nBadr: 09:00 is outside its window, 08:00-08:30.\n")
+  })
+}
+
+test "bad input is an error, with no verdict" with scenarios {
+  with_tool(() => {
+    write_file("stranger.csv", "group,release\nNoor,08:00\n")
+    expect run_command("check merge.json stranger.csv") == CommandResult {
+      exit_code: 2,
+      stderr: "pilgrim: stranger.csv: group \"Noor\": it isn't in the plan\n",
+    }
+
+    expect run_command("check none.json in-turn.csv")
+      == CommandResult { exit_code: 2, stderr: "pilgrim: none.json: no such file or folder\n" }
+    expect run_command("check in-turn.csv merge.json")
+      is CommandResult { exit_code: 2, stdout: "", .. }
+    expect run_command("check merge.json").exit_code == 2
+  })
+}

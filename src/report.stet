@@ -1,0 +1,121 @@
+// Puts a review into words and tables.
+
+import unicode
+import ./cells { Density }
+import ./clock { Tick }
+import ./faults { Fault }
+import ./plan { Group, Plan }
+import ./review { Review }
+import ./schedule { Unplaced }
+
+pub fn full(plan: Plan, review: Review) -> Text {
+  sections: List<Text> = [
+    release_times(plan, review),
+    unplaced_groups(plan, review),
+    peak_densities(plan, review),
+    findings(plan, review),
+    "{verdict(review)}\n",
+  ]
+
+  sections.filter(section => not section.is_empty()).join("\n")
+}
+
+fn verdict(review: Review) -> Str {
+  if review.is_acceptable { "ACCEPTABLE" } else { "NOT ACCEPTABLE" }
+}
+
+fn release_times(plan: Plan, review: Review) -> Text {
+  var rows: List<List<Text>> = [
+    ["Group", "People", "Window", "Release", "Delay", "Route", "All out"],
+  ]
+  for at, group in plan.groups {
+    var row: List<Text> = [group.name, group.size.with_commas(), window(group)]
+    if review.schedule.slots[at] is :released(minute) {
+      party = review.runs[0].crowd.parties[at]
+      row += [
+        clock.format(minute),
+        "{minute - group.earliest} min",
+        plan.routes[party.route].name,
+        time_or_never(party.last_out),
+      ]
+    } else {
+      row.push("unplaced")
+    }
+
+    rows.push(row)
+  }
+
+  "Release times\n" + unicode.format_table(rows, [:left, :right, :left, :left, :right])
+}
+
+fn unplaced_groups(plan: Plan, review: Review) -> Text {
+  if review.schedule.unplaced_count() == 0 { return "" }
+  var text = "Unplaced groups (left out of the figures, so keep them out of the waiting areas)\n"
+  for at, group in plan.groups {
+    if review.schedule.slots[at] is :unplaced(reason) {
+      text.add("{group.name}: {why_unplaced(group, reason)}.\n")
+    }
+  }
+
+  text
+}
+
+fn why_unplaced(group: Group, reason: Unplaced) -> Text {
+  match reason {
+    :no_time_given => "the schedule gives it no time"
+    :outside_window(minute) => "{clock.format(minute)} is outside its window, {window(group)}"
+  }
+}
+
+fn peak_densities(plan: Plan, review: Review) -> Text {
+  var rows: List<List<Text>> = [["Place", "Peak"]]
+  for place in plan.places {
+    var row: List<Text> = [place.name]
+    for run in review.runs {
+      row.push(peak_cell(plan, faults.peak_of(plan, run.crowd, place)))
+    }
+
+    rows.push(row)
+  }
+
+  "Peak density, in people per m² (limit {density(plan.density_limit)})\n"
+    + unicode.format_table(rows, [])
+}
+
+fn peak_cell(plan: Plan, peak: faults.PlacePeak) -> Text {
+  if peak.density == 0 { return "empty" }
+  mark = if peak.density > plan.density_limit { " OVER" } else { "" }
+  "{density(peak.density)} at {clock.format_tick(peak.tick)}{mark}"
+}
+
+fn findings(plan: Plan, review: Review) -> Text {
+  total = plan.groups.sum(group => group.size)
+  var text = ""
+  for run in review.runs {
+    out = run.crowd.parties.sum(party => party.out)
+    text.add("{out.with_commas()} of {people(total)} out.\n")
+    for fault in run.faults { text.add("  {describe(plan, fault)}.\n") }
+  }
+
+  text
+}
+
+fn describe(plan: Plan, fault: Fault) -> Text {
+  match fault {
+    :crowded(place, peak) =>
+      "{plan.places[place].name} is over the limit, with {density(peak.density)} per m² at "
+        + clock.format_tick(peak.tick)
+    :held_back(group) => "{plan.groups[group].name} can't set off on time, as the way is full"
+    :gridlocked(group, left) => "{plan.groups[group].name} has {people(left)} stuck in gridlock"
+  }
+}
+
+fn window(group: Group) -> Text {
+  "{clock.format(group.earliest)}-{clock.format(group.latest)}"
+}
+
+fn time_or_never(tick: Tick?) -> Text { tick.map(at => clock.format_tick(at)) else "never" }
+
+fn density(value: Density) -> Text { "{value / 100}.{(value % 100).zero_pad(2)}" }
+
+fn people(count: Int) -> Text { count.with_noun("person", "people") }
