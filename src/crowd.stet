@@ -11,7 +11,7 @@ pub type Stage = expected | gathered | released
 pub data Party {
   size: Headcount,
   start_cell: Size,
-  route: Size,
+  route: Size?,  // With no open route, a group is never released.
   stage: Stage = :expected,
   out: Int = 0,           // How many have left by the exit.
   set_off: Tick? = none,  // When the first of them left the start cell.
@@ -44,12 +44,12 @@ pub type Crowd {
 const gridlock_ticks = 10 * ticks_per_minute
 
 // Starts with empty ground, just before the first group gathers.
-pub fn Crowd.new(plan: Plan) -> Crowd {
+pub fn Crowd.new(plan: Plan, closed: Size? = none) -> Crowd {
   start = plan.groups.map(group => group.gathers).min() else panic("a plan has groups")
   Crowd {
     tick: tick_of(start) - 1,
     parties: plan.groups.map(group => {
-      Party { size: group.size, start_cell: group.start_cell, route: group.routes[0] }
+      Party { size: group.size, start_cell: group.start_cell, route: plan.route_for(group, closed) }
     }),
     peaks: List.filled(plan.cells.size, Peak {}),
     parcels: [],
@@ -74,8 +74,8 @@ pub fn Crowd.is_over(self, releases: [Minute?]) -> Bool {
   @parcels.is_empty() or @tick - @last_movement > gridlock_ticks
 }
 
-pub fn rehearse(plan: Plan, releases: [Minute?]) -> Crowd {
-  var crowd = Crowd.new(plan)
+pub fn rehearse(plan: Plan, releases: [Minute?], closed: Size? = none) -> Crowd {
+  var crowd = Crowd.new(plan, closed)
   while not crowd.is_over(releases) { crowd.step(plan, releases) }
   crowd
 }
@@ -84,7 +84,8 @@ fn Crowd.walk(edit self, plan: Plan) {
   var staying = List<Parcel>(), moving = List<Parcel>()
   for parcel in @parcels {
     edit party = @parties[parcel.party]
-    next = plan.routes[party.route].cells.get(parcel.position + 1)
+    route = party.route else panic("only a group with a route is released")
+    next = plan.routes[route].cells.get(parcel.position + 1)
     going = @flow.let_through(plan.cells, parcel.cell, next, parcel.people)
     if going < parcel.people {
       staying.push(Parcel { ..parcel, people: parcel.people - going })
@@ -139,7 +140,7 @@ fn Crowd.admit(edit self, plan: Plan, releases: [Minute?]) {
       party.stage = :gathered
     }
 
-    if party.stage is :gathered and tick_of(minute) <= @tick {
+    if party.stage is :gathered and party.route is not none and tick_of(minute) <= @tick {
       party.stage = :released
       @last_movement = @tick
       @parcels.push(Parcel { party: at, position: 0, cell: party.start_cell, people: party.size })

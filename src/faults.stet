@@ -11,6 +11,7 @@ pub data PlacePeak { density: Density, tick: Tick }
 pub type Fault =
   | crowded(place: Size, PlacePeak)
   | held_back(group: Size)  // It couldn't set off in the minute of its release.
+  | stranded(group: Size)   // Each of its routes ends at the closed exit.
   | gridlocked(group: Size, people: Int)
 
 pub fn peak_of(plan: Plan, crowd: Crowd, place: Place) -> PlacePeak {
@@ -38,6 +39,11 @@ pub fn faults_of(plan: Plan, releases: [Minute?], crowd: Crowd) -> List<Fault> {
   is_over = crowd.is_over(releases)
   for group, party in crowd.parties {
     release = releases[group] else continue
+    if party.route is none {
+      faults.push(:stranded(group))
+      continue
+    }
+
     if (party.set_off else crowd.tick) >= tick_of(release) + ticks_per_minute {
       faults.push(:held_back(group))
     }

@@ -11,12 +11,15 @@ import ./schedule { Schedule }
 
 // Rehearses pilgrim groups along a plan of walkways, ramps and waiting areas.
 // Exits with 0 for an acceptable schedule, 1 for one that isn't, and 2 for an error.
-data Options { command: Command }
+data Options {
+  close: List<Text>,  // retest with this exit closed (repeatable; the default is each exit in turn)
+  command: Command,
+}
 
 type Command =
   | check(plan: cli.File, schedule: cli.File)  // rehearse your own release times
 
-Options is cli.Cli { command as "COMMAND" }
+Options is cli.Cli { close as "--close EXIT", command as "COMMAND" }
 
 data Stopped { message: LogLine }
 
@@ -37,15 +40,27 @@ fn load_schedule(plan: Plan, file: cli.File) -> Schedule {
   }
 }
 
-fn check_schedule(plan_path: cli.File, schedule_path: cli.File) -> Answer {
+fn chosen_closures(plan: Plan, names: [Text]) -> List<Size> {
+  if names.is_empty() { return plan.usual_closures() }
+  var closures = List<Size>()
+  for name in names {
+    exit = plan.exits.find(name) else fail Stopped { message: "--close: {name} isn't an exit" }
+    closures.push_unique(exit)
+  }
+
+  closures
+}
+
+fn check_schedule(plan_path: cli.File, schedule_path: cli.File, close: [Text]) -> Answer {
   loaded = load_plan(plan_path)
-  reviewed = review.review(loaded, load_schedule(loaded, schedule_path))
+  closures = chosen_closures(loaded, close)
+  reviewed = review.review(loaded, load_schedule(loaded, schedule_path), closures)
   Answer { text: report.full(loaded, reviewed), is_acceptable: reviewed.is_acceptable }
 }
 
 fn run(options: Options) -> Answer {
   match options.command {
-    :check(plan_path, schedule_path) => check_schedule(plan_path, schedule_path)
+    :check(plan_path, schedule_path) => check_schedule(plan_path, schedule_path, options.close)
   }
 }
 

@@ -7,6 +7,7 @@ const together_report: Str = embed "../test/reports/together.txt"
 fn with_tool(scene: fn()) {
   files: [(Str, [u8])] = [
     ("merge.json", samples.merge),
+    ("gates.json", samples.two_gates.replace(" gate", "-gate")),
     ("together.csv", "group,release\nAmal,08:00\nBadr,08:00\n"),
     ("in-turn.csv", "group,release\nAmal,08:00\nBadr,08:04\n"),
   ]
@@ -25,7 +26,8 @@ test "check accepts groups that take turns" with scenarios {
   with_tool(() => {
     result = run_command("check merge.json in-turn.csv")
     expect result.exit_code == 0
-    expect result.stdout.ends_with("1,100 of 1,100 people out.\n\nACCEPTABLE\n")
+    expect result.stdout.contains("\nAll exits open: 1,100 of 1,100 people out.\n")
+    expect result.stdout.ends_with("\nACCEPTABLE\n")
   })
 }
 
@@ -35,6 +37,24 @@ test "a schedule that leaves a group out isn't acceptable" with scenarios {
     result = run_command("check merge.json late.csv")
     expect result.exit_code == 1 and result.stdout.ends_with("\nNOT ACCEPTABLE\n")
     expect result.stdout.contains("\nBadr: 09:00 is outside its window, 08:00-08:30.\n")
+  })
+}
+
+test "each exit is closed in turn, or just those that --close names" with scenarios {
+  with_tool(() => {
+    both = run_command("check gates.json together.csv")
+    expect both.exit_code == 1
+    expect both.stdout.contains(
+      "\nEast-gate closed: 1,100 of 1,100 people out.\n  East road is over the limit, with 3.43"
+    )
+    expect both.stdout.contains(
+      "\nWest-gate closed: 1,100 of 1,100 people out.\n  East road is over the limit, with 4.21"
+    )
+
+    one = run_command("check gates.json together.csv --close West-gate")
+    expect one.stdout.contains("West-gate closed") and not one.stdout.contains("East-gate closed")
+    expect run_command("check gates.json together.csv --close Door")
+      == CommandResult { exit_code: 2, stderr: "pilgrim: --close: Door isn't an exit\n" }
   })
 }
 

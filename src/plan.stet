@@ -29,3 +29,14 @@ pub data Group {
   latest: Minute,
   routes: List<Size>,  // The favourite comes first.
 }
+
+// The first of the group's routes that doesn't end at the closed exit.
+pub fn Plan.route_for(self, group: Group, closed: Size?) -> Size? {
+  group.routes.first_where(route => closed != @routes[route].exit)
+}
+
+// The exits to close, one at a time, unless the steward chooses. Closing a plan's only exit would
+// show nothing.
+pub fn Plan.usual_closures(self) -> List<Size> {
+  if @exits.size == 1 { [] } else { List.filled_by(@exits.size, exit => exit) }
+}

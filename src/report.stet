@@ -35,7 +35,7 @@ fn release_times(plan: Plan, review: Review) -> Text {
       row += [
         clock.format(minute),
         "{minute - group.earliest} min",
-        plan.routes[party.route].name,
+        plan.routes[party.route else panic("with every exit open, a group has a route")].name,
         time_or_never(party.last_out),
       ]
     } else {
@@ -45,7 +45,8 @@ fn release_times(plan: Plan, review: Review) -> Text {
     rows.push(row)
   }
 
-  "Release times\n" + unicode.format_table(rows, [:left, :right, :left, :left, :right])
+  "Release times, with all exits open\n"
+    + unicode.format_table(rows, [:left, :right, :left, :left, :right])
 }
 
 fn unplaced_groups(plan: Plan, review: Review) -> Text {
@@ -68,7 +69,7 @@ fn why_unplaced(group: Group, reason: Unplaced) -> Text {
 }
 
 fn peak_densities(plan: Plan, review: Review) -> Text {
-  var rows: List<List<Text>> = [["Place", "Peak"]]
+  var rows: List<List<Text>> = [header(plan, review, "Place")]
   for place in plan.places {
     var row: List<Text> = [place.name]
     for run in review.runs {
@@ -82,6 +83,17 @@ fn peak_densities(plan: Plan, review: Review) -> Text {
     + unicode.format_table(rows, [])
 }
 
+// The top row of a table that has a column for each run.
+fn header(plan: Plan, review: Review, first: Str) -> List<Text> {
+  var row: List<Text> = [first]
+  for run in review.runs { row.push(run_title(plan, run.closed)) }
+  row
+}
+
+fn run_title(plan: Plan, closed: Size?) -> Text {
+  if closed is some(exit) { "{plan.exits[exit]} closed" } else { "All exits open" }
+}
+
 fn peak_cell(plan: Plan, peak: faults.PlacePeak) -> Text {
   if peak.density == 0 { return "empty" }
   mark = if peak.density > plan.density_limit { " OVER" } else { "" }
@@ -93,8 +105,12 @@ fn findings(plan: Plan, review: Review) -> Text {
   var text = ""
   for run in review.runs {
     out = run.crowd.parties.sum(party => party.out)
-    text.add("{out.with_commas()} of {people(total)} out.\n")
+    text.add("{run_title(plan, run.closed)}: {out.with_commas()} of {people(total)} out.\n")
     for fault in run.faults { text.add("  {describe(plan, fault)}.\n") }
+  }
+
+  if review.runs.size == 1 {
+    text.add("Not retested with an exit closed, as there's only one.\n")
   }
 
   text
@@ -106,6 +122,7 @@ fn describe(plan: Plan, fault: Fault) -> Text {
       "{plan.places[place].name} is over the limit, with {density(peak.density)} per m² at "
         + clock.format_tick(peak.tick)
     :held_back(group) => "{plan.groups[group].name} can't set off on time, as the way is full"
+    :stranded(group) => "{plan.groups[group].name} has no route to an open exit"
     :gridlocked(group, left) => "{plan.groups[group].name} has {people(left)} stuck in gridlock"
   }
 }

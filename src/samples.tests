@@ -6,6 +6,9 @@ import ./plan_file
 // Two camps, whose roads merge onto a bridge that's no wider than either of them.
 pub const merge: Str = embed "../test/plans/merge.json"
 
+// Two camps, whose groups only meet if one of the two gates is closed.
+pub const two_gates: Str = embed "../test/plans/two-gates.json"
+
 // Replaces pieces of a plan's text, each of which has to be there exactly once.
 pub fn edited(source: Str, edits: [(Str, Str)]) -> Text {
   var text: Text = source

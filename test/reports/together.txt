@@ -1,18 +1,19 @@
-Release times
+Release times, with all exits open
 Group  People  Window       Release  Delay  Route  All out
 Amal      600  08:00-08:30  08:00    0 min  East   08:06
 Badr      500  08:00-08:30  08:00    0 min  West   08:06
 
 Peak density, in people per m² (limit 3.00)
-Place      Peak
+Place      All exits open
 East camp  1.20 at 08:00
 West camp  1.00 at 08:00
 East road  4.13 at 08:01 OVER
 West road  4.13 at 08:01 OVER
 Bridge     1.73 at 08:04
 
-1,100 of 1,100 people out.
+All exits open: 1,100 of 1,100 people out.
   East road is over the limit, with 4.13 per m² at 08:01.
   West road is over the limit, with 4.13 per m² at 08:01.
+Not retested with an exit closed, as there's only one.
 
 NOT ACCEPTABLE

@@ -1,0 +1,34 @@
+import ./samples { merge, plan_of, two_gates }
+
+const eight = 8 * 60
+
+fn reviewed(plan: Plan, minutes: [Minute], closures: [Size]) -> Review {
+  review(plan, Schedule { slots: minutes.map(minute => :released(minute)) }, closures)
+}
+
+test "a schedule that's only safe while every exit is open isn't acceptable" {
+  plan = plan_of(two_gates)
+  expect reviewed(plan, [eight, eight], []).is_acceptable
+
+  retested = reviewed(plan, [eight, eight], [0, 1])
+  expect not retested.is_acceptable
+  expect retested.runs.map(run => run.faults.is_empty()) == [true, false, false]
+  expect reviewed(plan, [eight, eight + 4], [0, 1]).is_acceptable
+}
+
+test "a group takes its first route whose exit is open" {
+  runs = reviewed(plan_of(two_gates), [eight, eight + 4], [0, 1]).runs
+  expect runs.map(run => run.crowd.parties.map(party => party.route)) == [[0, 1], [2, 1], [0, 3]]
+}
+
+test "a group with no open route stays in its waiting area, where it still counts" {
+  retested =
+    reviewed(plan_of(two_gates, [(`["East", "Cross west"]`, `["East"]`)]), [eight, eight], [0])
+  expect not retested.is_acceptable and retested.runs[1].faults == [:stranded(0)]
+  expect retested.runs[1].crowd.parties.map(party => party.out) == [0, 500]
+  expect retested.runs[1].crowd.peaks[0].people == 600
+}
+
+test "each exit is retested, unless it's the only one" {
+  expect plan_of(two_gates).usual_closures() == [0, 1] and plan_of(merge).usual_closures() == []
+}
