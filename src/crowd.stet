@@ -62,6 +62,7 @@ pub fn Crowd.new(plan: Plan, closed: Size? = none) -> Crowd {
 // Moves on by one tick. A group with no release time stays away altogether.
 pub fn Crowd.step(edit self, plan: Plan, releases: [Minute?]) {
   @flow.start_tick(plan.cells, @loads)
+  @pause_for_prayers(plan)
   @walk(plan)
   @tick += 1
   @admit(plan, releases)
@@ -78,6 +79,16 @@ pub fn rehearse(plan: Plan, releases: [Minute?], closed: Size? = none) -> Crowd 
   var crowd = Crowd.new(plan, closed)
   while not crowd.is_over(releases) { crowd.step(plan, releases) }
   crowd
+}
+
+fn Crowd.pause_for_prayers(edit self, plan: Plan) {
+  for prayer in plan.prayers {
+    if not tick_of(prayer.start) <= @tick < tick_of(prayer.end) { continue }
+    @last_movement = @tick  // Standing still to pray isn't gridlock.
+    for at in prayer.places {
+      for cell in plan.places[at].first_cell..plan.places[at].end_cell { @flow.halt(cell) }
+    }
+  }
 }
 
 fn Crowd.walk(edit self, plan: Plan) {

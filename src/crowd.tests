@@ -1,4 +1,4 @@
-import ./samples { merge, plan_of }
+import ./samples { merge, plan_of, prayer }
 
 const eight = 8 * 60
 
@@ -77,4 +77,21 @@ test "a route that loops back into its own queue ends in gridlock, not in an end
   crowd = rehearse(plan, [eight, none])
   expect crowd.parties[0].last_out is none
   expect crowd.parties[0].out + crowd.loads.sum() == 600
+}
+
+test "a prayer stops everyone where they stand, however long it lasts" {
+  walking = rehearse(plan_of(merge), [eight, none])
+  plan = plan_of(merge, [(`"groups"`, prayer("08:02", "08:32"))])
+  praying = rehearse(plan, [eight, none])
+  extra = seconds_after_eight(praying.parties[0].last_out)
+    - seconds_after_eight(walking.parties[0].last_out)
+  expect (extra - 30 * 60).abs() <= clock.tick_seconds
+  expect praying.peak_in(plan, each("East road", "Bridge")) <= 185
+}
+
+test "a prayer in one place makes the people behind it queue" {
+  plan = plan_of(merge, [(`"groups"`, prayer("08:01", "08:10", `, "at": ["Bridge"]`))])
+  crowd = rehearse(plan, [eight, none])
+  expect crowd.peak_in(plan, "East road") > 500 and crowd.parties[0].out == 600
+  expect seconds_after_eight(crowd.parties[0].first_out) > 600
 }

@@ -21,6 +21,9 @@ pub fn Flow.start_tick(edit self, ground: [Cell], loads: [Int]) {
   for at, cell in ground { @allowances[at].renew(cell, loads[at]) }
 }
 
+// Keeps everyone in this cell where they are for the rest of the tick. Others can still walk in.
+pub fn Flow.halt(edit self, cell: Size) { @allowances[cell].is_blocked = true }
+
 fn Allowance.renew(edit self, cell: Cell, people: Int) {
   room = cell.room(people) * one_person
   @is_blocked = false

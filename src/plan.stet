@@ -10,6 +10,7 @@ pub data Plan {
   exits: List<Text>,
   routes: List<Route>,
   groups: List<Group>,
+  prayers: List<Prayer>,
 }
 
 // A waiting area or a walkway, which has the cells from first_cell up to end_cell.
@@ -28,6 +29,17 @@ pub data Group {
   earliest: Minute,
   latest: Minute,
   routes: List<Size>,  // The favourite comes first.
+}
+
+// From `start` up to `end`, everyone in these places stands still.
+pub data Prayer { name: Text, start: Minute, end: Minute, places: List<Size> }
+
+// Finds a prayer that keeps people in this cell during this minute.
+pub fn Plan.prayer_at(self, cell: Size, minute: Minute) -> Size? {
+  @prayers.find_where(prayer => {
+    prayer.start <= minute < prayer.end
+      and prayer.places.any(at => @places[at].first_cell <= cell < @places[at].end_cell)
+  })
 }
 
 // The first of the group's routes that doesn't end at the closed exit.

@@ -3,7 +3,7 @@
 import json { Json }
 import ./cells
 import ./clock { Minute }
-import ./plan { Group, Headcount, Place, Plan, Route }
+import ./plan { Group, Headcount, Place, Plan, Prayer, Route }
 
 pub data BadPlan { message: Text }
 
@@ -33,6 +33,7 @@ data PlanFile {
   walkways: List<WalkwayEntry>,
   routes: List<RouteEntry>,
   groups: List<GroupEntry>,
+  prayers: List<PrayerEntry> = [],
 }
 
 PlanFile is Json
@@ -59,6 +60,9 @@ data GroupEntry {
   latest: Text,
 }
 
+// With no `at`, a prayer stops people everywhere.
+data PrayerEntry { name: Name, start: Text, end: Text, at: Names? }
+
 // What a name on the map stands for. Each number is a position in the Plan.
 type Feature =
   | area(place: Size)
@@ -79,6 +83,7 @@ pub fn read(source: [u8]) -> Plan {
       exits: [],
       routes: [],
       groups: [],
+      prayers: [],
     },
   }
 
@@ -88,6 +93,7 @@ pub fn read(source: [u8]) -> Plan {
   for walkway in file.walkways { draft.add_walkway(walkway) }
   for route in file.routes { draft.add_route(route) }
   for group in file.groups { draft.add_group(group) }
+  for prayer in file.prayers { draft.add_prayer(prayer) }
   if file.groups.is_empty() { fail BadPlan { message: "the plan has no groups" } }
   take draft.plan
 }
@@ -182,6 +188,23 @@ fn Draft.add_group(edit self, group: GroupEntry) {
 
   if earliest < gathers { fail bad("group", name, "it gathers after its window opens") }
   @plan.groups.push(Group { name, size: group.size, start_cell, gathers, earliest, latest, routes })
+}
+
+fn Draft.add_prayer(edit self, prayer: PrayerEntry) {
+  name = prayer.name
+  start = read_time("prayer", name, prayer.start)
+  end = read_time("prayer", name, prayer.end)
+  if end <= start { fail bad("prayer", name, "it has to end after it starts") }
+
+  names: List<Text> = prayer.at else @plan.places.map(place => place.name)
+  var places = List<Size>()
+  for wanted in names {
+    some(:area(place) | :walkway(place, _, _)) = @features.get(wanted)
+      else fail bad("prayer", name, "\"{wanted}\" isn't a waiting area or a walkway")
+    places.push(place)
+  }
+
+  @plan.prayers.push(Prayer { name, start, end, places })
 }
 
 fn read_time(kind: Str, name: Str, text: Str) -> Minute {

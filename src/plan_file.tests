@@ -1,4 +1,4 @@
-import ./samples { edited, merge, plan_of }
+import ./samples { edited, merge, plan_of, prayer }
 
 // Says why the merge sample is refused after an edit.
 fn refusal(before: Str, after: Str) -> Text {
@@ -70,4 +70,11 @@ test "a group needs its own name, routes from one place, and times in order" {
   expect refusal(`"08:30"`, `"07:59"`).starts_with(`group "Amal": its window ends before it starts`)
   expect refusal(`"size": 600`, `"size": 600, "gathers": "08:01"`)
     == `group "Amal": it gathers after its window opens`
+}
+
+test "a prayer needs a length, and places where people can stand" {
+  expect refusal(`"groups"`, prayer("12:20", "12:20"))
+    == `prayer "Dhuhr": it has to end after it starts`
+  expect refusal(`"groups"`, prayer("12:20", "12:40", `, "at": ["Fork"]`))
+    == `prayer "Dhuhr": "Fork" isn't a waiting area or a walkway`
 }

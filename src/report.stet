@@ -54,17 +54,18 @@ fn unplaced_groups(plan: Plan, review: Review) -> Text {
   var text = "Unplaced groups (left out of the figures, so keep them out of the waiting areas)\n"
   for at, group in plan.groups {
     if review.schedule.slots[at] is :unplaced(reason) {
-      text.add("{group.name}: {why_unplaced(group, reason)}.\n")
+      text.add("{group.name}: {why_unplaced(plan, group, reason)}.\n")
     }
   }
 
   text
 }
 
-fn why_unplaced(group: Group, reason: Unplaced) -> Text {
+fn why_unplaced(plan: Plan, group: Group, reason: Unplaced) -> Text {
   match reason {
     :no_time_given => "the schedule gives it no time"
     :outside_window(minute) => "{clock.format(minute)} is outside its window, {window(group)}"
+    :during_prayer(minute, prayer) => "{clock.format(minute)} is during {plan.prayers[prayer].name}"
   }
 }
 

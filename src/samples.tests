@@ -23,3 +23,15 @@ pub fn edited(source: Str, edits: [(Str, Str)]) -> Text {
 pub fn plan_of(source: Str, edits: [(Str, Str)] = []) -> Plan {
   plan_file.read(edited(source, edits)) catch _ { panic("a sample is a valid plan") }
 }
+
+// Replaces `"groups"` in a sample, to give it a prayer. `more` has any other fields, each after a
+// comma.
+pub fn prayer(start: Str, end: Str, more: Str = "") -> Text {
+  `"prayers": [{"name": "Dhuhr", "start": "`
+    + start
+    + `", "end": "`
+    + end
+    + `"`
+    + more
+    + `}], "groups"`
+}

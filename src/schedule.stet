@@ -5,7 +5,7 @@ import json
 import ./clock { Minute }
 import ./plan { Group, Plan }
 
-pub type Unplaced = no_time_given | outside_window(Minute)
+pub type Unplaced = no_time_given | outside_window(Minute) | during_prayer(Minute, prayer: Size)
 
 pub type Slot = released(Minute) | unplaced(Unplaced)
 
@@ -19,8 +19,12 @@ pub fn Schedule.releases(self) -> List<Minute?> {
 pub fn Schedule.unplaced_count(self) -> Int { @slots.count(slot => slot is :unplaced(_)) }
 
 // Releases the group at this minute, if that's permitted.
-pub fn slot_at(group: Group, minute: Minute) -> Slot {
+pub fn slot_at(plan: Plan, group: Group, minute: Minute) -> Slot {
   if not group.earliest <= minute <= group.latest { return :unplaced(:outside_window(minute)) }
+  if plan.prayer_at(group.start_cell, minute) is some(prayer) {
+    return :unplaced(:during_prayer(minute, prayer))
+  }
+
   :released(minute)
 }
 
@@ -49,7 +53,7 @@ pub fn read(plan: Plan, source: Str) -> Schedule {
 
     minute = clock.parse(row.release)
       else fail bad_row(row, "{json.quote(row.release)} isn't a time such as 08:05")
-    slots[at] = slot_at(plan.groups[at], minute)
+    slots[at] = slot_at(plan, plan.groups[at], minute)
   }
 
   Schedule { slots }

@@ -1,4 +1,4 @@
-import ./samples { merge, plan_of }
+import ./samples { merge, plan_of, prayer }
 
 fn slots_for(rows: Str) -> List<Slot> { read(plan_of(merge), "group,release\n{rows}").slots }
 
@@ -23,4 +23,11 @@ test "a row that can't be followed is refused" {
   expect refusal("Noor,08:00\n") == `group "Noor": it isn't in the plan`
   expect refusal("Amal,soon\n") == `group "Amal": "soon" isn't a time such as 08:05`
   expect read(plan_of(merge), "group,time\nAmal,08:00\n") fails BadSchedule { .. }
+}
+
+test "a group isn't released while its own waiting area is at prayer" {
+  plan = plan_of(merge, [(`"groups"`, prayer("08:10", "08:20", `, "at": ["East camp"]`))])
+  expect slot_at(plan, plan.groups[0], each(490, 499)) is :unplaced(:during_prayer(_, 0))
+  expect slot_at(plan, plan.groups[0], each(489, 500)) is :released(_)
+  expect slot_at(plan, plan.groups[1], 495) == :released(495)
 }
