@@ -14,6 +14,9 @@ pub const jam_density = 540
 // At this density a walkway carries the most people.
 const critical_density = 175
 
+// Above this density people only shuffle, so they're taken to be in a queue.
+const queue_density = 200
+
 const free_speed_mm = 1340
 
 // Rates are in thousandths of a person per tick.
@@ -37,6 +40,7 @@ pub data Cell {
   area_cm2: Int,
   stretch: Stretch?,  // This is none for a waiting area.
   ends_walkway: Bool = false,
+  is_shaded: Bool = false,
 } where area_cm2 > 0
 
 pub data Stretch { length_cm: Int, width_cm: Int, pace: Pace } where length_cm > 0
@@ -55,6 +59,11 @@ pub fn walkway(length_cm: Int, width_cm: Int, pace: Pace) -> List<Cell> {
 
 // Rounds up, so that a crowd that's over a limit never looks as if it's at the limit.
 pub fn Cell.density(self, people: Int) -> Density { (people * 1_000_000).ceil_div(@area_cm2) }
+
+// Whether someone who stays in this cell for a tick is waiting, and not just walking through it.
+pub fn Cell.is_for_waiting(self, people: Int) -> Bool {
+  @stretch is none or people * 1_000_000 > queue_density * @area_cm2
+}
 
 // How many more people can walk in before the cell is jammed. A waiting area can be fuller than
 // that, since its own groups gather there whether or not they fit.

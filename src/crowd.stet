@@ -17,7 +17,10 @@ pub data Party {
   set_off: Tick? = none,  // When the first of them left the start cell.
   first_out: Tick? = none,
   last_out: Tick? = none,
+  unshaded_wait: Int = 0,  // In ticks, added up over its people.
 }
+
+pub fn Party.average_unshaded_wait(self) -> Int { @unshaded_wait.ceil_div(@size) }
 
 // Some people of one party who are next to each other. They're in the cell at this position on
 // their route.
@@ -63,6 +66,7 @@ pub fn Crowd.new(plan: Plan, closed: Size? = none) -> Crowd {
 pub fn Crowd.step(edit self, plan: Plan, releases: [Minute?]) {
   @flow.start_tick(plan.cells, @loads)
   @pause_for_prayers(plan)
+  @wait_for_release(plan)
   @walk(plan)
   @tick += 1
   @admit(plan, releases)
@@ -74,6 +78,9 @@ pub fn Crowd.is_over(self, releases: [Minute?]) -> Bool {
   if releases.any(release => release is some(minute) and tick_of(minute) > @tick) { return false }
   @parcels.is_empty() or @tick - @last_movement > gridlock_ticks
 }
+
+// In ticks, added up over everybody.
+pub fn Crowd.unshaded_wait(self) -> Int { @parties.sum(party => party.unshaded_wait) }
 
 pub fn rehearse(plan: Plan, releases: [Minute?], closed: Size? = none) -> Crowd {
   var crowd = Crowd.new(plan, closed)
@@ -91,6 +98,14 @@ fn Crowd.pause_for_prayers(edit self, plan: Plan) {
   }
 }
 
+fn Crowd.wait_for_release(edit self, plan: Plan) {
+  for edit party in @parties {
+    if party.stage is :gathered and not plan.cells[party.start_cell].is_shaded {
+      party.unshaded_wait += party.size
+    }
+  }
+}
+
 fn Crowd.walk(edit self, plan: Plan) {
   var staying = List<Parcel>(), moving = List<Parcel>()
   for parcel in @parcels {
@@ -100,6 +115,9 @@ fn Crowd.walk(edit self, plan: Plan) {
     going = @flow.let_through(plan.cells, parcel.cell, next, parcel.people)
     if going < parcel.people {
       staying.push(Parcel { ..parcel, people: parcel.people - going })
+      here = plan.cells[parcel.cell]
+      is_waiting = @flow.is_blocked(parcel.cell) or here.is_for_waiting(@loads[parcel.cell])
+      if is_waiting and not here.is_shaded { party.unshaded_wait += parcel.people - going }
     }
 
     if going == 0 { continue }

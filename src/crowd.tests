@@ -95,3 +95,27 @@ test "a prayer in one place makes the people behind it queue" {
   expect crowd.peak_in(plan, "East road") > 500 and crowd.parties[0].out == 600
   expect seconds_after_eight(crowd.parties[0].first_out) > 600
 }
+
+const shade_east_camp: (Str, Str) =
+  (`"East camp", "area_m2"`, `"East camp", "shaded": true, "area_m2"`)
+
+test "the whole group waits from when it gathers until it has filed out" {
+  plan = plan_of(merge)
+  prompt = rehearse(plan, [eight, none]).unshaded_wait()
+  expect rehearse(plan, [eight + 10, none]).unshaded_wait() - prompt == 600 * 10 * ticks_per_minute
+
+  // It takes 163 seconds for all 600 to file out, so on average they wait about 80.
+  expect 78 <= prompt * clock.tick_seconds / 600 <= 82
+}
+
+test "neither waiting in the shade nor walking in the sun counts" {
+  expect rehearse(plan_of(merge, [shade_east_camp]), [eight + 10, none]).unshaded_wait() == 0
+}
+
+test "queueing and praying in the sun are waiting" {
+  queued = rehearse(plan_of(merge, [shade_east_camp]), [eight, eight])
+  expect queued.parties[0].average_unshaded_wait() > ticks_per_minute
+
+  plan = plan_of(merge, [shade_east_camp, ("600", "5"), (`"groups"`, prayer("08:01", "08:21"))])
+  expect rehearse(plan, [eight, none]).unshaded_wait() == 5 * 20 * ticks_per_minute
+}

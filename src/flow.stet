@@ -24,6 +24,8 @@ pub fn Flow.start_tick(edit self, ground: [Cell], loads: [Int]) {
 // Keeps everyone in this cell where they are for the rest of the tick. Others can still walk in.
 pub fn Flow.halt(edit self, cell: Size) { @allowances[cell].is_blocked = true }
 
+pub fn Flow.is_blocked(self, cell: Size) -> Bool { @allowances[cell].is_blocked }
+
 fn Allowance.renew(edit self, cell: Cell, people: Int) {
   room = cell.room(people) * one_person
   @is_blocked = false

@@ -38,7 +38,7 @@ data PlanFile {
 
 PlanFile is Json
 
-data AreaEntry { name: Name, area_m2: Area }
+data AreaEntry { name: Name, area_m2: Area, shaded: Bool = false }
 
 data WalkwayEntry {
   name: Name,
@@ -47,6 +47,7 @@ data WalkwayEntry {
   length_m: Length,
   width_m: Width,
   slope_percent: Slope = 0,
+  shaded: Bool = false,
 }
 
 data RouteEntry { name: Name, walkways: Names }
@@ -107,15 +108,15 @@ fn Draft.define(edit self, name: Str, take feature: Feature) {
   @features[name] = feature
 }
 
-fn Draft.add_place(edit self, name: Str, take ground: List<cells.Cell>) {
+fn Draft.add_place(edit self, name: Str, ground: [cells.Cell], is_shaded: Bool) {
   first_cell = @plan.cells.size
-  @plan.cells.append(ground)
+  for cell in ground { @plan.cells.push(cells.Cell { ..cell, is_shaded }) }
   @plan.places.push(Place { name, first_cell, end_cell: @plan.cells.size })
 }
 
 fn Draft.add_area(edit self, area: AreaEntry) {
   @define(area.name, :area(@plan.places.size))
-  @add_place(area.name, [cells.waiting_area(area.area_m2.units * 100)])
+  @add_place(area.name, [cells.waiting_area(area.area_m2.units * 100)], area.shaded)
 }
 
 fn Draft.add_exit(edit self, name: Str) {
@@ -124,7 +125,7 @@ fn Draft.add_exit(edit self, name: Str) {
 }
 
 fn Draft.add_walkway(edit self, walkway: WalkwayEntry) {
-  WalkwayEntry { name, from, to, length_m, width_m, slope_percent } = walkway
+  WalkwayEntry { name, from, to, length_m, width_m, slope_percent, shaded } = walkway
   if @features.get(from) is not some(:area(_) | :junction) {
     fail bad("walkway", name, "\"{from}\" isn't a waiting area or a junction")
   }
@@ -134,7 +135,7 @@ fn Draft.add_walkway(edit self, walkway: WalkwayEntry) {
   }
 
   @define(name, :walkway(@plan.places.size, from, to))
-  @add_place(name, cells.walkway(length_m.units, width_m.units, pace_on(slope_percent)))
+  @add_place(name, cells.walkway(length_m.units, width_m.units, pace_on(slope_percent)), shaded)
 }
 
 // Each percent of slope, up or down, takes two percent off the walking speed.
@@ -196,7 +197,8 @@ fn Draft.add_prayer(edit self, prayer: PrayerEntry) {
   end = read_time("prayer", name, prayer.end)
   if end <= start { fail bad("prayer", name, "it has to end after it starts") }
 
-  names: List<Text> = prayer.at else @plan.places.map(place => place.name)
+  everywhere = @plan.places.map(place => place.name)
+  names: [Text] = prayer.at else everywhere
   var places = List<Size>()
   for wanted in names {
     some(:area(place) | :walkway(place, _, _)) = @features.get(wanted)

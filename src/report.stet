@@ -13,6 +13,7 @@ pub fn full(plan: Plan, review: Review) -> Text {
     release_times(plan, review),
     unplaced_groups(plan, review),
     peak_densities(plan, review),
+    unshaded_waiting(plan, review),
     findings(plan, review),
     "{verdict(review)}\n",
   ]
@@ -26,7 +27,7 @@ fn verdict(review: Review) -> Str {
 
 fn release_times(plan: Plan, review: Review) -> Text {
   var rows: List<List<Text>> = [
-    ["Group", "People", "Window", "Release", "Delay", "Route", "All out"],
+    ["Group", "People", "Window", "Release", "Delay", "Route", "All out", "Unshaded wait"],
   ]
   for at, group in plan.groups {
     var row: List<Text> = [group.name, group.size.with_commas(), window(group)]
@@ -37,6 +38,7 @@ fn release_times(plan: Plan, review: Review) -> Text {
         "{minute - group.earliest} min",
         plan.routes[party.route else panic("with every exit open, a group has a route")].name,
         time_or_never(party.last_out),
+        "{minutes(party.average_unshaded_wait())} each",
       ]
     } else {
       row.push("unplaced")
@@ -46,7 +48,7 @@ fn release_times(plan: Plan, review: Review) -> Text {
   }
 
   "Release times, with all exits open\n"
-    + unicode.format_table(rows, [:left, :right, :left, :left, :right])
+    + unicode.format_table(rows, [:left, :right, :left, :left, :right, :left, :left, :right])
 }
 
 fn unplaced_groups(plan: Plan, review: Review) -> Text {
@@ -101,6 +103,17 @@ fn peak_cell(plan: Plan, peak: faults.PlacePeak) -> Text {
   "{density(peak.density)} at {clock.format_tick(peak.tick)}{mark}"
 }
 
+fn unshaded_waiting(plan: Plan, review: Review) -> Text {
+  var total: List<Text> = ["Everyone, added up"], worst: List<Text> = ["Worst group's average"]
+  for run in review.runs {
+    total.push(person_minutes(run.crowd.unshaded_wait()))
+    longest = run.crowd.parties.map(party => party.average_unshaded_wait()).max()
+    worst.push(minutes(longest else panic("a plan has groups")))
+  }
+
+  "Waiting without shade\n" + unicode.format_table([header(plan, review, ""), total, worst], [])
+}
+
 fn findings(plan: Plan, review: Review) -> Text {
   total = plan.groups.sum(group => group.size)
   var text = ""
@@ -133,6 +146,16 @@ fn window(group: Group) -> Text {
 }
 
 fn time_or_never(tick: Tick?) -> Text { tick.map(at => clock.format_tick(at)) else "never" }
+
+// Both of these round up, so that a wait is never shown as none.
+fn minutes(ticks: Int) -> Text {
+  tenths = (ticks * 10).ceil_div(clock.ticks_per_minute)
+  "{tenths / 10}.{tenths % 10} min"
+}
+
+fn person_minutes(ticks: Int) -> Text {
+  "{ticks.ceil_div(clock.ticks_per_minute).with_commas()} person-min"
+}
 
 fn density(value: Density) -> Text { "{value / 100}.{(value % 100).zero_pad(2)}" }
 

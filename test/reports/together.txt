@@ -1,7 +1,7 @@
 Release times, with all exits open
-Group  People  Window       Release  Delay  Route  All out
-Amal      600  08:00-08:30  08:00    0 min  East   08:06
-Badr      500  08:00-08:30  08:00    0 min  West   08:06
+Group  People  Window       Release  Delay  Route  All out  Unshaded wait
+Amal      600  08:00-08:30  08:00    0 min  East   08:06     2.4 min each
+Badr      500  08:00-08:30  08:00    0 min  West   08:06     2.1 min each
 
 Peak density, in people per m² (limit 3.00)
 Place      All exits open
@@ -10,6 +10,11 @@ West camp  1.00 at 08:00
 East road  4.13 at 08:01 OVER
 West road  4.13 at 08:01 OVER
 Bridge     1.73 at 08:04
+
+Waiting without shade
+                       All exits open
+Everyone, added up     2,454 person-min
+Worst group's average  2.4 min
 
 All exits open: 1,100 of 1,100 people out.
   East road is over the limit, with 4.13 per m² at 08:01.
