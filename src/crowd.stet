@@ -20,6 +20,9 @@ pub data Party {
   unshaded_wait: Int = 0,  // In ticks, added up over its people.
 }
 
+// The ticks from its first person getting out to its last, or until `now` if some are still in.
+pub fn Party.spread(self, now: Tick) -> Int { (@last_out else now) - (@first_out else now) }
+
 pub fn Party.average_unshaded_wait(self) -> Int { @unshaded_wait.ceil_div(@size) }
 
 // Some people of one party who are next to each other. They're in the cell at this position on

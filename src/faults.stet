@@ -11,7 +11,8 @@ pub data PlacePeak { density: Density, tick: Tick }
 pub type Fault =
   | crowded(place: Size, PlacePeak)
   | held_back(group: Size)  // It couldn't set off in the minute of its release.
-  | stranded(group: Size)   // Each of its routes ends at the closed exit.
+  | spread_out(group: Size)
+  | stranded(group: Size)  // Each of its routes ends at the closed exit.
   | gridlocked(group: Size, people: Int)
 
 pub fn peak_of(plan: Plan, crowd: Crowd, place: Place) -> PlacePeak {
@@ -46,6 +47,11 @@ pub fn faults_of(plan: Plan, releases: [Minute?], crowd: Crowd) -> List<Fault> {
 
     if (party.set_off else crowd.tick) >= tick_of(release) + ticks_per_minute {
       faults.push(:held_back(group))
+    }
+
+    if plan.max_spread_minutes is some(most)
+        and party.spread(crowd.tick) > most * ticks_per_minute {
+      faults.push(:spread_out(group))
     }
 
     if is_over and party.out < party.size {

@@ -1,4 +1,4 @@
-import ./samples { merge, plan_of }
+import ./samples { merge, plan_of, prayer }
 
 const eight = 8 * 60
 
@@ -35,4 +35,14 @@ test "people who never get out are a fault" {
     (`["East road", "Bridge"]`, `["East road", "Loop", "Loop", "Bridge"]`),
   ])
   expect rehearsed(plan, [eight, none]).last() is some(:gridlocked(0, _))
+}
+
+test "a group that's stretched by a merge, or split by a prayer, isn't together" {
+  limits = (`"density_limit": 3`, `"density_limit": 5, "max_spread_minutes": 4`)
+  plan = plan_of(merge, [limits])
+  expect rehearsed(plan, [eight, eight + 4]) == []
+  expect rehearsed(plan, [eight, eight]) == [:spread_out(0), :spread_out(1)]
+
+  praying = plan_of(merge, [limits, (`"groups"`, prayer("08:03", "08:20"))])
+  expect rehearsed(praying, [eight, none]) == [:spread_out(0)]
 }

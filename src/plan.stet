@@ -5,6 +5,7 @@ import ./clock { Minute }
 
 pub data Plan {
   density_limit: Density,
+  max_spread_minutes: Int?,  // How long after a group's first person its last may get out.
   places: List<Place>,
   cells: List<Cell>,
   exits: List<Text>,

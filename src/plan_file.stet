@@ -23,10 +23,12 @@ type Area = Hundredths where 1 <= it <= 10_000_000, "must be from 1 to 10,000,00
 type Length = Hundredths where 0 < it <= 100_000, "must be above 0 and at most 100,000 metres"
 type Width = Hundredths where 0.5 <= it <= 1000, "must be from 0.5 to 1,000 metres"
 type Slope = Hundredths where -25 <= it <= 25, "must be from -25 to 25"
+type Spread = Int where 1 <= it <= 6000
 type Names = List<Name> where it.size > 0, "can't be empty"
 
 data PlanFile {
   density_limit: Limit,
+  max_spread_minutes: Spread?,
   waiting_areas: List<AreaEntry>,
   junctions: List<Name> = [],
   exits: Names,
@@ -79,6 +81,7 @@ pub fn read(source: [u8]) -> Plan {
   var draft = Draft {
     plan: Plan {
       density_limit: file.density_limit.units,
+      max_spread_minutes: file.max_spread_minutes,
       places: [],
       cells: [],
       exits: [],

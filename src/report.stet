@@ -27,7 +27,10 @@ fn verdict(review: Review) -> Str {
 
 fn release_times(plan: Plan, review: Review) -> Text {
   var rows: List<List<Text>> = [
-    ["Group", "People", "Window", "Release", "Delay", "Route", "All out", "Unshaded wait"],
+    [
+      "Group", "People", "Window", "Release", "Delay", "Route", "All out", "Spread",
+      "Unshaded wait",
+    ],
   ]
   for at, group in plan.groups {
     var row: List<Text> = [group.name, group.size.with_commas(), window(group)]
@@ -38,6 +41,7 @@ fn release_times(plan: Plan, review: Review) -> Text {
         "{minute - group.earliest} min",
         plan.routes[party.route else panic("with every exit open, a group has a route")].name,
         time_or_never(party.last_out),
+        minutes(party.spread(review.runs[0].crowd.tick)),
         "{minutes(party.average_unshaded_wait())} each",
       ]
     } else {
@@ -47,8 +51,17 @@ fn release_times(plan: Plan, review: Review) -> Text {
     rows.push(row)
   }
 
-  "Release times, with all exits open\n"
-    + unicode.format_table(rows, [:left, :right, :left, :left, :right, :left, :left, :right])
+  "Release times, with all exits open\n" + unicode.format_table(rows, [
+    :left,
+    :right,
+    :left,
+    :left,
+    :right,
+    :left,
+    :left,
+    :right,
+    :right,
+  ])
 }
 
 fn unplaced_groups(plan: Plan, review: Review) -> Text {
@@ -136,6 +149,7 @@ fn describe(plan: Plan, fault: Fault) -> Text {
       "{plan.places[place].name} is over the limit, with {density(peak.density)} per m² at "
         + clock.format_tick(peak.tick)
     :held_back(group) => "{plan.groups[group].name} can't set off on time, as the way is full"
+    :spread_out(group) => "{plan.groups[group].name} is more spread out than the plan allows"
     :stranded(group) => "{plan.groups[group].name} has no route to an open exit"
     :gridlocked(group, left) => "{plan.groups[group].name} has {people(left)} stuck in gridlock"
   }

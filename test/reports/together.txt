@@ -1,7 +1,7 @@
 Release times, with all exits open
-Group  People  Window       Release  Delay  Route  All out  Unshaded wait
-Amal      600  08:00-08:30  08:00    0 min  East   08:06     2.4 min each
-Badr      500  08:00-08:30  08:00    0 min  West   08:06     2.1 min each
+Group  People  Window       Release  Delay  Route  All out   Spread  Unshaded wait
+Amal      600  08:00-08:30  08:00    0 min  East   08:06    5.5 min   2.4 min each
+Badr      500  08:00-08:30  08:00    0 min  West   08:06    5.1 min   2.1 min each
 
 Peak density, in people per m² (limit 3.00)
 Place      All exits open
