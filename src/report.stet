@@ -81,6 +81,12 @@ fn why_unplaced(plan: Plan, group: Group, reason: Unplaced) -> Text {
     :no_time_given => "the schedule gives it no time"
     :outside_window(minute) => "{clock.format(minute)} is outside its window, {window(group)}"
     :during_prayer(minute, prayer) => "{clock.format(minute)} is during {plan.prayers[prayer].name}"
+    :window_in_prayer => "its whole window is during prayer"
+    :no_safe_time(first) => {
+      closure = if first.closed is some(exit) { " and {plan.exits[exit]} closed" } else { "" }
+      "no time in its window works. With a release at {clock.format(first.minute)}{closure}, "
+        + describe(plan, first.fault)
+    }
   }
 }
 

@@ -3,9 +3,18 @@
 import csv
 import json
 import ./clock { Minute }
+import ./faults { Fault }
 import ./plan { Group, Plan }
 
-pub type Unplaced = no_time_given | outside_window(Minute) | during_prayer(Minute, prayer: Size)
+pub type Unplaced =
+  | no_time_given
+  | outside_window(Minute)
+  | during_prayer(Minute, prayer: Size)
+  | window_in_prayer
+  | no_safe_time(first: Obstacle)
+
+// What went wrong when a group's release was tried at this minute.
+pub data Obstacle { minute: Minute, closed: Size?, fault: Fault }
 
 pub type Slot = released(Minute) | unplaced(Unplaced)
 

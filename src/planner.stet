@@ -1,0 +1,114 @@
+// Finds release times. It takes the groups one at a time, and gives each the first minute at which
+// a trial with the groups placed so far shows no fault, with all exits open or with any one closed.
+
+import ./clock { Minute, tick_of, ticks_per_minute }
+import ./crowd { Crowd }
+import ./faults
+import ./plan { Group, Plan }
+import ./schedule { Obstacle, Schedule, Slot }
+
+// A rehearsal that's under way. A copy of it can go on with different times from here on.
+type Trial { closed: Size?, releases: List<Minute?>, crowd: Crowd }
+
+fn Trial.new(plan: Plan, closed: Size?) -> Trial {
+  Trial { closed, releases: List.filled(plan.groups.size, none), crowd: Crowd.new(plan, closed) }
+}
+
+// No choice of time helps a group that has no open route. It's left for the review to report, so
+// that it doesn't keep itself and the other groups from being placed.
+fn Trial.set_release(edit self, group: Size, minute: Minute) {
+  if @crowd.parties[group].route is not none { @releases[group] = minute }
+}
+
+// Stops just before this minute, so anything that happens in it or later can still be changed.
+fn Trial.run_until(edit self, plan: Plan, minute: Minute) {
+  while @crowd.tick + 1 < tick_of(minute) { @crowd.step(plan, @releases) }
+}
+
+// Runs to the end, or until a fault shows.
+fn Trial.first_fault(take self, plan: Plan) -> faults.Fault? {
+  loop {
+    is_over = @crowd.is_over(@releases)
+    if is_over or @crowd.tick % ticks_per_minute == 0 {
+      if faults.faults_of(plan, @releases, @crowd).first() is some(fault) { return fault }
+    }
+
+    if is_over { return none }
+    @crowd.step(plan, @releases)
+  }
+}
+
+// The trials mustn't have reached the time that the group gathers.
+fn first_safe_slot(plan: Plan, take trials: List<Trial>, at: Size) -> Slot {
+  group = plan.groups[at]
+  var first_obstacle: Obstacle? = none
+  for minute in group.earliest..=group.latest {
+    slot = schedule.slot_at(plan, group, minute)
+    if slot is :unplaced(_) { continue }
+    for edit trial in trials {
+      trial.set_release(at, minute)
+      trial.run_until(plan, minute)
+    }
+
+    obstacle = obstacle_in(plan, trials, minute) else return slot
+    if first_obstacle is none { first_obstacle = obstacle }
+  }
+
+  :unplaced(if first_obstacle is some(first) { :no_safe_time(first) } else { :window_in_prayer })
+}
+
+fn obstacle_in(plan: Plan, trials: [Trial], minute: Minute) -> Obstacle? {
+  for trial in trials {
+    if trial.first_fault(plan) is some(fault) {
+      return Obstacle { minute, closed: trial.closed, fault }
+    }
+  }
+
+  none
+}
+
+fn place_in_order(plan: Plan, closures: [Size], order: [Size]) -> Schedule {
+  var trials: List<Trial> = [Trial.new(plan, none)]
+  for exit in closures { trials.push(Trial.new(plan, exit)) }
+
+  var slots = List<Slot>.filled(plan.groups.size, :unplaced(:no_time_given))
+  for turn, at in order {
+    // Nothing that's still to be decided can change what happens before this.
+    next_gathering = order[turn..].map(later => plan.groups[later].gathers).min()
+      else panic("this group is still to be placed")
+    for edit trial in trials { trial.run_until(plan, next_gathering) }
+
+    slots[at] = first_safe_slot(plan, trials, at)
+    if slots[at] is :released(minute) {
+      for edit trial in trials { trial.set_release(at, minute) }
+    }
+  }
+
+  Schedule { slots }
+}
+
+// Groups with the same key stay in the plan's order.
+fn order_by(plan: Plan, key: fn(Group) -> (Int, Int)) -> List<Size> {
+  List<Size>.filled_by(plan.groups.size, at => at).sorted_by(at => key(plan.groups[at]))
+}
+
+fn people_placed(plan: Plan, schedule: Schedule) -> Int {
+  var total = 0
+  for at, slot in schedule.slots {
+    if slot is :released(_) { total += plan.groups[at].size }
+  }
+
+  total
+}
+
+// Takes the groups as their windows open. If that leaves any out, it tries again with the windows
+// that close soonest going first, and keeps whichever places more people.
+pub fn find_schedule(plan: Plan, closures: [Size]) -> Schedule {
+  by_opening = order_by(plan, group => (group.earliest, group.latest))
+  by_closing = order_by(plan, group => (group.latest, group.earliest))
+  first = place_in_order(plan, closures, by_opening)
+  if first.unplaced_count() == 0 or by_closing == by_opening { return first }
+
+  second = place_in_order(plan, closures, by_closing)
+  if people_placed(plan, second) > people_placed(plan, first) { second } else { first }
+}

@@ -1,0 +1,62 @@
+import ./review
+import ./samples { merge, plan_of, prayer, two_gates }
+
+const eight = 8 * 60
+const badr_window = `"earliest": "8:00", "latest": "8:30"`
+
+fn planned(plan: Plan) -> Schedule { find_schedule(plan, plan.usual_closures()) }
+
+test "a group is delayed just long enough to miss the other at the merge" {
+  plan = plan_of(merge)
+  expect planned(plan).releases() == [eight, eight + 3]
+  expect review.review(plan, planned(plan), []).is_acceptable
+  expect not review.review(
+    plan,
+    Schedule { slots: [:released(eight), :released(eight + 2)] },
+    [],
+  ).is_acceptable
+}
+
+test "a group is delayed for a closed exit too" {
+  plan = plan_of(two_gates)
+  expect find_schedule(plan, []).releases() == [eight, eight]
+  expect planned(plan).releases() == [eight, eight + 4]
+
+  // Amal's detour brings it to the merge later than in the plan with one gate.
+  sooner = Schedule { slots: [:released(eight), :released(eight + 3)] }
+  expect review.review(plan, sooner, [0, 1]).runs.map(run => run.faults.is_empty())
+    == [true, false, true]
+}
+
+test "a group with no safe time is unplaced, with what stopped it first" {
+  plan = plan_of(merge, [(`"08:30"`, `"08:00"`), (`"8:30"`, `"8:01"`)])
+  expect planned(plan).slots is [
+    :released(480),
+    :unplaced(:no_safe_time(Obstacle { minute: 480, closed: none, fault: :crowded(2, _) })),
+  ]
+}
+
+test "a group isn't placed if it would overfill the waiting area where it gathers" {
+  plan = plan_of(merge, [("600", "1100"), (`["West"]`, `["East"]`)])
+  expect planned(plan).slots
+    is [:released(480), :unplaced(:no_safe_time(Obstacle { fault: :crowded(0, _), .. }))]
+}
+
+test "a tight window goes first when that's the only way to place everyone" {
+  plan = plan_of(merge, [(badr_window, `"earliest": "8:01", "latest": "8:01"`)])
+  expect planned(plan).releases() == [eight + 4, eight + 1]
+}
+
+test "a group waits for a prayer to end, if its window lasts that long" {
+  expect planned(plan_of(merge, [(`"groups"`, prayer("07:50", "08:10"))])).releases()
+    == [eight + 10, eight + 13]
+  expect planned(plan_of(merge, [(`"groups"`, prayer("07:50", "08:31"))])).slots
+    == [:unplaced(:window_in_prayer), :unplaced(:window_in_prayer)]
+}
+
+test "a group with no fallback route is placed, and the retest then fails" {
+  plan = plan_of(two_gates, [(`["East", "Cross west"]`, `["East"]`)])
+  expect planned(plan).unplaced_count() == 0
+  expect review.review(plan, planned(plan), [0, 1]).runs.map(run => run.faults)
+    == [[], [:stranded(0)], []]
+}
