@@ -5,6 +5,7 @@ import io
 import system
 import ./plan { Plan }
 import ./plan_file
+import ./planner
 import ./report
 import ./review
 import ./schedule { Schedule }
@@ -12,13 +13,19 @@ import ./schedule { Schedule }
 // Rehearses pilgrim groups along a plan of walkways, ramps and waiting areas.
 // Exits with 0 for an acceptable schedule, 1 for one that isn't, and 2 for an error.
 data Options {
-  close: List<Text>,  // retest with this exit closed (repeatable; the default is each exit in turn)
+  close: List<Text>,  // retest with this exit closed in place of each in turn
   command: Command,
 }
 
 type Command =
+  | plan(plan: cli.File, Planning)             // find release times
   | check(plan: cli.File, schedule: cli.File)  // rehearse your own release times
 
+data Planning {
+  save: cli.File?,  // also write the times to this CSV file
+}
+
+Planning is cli.Cli { save as "--save FILE" }
 Options is cli.Cli { close as "--close EXIT", command as "COMMAND" }
 
 data Stopped { message: LogLine }
@@ -51,6 +58,30 @@ fn chosen_closures(plan: Plan, names: [Text]) -> List<Size> {
   closures
 }
 
+fn find_schedule(plan_path: cli.File, save: cli.File?, close: [Text]) -> Answer {
+  loaded = load_plan(plan_path)
+  closures = chosen_closures(loaded, close)
+  found = planner.find_schedule(loaded, closures)
+  if save is some(file) {
+    save_schedule(schedule.write(loaded, found), file, plan_path)
+  }
+
+  reviewed = review.review(loaded, found, closures)
+  Answer { text: report.full(loaded, reviewed), is_acceptable: reviewed.is_acceptable }
+}
+
+fn save_schedule(text: Str, file: cli.File, plan_path: cli.File) {
+  {
+    if io.is_same_file(file.path(), plan_path.path()) {
+      fail Stopped { message: "--save would overwrite the plan" }
+    }
+
+    io.save(file.path(), text)
+  } catch io.Error(e) {
+    fail Stopped { message: "{file}: {e.reason}" }
+  }
+}
+
 fn check_schedule(plan_path: cli.File, schedule_path: cli.File, close: [Text]) -> Answer {
   loaded = load_plan(plan_path)
   closures = chosen_closures(loaded, close)
@@ -60,6 +91,7 @@ fn check_schedule(plan_path: cli.File, schedule_path: cli.File, close: [Text]) -
 
 fn run(options: Options) -> Answer {
   match options.command {
+    :plan(plan_path, planning) => find_schedule(plan_path, planning.save, options.close)
     :check(plan_path, schedule_path) => check_schedule(plan_path, schedule_path, options.close)
   }
 }

@@ -1,5 +1,5 @@
 // These tests run the real main on a simulated machine.
-import server/scenarios { CommandResult, run_command, write_file }
+import server/scenarios { CommandResult, check_all_or_nothing, read_file, run_command, write_file }
 import ./samples
 
 const together_report: Str = embed "../test/reports/together.txt"
@@ -55,6 +55,37 @@ test "each exit is closed in turn, or just those that --close names" with scenar
     expect one.stdout.contains("West-gate closed") and not one.stdout.contains("East-gate closed")
     expect run_command("check gates.json together.csv --close Door")
       == CommandResult { exit_code: 2, stderr: "pilgrim: --close: Door isn't an exit\n" }
+  })
+}
+
+test "plan saves times that check then reports in the same words" with scenarios {
+  with_tool(() => {
+    planned = run_command("plan gates.json --save found.csv")
+    expect planned.exit_code == 0
+    expect read_file("found.csv") == "group,release\nAmal,08:00\nBadr,08:04\n"
+    expect run_command("check gates.json found.csv") == planned
+  })
+}
+
+test "plan lists a group that it can't place, and says why" with scenarios {
+  with_tool(() => {
+    write_file("tight.json", samples.edited(samples.two_gates, [
+      (`"08:30"`, `"08:00"`),
+      (`"8:30"`, `"8:00"`),
+    ]))
+    result = run_command("plan tight.json")
+    expect result.exit_code == 1 and result.stdout.ends_with("\nNOT ACCEPTABLE\n")
+    expect result.stdout.contains(
+      "\nBadr: no time in its window works. With a release at 08:00 and East gate closed, West road"
+    )
+  })
+}
+
+test "--save never replaces the plan, or leaves half a file" with scenarios {
+  with_tool(() => {
+    expect run_command("plan merge.json --save ./merge.json")
+      == CommandResult { exit_code: 2, stderr: "pilgrim: --save would overwrite the plan\n" }
+    check_all_or_nothing("plan merge.json --save together.csv")
   })
 }
 

@@ -59,7 +59,7 @@ fn first_safe_slot(plan: Plan, take trials: List<Trial>, at: Size) -> Slot {
 
 fn obstacle_in(plan: Plan, trials: [Trial], minute: Minute) -> Obstacle? {
   for trial in trials {
-    if trial.first_fault(plan) is some(fault) {
+    if (copy trial).first_fault(plan) is some(fault) {
       return Obstacle { minute, closed: trial.closed, fault }
     }
   }
@@ -78,7 +78,7 @@ fn place_in_order(plan: Plan, closures: [Size], order: [Size]) -> Schedule {
       else panic("this group is still to be placed")
     for edit trial in trials { trial.run_until(plan, next_gathering) }
 
-    slots[at] = first_safe_slot(plan, trials, at)
+    slots[at] = first_safe_slot(plan, copy trials, at)
     if slots[at] is :released(minute) {
       for edit trial in trials { trial.set_release(at, minute) }
     }

@@ -68,6 +68,17 @@ pub fn read(plan: Plan, source: Str) -> Schedule {
   Schedule { slots }
 }
 
+// Writes what `read` reads. An unplaced group's time is left empty.
+pub fn write(plan: Plan, schedule: Schedule) -> Text {
+  var out = csv.Writer.for_programs(',', line_ending: :lf)
+  out.write_row(["group", "release"])
+  for at, release in schedule.releases() {
+    out.write_row([plan.groups[at].name, release.map(minute => clock.format(minute)) else ""])
+  }
+
+  out.take_text()
+}
+
 fn bad_row(row: Row, problem: Str) -> BadSchedule {
   BadSchedule { message: "group {json.quote(row.group)}: {problem}" }
 }

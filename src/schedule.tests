@@ -31,3 +31,9 @@ test "a group isn't released while its own waiting area is at prayer" {
   expect slot_at(plan, plan.groups[0], each(489, 500)) is :released(_)
   expect slot_at(plan, plan.groups[1], 495) == :released(495)
 }
+
+test "a schedule reads back as it was written" {
+  plan = plan_of(merge, [(`"Amal"`, `"أمل, \"the first\""`)])
+  written = Schedule { slots: [:released(485), :unplaced(:no_time_given)] }
+  expect read(plan, write(plan, written)) == written
+}
