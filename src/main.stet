@@ -20,6 +20,9 @@ data Options {
 type Command =
   | plan(plan: cli.File, Planning)             // find release times
   | check(plan: cli.File, schedule: cli.File)  // rehearse your own release times
+  | compare(plan: cli.File, schedules: Files)  // set several schedules side by side
+
+type Files = List<cli.File> where it.size > 0
 
 data Planning {
   save: cli.File?,  // also write the times to this CSV file
@@ -89,10 +92,25 @@ fn check_schedule(plan_path: cli.File, schedule_path: cli.File, close: [Text]) -
   Answer { text: report.full(loaded, reviewed), is_acceptable: reviewed.is_acceptable }
 }
 
+fn compare_schedules(plan_path: cli.File, files: [cli.File], close: [Text]) -> Answer {
+  loaded = load_plan(plan_path)
+  closures = chosen_closures(loaded, close)
+  var reviews = List<(Text, review.Review)>()
+  for file in files {
+    reviews.push((file.text(), review.review(loaded, load_schedule(loaded, file), closures)))
+  }
+
+  Answer {
+    text: report.comparison(loaded, reviews),
+    is_acceptable: reviews.any(((_, reviewed)) => reviewed.is_acceptable),
+  }
+}
+
 fn run(options: Options) -> Answer {
   match options.command {
     :plan(plan_path, planning) => find_schedule(plan_path, planning.save, options.close)
     :check(plan_path, schedule_path) => check_schedule(plan_path, schedule_path, options.close)
+    :compare(plan_path, files) => compare_schedules(plan_path, files, options.close)
   }
 }
 

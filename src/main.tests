@@ -3,6 +3,7 @@ import server/scenarios { CommandResult, check_all_or_nothing, read_file, run_co
 import ./samples
 
 const together_report: Str = embed "../test/reports/together.txt"
+const comparison: Str = embed "../test/reports/comparison.txt"
 
 fn with_tool(scene: fn()) {
   files: [(Str, [u8])] = [
@@ -86,6 +87,16 @@ test "--save never replaces the plan, or leaves half a file" with scenarios {
     expect run_command("plan merge.json --save ./merge.json")
       == CommandResult { exit_code: 2, stderr: "pilgrim: --save would overwrite the plan\n" }
     check_all_or_nothing("plan merge.json --save together.csv")
+  })
+}
+
+test "compare gives each schedule a row, and succeeds if any is acceptable" with scenarios {
+  with_tool(() => {
+    write_file("half.csv", "group,release\nAmal,08:00\n")
+    expect run_command("compare gates.json together.csv in-turn.csv half.csv")
+      == CommandResult { stdout: comparison }
+    expect run_command("compare gates.json together.csv half.csv").exit_code == 1
+    expect run_command("compare gates.json").exit_code == 2
   })
 }
 

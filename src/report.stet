@@ -21,6 +21,48 @@ pub fn full(plan: Plan, review: Review) -> Text {
   sections.filter(section => not section.is_empty()).join("\n")
 }
 
+// One row for each named schedule. Each figure is the worst of its runs.
+pub fn comparison(plan: Plan, reviews: [(Text, Review)]) -> Text {
+  var rows: List<List<Text>> = [
+    ["Schedule", "Unplaced", "Peak density", "Spread", "Unshaded wait", "All out", "Verdict"],
+  ]
+
+  for (name, review) in reviews { rows.push(comparison_row(plan, name, review)) }
+  runs = reviews[0].1.runs.map(run => run_title(plan, run.closed)).join(", ")
+  "Each figure is the worst of: {runs}. The density limit is {density(plan.density_limit)} per m².\n"
+    + unicode.format_table(rows, [:left, :right, :left, :right, :right])
+}
+
+fn comparison_row(plan: Plan, name: Str, review: Review) -> List<Text> {
+  var peak = 0, densest = "", spread = 0, wait = 0, end = 0, is_everyone_out = true
+  for run in review.runs {
+    for place in plan.places {
+      here = faults.peak_of(plan, run.crowd, place).density
+      if here > peak {
+        peak = here
+        densest = " ({place.name})"
+      }
+    }
+
+    for party in run.crowd.parties {
+      spread = max(spread, party.spread(run.crowd.tick))
+      if party.last_out is some(tick) { end = max(end, tick) } else { is_everyone_out = false }
+    }
+
+    wait = max(wait, run.crowd.unshaded_wait())
+  }
+
+  [
+    name,
+    "{review.schedule.unplaced_count()}",
+    density(peak) + densest,
+    minutes(spread),
+    person_minutes(wait),
+    time_or_never(if is_everyone_out { end } else { none }),
+    verdict(review),
+  ]
+}
+
 fn verdict(review: Review) -> Str {
   if review.is_acceptable { "ACCEPTABLE" } else { "NOT ACCEPTABLE" }
 }
