@@ -111,6 +111,8 @@ fn Crowd.wait_for_release(edit self, plan: Plan) {
 
 fn Crowd.walk(edit self, plan: Plan) {
   var staying = List<Parcel>(), moving = List<Parcel>()
+  staying.reserve(2 * @parcels.size)
+  moving.reserve(@parcels.size)
   for parcel in @parcels {
     edit party = @parties[parcel.party]
     route = party.route else panic("only a group with a route is released")
@@ -149,6 +151,7 @@ fn Party.leave(edit self, people: Size, tick: Tick) {
 // long wait, and so shut the other walkways out of a merge.
 fn joined(parcels: [Parcel], ground: [Cell]) -> List<Parcel> {
   var fewer = List<Parcel>(), rearmost = List<Size?>.filled(ground.size, none)
+  fewer.reserve(parcels.size)
   for parcel in parcels {
     if rearmost[parcel.cell] is some(ahead)
         and fewer[ahead].party == parcel.party

@@ -1,6 +1,7 @@
 // Finds release times. It takes the groups one at a time, and gives each the first minute at which
 // a trial with the groups placed so far shows no fault, with all exits open or with any one closed.
 
+import parallel
 import ./clock { Minute, tick_of, ticks_per_minute }
 import ./crowd { Crowd }
 import ./faults
@@ -38,29 +39,40 @@ fn Trial.first_fault(take self, plan: Plan) -> faults.Fault? {
   }
 }
 
+// How many release times are tried at once, each on its own core. It doesn't affect the result.
+const batch_size = 4
+
 // The trials mustn't have reached the time that the group gathers.
 fn first_safe_slot(plan: Plan, take trials: List<Trial>, at: Size) -> Slot {
   group = plan.groups[at]
-  var first_obstacle: Obstacle? = none
+  var permitted = List<Minute>()
   for minute in group.earliest..=group.latest {
-    slot = schedule.slot_at(plan, group, minute)
-    if slot is :unplaced(_) { continue }
-    for edit trial in trials {
-      trial.set_release(at, minute)
-      trial.run_until(plan, minute)
-    }
+    if schedule.slot_at(plan, group, minute) is :released(_) { permitted.push(minute) }
+  }
 
-    obstacle = obstacle_in(plan, trials, minute) else return slot
-    if first_obstacle is none { first_obstacle = obstacle }
+  var first_obstacle: Obstacle? = none
+  for minutes in permitted.chunks(batch_size) {
+    trials.parallel_each((_, edit trial) => {
+      trial.set_release(at, minutes[0])
+      trial.run_until(plan, minutes[0])
+    })
+
+    obstacles = parallel.map(minutes, minute => obstacle_to(plan, trials, at, minute))
+    for tried, found in obstacles {
+      obstacle = found else return schedule.slot_at(plan, group, minutes[tried])
+      if first_obstacle is none { first_obstacle = obstacle }
+    }
   }
 
   :unplaced(if first_obstacle is some(first) { :no_safe_time(first) } else { :window_in_prayer })
 }
 
-fn obstacle_in(plan: Plan, trials: [Trial], minute: Minute) -> Obstacle? {
-  for trial in trials {
-    if (copy trial).first_fault(plan) is some(fault) {
-      return Obstacle { minute, closed: trial.closed, fault }
+fn obstacle_to(plan: Plan, trials: [Trial], group: Size, minute: Minute) -> Obstacle? {
+  for paused in trials {
+    var trial = copy paused
+    trial.set_release(group, minute)
+    if trial.first_fault(plan) is some(fault) {
+      return Obstacle { minute, closed: paused.closed, fault }
     }
   }
 
