@@ -45,6 +45,14 @@ pub type Crowd {
   flow: Flow,
   last_movement: Tick,
 }
+  // Nobody is lost or counted twice, and a group is released whole or not at all.
+  claim every at, party in @parties {
+    on_the_way(@parcels, at) + party.out == if party.stage is :released { party.size } else { 0 }
+  }
+
+spec fn on_the_way(parcels: [Parcel], party: Int) -> Int {
+  parcels.sum(parcel => if parcel.party == party { parcel.people } else { 0 })
+}
 
 // When nobody anywhere has moved for this long, the crowd is gridlocked.
 const gridlock_ticks = 10 * ticks_per_minute
@@ -113,7 +121,15 @@ fn Crowd.walk(edit self, plan: Plan) {
   var staying = List<Parcel>(), moving = List<Parcel>()
   staying.reserve(2 * @parcels.size)
   moving.reserve(@parcels.size)
-  for parcel in @parcels {
+  for done, parcel in @parcels {
+    invariant @parties.size == (old @parties).size
+    invariant every at, party in @parties {
+      party.size == (old @parties)[at].size
+        and party.stage == (old @parties)[at].stage
+        and on_the_way(staying, at) + on_the_way(moving, at) + party.out
+          == on_the_way(@parcels[..done], at) + (old @parties)[at].out
+    }
+
     edit party = @parties[parcel.party]
     route = party.route else panic("only a group with a route is released")
     next = plan.routes[route].cells.get(parcel.position + 1)
@@ -150,9 +166,15 @@ fn Party.leave(edit self, people: Size, tick: Tick) {
 // the list short. That isn't done at a walkway's end, where newcomers would gain the front parcel's
 // long wait, and so shut the other walkways out of a merge.
 fn joined(parcels: [Parcel], ground: [Cell]) -> List<Parcel> {
+  claim every party: Int { on_the_way(result, party) == on_the_way(parcels, party) }
+
   var fewer = List<Parcel>(), rearmost = List<Size?>.filled(ground.size, none)
   fewer.reserve(parcels.size)
-  for parcel in parcels {
+  for done, parcel in parcels {
+    invariant every party: Int {
+      on_the_way(fewer, party) == on_the_way(parcels[..done], party)
+    }
+
     if rearmost[parcel.cell] is some(ahead)
         and fewer[ahead].party == parcel.party
         and fewer[ahead].position == parcel.position {
