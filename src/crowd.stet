@@ -45,10 +45,32 @@ pub type Crowd {
   flow: Flow,
   last_movement: Tick,
 }
+  claim @loads.size == @peaks.size
+
   // Nobody is lost or counted twice, and a group is released whole or not at all.
   claim every at, party in @parties {
     on_the_way(@parcels, at) + party.out == if party.stage is :released { party.size } else { 0 }
   }
+
+// Everyone who is in this cell, whether they've been released or not.
+pub spec fn Crowd.people_in(self, cell: Int) -> Int {
+  @parcels.sum(parcel => if parcel.cell == cell { parcel.people } else { 0 })
+    + @parties.sum(party => if party.stage is :gathered and party.start_cell == cell {
+      party.size
+    } else {
+      0
+    })
+}
+
+// The parties are the plan's groups, and none of them is bound for the closed exit.
+pub spec fn Crowd.follows(self, plan: Plan, closed: Size?) -> Bool {
+  @parties.size == plan.groups.size and every at, party in @parties {
+    party.size == plan.groups[at].size
+      and if party.route is some(route) {
+        route < plan.routes.size and closed != plan.routes[route].exit
+      }
+  }
+}
 
 spec fn on_the_way(parcels: [Parcel], party: Int) -> Int {
   parcels.sum(parcel => if parcel.party == party { parcel.people } else { 0 })
@@ -59,6 +81,8 @@ const gridlock_ticks = 10 * ticks_per_minute
 
 // Starts with empty ground, just before the first group gathers.
 pub fn Crowd.new(plan: Plan, closed: Size? = none) -> Crowd {
+  claim result.follows(plan, closed)
+
   start = plan.groups.map(group => group.gathers).min() else panic("a plan has groups")
   Crowd {
     tick: tick_of(start) - 1,
@@ -75,6 +99,17 @@ pub fn Crowd.new(plan: Plan, closed: Size? = none) -> Crowd {
 
 // Moves on by one tick. A group with no release time stays away altogether.
 pub fn Crowd.step(edit self, plan: Plan, releases: [Minute?]) {
+  // A cell's peak covers everyone who's in it now, and everyone who was at any earlier tick.
+  claim @peaks.size == (old @peaks).size
+  claim every cell, peak in @peaks {
+    peak.people >= @people_in(cell) and peak.people >= (old @peaks)[cell].people
+  }
+
+  claim @parties.size == (old @parties).size
+  claim every at, party in @parties {
+    party.size == (old @parties)[at].size and party.route == (old @parties)[at].route
+  }
+
   @flow.start_tick(plan.cells, @loads)
   @pause_for_prayers(plan)
   @wait_for_release(plan)
@@ -94,6 +129,8 @@ pub fn Crowd.is_over(self, releases: [Minute?]) -> Bool {
 pub fn Crowd.unshaded_wait(self) -> Int { @parties.sum(party => party.unshaded_wait) }
 
 pub fn rehearse(plan: Plan, releases: [Minute?], closed: Size? = none) -> Crowd {
+  claim result.follows(plan, closed) and result.is_over(releases)
+
   var crowd = Crowd.new(plan, closed)
   while not crowd.is_over(releases) { crowd.step(plan, releases) }
   crowd
@@ -207,6 +244,11 @@ fn Crowd.admit(edit self, plan: Plan, releases: [Minute?]) {
 
 // Counts each cell afresh, and notes any new peak.
 fn Crowd.count(edit self) {
+  claim @peaks.size == (old @peaks).size
+  claim every cell, peak in @peaks {
+    @loads[cell] == @people_in(cell) and peak.people >= max(@loads[cell], (old @peaks)[cell].people)
+  }
+
   @loads = List.filled(@loads.size, 0)
   for parcel in @parcels { @loads[parcel.cell] += parcel.people }
   for party in @parties {
@@ -214,6 +256,11 @@ fn Crowd.count(edit self) {
   }
 
   for cell, people in @loads {
+    invariant @peaks.size == (old @peaks).size
+    invariant every at, peak in @peaks {
+      peak.people >= (old @peaks)[at].people and if at < cell { peak.people >= @loads[at] }
+    }
+
     if people > @peaks[cell].people { @peaks[cell] = Peak { people, tick: @tick } }
   }
 }

@@ -2,7 +2,7 @@
 
 import ./clock { Minute, Tick, tick_of, ticks_per_minute }
 import ./crowd { Crowd }
-import ./plan { Place, Plan }
+import ./plan { Plan }
 import ./cells { Density }
 
 // The densest that any cell of a place has been.
@@ -15,30 +15,61 @@ pub type Fault =
   | stranded(group: Size)  // Each of its routes ends at the closed exit.
   | gridlocked(group: Size, people: Int)
 
-pub fn peak_of(plan: Plan, crowd: Crowd, place: Place) -> PlacePeak {
-  var worst = PlacePeak { density: 0, tick: 0 }
-  for cell in place.first_cell..place.end_cell {
-    peak = PlacePeak {
-      density: plan.cells[cell].density(crowd.peaks[cell].people),
-      tick: crowd.peaks[cell].tick,
+// Returns a peak for each of the plan's places.
+pub fn place_peaks(plan: Plan, crowd: Crowd) -> List<PlacePeak> {
+  claim if result.all(peak => peak.density <= plan.density_limit) { kept_to_limit(plan, crowd) }
+
+  var peaks = List.filled(plan.places.size, PlacePeak { density: 0, tick: 0 })
+  for at, cell in plan.cells {
+    invariant at <= plan.place_of.size and at <= crowd.peaks.size
+    invariant every done in 0..at {
+      plan.place_of[done] < peaks.size
+        and crowd.peaks[done].people * 1_000_000
+          <= peaks[plan.place_of[done]].density * plan.cells[done].area_cm2
     }
 
-    if (-peak.density, peak.tick) < (-worst.density, worst.tick) { worst = peak }
+    peak = PlacePeak { density: cell.density(crowd.peaks[at].people), tick: crowd.peaks[at].tick }
+    edit worst = peaks[plan.place_of[at]]
+    if peak.density > worst.density or (peak.density == worst.density and peak.tick < worst.tick) {
+      worst = peak
+    }
   }
 
-  worst
+  peaks
+}
+
+// No cell has ever held more than the limit allows. The limit is in hundredths of a person for each
+// 10,000 cm².
+pub spec fn kept_to_limit(plan: Plan, crowd: Crowd) -> Bool {
+  plan.cells.size <= crowd.peaks.size and every at, cell in plan.cells {
+    crowd.peaks[at].people * 100 * 10_000 <= plan.density_limit * cell.area_cm2
+  }
 }
 
 // Lists what has gone wrong so far. A fault stays once it has appeared, so a trial can stop at one.
 pub fn faults_of(plan: Plan, releases: [Minute?], crowd: Crowd) -> List<Fault> {
+  claim crowd.parties.size <= releases.size
+  claim if result.is_empty() { kept_to_limit(plan, crowd) }
+  claim if result.is_empty() and crowd.is_over(releases) {
+    every group, party in crowd.parties {
+      if releases[group] is not none { party.out == party.size }
+    }
+  }
+
   var faults = List<Fault>()
-  for at, place in plan.places {
-    peak = peak_of(plan, crowd, place)
+  peaks = place_peaks(plan, crowd)
+  for at, peak in peaks {
+    invariant if faults.is_empty() {
+      every done in 0..at { peaks[done].density <= plan.density_limit }
+    }
+
     if peak.density > plan.density_limit { faults.push(:crowded(at, peak)) }
   }
 
   is_over = crowd.is_over(releases)
   for group, party in crowd.parties {
+    invariant if faults.is_empty() { kept_to_limit(plan, crowd) }
+
     release = releases[group] else continue
     if party.route is none {
       faults.push(:stranded(group))

@@ -8,6 +8,7 @@ pub data Plan {
   max_spread_minutes: Int?,  // How long after a group's first person its last may get out.
   places: List<Place>,
   cells: List<Cell>,
+  place_of: List<Size>,  // For each cell, the place that it belongs to.
   exits: List<Text>,
   routes: List<Route>,
   groups: List<Group>,
@@ -37,10 +38,9 @@ pub data Prayer { name: Text, start: Minute, end: Minute, places: List<Size> }
 
 // Finds a prayer that keeps people in this cell during this minute.
 pub fn Plan.prayer_at(self, cell: Size, minute: Minute) -> Size? {
-  @prayers.find_where(prayer => {
-    prayer.start <= minute < prayer.end
-      and prayer.places.any(at => @places[at].first_cell <= cell < @places[at].end_cell)
-  })
+  @prayers.find_where(
+    prayer => prayer.start <= minute < prayer.end and prayer.places.has(@place_of[cell])
+  )
 }
 
 // The first of the group's routes that doesn't end at the closed exit.

@@ -84,6 +84,7 @@ pub fn read(source: [u8]) -> Plan {
       max_spread_minutes: file.max_spread_minutes,
       places: [],
       cells: [],
+      place_of: [],
       exits: [],
       routes: [],
       groups: [],
@@ -114,6 +115,7 @@ fn Draft.define(edit self, name: Str, take feature: Feature) {
 fn Draft.add_place(edit self, name: Str, ground: [cells.Cell], is_shaded: Bool) {
   first_cell = @plan.cells.size
   for cell in ground { @plan.cells.push(cells.Cell { ..cell, is_shaded }) }
+  @plan.place_of.grow_to(@plan.cells.size, @plan.places.size)
   @plan.places.push(Place { name, first_cell, end_cell: @plan.cells.size })
 }
 

@@ -36,11 +36,10 @@ pub fn comparison(plan: Plan, reviews: [(Text, Review)]) -> Text {
 fn comparison_row(plan: Plan, name: Str, review: Review) -> List<Text> {
   var peak = 0, densest = "", spread = 0, wait = 0, end = 0, is_everyone_out = true
   for run in review.runs {
-    for place in plan.places {
-      here = faults.peak_of(plan, run.crowd, place).density
-      if here > peak {
-        peak = here
-        densest = " ({place.name})"
+    for place, here in faults.place_peaks(plan, run.crowd) {
+      if here.density > peak {
+        peak = here.density
+        densest = " ({plan.places[place].name})"
       }
     }
 
@@ -134,12 +133,10 @@ fn why_unplaced(plan: Plan, group: Group, reason: Unplaced) -> Text {
 
 fn peak_densities(plan: Plan, review: Review) -> Text {
   var rows: List<List<Text>> = [header(plan, review, "Place")]
-  for place in plan.places {
+  columns = review.runs.map(run => faults.place_peaks(plan, run.crowd))
+  for at, place in plan.places {
     var row: List<Text> = [place.name]
-    for run in review.runs {
-      row.push(peak_cell(plan, faults.peak_of(plan, run.crowd, place)))
-    }
-
+    for peaks in columns { row.push(peak_cell(plan, peaks[at])) }
     rows.push(row)
   }
 
