@@ -44,6 +44,10 @@ const batch_size = 4
 
 // The trials mustn't have reached the time that the group gathers.
 fn first_safe_slot(plan: Plan, take trials: List<Trial>, at: Size) -> Slot {
+  claim if result is :released(minute) {
+    plan.groups[at].earliest <= minute <= plan.groups[at].latest
+  }
+
   group = plan.groups[at]
   var permitted = List<Minute>()
   for minute in group.earliest..=group.latest {
@@ -80,6 +84,8 @@ fn obstacle_to(plan: Plan, trials: [Trial], group: Size, minute: Minute) -> Obst
 }
 
 fn place_in_order(plan: Plan, closures: [Size], order: [Size]) -> Schedule {
+  claim schedule.keeps_windows(plan, result.slots)
+
   var trials: List<Trial> = [Trial.new(plan, none)]
   for exit in closures { trials.push(Trial.new(plan, exit)) }
 
@@ -116,6 +122,8 @@ fn people_placed(plan: Plan, schedule: Schedule) -> Int {
 // Takes the groups as their windows open. If that leaves any out, it tries again with the windows
 // that close soonest going first, and keeps whichever places more people.
 pub fn find_schedule(plan: Plan, closures: [Size]) -> Schedule {
+  claim schedule.keeps_windows(plan, result.slots)
+
   by_opening = order_by(plan, group => (group.earliest, group.latest))
   by_closing = order_by(plan, group => (group.latest, group.earliest))
   first = place_in_order(plan, closures, by_opening)

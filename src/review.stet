@@ -4,7 +4,7 @@ import ./clock { Minute }
 import ./crowd { Crowd }
 import ./faults { Fault }
 import ./plan { Plan }
-import ./schedule { Schedule }
+import ./schedule { Schedule, keeps_windows }
 
 // One rehearsal, run to its end.
 pub data Run { closed: Size?, crowd: Crowd, faults: List<Fault> }
@@ -32,6 +32,8 @@ fn run(plan: Plan, releases: [Minute?], closed: Size?) -> Run {
 }
 
 pub fn review(plan: Plan, take schedule: Schedule, closures: [Size]) -> Review {
+  proved require keeps_windows(plan, schedule.slots)
+  claim keeps_windows(plan, result.schedule.slots)
   claim result.runs.size == closures.size + 1 and result.runs[0].closed is none
   claim every at, exit in closures { result.runs[at + 1].closed == exit }
   claim every each_run in result.runs { each_run.crowd.follows(plan, each_run.closed) }

@@ -21,6 +21,13 @@ pub type Slot = released(Minute) | unplaced(Unplaced)
 // There's a slot for each group, in the plan's order.
 pub data Schedule { slots: List<Slot> }
 
+// Every group is either released inside its window, or unplaced.
+pub spec fn keeps_windows(plan: Plan, slots: [Slot]) -> Bool {
+  slots.size == plan.groups.size and every at, slot in slots {
+    if slot is :released(minute) { plan.groups[at].earliest <= minute <= plan.groups[at].latest }
+  }
+}
+
 pub fn Schedule.releases(self) -> List<Minute?> {
   @slots.map(slot => if slot is :released(minute) { minute } else { none })
 }
@@ -29,6 +36,8 @@ pub fn Schedule.unplaced_count(self) -> Int { @slots.count(slot => slot is :unpl
 
 // Releases the group at this minute, if that's permitted.
 pub fn slot_at(plan: Plan, group: Group, minute: Minute) -> Slot {
+  claim if result is :released(at) { at == minute and group.earliest <= at <= group.latest }
+
   if not group.earliest <= minute <= group.latest { return :unplaced(:outside_window(minute)) }
   if plan.prayer_at(group.start_cell, minute) is some(prayer) {
     return :unplaced(:during_prayer(minute, prayer))
@@ -44,6 +53,8 @@ Row is csv.Csv
 
 // Reads a steward's own times, from CSV with the columns `group` and `release`.
 pub fn read(plan: Plan, source: Str) -> Schedule {
+  claim if succeeds { keeps_windows(plan, result.slots) }
+
   rows = csv.decode<Row>(source, ',', csv.RecordOptions { trim_cells: true }) catch e {
     fail BadSchedule { message: "{e}" }
   }
