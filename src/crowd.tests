@@ -1,4 +1,6 @@
-import ./samples { merge, plan_of, prayer }
+import ./review
+import ./schedule
+import ./samples { Sketch, merge, plan_of, prayer }
 
 const eight = 8 * 60
 
@@ -118,4 +120,35 @@ test "queueing and praying in the sun are waiting" {
 
   plan = plan_of(merge, [shade_east_camp, ("600", "5"), (`"groups"`, prayer("08:01", "08:21"))])
   expect rehearse(plan, [eight, none]).unshaded_wait() == 5 * 20 * ticks_per_minute
+}
+
+// Watches every tick and counts heads itself, without using the crowd's loads or peaks.
+test "the verdict agrees with a head count at every tick" (sketch: Sketch) {
+  plan = sketch.plan()
+  slots = plan.groups.map(group => schedule.slot_at(plan, group, group.earliest))
+  reviewed = review.review(plan, schedule.Schedule { slots }, [0, 1])
+  releases = reviewed.schedule.releases()
+  for run in reviewed.runs {
+    var crowd = Crowd.new(plan, run.closed), was_crowded = false
+    while not crowd.is_over(releases) {
+      crowd.step(plan, releases)
+      var heads = List.filled(plan.cells.size, 0), arrived = 0
+      for parcel in crowd.parcels { heads[parcel.cell] += parcel.people }
+      for at, group in plan.groups {
+        release = releases[at] else continue
+        if crowd.tick >= group.gathers * 20 { arrived += group.size }
+        if group.gathers * 20 <= crowd.tick < release * 20 { heads[group.start_cell] += group.size }
+      }
+
+      expect heads.sum() + crowd.parties.sum(party => party.out) == arrived
+      for at, cell in plan.cells {
+        if heads[at] * 1_000_000 > plan.density_limit * cell.area_cm2 { was_crowded = true }
+        if cell.stretch is not none { expect heads[at] * 1_000_000 <= 540 * cell.area_cm2 }
+      }
+    }
+
+    expect crowd.parcels.is_empty()
+    expect run.faults.any(fault => fault is :crowded(_, _)) == was_crowded
+    expect not (was_crowded and reviewed.is_acceptable)
+  }
 }

@@ -1,5 +1,5 @@
 import ./review
-import ./samples { merge, plan_of, prayer, two_gates }
+import ./samples { Sketch, merge, plan_of, prayer, two_gates }
 
 const eight = 8 * 60
 const badr_window = `"earliest": "8:00", "latest": "8:30"`
@@ -59,4 +59,37 @@ test "a group with no fallback route is placed, and the retest then fails" {
   expect planned(plan).unplaced_count() == 0
   expect review.review(plan, planned(plan), [0, 1]).runs.map(run => run.faults)
     == [[], [:stranded(0)], []]
+}
+
+// The planner's rule without its shortcuts: each try is a whole review, from the very start.
+fn plain_releases(plan: Plan, closures: [Size], order: [Size]) -> List<Minute?> {
+  var slots = List<Slot>.filled(plan.groups.size, :unplaced(:no_time_given))
+  for at in order {
+    for minute in plan.groups[at].earliest..=plan.groups[at].latest {
+      var tried = Schedule { slots }
+      tried.slots[at] = schedule.slot_at(plan, plan.groups[at], minute)
+      if tried.slots[at] is :unplaced(_) { continue }
+      if review.review(plan, copy tried, closures).runs.all(run => run.faults.is_empty()) {
+        slots = take tried.slots
+        break
+      }
+    }
+  }
+
+  Schedule { slots }.releases()
+}
+
+test "each group gets the first minute that a whole review passes" (sketch: Sketch) {
+  set_time_limit(120s)
+  plan = sketch.plan()
+  expect place_in_order(plan, [0, 1], [0, 1, 2]).releases()
+    == plain_releases(plan, [0, 1], [0, 1, 2])
+}
+
+test "a found schedule is acceptable unless it lists a group as unplaced" (sketch: Sketch) {
+  set_time_limit(120s)
+  plan = sketch.plan()
+  reviewed = review.review(plan, planned(plan), [0, 1])
+  expect reviewed.runs.all(run => run.faults.is_empty())
+  expect reviewed.is_acceptable == (reviewed.schedule.unplaced_count() == 0)
 }

@@ -1,5 +1,6 @@
 // Plans that several modules' tests use.
 
+import ./clock
 import ./plan { Plan }
 import ./plan_file
 
@@ -35,3 +36,82 @@ pub fn prayer(start: Str, end: Str, more: Str = "") -> Text {
     + more
     + `}], "groups"`
 }
+
+// The choices in a generated plan. Two camps feed a merge, then a court, and then two gates.
+pub data Sketch {
+  limit: Choice,
+  widths: [Choice; 5],
+  court: Choice,
+  groups: [GroupSketch; 3],
+  prayer_start: Choice?,
+  is_prayer_only_in_court: Bool,
+}
+
+pub type Choice = Int where 0 <= it <= 4
+
+pub data GroupSketch {
+  size: u8,
+  is_from_east: Bool,
+  prefers_north: Bool,
+  gathers_early: Choice,
+  opens: Choice,
+  window: Choice,
+}
+
+pub fn Sketch.plan(self) -> Plan {
+  legs: [(Str, Str)] = [
+    ("E", "Fork"),
+    ("W", "Fork"),
+    ("Fork", "Court"),
+    ("Court", "N"),
+    ("Court", "S"),
+  ]
+  var walkways = List<Text>(), routes = List<Text>(), groups = List<Text>(), prayers = ""
+  for at, (from, to) in legs {
+    walkways.push(
+      object(
+        "'name': '{from}-{to}', 'from': '{from}', 'to': '{to}', 'length_m': {3 + 5 * at}, "
+          + "'width_m': {@widths[at]}.8"
+      )
+    )
+  }
+
+  for camp in ["E", "W"] {
+    for gate in ["N", "S"] {
+      routes.push(
+        object("'name': '{camp}{gate}', 'walkways': ['{camp}-Fork', 'Fork-Court', 'Court-{gate}']")
+      )
+    }
+  }
+
+  for at, group in @groups { groups.push(group.json(at)) }
+  if @prayer_start is some(start) {
+    only = if @is_prayer_only_in_court { ", 'at': ['Court']" } else { "" }
+    prayers = object("'name': 'Fajr', 'start': '5:1{start}', 'end': '5:1{start + 2}'{only}")
+  }
+
+  areas = [("E", 120), ("W", 200), ("Court", 10 + 20 * @court)].map(((name, area)) => {
+    object("'name': '{name}', 'area_m2': {area}")
+  })
+
+  plan_of(
+    object(
+      "'density_limit': {2 + @limit / 2}.{5 * (@limit % 2)}, 'waiting_areas': [{areas.join(", ")}], "
+        + "'junctions': ['Fork'], 'exits': ['N', 'S'], 'walkways': [{walkways.join(", ")}], "
+        + "'routes': [{routes.join(", ")}], 'groups': [{groups.join(", ")}], 'prayers': [{prayers}]"
+    )
+  )
+}
+
+fn GroupSketch.json(self, number: Int) -> Text {
+  camp = if @is_from_east { "E" } else { "W" }
+  routes = if @prefers_north { "'{camp}N', '{camp}S'" } else { "'{camp}S', '{camp}N'" }
+  earliest = 5 * 60 + 10 + @opens
+  object(
+    "'name': 'G{number}', 'size': {256 - Int(@size)}, 'routes': [{routes}], "
+      + "'gathers': '{clock.format(earliest - @gathers_early)}', "
+      + "'earliest': '{clock.format(earliest)}', 'latest': '{clock.format(earliest + 2 * @window)}'"
+  )
+}
+
+fn object(members: Str) -> Text { "\{{members.replace("'", "\"")}}" }
