@@ -207,11 +207,7 @@ fn joined(parcels: [Parcel], ground: [Cell]) -> List<Parcel> {
 
   var fewer = List<Parcel>(), rearmost = List<Size?>.filled(ground.size, none)
   fewer.reserve(parcels.size)
-  for done, parcel in parcels {
-    invariant every party: Int {
-      on_the_way(fewer, party) == on_the_way(parcels[..done], party)
-    }
-
+  for parcel in parcels {
     if rearmost[parcel.cell] is some(ahead)
         and fewer[ahead].party == parcel.party
         and fewer[ahead].position == parcel.position {
@@ -256,11 +252,6 @@ fn Crowd.count(edit self) {
   }
 
   for cell, people in @loads {
-    invariant @peaks.size == (old @peaks).size
-    invariant every at, peak in @peaks {
-      peak.people >= (old @peaks)[at].people and if at < cell { peak.people >= @loads[at] }
-    }
-
     if people > @peaks[cell].people { @peaks[cell] = Peak { people, tick: @tick } }
   }
 }

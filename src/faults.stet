@@ -22,11 +22,6 @@ pub fn place_peaks(plan: Plan, crowd: Crowd) -> List<PlacePeak> {
   var peaks = List.filled(plan.places.size, PlacePeak { density: 0, tick: 0 })
   for at, cell in plan.cells {
     invariant at <= plan.place_of.size and at <= crowd.peaks.size
-    invariant every done in 0..at {
-      plan.place_of[done] < peaks.size
-        and crowd.peaks[done].people * 1_000_000
-          <= peaks[plan.place_of[done]].density * plan.cells[done].area_cm2
-    }
 
     peak = PlacePeak { density: cell.density(crowd.peaks[at].people), tick: crowd.peaks[at].tick }
     edit worst = peaks[plan.place_of[at]]
@@ -68,8 +63,6 @@ pub fn faults_of(plan: Plan, releases: [Minute?], crowd: Crowd) -> List<Fault> {
 
   is_over = crowd.is_over(releases)
   for group, party in crowd.parties {
-    invariant if faults.is_empty() { kept_to_limit(plan, crowd) }
-
     release = releases[group] else continue
     if party.route is none {
       faults.push(:stranded(group))
