@@ -4,6 +4,7 @@
 - **Which exit is closed, and does the retest count?** The spec doesn't say. Each exit is closed in turn, for the whole rehearsal, and a schedule is acceptable only if it passes every retest.
 - **Where is an unplaced group?** It's taken to be kept out of the waiting areas, so the figures leave it out. A schedule with an unplaced group is never acceptable.
 - **How fast do pilgrims walk?** The spec gives no figures, so speeds follow Weidmann's curve for ordinary pedestrians. They haven't been fitted to Hajj crowds.
+- **May the density limit be above 5 per m²?** Such a plan is refused. The modelled crowd stops at 5.4, so a higher limit would pass even a jammed walkway.
 
 ## Rules that must always hold
 1. Nobody is lost or counted twice, at a merge or anywhere else, and people are counted in whole numbers.
@@ -12,3 +13,17 @@
 4. A schedule that goes over the density limit anywhere, even in a waiting area, for one step, or only with an exit closed, is never called acceptable.
 5. A schedule that leaves anybody behind is never called acceptable.
 6. Nobody is sent to a closed exit.
+
+## Other rules
+- A density exactly at the limit is allowed. Densities and waits are printed rounded up.
+- A waiting area's density is its people over its whole area. Crossing one takes a single step, so a long plaza is better drawn as a wide walkway.
+- A group stands in its waiting area from when it gathers, whether or not it fits. After its release it files out as fast as the walkway takes it, which may go on past the end of its window.
+- Both ends of a window are permitted. A group isn't released while its waiting area is at prayer, and a steward's time that's in a prayer or outside the window makes the group unplaced.
+- People can still walk into a place that's at prayer, if they aren't at prayer themselves.
+- Waiting is time spent in a waiting area, at prayer, blocked by people ahead, or not advancing in a crowd of over 2 per m². A place has no shade unless the plan says so.
+- A plan with only one exit isn't retested unless `--close` names it, and the report says so.
+- A group with no route to an open exit stays in its waiting area until that retest ends, and the retest fails. `plan` still gives it a time.
+- `plan` takes groups in the order that their windows open, and gives each its first workable minute. If any is left out, it tries the order that the windows close, and keeps whichever places more people.
+- If nobody anywhere moves for ten minutes outside a prayer, the rehearsal ends in gridlock.
+- A walkway that's shorter than one cell is treated as one cell long. A slope slows people equally up and down.
+- A plan is refused if it has an unknown field, no groups, a measure with more than two decimal places, or a number outside these ranges: widths of 0.5 to 1,000 m, lengths up to 100 km, areas of 1 to 10,000,000 m², slopes up to 25%, groups of 1 to 10,000,000, a spread of 1 to 6,000 minutes, and times up to 99:59.
