@@ -28,6 +28,12 @@ test "a walkway is cut into cells of about four metres, and a ramp into shorter 
   expect walkway(50, 300, 100).map(cell => cell.area_cm2) == [402 * 300]
 }
 
+test "a walkway is a queue only above 2 per m², but a waiting area is always for waiting" {
+  cell = walkway(500, 200, 100)[0]
+  expect not cell.is_for_waiting(20) and cell.is_for_waiting(21)
+  expect waiting_area(100_000).is_for_waiting(1)
+}
+
 test "density is rounded up, and an overfull area has no room" {
   area = waiting_area(1000 * 10_000)
   expect area.density(4000) == 400 and area.density(4001) == 401

@@ -98,6 +98,28 @@ test "a prayer in one place makes the people behind it queue" {
   expect seconds_after_eight(crowd.parties[0].first_out) > 600
 }
 
+test "each of a day's five prayers stops people, in whatever order the plan lists them" {
+  prayers = `"prayers": [`
+    + `{"name": "Asr", "start": "15:40", "end": "15:44"}, `
+    + `{"name": "Fajr", "start": "05:30", "end": "05:31"}, `
+    + `{"name": "Isha", "start": "19:30", "end": "19:46"}, `
+    + `{"name": "Dhuhr", "start": "12:20", "end": "12:22"}, `
+    + `{"name": "Maghrib", "start": "18:00", "end": "18:08"}], "groups"`
+  plan = plan_of(merge, [
+    ("600", "1"),
+    (`"08:00"`, `"05:00"`),
+    (`"08:30"`, `"20:00"`),
+    (`"groups"`, prayers),
+  ])
+
+  // The walk takes 75 seconds, so the prayer begins before it's over.
+  met = plan.prayers[each(0..5)]
+  out = rehearse(plan, [met.start - 1, none]).parties[0].last_out else panic("it gets out")
+  expect out / ticks_per_minute == met.end
+  expect schedule.slot_at(plan, plan.groups[0], met.start) is :unplaced(:during_prayer(_, at))
+    and plan.prayers[at] == met
+}
+
 const shade_east_camp: (Str, Str) =
   (`"East camp", "area_m2"`, `"East camp", "shaded": true, "area_m2"`)
 
@@ -120,6 +142,35 @@ test "queueing and praying in the sun are waiting" {
 
   plan = plan_of(merge, [shade_east_camp, ("600", "5"), (`"groups"`, prayer("08:01", "08:21"))])
   expect rehearse(plan, [eight, none]).unshaded_wait() == 5 * 20 * ticks_per_minute
+}
+
+test "a queue in a tunnel isn't waiting in the sun" {
+  plan = plan_of(merge, [
+    shade_east_camp,
+    (`"width_m": 3}`, `"width_m": 3, "shaded": true}`),
+    (`3.00}`, `3, "shaded": true}`),
+  ])
+  crowd = rehearse(plan, [eight, eight])
+  expect crowd.peak_in(plan, "East road") > 400 and crowd.parties[0].unshaded_wait == 0
+}
+
+test "not advancing in a crowd of over 2 per m² is waiting, even with the way ahead clear" {
+  // The bridge is one cell of 15 m², which fills up during a prayer and then drains by the exit.
+  plan = plan_of(merge, [
+    shade_east_camp,
+    ("600", "81"),
+    (`"width_m": 3}`, `"width_m": 3, "shaded": true}`),
+    (`"length_m": 40`, `"length_m": 5`),
+    (`"groups"`, prayer("08:00", "08:05", `, "at": ["Bridge"]`)),
+  ])
+  var crowd = Crowd.new(plan)
+  while crowd.tick < tick_of(eight + 5) { crowd.step(plan, [eight, none]) }
+  expect crowd.loads.last() == 81
+
+  // Twelve leave in the first tick, with the fraction that was carried over, and then eleven in
+  // each. The rest wait, until a tick starts with no more than 30 there.
+  expect rehearse(plan, [eight, none]).unshaded_wait() - crowd.unshaded_wait()
+    == 69 + 58 + 47 + 36 + 25
 }
 
 // Watches every tick and counts heads itself, without using the crowd's loads or peaks.

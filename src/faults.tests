@@ -29,6 +29,14 @@ test "a group can't set off while another is still leaving by the same walkway" 
   expect rehearsed(plan, [eight, eight + 2]) == []
 }
 
+test "a group may set off in the last tick of its minute, but not in the next" {
+  // Eleven people enter the road in each tick, and Badr follows the last of Amal.
+  (ahead, ticks_late) = each(("215", 19), ("226", 20))
+  plan = plan_of(merge, [("600", ahead), (`["West"]`, `["East"]`)])
+  expect crowd.rehearse(plan, [eight, eight]).parties[1].set_off == tick_of(eight) + ticks_late
+  expect rehearsed(plan, [eight, eight]) == if ticks_late == 19 { [] } else { [:held_back(1)] }
+}
+
 test "people who never get out are a fault" {
   plan = plan_of(merge, [
     (`3.00}`, `3}, {"name": "Loop", "from": "Fork", "to": "Fork", "length_m": 8, "width_m": 1}`),
@@ -45,4 +53,20 @@ test "a group that's stretched by a merge, or split by a prayer, isn't together"
 
   praying = plan_of(merge, [limits, (`"groups"`, prayer("08:03", "08:20"))])
   expect rehearsed(praying, [eight, none]) == [:spread_out(0)]
+}
+
+test "a group may be as spread out as the plan allows, but not by a tick more" {
+  var spreads = Set<Int>()
+  for size in 110..=160 by 5 {
+    plan = plan_of(merge, [
+      ("600", "{size}"),
+      (`"density_limit": 3`, `"density_limit": 3, "max_spread_minutes": 1`),
+    ])
+    party = crowd.rehearse(plan, [eight, none]).parties[0]
+    (some(first), some(last)) = (party.first_out, party.last_out) else panic("it gets out")
+    spreads.add(last - first)
+    expect rehearsed(plan, [eight, none]) == if last - first <= 20 { [] } else { [:spread_out(0)] }
+  }
+
+  expect spreads.has(20) and spreads.has(21)
 }

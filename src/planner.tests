@@ -47,6 +47,17 @@ test "a tight window goes first when that's the only way to place everyone" {
   expect planned(plan).releases() == [eight + 4, eight + 1]
 }
 
+test "if only one group fits, the order that places more people wins, and the first in a tie" {
+  // Amal's window opens first and Badr's closes first. They'd meet at the merge at any time.
+  size = each(599, 600, 601)
+  plan = plan_of(merge, [
+    (`"size": 500`, "\"size\": {size}"),
+    (`"08:30"`, `"08:02"`),
+    (badr_window, `"earliest": "8:01", "latest": "8:01"`),
+  ])
+  expect planned(plan).releases() == if size > 600 { [none, eight + 1] } else { [eight, none] }
+}
+
 test "a group waits for a prayer to end, if its window lasts that long" {
   expect planned(plan_of(merge, [(`"groups"`, prayer("07:50", "08:10"))])).releases()
     == [eight + 10, eight + 13]
