@@ -40,11 +40,14 @@ pub fn prayer(start: Str, end: Str, more: Str = "") -> Text {
 // The choices in a generated plan. Two camps feed a merge, then a court, and then two gates.
 pub data Sketch {
   limit: Choice,
+  spread: Choice?,
   widths: [Choice; 5],
+  north_slope: Choice,
+  shaded_walkways: [Bool; 5],
+  shaded_areas: [Bool; 3],
   court: Choice,
   groups: [GroupSketch; 3],
-  prayer_start: Choice?,
-  is_prayer_only_in_court: Bool,
+  prayers: [PrayerSketch?; 3],
 }
 
 pub type Choice = Int where 0 <= it <= 4
@@ -58,6 +61,9 @@ pub data GroupSketch {
   window: Choice,
 }
 
+// Prayers may overlap, and come in any order. Each stops people everywhere, or in just one place.
+pub data PrayerSketch { start: Choice, only_in: Choice? }
+
 pub fn Sketch.plan(self) -> Plan {
   legs: [(Str, Str)] = [
     ("E", "Fork"),
@@ -66,12 +72,14 @@ pub fn Sketch.plan(self) -> Plan {
     ("Court", "N"),
     ("Court", "S"),
   ]
-  var walkways = List<Text>(), routes = List<Text>(), groups = List<Text>(), prayers = ""
+  var walkways = List<Text>(), routes = List<Text>(), groups = List<Text>()
   for at, (from, to) in legs {
+    slope = if to == "N" { 6 * @north_slope } else { 0 }
     walkways.push(
       object(
         "'name': '{from}-{to}', 'from': '{from}', 'to': '{to}', 'length_m': {3 + 5 * at}, "
-          + "'width_m': {@widths[at]}.8"
+          + "'width_m': {@widths[at]}.8, 'slope_percent': {slope}, "
+          + "'shaded': {@shaded_walkways[at]}"
       )
     )
   }
@@ -85,20 +93,23 @@ pub fn Sketch.plan(self) -> Plan {
   }
 
   for at, group in @groups { groups.push(group.json(at)) }
-  if @prayer_start is some(start) {
-    only = if @is_prayer_only_in_court { ", 'at': ['Court']" } else { "" }
-    prayers = object("'name': 'Fajr', 'start': '5:1{start}', 'end': '5:1{start + 2}'{only}")
+
+  var areas = List<Text>(), prayers = List<Text>()
+  for at, (name, area) in [("E", 120), ("W", 200), ("Court", 10 + 20 * @court)] {
+    areas.push(object("'name': '{name}', 'area_m2': {area}, 'shaded': {@shaded_areas[at]}"))
   }
 
-  areas = [("E", 120), ("W", 200), ("Court", 10 + 20 * @court)].map(((name, area)) => {
-    object("'name': '{name}', 'area_m2': {area}")
-  })
+  for sketch in @prayers {
+    if sketch is some(chosen) { prayers.push(chosen.json()) }
+  }
 
+  spread = if @spread is some(most) { "'max_spread_minutes': {5 - most}, " } else { "" }
   plan_of(
     object(
       "'density_limit': {2 + @limit / 2}.{5 * (@limit % 2)}, 'waiting_areas': [{areas.join(", ")}], "
         + "'junctions': ['Fork'], 'exits': ['N', 'S'], 'walkways': [{walkways.join(", ")}], "
-        + "'routes': [{routes.join(", ")}], 'groups': [{groups.join(", ")}], 'prayers': [{prayers}]"
+        + "'routes': [{routes.join(", ")}], 'groups': [{groups.join(", ")}], "
+        + "{spread}'prayers': [{prayers.join(", ")}]"
     )
   )
 }
@@ -112,6 +123,12 @@ fn GroupSketch.json(self, number: Int) -> Text {
       + "'gathers': '{clock.format(earliest - @gathers_early)}', "
       + "'earliest': '{clock.format(earliest)}', 'latest': '{clock.format(earliest + 2 * @window)}'"
   )
+}
+
+fn PrayerSketch.json(self) -> Text {
+  places = ["Court", "E", "W-Fork", "Fork-Court", "Court-S"]
+  only = if @only_in is some(place) { ", 'at': ['{places[place]}']" } else { "" }
+  object("'name': 'Fajr', 'start': '5:1{@start}', 'end': '5:1{@start + 2}'{only}")
 }
 
 fn object(members: Str) -> Text { "\{{members.replace("'", "\"")}}" }

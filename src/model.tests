@@ -1,0 +1,216 @@
+// A slow, plain rehearsal that moves one person at a time, to test the real one against. The two
+// share only the plan and the walking rates, so don't tidy this by calling the real code.
+
+import ./clock { Minute }
+import ./crowd { Peak }
+import ./faults { Fault, PlacePeak }
+import ./plan { Plan }
+import ./review
+import ./samples { Choice, Sketch }
+import ./schedule { Schedule, Slot }
+
+data Pilgrim { group: Size, position: Size }
+
+data Journey {
+  release: Minute?,
+  path: List<Size>,  // This is empty if the group has no open route.
+  set_off: Int? = none,
+  exit_ticks: List<Int> = [],  // When each of its people got out.
+  unshaded_wait: Int = 0,
+}
+
+// One cell. What it may send and receive is in thousandths of a person.
+data Patch {
+  heads: Int = 0,
+  peak: Peak = Peak {},
+  may_send: Int = 500,
+  may_receive: Int = 1000,
+  is_stopped: Bool = false,
+}
+
+data Model {
+  plan: Plan,
+  tick: Int,
+  journeys: List<Journey>,
+  patches: List<Patch>,
+  walkers: List<Pilgrim> = [],  // Whoever has been in their cell the longest comes first.
+}
+
+fn modelled(plan: Plan, releases: [Minute?], closed: Size?) -> Model {
+  var journeys = List<Journey>()
+  for at, group in plan.groups {
+    open = group.routes.filter(route => closed != plan.routes[route].exit)
+    path: List<Size> = if open.is_empty() { [] } else { plan.routes[open[0]].cells }
+    journeys.push(Journey { release: releases[at], path })
+  }
+
+  first_gathering = plan.groups.map(group => group.gathers).sorted()[0]
+  patches = List.filled(plan.cells.size, Patch {})
+  var model = Model { plan, tick: first_gathering * 20 - 1, journeys, patches }
+  while not model.walkers.is_empty() or releases.any(at => model.tick < (at else 0) * 20) {
+    model.start_tick()
+    model.move_everyone()
+    model.tick += 1
+    model.release_and_count()
+  }
+
+  model
+}
+
+fn Model.is_standing(self, group: Size) -> Bool {
+  release = @journeys[group].release else return false
+  minute = @tick / 20
+  @plan.groups[group].gathers <= minute and (minute < release or @journeys[group].path.is_empty())
+}
+
+fn Model.start_tick(edit self) {
+  prayers = @plan.prayers.filter(prayer => prayer.start <= @tick / 20 < prayer.end)
+  for at, cell in @plan.cells {
+    edit patch = @patches[at]
+    patch.is_stopped = prayers.any(prayer => prayer.places.has(@plan.place_of[at]))
+    room = 1000 * max(cell.area_cm2 * 54 / 100_000 - patch.heads, 0)
+    if cell.stretch is some(stretch) {
+      rates = stretch.rates(patch.heads)
+      patch.may_send = min(patch.may_send, 999) + rates.sending
+      patch.may_receive = min(min(patch.may_receive, 1000) + rates.receiving, room)
+    } else {
+      patch.may_send = 1000 * patch.heads
+      patch.may_receive = room
+    }
+  }
+
+  for at, group in @plan.groups {
+    if @is_standing(at) and not @plan.cells[group.start_cell].is_shaded {
+      @journeys[at].unshaded_wait += group.size
+    }
+  }
+}
+
+fn Model.crosses(edit self, here: Size, next: Size?) -> Bool {
+  if @patches[here].is_stopped or @patches[here].may_send < 1000 { return false }
+  if next is some(ahead) {
+    if @patches[ahead].may_receive < 1000 {
+      if @plan.cells[here].stretch is not none { @patches[here].is_stopped = true }
+      return false
+    }
+
+    @patches[ahead].may_receive -= 1000
+  }
+
+  @patches[here].may_send -= 1000
+  true
+}
+
+fn Model.move_everyone(edit self) {
+  var moved = List<Pilgrim>()
+  for pilgrim in replace(edit @walkers, []) {
+    Pilgrim { group, position } = pilgrim
+    here = @journeys[group].path[position]
+    next = @journeys[group].path.get(position + 1)
+    if @crosses(here, next) {
+      if @journeys[group].set_off is none { @journeys[group].set_off = @tick }
+      if next is none {
+        @journeys[group].exit_ticks.push(@tick + 1)
+      } else {
+        moved.push(Pilgrim { group, position: position + 1 })
+      }
+    } else {
+      @walkers.push(pilgrim)
+      cell = @plan.cells[here]
+      is_dense = @patches[here].heads * 10_000 > 2 * cell.area_cm2
+      if not cell.is_shaded and (cell.stretch is none or @patches[here].is_stopped or is_dense) {
+        @journeys[group].unshaded_wait += 1
+      }
+    }
+  }
+
+  @walkers.append(moved)
+}
+
+fn Model.release_and_count(edit self) {
+  for edit patch in @patches { patch.heads = 0 }
+  for at, group in @plan.groups {
+    if @is_standing(at) {
+      @patches[group.start_cell].heads += group.size
+    } else if @journeys[at].release is some(minute) and minute * 20 == @tick {
+      @walkers.grow_by(group.size, Pilgrim { group: at, position: 0 })
+    }
+  }
+
+  for pilgrim in @walkers {
+    @patches[@journeys[pilgrim.group].path[pilgrim.position]].heads += 1
+  }
+
+  for edit patch in @patches {
+    if patch.heads > patch.peak.people { patch.peak = Peak { people: patch.heads, tick: @tick } }
+  }
+}
+
+fn Model.peak_of(self, place: Size) -> PlacePeak {
+  var peaks = List<PlacePeak>()
+  for cell in @plan.places[place].first_cell..@plan.places[place].end_cell {
+    Peak { people, tick } = @patches[cell].peak
+    density = (people * 1_000_000).ceil_div(@plan.cells[cell].area_cm2)
+    peaks.push(PlacePeak { density, tick })
+  }
+
+  peaks.sorted_by(peak => (-peak.density, peak.tick))[0]
+}
+
+// A sketch has no loop, so it never gridlocks.
+fn Model.faults(self) -> List<Fault> {
+  var found = List<Fault>()
+  for place in 0..@plan.places.size {
+    peak = @peak_of(place)
+    if peak.density > @plan.density_limit { found.push(:crowded(place, peak)) }
+  }
+
+  for group, journey in @journeys {
+    release = journey.release else continue
+    if journey.set_off is some(tick) {
+      if tick / 20 != release { found.push(:held_back(group)) }
+      spread = journey.exit_ticks[@plan.groups[group].size - 1] - journey.exit_ticks[0]
+      if @plan.max_spread_minutes is some(most) and spread > most * 20 {
+        found.push(:spread_out(group))
+      }
+    } else {
+      found.push(:stranded(group))
+    }
+  }
+
+  found
+}
+
+test "a review agrees with moving one person at a time" (
+  sketch: Sketch,
+  delays: [Choice; 3],
+  lacks_fallback: Bool,
+) {
+  set_time_limit(120s)
+  var plan = sketch.plan(), slots = List<Slot>()
+  if lacks_fallback { plan.groups[1].routes.truncate(1) }
+  for at, group in plan.groups {
+    slots.push(schedule.slot_at(plan, group, group.earliest + delays[at]))
+  }
+
+  reviewed = review.review(plan, Schedule { slots }, [0, 1])
+  releases = reviewed.schedule.releases()
+  var is_acceptable = not releases.has(none)
+  for run in reviewed.runs {
+    model = modelled(plan, releases, run.closed)
+    expect run.crowd.tick == model.tick
+    expect run.crowd.peaks == model.patches.map(patch => patch.peak)
+    for at, journey in model.journeys {
+      party = run.crowd.parties[at]
+      expect party.set_off == journey.set_off and party.out == journey.exit_ticks.size
+      expect party.first_out == journey.exit_ticks.first()
+      expect party.last_out == journey.exit_ticks.last()
+      expect party.unshaded_wait == journey.unshaded_wait
+    }
+
+    expect run.faults == model.faults()
+    if not model.faults().is_empty() { is_acceptable = false }
+  }
+
+  expect reviewed.is_acceptable == is_acceptable
+}
