@@ -1,5 +1,6 @@
 expect parse("8:05") == 485
 expect parse("25:30") == 1530
+expect parse("00:00") == 0 and parse("99:59") == 5999
 expect format_tick(tick_of(485) + ticks_per_minute - 1) == "08:05"
 
 test "what isn't a time is refused" {

@@ -79,6 +79,16 @@ test "a route that loops back into its own queue ends in gridlock, not in an end
   crowd = rehearse(plan, [eight, none])
   expect crowd.parties[0].last_out is none
   expect crowd.parties[0].out + crowd.loads.sum() == 600
+
+  // It ends once ten minutes have passed in which nobody moved.
+  var watched = Crowd.new(plan), still_ticks = 0
+  while watched.tick < crowd.tick {
+    before = watched.loads
+    watched.step(plan, [eight, none])
+    still_ticks = if watched.loads == before { still_ticks + 1 } else { 0 }
+  }
+
+  expect still_ticks * clock.tick_seconds == 10 * 60
 }
 
 test "a prayer stops everyone where they stand, however long it lasts" {

@@ -18,6 +18,12 @@ test "a waiting area may be at the limit, but not one person over it" {
     == [:crowded(0, PlacePeak { density: 301, tick: tick_of(eight) })]
 }
 
+test "a walkway's peak is dated from the first of its cells to reach it" {
+  plan = plan_of(merge, [("600", "1")])
+  expect place_peaks(plan, crowd.rehearse(plan, [eight, none]))[2]
+    == PlacePeak { density: 8, tick: tick_of(eight) + 1 }
+}
+
 test "a waiting area that's fuller than a jam is reported as it is, and still empties" {
   expect rehearsed(plan_of(merge, [("600", "5000")]), [eight, none])
     == [:crowded(0, PlacePeak { density: 1000, tick: tick_of(eight) })]

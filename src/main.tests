@@ -3,6 +3,7 @@ import server/scenarios { CommandResult, check_all_or_nothing, read_file, run_co
 import ./samples
 
 const together_report: Str = embed "../test/reports/together.txt"
+const retested_report: Str = embed "../test/reports/retested.txt"
 const comparison: Str = embed "../test/reports/comparison.txt"
 
 fn with_tool(scene: fn()) {
@@ -54,8 +55,22 @@ test "each exit is closed in turn, or just those that --close names" with scenar
 
     one = run_command("check gates.json together.csv --close West-gate")
     expect one.stdout.contains("West-gate closed") and not one.stdout.contains("East-gate closed")
+    expect run_command("check gates.json together.csv --close West-gate --close West-gate") == one
+    expect run_command("check gates.json together.csv --close East-gate --close West-gate") == both
     expect run_command("check gates.json together.csv --close Door")
       == CommandResult { exit_code: 2, stderr: "pilgrim: --close: Door isn't an exit\n" }
+  })
+}
+
+test "a report shows each retest, an unplaced group and a place at the limit" with scenarios {
+  with_tool(() => {
+    write_file("full.json", samples.edited(samples.two_gates, [
+      (`"size": 600`, `"size": 1500, "gathers": "07:58"`),
+      (`["East", "Cross west"]`, `["Cross west"]`),
+    ]))
+    write_file("half.csv", "group,release\nAmal,08:01\n")
+    expect run_command("check full.json half.csv")
+      == CommandResult { exit_code: 1, stdout: retested_report }
   })
 }
 

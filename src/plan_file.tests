@@ -43,6 +43,31 @@ test "numbers and names are checked as they come in" {
   expect refusal(`"size": 600`, `"size": 600, "gather": "07:00"`).contains("gather")
 }
 
+test "each number is accepted at both ends of its range, and refused just beyond them" {
+  (before, after, inside, outside) = each(
+    (`"density_limit": 3`, `"density_limit": #`, ["0.01", "5"], ["0", "5.01"]),
+    (`500}]`, `#}]`, ["1", "10000000"], ["0.99", "10000000.01"]),
+    (`"length_m": 40`, `"length_m": #`, ["0.01", "100000"], ["0", "100000.01"]),
+    (`3.00`, `#`, ["0.5", "1000"], ["0.49", "1000.01"]),
+    (`3.00`, `3, "slope_percent": #`, ["-25", "25"], ["-25.01", "25.01"]),
+    (`600`, `#`, ["1", "10000000"], ["0", "10000001"]),
+    (`"groups"`, `"max_spread_minutes": #, "groups"`, ["1", "6000"], ["0", "6001"]),
+  )
+  for number in inside {
+    expect refusal(before, after.replace("#", number)) == "it was accepted"
+  }
+
+  for number in outside {
+    expect refusal(before, after.replace("#", number)) != "it was accepted"
+  }
+}
+
+test "a plan needs a group, and a group needs a route" {
+  (start, _) = merge.cut_text(`"groups"`)
+  expect read(start + `"groups": []}`) fails BadPlan { message: "the plan has no groups" }
+  expect refusal(`["East"]`, "[]") == `"groups[0].routes": can't be empty`
+}
+
 test "a map whose parts don't fit together is refused" {
   expect refusal(`["Fork"]`, `["Fork", "Gate"]`) == `the name "Gate": it's used twice`
   expect refusal(`"from": "Fork"`, `"from": "Gate"`)

@@ -42,6 +42,27 @@ test "a group isn't placed if it would overfill the waiting area where it gather
     is [:released(480), :unplaced(:no_safe_time(Obstacle { fault: :crowded(0, _), .. }))]
 }
 
+test "a group that gathers early takes up room long before its window opens" {
+  (gathers, fits) = each(("8:00", false), ("8:01", true))
+  plan = plan_of(merge, [
+    ("600", "1100"),
+    (`["West"]`, `["East"]`),
+    (`"earliest": "8:00"`, `"earliest": "8:20", "gathers": "` + gathers + `"`),
+  ])
+  expect planned(plan).releases() == if fits { [eight, eight + 20] } else { [eight, none] }
+}
+
+test "groups go in the order that their windows open, and not the order that they gather" {
+  plan = plan_of(merge, [(`"earliest": "8:00"`, `"earliest": "8:01", "gathers": "7:00"`)])
+  expect planned(plan).releases() == [eight, eight + 3]
+}
+
+test "a plan may start at midnight" {
+  plan = plan_of(merge, [(`"08:00"`, `"00:00"`), (`"8:00"`, `"0:00"`)])
+  expect planned(plan).releases() == [0, 3]
+  expect review.review(plan, planned(plan), []).is_acceptable
+}
+
 test "a tight window goes first when that's the only way to place everyone" {
   plan = plan_of(merge, [(badr_window, `"earliest": "8:01", "latest": "8:01"`)])
   expect planned(plan).releases() == [eight + 4, eight + 1]

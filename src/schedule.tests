@@ -17,6 +17,15 @@ test "a group with a time outside its window, or with no time, is unplaced" {
   expect slots_for("Amal,\n") == [:unplaced(:no_time_given), :unplaced(:no_time_given)]
 }
 
+test "a row with no time doesn't hide the rows after it" {
+  expect slots_for("Amal,\nBadr,08:10\n") == [:unplaced(:no_time_given), :released(490)]
+}
+
+test "a group that has gathered early still waits for its window" {
+  plan = plan_of(merge, [(`"size": 600`, `"size": 600, "gathers": "07:30"`)])
+  expect slot_at(plan, plan.groups[0], 479) == :unplaced(:outside_window(479))
+}
+
 test "a row that can't be followed is refused" {
   expect refusal("Amal,08:00\nAmal,08:10\n")
     == `group "Amal": it's listed twice, but a group is released all at once`
