@@ -1,5 +1,7 @@
 // Steps the groups along their routes, and keeps count of where everybody is.
 
+part history
+
 import ./cells { Cell }
 import ./clock { Minute, Tick, tick_of, ticks_per_minute }
 import ./flow { Flow }
@@ -27,7 +29,7 @@ pub fn Party.average_unshaded_wait(self) -> Int { @unshaded_wait.ceil_div(@size)
 
 // Some people of one party who are next to each other. They're in the cell at this position on
 // their route.
-data Parcel { party: Size, position: Size, cell: Size, people: Size }
+pub data Parcel { party: Size, position: Size, cell: Size, people: Size }
 
 // The most people that a cell has held, and when it first held them.
 pub data Peak { people: Int = 0, tick: Tick = 0 }
@@ -36,6 +38,9 @@ pub type Crowd {
   pub readonly tick: Tick,
   pub readonly parties: List<Party>,
   pub readonly peaks: List<Peak>,
+
+  // How things stood at each earlier tick. Only claims read it, so it's never stored.
+  past: ProofOnly<List<Snapshot>> = proof_only([]),
 
   // Everyone who has been released and isn't out, in the order that they entered their cells. Going
   // through them in order keeps each walkway in file, and at a merge, serves the longest wait
@@ -51,16 +56,6 @@ pub type Crowd {
   claim every at, party in @parties {
     on_the_way(@parcels, at) + party.out == if party.stage is :released { party.size } else { 0 }
   }
-
-// Everyone who is in this cell, whether they've been released or not.
-pub spec fn Crowd.people_in(self, cell: Int) -> Int {
-  @parcels.sum(parcel => if parcel.cell == cell { parcel.people } else { 0 })
-    + @parties.sum(party => if party.stage is :gathered and party.start_cell == cell {
-      party.size
-    } else {
-      0
-    })
-}
 
 // The parties are the plan's groups, and none of them is bound for the closed exit.
 pub spec fn Crowd.follows(self, plan: Plan, closed: Size?) -> Bool {
@@ -99,10 +94,12 @@ pub fn Crowd.new(plan: Plan, closed: Size? = none) -> Crowd {
 
 // Moves on by one tick. A group with no release time stays away altogether.
 pub fn Crowd.step(edit self, plan: Plan, releases: [Minute?]) {
+  claim @tick == old @tick + 1 and @past == (old self).history()
+
   // A cell's peak covers everyone who's in it now, and everyone who was at any earlier tick.
   claim @peaks.size == (old @peaks).size
   claim every cell, peak in @peaks {
-    peak.people >= @people_in(cell) and peak.people >= (old @peaks)[cell].people
+    peak.people == max(@now().people_in(cell), (old @peaks)[cell].people)
   }
 
   claim @parties.size == (old @parties).size
@@ -110,6 +107,7 @@ pub fn Crowd.step(edit self, plan: Plan, releases: [Minute?]) {
     party.size == (old @parties)[at].size and party.route == (old @parties)[at].route
   }
 
+  @past = proof_only(@history())
   @flow.start_tick(plan.cells, @loads)
   @pause_for_prayers(plan)
   @wait_for_release(plan)
@@ -130,9 +128,17 @@ pub fn Crowd.unshaded_wait(self) -> Int { @parties.sum(party => party.unshaded_w
 
 pub fn rehearse(plan: Plan, releases: [Minute?], closed: Size? = none) -> Crowd {
   claim result.follows(plan, closed) and result.is_over(releases)
+  claim result.has_every_tick(plan) and result.peaks_cover_history()
 
   var crowd = Crowd.new(plan, closed)
-  while not crowd.is_over(releases) { crowd.step(plan, releases) }
+  while not crowd.is_over(releases) {
+    invariant crowd.follows(plan, closed)
+    invariant crowd.has_every_tick(plan)
+    invariant crowd.peaks_cover_history()
+
+    crowd.step(plan, releases)
+  }
+
   crowd
 }
 
@@ -242,7 +248,8 @@ fn Crowd.admit(edit self, plan: Plan, releases: [Minute?]) {
 fn Crowd.count(edit self) {
   claim @peaks.size == (old @peaks).size
   claim every cell, peak in @peaks {
-    @loads[cell] == @people_in(cell) and peak.people >= max(@loads[cell], (old @peaks)[cell].people)
+    @loads[cell] == @now().people_in(cell)
+      and peak.people == max(@loads[cell], (old @peaks)[cell].people)
   }
 
   @loads = List.filled(@loads.size, 0)

@@ -15,6 +15,8 @@ pub data Review { schedule: Schedule, runs: List<Run>, is_acceptable: Bool }
 // If the run shows no fault, it kept to the limit and everyone who was scheduled got out.
 spec fn Run.is_sound(self, plan: Plan, releases: [Minute?]) -> Bool {
   @crowd.follows(plan, @closed)
+    and @crowd.has_every_tick(plan)
+    and @crowd.peaks_cover_history()
     and if @faults.is_empty() {
       faults.kept_to_limit(plan, @crowd)
         and plan.groups.size <= releases.size
@@ -43,6 +45,18 @@ pub fn review(plan: Plan, take schedule: Schedule, closures: [Size]) -> Review {
     every each_run in result.runs {
       faults.kept_to_limit(plan, each_run.crowd)
         and every at, group in plan.groups { each_run.crowd.parties[at].out == group.size }
+    }
+  }
+
+  // Counting heads, and not trusting the peaks, no cell is over the limit at any tick.
+  claim every each_run in result.runs { each_run.crowd.has_every_tick(plan) }
+  claim if result.is_acceptable {
+    every each_run in result.runs {
+      every snapshot in each_run.crowd.history() {
+        every at, cell in plan.cells {
+          snapshot.people_in(at) * 100 * 10_000 <= plan.density_limit * cell.area_cm2
+        }
+      }
     }
   }
 
