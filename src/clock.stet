@@ -9,7 +9,11 @@ pub type Tick = Int
 pub const tick_seconds = 3
 pub const ticks_per_minute = 60 / tick_seconds
 
-pub fn tick_of(minute: Minute) -> Tick { minute * ticks_per_minute }
+pub fn tick_of(minute: Minute) -> Tick {
+  claim result * tick_seconds == minute * 60
+
+  minute * ticks_per_minute
+}
 
 // Reads a time such as 08:05, 8:05 or 25:30.
 pub fn parse(text: Str) -> Minute? {

@@ -5,7 +5,7 @@ part history
 import ./cells { Cell }
 import ./clock { Minute, Tick, tick_of, ticks_per_minute }
 import ./flow { Flow }
-import ./plan { Headcount, Plan }
+import ./plan { Group, Headcount, Plan }
 
 pub type Stage = expected | gathered | released
 
@@ -57,16 +57,6 @@ pub type Crowd {
     on_the_way(@parcels, at) + party.out == if party.stage is :released { party.size } else { 0 }
   }
 
-// The parties are the plan's groups, and none of them is bound for the closed exit.
-pub spec fn Crowd.follows(self, plan: Plan, closed: Size?) -> Bool {
-  @parties.size == plan.groups.size and every at, party in @parties {
-    party.size == plan.groups[at].size
-      and if party.route is some(route) {
-        route < plan.routes.size and closed != plan.routes[route].exit
-      }
-  }
-}
-
 spec fn on_the_way(parcels: [Parcel], party: Int) -> Int {
   parcels.sum(parcel => if parcel.party == party { parcel.people } else { 0 })
 }
@@ -76,7 +66,7 @@ const gridlock_ticks = 10 * ticks_per_minute
 
 // Starts with empty ground, just before the first group gathers.
 pub fn Crowd.new(plan: Plan, closed: Size? = none) -> Crowd {
-  claim result.follows(plan, closed)
+  claim result.now().follows(plan, closed)
 
   start = plan.groups.map(group => group.gathers).min() else panic("a plan has groups")
   Crowd {
@@ -104,8 +94,12 @@ pub fn Crowd.step(edit self, plan: Plan, releases: [Minute?]) {
 
   claim @parties.size == (old @parties).size
   claim every at, party in @parties {
-    party.size == (old @parties)[at].size and party.route == (old @parties)[at].route
+    party.size == (old @parties)[at].size
+      and party.start_cell == (old @parties)[at].start_cell
+      and party.route == (old @parties)[at].route
   }
+
+  claim if (old self).now().is_on_time(plan, releases) { @now().is_on_time(plan, releases) }
 
   @past = proof_only(@history())
   @flow.start_tick(plan.cells, @loads)
@@ -127,14 +121,18 @@ pub fn Crowd.is_over(self, releases: [Minute?]) -> Bool {
 pub fn Crowd.unshaded_wait(self) -> Int { @parties.sum(party => party.unshaded_wait) }
 
 pub fn rehearse(plan: Plan, releases: [Minute?], closed: Size? = none) -> Crowd {
-  claim result.follows(plan, closed) and result.is_over(releases)
-  claim result.has_every_tick(plan) and result.peaks_cover_history()
+  proved require releases.size == plan.groups.size
+  claim result.is_rehearsal_of(plan, releases, closed) and result.is_over(releases)
 
   var crowd = Crowd.new(plan, closed)
   while not crowd.is_over(releases) {
-    invariant crowd.follows(plan, closed)
+    invariant crowd.now().follows(plan, closed)
+    invariant every snapshot in crowd.past { snapshot.follows(plan, closed) }
     invariant crowd.has_every_tick(plan)
     invariant crowd.peaks_cover_history()
+    invariant crowd.now().is_on_time(plan, releases)
+    invariant every snapshot in crowd.past { snapshot.is_on_time(plan, releases) }
+    invariant every snapshot in crowd.past { snapshot.has_everyone() }
 
     crowd.step(plan, releases)
   }
@@ -229,6 +227,13 @@ fn joined(parcels: [Parcel], ground: [Cell]) -> List<Parcel> {
 
 // Gathers and releases the groups whose time has come.
 fn Crowd.admit(edit self, plan: Plan, releases: [Minute?]) {
+  claim @parties.size == (old @parties).size
+  claim every at, party in @parties { party == Party { ..(old @parties)[at], stage: party.stage } }
+
+  claim if Snapshot { ..(old self).now(), tick: @tick - 1 }.is_on_time(plan, releases) {
+    @now().is_on_time(plan, releases)
+  }
+
   for at, release in releases {
     minute = release else continue
     edit party = @parties[at]

@@ -31,7 +31,7 @@ pub data Group {
   earliest: Minute,
   latest: Minute,
   routes: List<Size>,  // The favourite comes first.
-}
+} where gathers <= earliest <= latest
 
 // From `start` up to `end`, everyone in these places stands still.
 pub data Prayer { name: Text, start: Minute, end: Minute, places: List<Size> }

@@ -1,10 +1,10 @@
 // Rehearses a schedule, and decides whether it's acceptable.
 
-import ./clock { Minute }
-import ./crowd { Crowd }
+import ./clock { Minute, tick_of }
+import ./crowd { Crowd, Snapshot }
 import ./faults { Fault }
-import ./plan { Plan }
-import ./schedule { Schedule, keeps_windows }
+import ./plan { Group, Plan }
+import ./schedule { Schedule, Slot, keeps_windows }
 
 // One rehearsal, run to its end.
 pub data Run { closed: Size?, crowd: Crowd, faults: List<Fault> }
@@ -14,9 +14,8 @@ pub data Review { schedule: Schedule, runs: List<Run>, is_acceptable: Bool }
 
 // If the run shows no fault, it kept to the limit and everyone who was scheduled got out.
 spec fn Run.is_sound(self, plan: Plan, releases: [Minute?]) -> Bool {
-  @crowd.follows(plan, @closed)
-    and @crowd.has_every_tick(plan)
-    and @crowd.peaks_cover_history()
+  @crowd.is_rehearsal_of(plan, releases, @closed)
+    and @crowd.now().follows(plan, @closed)
     and if @faults.is_empty() {
       faults.kept_to_limit(plan, @crowd)
         and plan.groups.size <= releases.size
@@ -26,7 +25,23 @@ spec fn Run.is_sound(self, plan: Plan, releases: [Minute?]) -> Bool {
     }
 }
 
+// Nobody in the group is released before its time, and from then on all of it is, unless it has no
+// route. From when it gathers until then, all of it counts in its waiting area.
+spec fn keeps_slot(snapshot: Snapshot, at: Int, group: Group, slot: Slot) -> Bool {
+  party = snapshot.parties.get(at) else return false
+  :released(minute) = slot else return snapshot.released(at) == 0
+  if snapshot.tick >= tick_of(minute) and party.route is not none {
+    return snapshot.released(at) == group.size
+  }
+
+  snapshot.released(at) == 0
+    and if snapshot.tick >= tick_of(group.gathers) {
+      snapshot.people_in(group.start_cell) >= group.size
+    }
+}
+
 fn run(plan: Plan, releases: [Minute?], closed: Size?) -> Run {
+  proved require releases.size == plan.groups.size
   claim result.closed == closed and result.is_sound(plan, releases)
 
   ended = crowd.rehearse(plan, releases, closed)
@@ -35,10 +50,20 @@ fn run(plan: Plan, releases: [Minute?], closed: Size?) -> Run {
 
 pub fn review(plan: Plan, take schedule: Schedule, closures: [Size]) -> Review {
   proved require keeps_windows(plan, schedule.slots)
-  claim keeps_windows(plan, result.schedule.slots)
+  claim result.schedule == old schedule and keeps_windows(plan, result.schedule.slots)
   claim result.runs.size == closures.size + 1 and result.runs[0].closed is none
   claim every at, exit in closures { result.runs[at + 1].closed == exit }
-  claim every each_run in result.runs { each_run.crowd.follows(plan, each_run.closed) }
+  claim every each_run in result.runs {
+    each_run.crowd.is_rehearsal_of(plan, result.schedule.releases(), each_run.closed)
+      and each_run.crowd.now().follows(plan, each_run.closed)
+  }
+
+  // Whatever the verdict, every run keeps to the times that the schedule shows.
+  claim every each_run in result.runs {
+    every snapshot in each_run.crowd.history() {
+      every at, slot in result.schedule.slots { keeps_slot(snapshot, at, plan.groups[at], slot) }
+    }
+  }
 
   // In every run of an acceptable schedule, nowhere is over the limit and everybody gets out.
   claim if result.is_acceptable {
@@ -49,7 +74,6 @@ pub fn review(plan: Plan, take schedule: Schedule, closures: [Size]) -> Review {
   }
 
   // Counting heads, and not trusting the peaks, no cell is over the limit at any tick.
-  claim every each_run in result.runs { each_run.crowd.has_every_tick(plan) }
   claim if result.is_acceptable {
     every each_run in result.runs {
       every snapshot in each_run.crowd.history() {
