@@ -100,6 +100,10 @@ pub fn Crowd.step(edit self, plan: Plan, releases: [Minute?]) {
   }
 
   claim if (old self).now().is_on_time(plan, releases) { @now().is_on_time(plan, releases) }
+  claim @now().is_step_after((old self).now(), plan)
+  claim if (old self).now().keeps_to_routes(plan) and (old self).now().starts_on_routes(plan) {
+    @now().keeps_to_routes(plan)
+  }
 
   @past = proof_only(@history())
   @flow.start_tick(plan.cells, @loads)
@@ -121,7 +125,7 @@ pub fn Crowd.is_over(self, releases: [Minute?]) -> Bool {
 pub fn Crowd.unshaded_wait(self) -> Int { @parties.sum(party => party.unshaded_wait) }
 
 pub fn rehearse(plan: Plan, releases: [Minute?], closed: Size? = none) -> Crowd {
-  proved require releases.size == plan.groups.size
+  proved require releases.size == plan.groups.size and plan.groups_start_on_routes()
   claim result.is_rehearsal_of(plan, releases, closed) and result.is_over(releases)
 
   var crowd = Crowd.new(plan, closed)
@@ -130,6 +134,10 @@ pub fn rehearse(plan: Plan, releases: [Minute?], closed: Size? = none) -> Crowd 
     invariant every snapshot in crowd.past { snapshot.follows(plan, closed) }
     invariant crowd.has_every_tick(plan)
     invariant crowd.peaks_cover_history()
+    invariant crowd.moves_cell_by_cell(plan)
+    invariant crowd.now().starts_on_routes(plan)
+    invariant crowd.now().keeps_to_routes(plan)
+    invariant every snapshot in crowd.past { snapshot.keeps_to_routes(plan) }
     invariant crowd.now().is_on_time(plan, releases)
     invariant every snapshot in crowd.past { snapshot.is_on_time(plan, releases) }
     invariant every snapshot in crowd.past { snapshot.has_everyone() }
@@ -159,6 +167,10 @@ fn Crowd.wait_for_release(edit self, plan: Plan) {
 }
 
 fn Crowd.walk(edit self, plan: Plan) {
+  claim @now().is_step_after((old self).now(), plan)
+  claim if (old self).now().keeps_to_routes(plan) { @now().keeps_to_routes(plan) }
+
+  spec before = @now()
   var staying = List<Parcel>(), moving = List<Parcel>()
   staying.reserve(2 * @parcels.size)
   moving.reserve(@parcels.size)
@@ -169,6 +181,26 @@ fn Crowd.walk(edit self, plan: Plan) {
         and party.stage == (old @parties)[at].stage
         and on_the_way(staying, at) + on_the_way(moving, at) + party.out
           == on_the_way(@parcels[..done], at) + (old @parties)[at].out
+    }
+
+    invariant every at, party in @parties { party.route == before.parties[at].route }
+    invariant if before.keeps_to_routes(plan) {
+      Snapshot { ..before, parcels: staying }.keeps_to_routes(plan)
+        and Snapshot { ..before, parcels: moving }.keeps_to_routes(plan)
+    }
+
+    invariant every at, party in @parties {
+      party.out
+        <= before.parties[at].out + at_or_past(@parcels[..done], at, before.path(plan, at).size - 1)
+    }
+
+    invariant every at, party in @parties {
+      every position in 1..before.path(plan, at).size {
+        left = party.out - before.parties[at].out
+        at_or_past(@parcels[..done], at, position)
+          <= at_or_past(staying, at, position) + at_or_past(moving, at, position) + left
+          <= at_or_past(@parcels[..done], at, position - 1)
+      }
     }
 
     edit party = @parties[parcel.party]
@@ -208,6 +240,15 @@ fn Party.leave(edit self, people: Size, tick: Tick) {
 // long wait, and so shut the other walkways out of a merge.
 fn joined(parcels: [Parcel], ground: [Cell]) -> List<Parcel> {
   claim every party: Int { on_the_way(result, party) == on_the_way(parcels, party) }
+  claim every party: Int {
+    every position: Int {
+      at_or_past(result, party, position) == at_or_past(parcels, party, position)
+    }
+  }
+
+  claim every kept in result {
+    any parcel in parcels { kept == Parcel { ..parcel, people: kept.people } }
+  }
 
   var fewer = List<Parcel>(), rearmost = List<Size?>.filled(ground.size, none)
   fewer.reserve(parcels.size)
@@ -232,6 +273,19 @@ fn Crowd.admit(edit self, plan: Plan, releases: [Minute?]) {
 
   claim if Snapshot { ..(old self).now(), tick: @tick - 1 }.is_on_time(plan, releases) {
     @now().is_on_time(plan, releases)
+  }
+
+  claim if (old self).now().keeps_to_routes(plan) and (old self).now().starts_on_routes(plan) {
+    @now().keeps_to_routes(plan)
+  }
+
+  // Those who are released start at the beginning of their route.
+  claim every party: Int {
+    every position: Int {
+      if position > 0 {
+        at_or_past(@parcels, party, position) == at_or_past(old @parcels, party, position)
+      }
+    }
   }
 
   for at, release in releases {

@@ -13,11 +13,15 @@ pub spec fn Crowd.history(self) -> List<Snapshot> { @past + [@now()] }
 
 // All that a rehearsal promises.
 pub spec fn Crowd.is_rehearsal_of(self, plan: Plan, releases: [Minute?], closed: Size?) -> Bool {
-  @has_every_tick(plan) and @peaks_cover_history() and every snapshot in @history() {
-    snapshot.follows(plan, closed)
-      and snapshot.has_everyone()
-      and snapshot.is_on_time(plan, releases)
-  }
+  @has_every_tick(plan)
+    and @peaks_cover_history()
+    and @moves_cell_by_cell(plan)
+    and every snapshot in @history() {
+      snapshot.follows(plan, closed)
+        and snapshot.has_everyone()
+        and snapshot.is_on_time(plan, releases)
+        and snapshot.keeps_to_routes(plan)
+    }
 }
 
 // The history starts before any group gathers, and leaves no tick out.
@@ -70,13 +74,64 @@ spec fn stage_due(group: Group, release: Minute?, route: Size?, tick: Int) -> St
   if tick < tick_of(minute) or route is none { :gathered } else { :released }
 }
 
-// The parties are the plan's groups, and none of them is bound for the closed exit.
+// The parties are the plan's groups. Each has one of its own routes that's open, if there is one.
 pub spec fn Snapshot.follows(self, plan: Plan, closed: Size?) -> Bool {
   @parties.size == plan.groups.size and every at, party in @parties {
     party.size == plan.groups[at].size
       and party.start_cell == plan.groups[at].start_cell
       and if party.route is some(route) {
-        route < plan.routes.size and closed != plan.routes[route].exit
+        plan.groups[at].routes.has(route) and plan.is_open(route, closed)
+      } else {
+        every other in plan.groups[at].routes { not plan.is_open(other, closed) }
       }
   }
+}
+
+// The cells of the route that this group is taking.
+pub spec fn Snapshot.path(self, plan: Plan, group: Int) -> [Size] {
+  route = @parties.get(group)?.route else return []
+  if route < plan.routes.size { plan.routes[route].cells } else { [] }
+}
+
+// Everyone on the way is in the cell that's at their position on their group's route.
+pub spec fn Snapshot.keeps_to_routes(self, plan: Plan) -> Bool {
+  every parcel in @parcels {
+    @path(plan, parcel.party).get(parcel.position) == parcel.cell
+  }
+}
+
+spec fn Snapshot.starts_on_routes(self, plan: Plan) -> Bool {
+  every at, party in @parties {
+    if party.route is not none { @path(plan, at).get(0) == party.start_cell }
+  }
+}
+
+// How many of this party are on the way, at this position on its route or further along.
+spec fn at_or_past(parcels: [Parcel], party: Int, position: Int) -> Int {
+  parcels.sum(parcel => if parcel.party == party and parcel.position >= position {
+    parcel.people
+  } else {
+    0
+  })
+}
+
+// How many of this group have got as far as this position on its route, counting those who are out.
+pub spec fn Snapshot.reached(self, group: Int, position: Int) -> Int {
+  at_or_past(@parcels, group, position) + (@parties.get(group)?.out else 0)
+}
+
+// Nobody has gone backward, skipped a cell, or got out from anywhere but their route's last cell.
+pub spec fn Snapshot.is_step_after(self, earlier: Snapshot, plan: Plan) -> Bool {
+  every group, party in @parties {
+    length = earlier.path(plan, group).size
+    party.out <= earlier.reached(group, length - 1) and every position in 1..length {
+      earlier.reached(group, position)
+        <= @reached(group, position)
+        <= earlier.reached(group, position - 1)
+    }
+  }
+}
+
+pub spec fn Crowd.moves_cell_by_cell(self, plan: Plan) -> Bool {
+  every at, earlier in @past { @history()[at + 1].is_step_after(earlier, plan) }
 }

@@ -43,6 +43,19 @@ pub fn Plan.prayer_at(self, cell: Size, minute: Minute) -> Size? {
   )
 }
 
+pub spec fn Plan.is_open(self, route: Size, closed: Size?) -> Bool {
+  route < @routes.size and closed != @routes[route].exit
+}
+
+// Each of a group's routes starts in the cell where it gathers.
+pub spec fn Plan.groups_start_on_routes(self) -> Bool {
+  every group in @groups {
+    every route in group.routes {
+      route < @routes.size and @routes[route].cells.get(0) == group.start_cell
+    }
+  }
+}
+
 // The first of the group's routes that doesn't end at the closed exit.
 pub fn Plan.route_for(self, group: Group, closed: Size?) -> Size? {
   group.routes.first_where(route => closed != @routes[route].exit)

@@ -75,8 +75,11 @@ type Feature =
 
 // A plan that's being put together, with the names that it has so far.
 type Draft { plan: Plan, features: Map<Text, Feature> = Map() }
+  claim @plan.groups_start_on_routes()
 
 pub fn read(source: [u8]) -> Plan {
+  claim if succeeds { result.groups_start_on_routes() }
+
   file = json.decode_strict<PlanFile>(source) catch e { fail BadPlan { message: "{e}" } }
   var draft = Draft {
     plan: Plan {

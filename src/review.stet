@@ -41,7 +41,7 @@ spec fn keeps_slot(snapshot: Snapshot, at: Int, group: Group, slot: Slot) -> Boo
 }
 
 fn run(plan: Plan, releases: [Minute?], closed: Size?) -> Run {
-  proved require releases.size == plan.groups.size
+  proved require releases.size == plan.groups.size and plan.groups_start_on_routes()
   claim result.closed == closed and result.is_sound(plan, releases)
 
   ended = crowd.rehearse(plan, releases, closed)
@@ -49,7 +49,7 @@ fn run(plan: Plan, releases: [Minute?], closed: Size?) -> Run {
 }
 
 pub fn review(plan: Plan, take schedule: Schedule, closures: [Size]) -> Review {
-  proved require keeps_windows(plan, schedule.slots)
+  proved require plan.groups_start_on_routes() and keeps_windows(plan, schedule.slots)
   claim result.schedule == old schedule and keeps_windows(plan, result.schedule.slots)
   claim result.runs.size == closures.size + 1 and result.runs[0].closed is none
   claim every at, exit in closures { result.runs[at + 1].closed == exit }
