@@ -16,7 +16,8 @@ pub data Plan {
 }
 
 // A waiting area or a walkway, which has the cells from first_cell up to end_cell.
-pub data Place { name: Text, first_cell: Size, end_cell: Size }
+// A waiting area leads from and to its own name.
+pub data Place { name: Text, from: Text, to: Text, first_cell: Size, end_cell: Size }
 
 // The first cell is a waiting area, and the last one leads out by the exit.
 pub data Route { name: Text, cells: List<Size>, exit: Size }
@@ -43,6 +44,17 @@ pub fn Plan.prayer_at(self, cell: Size, minute: Minute) -> Size? {
   )
 }
 
+// The first of the group's routes that doesn't end at the closed exit.
+pub fn Plan.route_for(self, group: Group, closed: Size?) -> Size? {
+  group.routes.first_where(route => closed != @routes[route].exit)
+}
+
+// The exits to close, one at a time, unless the steward chooses. Closing a plan's only exit would
+// show nothing.
+pub fn Plan.usual_closures(self) -> List<Size> {
+  if @exits.size == 1 { [] } else { List.filled_by(@exits.size, exit => exit) }
+}
+
 pub spec fn Plan.is_open(self, route: Size, closed: Size?) -> Bool {
   route < @routes.size and closed != @routes[route].exit
 }
@@ -56,13 +68,43 @@ pub spec fn Plan.groups_start_on_routes(self) -> Bool {
   }
 }
 
-// The first of the group's routes that doesn't end at the closed exit.
-pub fn Plan.route_for(self, group: Group, closed: Size?) -> Size? {
-  group.routes.first_where(route => closed != @routes[route].exit)
+pub spec fn Plan.place_at(self, cell: Int) -> Place? { @places.get(try @place_of.get(cell)) }
+
+// Whether this cell is part of a walkway that ends at this exit.
+pub spec fn Plan.leads_out_by(self, cell: Size, exit: Size) -> Bool {
+  @place_at(cell) is some(place) and @exits.get(exit) == place.to
 }
 
-// The exits to close, one at a time, unless the steward chooses. Closing a plan's only exit would
-// show nothing.
-pub fn Plan.usual_closures(self) -> List<Size> {
-  if @exits.size == 1 { [] } else { List.filled_by(@exits.size, exit => exit) }
+// Whether `next` is the next cell of the same place, or the first of one that starts where it ends.
+pub spec fn Plan.adjoins(self, cell: Size, next: Size) -> Bool {
+  here = @place_at(cell) else return false
+  there = @place_at(next) else return false
+  if cell + 1 < here.end_cell {
+    next == cell + 1
+  } else {
+    next == there.first_cell and there.from == here.to
+  }
+}
+
+pub spec fn Plan.has_no_gap(self, path: [Size]) -> Bool {
+  every at in 1..path.size { @adjoins(path[at - 1], path[at]) }
+}
+
+// The route's cells run without a gap all the way to its exit, and none of them leads to another.
+pub spec fn Plan.reaches_its_exit(self, route: Route) -> Bool {
+  last = route.cells.last() else return false
+  @has_no_gap(route.cells)
+    and @leads_out_by(last, route.exit)
+    and @place_at(last) is some(place)
+    and last + 1 == place.end_cell
+    and every cell in route.cells {
+      every exit, _ in @exits {
+        if @leads_out_by(cell, exit) { exit == route.exit }
+      }
+    }
+}
+
+// What a review relies on, which is true of every plan that's read from a file.
+pub spec fn Plan.fits_together(self) -> Bool {
+  @groups_start_on_routes() and every route in @routes { @reaches_its_exit(route) }
 }

@@ -67,18 +67,34 @@ data GroupEntry {
 data PrayerEntry { name: Name, start: Text, end: Text, at: Names? }
 
 // What a name on the map stands for. Each number is a position in the Plan.
-type Feature =
-  | area(place: Size)
-  | junction
-  | exit(Size)
-  | walkway(place: Size, from: Text, to: Text)
+type Feature = area(place: Size) | junction | exit(Size) | walkway(place: Size)
 
 // A plan that's being put together, with the names that it has so far.
 type Draft { plan: Plan, features: Map<Text, Feature> = Map() }
   claim @plan.groups_start_on_routes()
+  claim @plan.place_of.size == @plan.cells.size
+  claim every at, place in @plan.places {
+    place.first_cell < place.end_cell <= @plan.place_of.size
+      and every cell in place.first_cell..place.end_cell { @plan.place_of[cell] == at }
+  }
+
+  // Each name stands for the part of the plan that has it, and no walkway starts at an exit.
+  claim every at, name in @plan.exits { @features.get(name) is some(:exit(exit)) and exit == at }
+  claim every name, feature in @features {
+    match feature {
+      :area(at) => @plan.places.get(at) is some(place)
+        and place.from == name
+        and place.to == name
+        and place.end_cell == place.first_cell + 1
+      :junction => true
+      :exit(at) => @plan.exits.get(at) == name
+      :walkway(at) => @plan.places.get(at) is some(place)
+        and @features.get(place.from) is some(:area(_) | :junction)
+    }
+  }
 
 pub fn read(source: [u8]) -> Plan {
-  claim if succeeds { result.groups_start_on_routes() }
+  claim if succeeds { result.fits_together() }
 
   file = json.decode_strict<PlanFile>(source) catch e { fail BadPlan { message: "{e}" } }
   var draft = Draft {
@@ -96,7 +112,7 @@ pub fn read(source: [u8]) -> Plan {
   }
 
   for area in file.waiting_areas { draft.add_area(area) }
-  for name in file.junctions { draft.define(name, :junction) }
+  for name in file.junctions { draft.add_junction(name) }
   for name in file.exits { draft.add_exit(name) }
   for walkway in file.walkways { draft.add_walkway(walkway) }
   for route in file.routes { draft.add_route(route) }
@@ -110,25 +126,43 @@ fn bad(kind: Str, name: Str, problem: Str) -> BadPlan {
   BadPlan { message: "{kind} \"{name}\": {problem}" }
 }
 
-fn Draft.define(edit self, name: Str, take feature: Feature) {
+fn Draft.check_unused(self, name: Str) {
   if @features.has(name) { fail bad("the name", name, "it's used twice") }
-  @features[name] = feature
 }
 
-fn Draft.add_place(edit self, name: Str, ground: [cells.Cell], is_shaded: Bool) {
+// Returns the new place's position.
+fn Draft.add_place(
+  edit self,
+  name: Str,
+  from: Str,
+  to: Str,
+  ground: [cells.Cell],
+  is_shaded: Bool,
+) -> Size {
+  proved require not ground.is_empty()
+
   first_cell = @plan.cells.size
-  for cell in ground { @plan.cells.push(cells.Cell { ..cell, is_shaded }) }
+  @plan.cells.append(ground.map(cell => cells.Cell { ..cell, is_shaded }))
   @plan.place_of.grow_to(@plan.cells.size, @plan.places.size)
-  @plan.places.push(Place { name, first_cell, end_cell: @plan.cells.size })
+  @plan.places.push(Place { name, from, to, first_cell, end_cell: @plan.cells.size })
+  @plan.places.size - 1
 }
 
 fn Draft.add_area(edit self, area: AreaEntry) {
-  @define(area.name, :area(@plan.places.size))
-  @add_place(area.name, [cells.waiting_area(area.area_m2.units * 100)], area.shaded)
+  AreaEntry { name, area_m2, shaded } = area
+  @check_unused(name)
+  place = @add_place(name, name, name, [cells.waiting_area(area_m2.units * 100)], shaded)
+  @features[name] = :area(place)
+}
+
+fn Draft.add_junction(edit self, name: Str) {
+  @check_unused(name)
+  @features[name] = :junction
 }
 
 fn Draft.add_exit(edit self, name: Str) {
-  @define(name, :exit(@plan.exits.size))
+  @check_unused(name)
+  @features[name] = :exit(@plan.exits.size)
   @plan.exits.push(name)
 }
 
@@ -142,28 +176,46 @@ fn Draft.add_walkway(edit self, walkway: WalkwayEntry) {
     fail bad("walkway", name, "\"{to}\" isn't a waiting area, a junction or an exit")
   }
 
-  @define(name, :walkway(@plan.places.size, from, to))
-  @add_place(name, cells.walkway(length_m.units, width_m.units, pace_on(slope_percent)), shaded)
+  @check_unused(name)
+  ground = cells.walkway(length_m.units, width_m.units, pace_on(slope_percent))
+  place = @add_place(name, from, to, ground, shaded)
+  @features[name] = :walkway(place)
 }
 
 // Each percent of slope, up or down, takes two percent off the walking speed.
 fn pace_on(slope: Slope) -> cells.Pace { 100 - (2 * slope.units.abs()).ceil_div(100) }
 
 fn Draft.add_route(edit self, route: RouteEntry) {
+  claim @plan == Plan { ..old @plan, routes: @plan.routes }
+  claim every known in @plan.routes {
+    (old @plan.routes).has(known) or @plan.reaches_its_exit(known)
+  }
+
   name = route.name
   if @plan.routes.any(other => other.name == name) { fail bad("route", name, "it's listed twice") }
 
   var path = List<Size>(), reached = ""
   for leg in route.walkways {
-    some(:walkway(place, from, to)) =
+    invariant @plan.has_no_gap(path)
+    invariant if path.last() is some(last) {
+      @plan.place_at(last) is some(place) and place.to == reached and place.end_cell == last + 1
+    }
+
+    invariant every cell in path {
+      @plan.place_at(cell) is some(place)
+        and (place.to == reached or @features.get(place.to) is some(:area(_) | :junction))
+    }
+
+    some(:walkway(at)) =
       @features.get(leg) else fail bad("route", name, "\"{leg}\" isn't a walkway")
+    Place { from, to, first_cell, end_cell, .. } = @plan.places[at]
     if not path.is_empty() and from != reached {
       fail bad("route", name, "\"{leg}\" starts at \"{from}\", not at \"{reached}\"")
     }
 
     if @features.get(from) is some(:area(area)) { path.push(@plan.places[area].first_cell) }
     if path.is_empty() { fail bad("route", name, "it has to start at a waiting area") }
-    for cell in @plan.places[place].first_cell..@plan.places[place].end_cell { path.push(cell) }
+    path.append(List<Size>.filled_by(end_cell - first_cell, offset => first_cell + offset))
     reached = to
   }
 
@@ -209,7 +261,7 @@ fn Draft.add_prayer(edit self, prayer: PrayerEntry) {
   names: [Text] = prayer.at else everywhere
   var places = List<Size>()
   for wanted in names {
-    some(:area(place) | :walkway(place, _, _)) = @features.get(wanted)
+    some(:area(place) | :walkway(place)) = @features.get(wanted)
       else fail bad("prayer", name, "\"{wanted}\" isn't a waiting area or a walkway")
     places.push(place)
   }

@@ -49,7 +49,7 @@ fn run(plan: Plan, releases: [Minute?], closed: Size?) -> Run {
 }
 
 pub fn review(plan: Plan, take schedule: Schedule, closures: [Size]) -> Review {
-  proved require plan.groups_start_on_routes() and keeps_windows(plan, schedule.slots)
+  proved require plan.fits_together() and keeps_windows(plan, schedule.slots)
   claim result.schedule == old schedule and keeps_windows(plan, result.schedule.slots)
   claim result.runs.size == closures.size + 1 and result.runs[0].closed is none
   claim every at, exit in closures { result.runs[at + 1].closed == exit }
@@ -62,6 +62,15 @@ pub fn review(plan: Plan, take schedule: Schedule, closures: [Size]) -> Review {
   claim every each_run in result.runs {
     every snapshot in each_run.crowd.history() {
       every at, slot in result.schedule.slots { keeps_slot(snapshot, at, plan.groups[at], slot) }
+    }
+  }
+
+  // Nobody ever sets foot on a walkway that ends at the closed exit.
+  claim every each_run in result.runs {
+    every snapshot in each_run.crowd.history() {
+      every parcel in snapshot.parcels {
+        if each_run.closed is some(exit) { not plan.leads_out_by(parcel.cell, exit) }
+      }
     }
   }
 
