@@ -1,7 +1,7 @@
 // What can go wrong in a rehearsal.
 
-import ./clock { Minute, Tick, tick_of, ticks_per_minute }
-import ./crowd { Crowd }
+import ./clock { Minute, Tick, tick_of, tick_seconds, ticks_per_minute }
+import ./crowd { Crowd, Party }
 import ./plan { Plan }
 import ./cells { Density }
 
@@ -41,6 +41,14 @@ pub spec fn kept_to_limit(plan: Plan, crowd: Crowd) -> Bool {
   }
 }
 
+// By its recorded times, the party set off before the minute of its release was over, and has kept
+// as close together as the plan asks.
+pub spec fn kept_pace(plan: Plan, party: Party, release: Minute, now: Tick) -> Bool {
+  spread = (party.last_out else now) - (party.first_out else now)
+  (party.set_off else now) * tick_seconds < (release + 1) * 60
+    and if plan.max_spread_minutes is some(most) { spread * tick_seconds <= most * 60 }
+}
+
 // Lists what has gone wrong so far. A fault stays once it has appeared, so a trial can stop at one.
 pub fn faults_of(plan: Plan, releases: [Minute?], crowd: Crowd) -> List<Fault> {
   claim crowd.parties.size <= releases.size
@@ -48,6 +56,12 @@ pub fn faults_of(plan: Plan, releases: [Minute?], crowd: Crowd) -> List<Fault> {
   claim if result.is_empty() and crowd.is_over(releases) {
     every group, party in crowd.parties {
       if releases[group] is not none { party.out == party.size }
+    }
+  }
+
+  claim if result.is_empty() {
+    every group, party in crowd.parties {
+      if releases[group] is some(release) { kept_pace(plan, party, release, crowd.tick) }
     }
   }
 

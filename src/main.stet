@@ -51,6 +51,8 @@ fn load_schedule(plan: Plan, file: cli.File) -> Schedule {
 }
 
 fn chosen_closures(plan: Plan, names: [Text]) -> List<Size> {
+  claim if succeeds { has_every_retest(plan, names, result) }
+
   if names.is_empty() { return plan.usual_closures() }
   var closures = List<Size>()
   for name in names {
@@ -93,10 +95,18 @@ fn check_schedule(plan_path: cli.File, schedule_path: cli.File, close: [Text]) -
 }
 
 fn compare_schedules(plan_path: cli.File, files: [cli.File], close: [Text]) -> Answer {
+  claim if succeeds and result.is_acceptable {
+    any review.review returned reviewed { reviewed.is_acceptable }
+  }
+
   loaded = load_plan(plan_path)
   closures = chosen_closures(loaded, close)
   var reviews = List<(Text, review.Review)>()
   for file in files {
+    invariant if reviews.any(((_, reviewed)) => reviewed.is_acceptable) {
+      any review.review returned reviewed { reviewed.is_acceptable }
+    }
+
     reviews.push((file.text(), review.review(loaded, load_schedule(loaded, file), closures)))
   }
 
@@ -106,7 +116,26 @@ fn compare_schedules(plan_path: cli.File, files: [cli.File], close: [Text]) -> A
   }
 }
 
+// Each exit that --close names is retested. Without it they all are, unless there's only one.
+spec fn has_every_retest(plan: Plan, names: [Text], closures: [Size]) -> Bool {
+  if names.is_empty() {
+    plan.exits.size == 1 or every exit, _ in plan.exits { closures.get(exit) == exit }
+  } else {
+    every name in names {
+      any exit in closures { plan.exits.get(exit) == name }
+    }
+  }
+}
+
 fn run(options: Options) -> Answer {
+  claim before review.review(loaded, _, closures) {
+    has_every_retest(loaded, options.close, closures)
+  }
+
+  claim if succeeds and result.is_acceptable {
+    any review.review returned reviewed { reviewed.is_acceptable }
+  }
+
   match options.command {
     :plan(plan_path, planning) => find_schedule(plan_path, planning.save, options.close)
     :check(plan_path, schedule_path) => check_schedule(plan_path, schedule_path, options.close)
@@ -115,6 +144,11 @@ fn run(options: Options) -> Answer {
 }
 
 fn main() -> u8 {
+  // Only --help exits with 0 without running a command.
+  claim if result == 0 and run called {
+    any run returned answer { answer.is_acceptable }
+  }
+
   options = cli.read<Options>("pilgrim") catch e { return cli.report(e) }
   answer = run(options) catch e { return io.report(2, "pilgrim: {e.message}") }
   io.write_stdout(answer.text) catch e { return io.report(2, "pilgrim: output was lost: {e}") }

@@ -9,16 +9,17 @@ import ./review { Review }
 import ./schedule { Unplaced }
 
 pub fn full(plan: Plan, review: Review) -> Text {
+  claim review.is_acceptable or result.ends_with("\nNOT ACCEPTABLE\n")
+
   sections: List<Text> = [
     release_times(plan, review),
     unplaced_groups(plan, review),
     peak_densities(plan, review),
     unshaded_waiting(plan, review),
     findings(plan, review),
-    "{verdict(review)}\n",
   ]
 
-  sections.filter(section => not section.is_empty()).join("\n")
+  sections.filter(section => not section.is_empty()).join("\n") + "\n{verdict(review)}\n"
 }
 
 // One row for each named schedule. Each figure is the worst of its runs.

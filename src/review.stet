@@ -9,8 +9,13 @@ import ./schedule { Schedule, Slot, keeps_windows }
 // One rehearsal, run to its end.
 pub data Run { closed: Size?, crowd: Crowd, faults: List<Fault> }
 
-// The first run has every exit open, and each of the others has one closed.
-pub data Review { schedule: Schedule, runs: List<Run>, is_acceptable: Bool }
+// The first run has every exit open, and each of the others has one closed. Only `review` makes
+// one of these, so no other code can call a schedule acceptable.
+pub type Review {
+  pub readonly schedule: Schedule,
+  pub readonly runs: List<Run>,
+  pub readonly is_acceptable: Bool,
+}
 
 // If the run shows no fault, it kept to the limit and everyone who was scheduled got out.
 spec fn Run.is_sound(self, plan: Plan, releases: [Minute?]) -> Bool {
@@ -20,7 +25,10 @@ spec fn Run.is_sound(self, plan: Plan, releases: [Minute?]) -> Bool {
       faults.kept_to_limit(plan, @crowd)
         and plan.groups.size <= releases.size
         and every at, group in plan.groups {
-          if releases[at] is not none { @crowd.parties[at].out == group.size }
+          if releases[at] is some(release) {
+            @crowd.parties[at].out == group.size
+              and faults.kept_pace(plan, @crowd.parties[at], release, @crowd.tick)
+          }
         }
     }
 }
@@ -79,6 +87,16 @@ pub fn review(plan: Plan, take schedule: Schedule, closures: [Size]) -> Review {
     every each_run in result.runs {
       faults.kept_to_limit(plan, each_run.crowd)
         and every at, group in plan.groups { each_run.crowd.parties[at].out == group.size }
+    }
+  }
+
+  // Every group of an acceptable schedule is placed, sets off on time and stays together.
+  claim if result.is_acceptable {
+    every each_run in result.runs {
+      every at, slot in result.schedule.slots {
+        slot is :released(minute)
+          and faults.kept_pace(plan, each_run.crowd.parties[at], minute, each_run.crowd.tick)
+      }
     }
   }
 
