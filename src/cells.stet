@@ -50,6 +50,11 @@ pub fn waiting_area(area_cm2: Int) -> Cell { Cell { area_cm2, stretch: none } }
 // Cuts a walkway into equal cells, as short as they can be without letting anyone cross two in a
 // tick. A walkway that's shorter than that, such as a gate, still takes up one whole cell.
 pub fn walkway(length_cm: Int, width_cm: Int, pace: Pace) -> List<Cell> {
+  // A crowd would look thinner than it is if the cells covered more ground than the walkway.
+  claim if length_cm * 10 >= free_speed_mm * tick_seconds {
+    result.sum(cell => cell.area_cm2) <= length_cm * width_cm
+  }
+
   stride_cm = (free_speed_mm * tick_seconds * pace).ceil_div(1000)
   count = max(length_cm / stride_cm, 1)
   stretch = Stretch { length_cm: max(length_cm / count, stride_cm), width_cm, pace }

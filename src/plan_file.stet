@@ -97,6 +97,30 @@ pub fn read(source: [u8]) -> Plan {
   claim if succeeds { result.fits_together() }
 
   file = json.decode_strict<PlanFile>(source) catch e { fail BadPlan { message: "{e}" } }
+  build(file)
+}
+
+// The group has the entry's size and times.
+spec fn GroupEntry.describes(self, group: Group) -> Bool {
+  group.name == @name
+    and group.size == @size
+    and clock.parse(@earliest) == group.earliest
+    and clock.parse(@latest) == group.latest
+    and clock.parse(@gathers else @earliest) == group.gathers
+}
+
+fn build(file: PlanFile) -> Plan {
+  claim if succeeds { result.fits_together() }
+
+  // The rules are judged by the steward's own figures, and no group or exit is dropped.
+  claim if succeeds {
+    result.density_limit == file.density_limit.units
+      and result.max_spread_minutes == file.max_spread_minutes
+      and result.exits == file.exits
+      and result.groups.size == file.groups.size
+      and every at, entry in file.groups { entry.describes(result.groups[at]) }
+  }
+
   var draft = Draft {
     plan: Plan {
       density_limit: file.density_limit.units,
@@ -113,10 +137,21 @@ pub fn read(source: [u8]) -> Plan {
 
   for area in file.waiting_areas { draft.add_area(area) }
   for name in file.junctions { draft.add_junction(name) }
-  for name in file.exits { draft.add_exit(name) }
+  for done, name in file.exits {
+    invariant draft.plan.exits == file.exits[..done]
+
+    draft.add_exit(name)
+  }
+
   for walkway in file.walkways { draft.add_walkway(walkway) }
   for route in file.routes { draft.add_route(route) }
-  for group in file.groups { draft.add_group(group) }
+  for done, group in file.groups {
+    invariant draft.plan.groups.size == done
+    invariant every at in 0..done { file.groups[at].describes(draft.plan.groups[at]) }
+
+    draft.add_group(group)
+  }
+
   for prayer in file.prayers { draft.add_prayer(prayer) }
   if file.groups.is_empty() { fail BadPlan { message: "the plan has no groups" } }
   take draft.plan
@@ -225,6 +260,13 @@ fn Draft.add_route(edit self, route: RouteEntry) {
 }
 
 fn Draft.add_group(edit self, group: GroupEntry) {
+  claim @plan == Plan { ..old @plan, groups: @plan.groups }
+  claim if succeeds {
+    @plan.groups.last() is some(added)
+      and @plan.groups == old @plan.groups + [added]
+      and group.describes(added)
+  }
+
   name = group.name
   if @plan.groups.any(other => other.name == name) { fail bad("group", name, "it's listed twice") }
 
