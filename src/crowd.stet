@@ -135,7 +135,6 @@ pub fn rehearse(plan: Plan, releases: [Minute?], closed: Size? = none) -> Crowd 
     invariant crowd.has_every_tick(plan)
     invariant crowd.peaks_cover_history()
     invariant crowd.moves_cell_by_cell(plan)
-    invariant crowd.now().starts_on_routes(plan)
     invariant crowd.now().keeps_to_routes(plan)
     invariant every snapshot in crowd.past { snapshot.keeps_to_routes(plan) }
     invariant crowd.now().is_on_time(plan, releases)

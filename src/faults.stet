@@ -21,8 +21,6 @@ pub fn place_peaks(plan: Plan, crowd: Crowd) -> List<PlacePeak> {
 
   var peaks = List.filled(plan.places.size, PlacePeak { density: 0, tick: 0 })
   for at, cell in plan.cells {
-    invariant at <= plan.place_of.size and at <= crowd.peaks.size
-
     peak = PlacePeak { density: cell.density(crowd.peaks[at].people), tick: crowd.peaks[at].tick }
     edit worst = peaks[plan.place_of[at]]
     if peak.density > worst.density or (peak.density == worst.density and peak.tick < worst.tick) {

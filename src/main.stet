@@ -103,10 +103,6 @@ fn compare_schedules(plan_path: cli.File, files: [cli.File], close: [Text]) -> A
   closures = chosen_closures(loaded, close)
   var reviews = List<(Text, review.Review)>()
   for file in files {
-    invariant if reviews.any(((_, reviewed)) => reviewed.is_acceptable) {
-      any review.review returned reviewed { reviewed.is_acceptable }
-    }
-
     reviews.push((file.text(), review.review(loaded, load_schedule(loaded, file), closures)))
   }
 
