@@ -1,4 +1,4 @@
-// Words for claims about a whole rehearsal, tick by tick. Nothing here is ever run.
+// Words for claims about a whole rehearsal, tick by tick. None of this is in the built program.
 
 part of crowd
 
@@ -14,6 +14,7 @@ pub spec fn Crowd.history(self) -> List<Snapshot> { @past + [@now()] }
 // All that a rehearsal promises.
 pub spec fn Crowd.is_rehearsal_of(self, plan: Plan, releases: [Minute?], closed: Size?) -> Bool {
   @has_every_tick(plan)
+    and @has_reached(releases)
     and @peaks_cover_history()
     and @moves_cell_by_cell(plan)
     and every snapshot in @history() {
@@ -29,6 +30,13 @@ pub spec fn Crowd.has_every_tick(self, plan: Plan) -> Bool {
   start = @tick - @past.size
   (every group in plan.groups { start < tick_of(group.gathers) })
     and every at, snapshot in @past { snapshot.tick == start + at }
+}
+
+// The history doesn't stop before the last release.
+spec fn Crowd.has_reached(self, releases: [Minute?]) -> Bool {
+  every release in releases {
+    if release is some(minute) { tick_of(minute) <= @tick }
+  }
 }
 
 // Everyone who is in this cell, whether they've been released or not.
