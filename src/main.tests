@@ -123,7 +123,7 @@ test "bad input is an error, with no verdict" with scenarios {
       stderr: "pilgrim: stranger.csv: group \"Noor\": it isn't in the plan\n",
     }
 
-    expect run_command("check none.json in-turn.csv")
+    expect run_command(each("check none.json in-turn.csv", "check merge.json none.json"))
       == CommandResult { exit_code: 2, stderr: "pilgrim: none.json: no such file or folder\n" }
     expect run_command("check in-turn.csv merge.json")
       is CommandResult { exit_code: 2, stdout: "", .. }

@@ -3,7 +3,11 @@ import ./samples { merge, plan_of, two_gates }
 const eight = 8 * 60
 
 fn reviewed(plan: Plan, minutes: [Minute], closures: [Size]) -> Review {
-  review(plan, Schedule { slots: minutes.map(minute => :released(minute)) }, closures)
+  proved require plan.fits_together()
+
+  slots =
+    List.filled_by(plan.groups.size, at => schedule.slot_at(plan, plan.groups[at], minutes[at]))
+  review(plan, Schedule { slots }, closures)
 }
 
 test "a schedule that's only safe while every exit is open isn't acceptable" {

@@ -1,0 +1,25 @@
+import ./samples { merge, plan_of, prayer }
+
+test "each fault is put into words, with the right group's name" {
+  plan = plan_of(merge)
+  expect describe(plan, :held_back(1)) == "Badr can't set off on time, as the way is full"
+  expect describe(plan, :spread_out(1)) == "Badr is more spread out than the plan allows"
+  expect describe(plan, :stranded(1)) == "Badr has no route to an open exit"
+  expect describe(plan, :gridlocked(0, 1)) == "Amal has 1 person stuck in gridlock"
+}
+
+test "an unplaced group is told what was in its way" {
+  plan = plan_of(merge, [(`"groups"`, prayer("08:10", "08:20"))])
+  badr = plan.groups[1]
+  expect why_unplaced(plan, badr, :during_prayer(495, 0)) == "08:15 is during Dhuhr"
+  expect why_unplaced(plan, badr, :window_in_prayer) == "its whole window is during prayer"
+
+  obstacle = schedule.Obstacle { minute: 481, closed: none, fault: :spread_out(0) }
+  expect why_unplaced(plan, badr, :no_safe_time(obstacle))
+    == "no time in its window works. With a release at 08:01, "
+      + "Amal is more spread out than the plan allows"
+}
+
+test "a wait of one tick isn't shown as none" {
+  expect minutes(1) == "0.1 min" and person_minutes(1) == "1 person-min"
+}
