@@ -5,6 +5,7 @@
 - **Where is an unplaced group?** It's taken to be kept out of the waiting areas, so the figures leave it out. A schedule with an unplaced group is never acceptable.
 - **How fast do pilgrims walk?** The spec gives no figures, so speeds follow Weidmann's curve for ordinary pedestrians. They haven't been fitted to Hajj crowds.
 - **May the density limit be above 5 per m²?** Such a plan is refused. The modelled crowd stops at 5.4, so a higher limit would pass even a jammed walkway.
+- **When is a very small cell full?** A cell takes the most whole people that fit at 5.4 per m². Under 2.5 m², as in a half-metre walkway, that can be 5 per m² or less, which would let a jam pass. Such a cell takes one more person, so it can show up to 6 per m².
 
 ## Rules that must always hold
 1. Nobody is lost or counted twice, at a merge or anywhere else, and people are counted in whole numbers.
@@ -13,6 +14,7 @@
 4. A schedule that goes over the density limit anywhere, even in a waiting area, for one step, or only with an exit closed, is never called acceptable.
 5. A schedule that leaves anybody behind is never called acceptable.
 6. Nobody is sent to a closed exit.
+7. A cell that's too full to walk into is over any limit that a plan may set.
 
 ## Other rules
 - A density exactly at the limit is allowed. Densities and waits are printed rounded up.

@@ -11,6 +11,9 @@ pub type Density = Int
 // At this density a crowd stops, and nobody else can walk into it.
 pub const jam_density = 540
 
+// The highest limit that a plan may set. A jammed cell is always over it.
+pub const highest_limit = 500
+
 // At this density a walkway carries the most people.
 const critical_density = 175
 
@@ -72,7 +75,15 @@ pub fn Cell.is_for_waiting(self, people: Int) -> Bool {
 
 // How many more people can walk in before the cell is jammed. A waiting area can be fuller than
 // that, since its own groups gather there whether or not they fit.
-pub fn Cell.room(self, people: Int) -> Int { max(@area_cm2 * jam_density / 1_000_000 - people, 0) }
+pub fn Cell.room(self, people: Int) -> Int {
+  // No limit lets a jam pass for safe.
+  claim if result == 0 { people * 100 * 10_000 > highest_limit * @area_cm2 }
+
+  // In whole people, a cell of under 2.5 m² could otherwise be full while it's still within a
+  // limit.
+  most = max(@area_cm2 * jam_density / 1_000_000, @area_cm2 * highest_limit / 1_000_000 + 1)
+  max(most - people, 0)
+}
 
 // What a stretch of walkway can pass on and take in during a tick.
 pub data Rates { sending: Int, receiving: Int }
@@ -84,7 +95,8 @@ pub fn Stretch.rates(self, people: Int) -> Rates {
     critical_density * speeds_mm[critical_density] * tick_seconds * @pace * @width_cm / 1_000_000
   if people == 0 { return Rates { sending: 0, receiving: capacity } }
 
-  density = people * 1_000_000 / (@length_cm * @width_cm)
+  // The last person into a very small cell can take it past the jam density.
+  density = min(people * 1_000_000 / (@length_cm * @width_cm), jam_density)
   walking = people * speeds_mm[density] * tick_seconds * @pace / @length_cm
   if density < critical_density {
     Rates { sending: walking, receiving: capacity }

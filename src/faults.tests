@@ -29,6 +29,15 @@ test "a waiting area that's fuller than a jam is reported as it is, and still em
     == [:crowded(0, PlacePeak { density: 1000, tick: tick_of(eight) })]
 }
 
+test "a jam in the narrowest walkway is over the highest limit, and still clears" {
+  plan = plan_of(merge, [
+    (`"density_limit": 3`, `"density_limit": 5`),
+    (`60, "width_m": 3}`, `40.2, "width_m": 0.5, "slope_percent": ` + each("0", "25") + "}"),
+    (`"groups"`, prayer("08:02", "08:30", `, "at": ["East road"]`)),
+  ])
+  expect rehearsed(plan, [eight, none]) is [:crowded(2, _)]
+}
+
 test "a group can't set off while another is still leaving by the same walkway" {
   plan = plan_of(merge, [(`["West"]`, `["East"]`)])
   expect rehearsed(plan, [eight, eight + 1]) == [:held_back(1)]

@@ -68,7 +68,9 @@ fn Model.start_tick(edit self) {
   for at, cell in @plan.cells {
     edit patch = @patches[at]
     patch.is_stopped = prayers.any(prayer => prayer.places.has(@plan.place_of[at]))
-    room = 1000 * max(cell.area_cm2 * 54 / 100_000 - patch.heads, 0)
+    var full = cell.area_cm2 * 54 / 100_000
+    if full * 10_000 <= 5 * cell.area_cm2 { full += 1 }
+    room = 1000 * max(full - patch.heads, 0)
     if cell.stretch is some(stretch) {
       rates = stretch.rates(patch.heads)
       patch.may_send = min(patch.may_send, 999) + rates.sending

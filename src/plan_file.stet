@@ -110,7 +110,9 @@ spec fn GroupEntry.describes(self, group: Group) -> Bool {
 }
 
 fn build(file: PlanFile) -> Plan {
-  claim if succeeds { result.fits_together() }
+  claim if succeeds {
+    result.fits_together() and result.density_limit <= cells.highest_limit
+  }
 
   // The rules are judged by the steward's own figures, and no group or exit is dropped.
   claim if succeeds {
