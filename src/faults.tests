@@ -1,4 +1,4 @@
-import ./samples { merge, plan_of, prayer }
+import ./samples { Leg, corridor, merge, plan_of, prayer }
 
 const eight = 8 * 60
 
@@ -36,6 +36,14 @@ test "a jam in the narrowest walkway is over the highest limit, and still clears
     (`"groups"`, prayer("08:02", "08:30", `, "at": ["East road"]`)),
   ])
   expect rehearsed(plan, [eight, none]) is [:crowded(2, _)]
+}
+
+test "a short, wide landing doesn't hide the queue for a narrow ramp" {
+  road = Leg { length_cm: 6000, width_cm: 500 }
+  landing = Leg { length_cm: each(1, 100), width_cm: 2000 }
+  ramp = Leg { length_cm: 4000, width_cm: 300 }
+  expect rehearsed(corridor([road, ramp], [500]), [eight]) is [:crowded(1, _)]
+  expect rehearsed(corridor([road, landing, ramp], [500]), [eight]) is [:crowded(_, _), ..]
 }
 
 test "a group can't set off while another is still leaving by the same walkway" {

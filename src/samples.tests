@@ -37,6 +37,41 @@ pub fn prayer(start: Str, end: Str, more: Str = "") -> Text {
     + `}], "groups"`
 }
 
+// One walkway of a `corridor`.
+pub data Leg { length_cm: Int, width_cm: Int, slope_percent: Int = 0 }
+
+// Walkways named W0, W1 and so on lead in a row from a roomy camp to an exit. There's a group of
+// each size, which may go from 08:00 on, and the density limit is 3.
+pub fn corridor(legs: [Leg], sizes: [Int], edits: [(Str, Str)] = []) -> Plan {
+  junctions = List.filled_by(legs.size - 1, at => "'J{at}'")
+  points: List<Text> = ["'Camp'"] + junctions + ["'Out'"]
+  names = List.filled_by(legs.size, at => "'W{at}'")
+  walkways = List.filled_by(
+    legs.size,
+    at => object(
+      "'name': {names[at]}, 'from': {points[at]}, 'to': {points[at + 1]}, "
+        + "'length_m': {metres(legs[at].length_cm)}, 'width_m': {metres(legs[at].width_cm)}, "
+        + "'slope_percent': {legs[at].slope_percent}"
+    ),
+  )
+  groups = List.filled_by(
+    sizes.size,
+    at => object(
+      "'name': 'G{at}', 'size': {sizes[at]}, 'routes': ['R'], 'earliest': '8:00', 'latest': '99:00'"
+    ),
+  )
+  camp = object("'name': 'Camp', 'area_m2': 10000")
+  route = object("'name': 'R', 'walkways': [{names.join(", ")}]")
+  source = object(
+    "'density_limit': 3, 'waiting_areas': [{camp}], 'junctions': [{junctions.join(", ")}], "
+      + "'exits': ['Out'], 'walkways': [{walkways.join(", ")}], 'routes': [{route}], "
+      + "'groups': [{groups.join(", ")}]"
+  )
+  plan_of(source, edits)
+}
+
+fn metres(cm: Int) -> Text { "{cm / 100}.{(cm % 100).zero_pad(2)}" }
+
 // The choices in a generated plan. Two camps feed a merge, then a court, and then two gates.
 pub data Sketch {
   limit: Choice,
