@@ -46,6 +46,52 @@ test "a short, wide landing doesn't hide the queue for a narrow ramp" {
   expect rehearsed(corridor([road, landing, ramp], [500]), [eight]) is [:crowded(_, _), ..]
 }
 
+type LengthCm = Int where 1 <= it <= 900
+type WidthCm = Int where 50 <= it <= 3000
+type SlopePercent = Int where 0 <= it <= 25
+type PieceCount = Int where 1 <= it <= 3
+
+// A road leads to a row of equal pieces, and a prayer collects the whole group on the last. If
+// that's too short for a step, they may also stand on a step's length of the road, which is 4.02 m.
+test "a crowd that's within the limit fits on ground that's really there" (
+  road_cm: WidthCm,
+  pieces: PieceCount,
+  length_cm: LengthCm,
+  width_cm: WidthCm,
+  slope_percent: SlopePercent,
+) {
+  borrowed_cm2 = if length_cm < 402 { 402 * road_cm } else { 0 }
+  most = 3 * (length_cm * width_cm + borrowed_cm2) / 10_000
+  var legs: List<Leg> = [Leg { length_cm: 1000, width_cm: road_cm }]
+  legs.grow_by(pieces, Leg { length_cm, width_cm, slope_percent })
+  on_last = prayer("08:00", "08:30", ", \"at\": [\"W{pieces}\"]")
+  plan = corridor(legs, [most + 1], [(`"groups"`, on_last)])
+  var praying = Crowd.new(plan)
+  while praying.tick < tick_of(eight + 30) { praying.step(plan, [eight]) }
+  expect faults_of(plan, [eight], praying).any(fault => fault is :crowded(_, _))
+}
+
+test "a short walkway that's wide enough doesn't hold a stream up" (
+  length_cm: LengthCm,
+  width_cm: WidthCm,
+  slope_percent: SlopePercent,
+) {
+  road = Leg { length_cm: 2000, width_cm }
+  plan =
+    corridor([road, Leg { length_cm, width_cm: 2 * width_cm, slope_percent }, road], [width_cm])
+  ended = crowd.rehearse(plan, [eight])
+  expect faults_of(plan, [eight], ended) == []
+
+  // At the road's capacity the group needs 82 seconds, and the last then walk at 0.7 m/s or more.
+  expect (ended.tick - tick_of(eight)) * tick_seconds <= 82 + 85
+}
+
+test "a jam shows even on a short walkway from a camp to a narrow lane" {
+  lobby = Leg { length_cm: 50, width_cm: 300 }
+  lane = Leg { length_cm: 3000, width_cm: 50 }
+  expect rehearsed(corridor([lobby, lane], [300]), [eight]) is [:crowded(1, _)]
+}
+
 test "a group can't set off while another is still leaving by the same walkway" {
   plan = plan_of(merge, [(`["West"]`, `["East"]`)])
   expect rehearsed(plan, [eight, eight + 1]) == [:held_back(1)]
