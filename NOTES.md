@@ -27,5 +27,6 @@
 - A group with no route to an open exit stays in its waiting area until that retest ends, and the retest fails. `plan` still gives it a time.
 - `plan` takes groups in the order that their windows open, and gives each its first workable minute. If any is left out, it tries the order that the windows close, and keeps whichever places more people.
 - Once the last release time has come, if nobody anywhere moves for ten minutes outside a prayer, the rehearsal ends in gridlock.
-- A walkway that's shorter than one cell is treated as one cell long. A slope slows people equally up and down.
+- A walkway that's shorter than one cell is rehearsed as one cell long, and narrowed to keep its own area. It's never made narrower than the stream that can reach it, so a gate keeps its width.
+- A slope slows people equally up and down.
 - A plan is refused if it has an unknown field, no groups, a measure with more than two decimal places, or a number outside these ranges: widths of 0.5 to 1,000 m, lengths up to 100 km, areas of 1 to 10,000,000 m², slopes up to 25%, groups of 1 to 10,000,000, a spread of 1 to 6,000 minutes, and times up to 99:59.

@@ -16,20 +16,20 @@ test "a dense cell still sends a full stream, but takes in less and less" {
 }
 
 test "a cell never sends more people than it holds" (length_cm: u16, pace: Pace) {
-  cell = walkway(length_cm, 200, pace)[0]
+  cell = walkway(length_cm, 200, pace, 200)[0]
   stretch = cell.stretch else panic("a walkway's cells are stretches")
   for people in 0..=cell.room(0) { expect stretch.rates(people).sending <= people * one_person }
 }
 
 test "a walkway is cut into cells of about four metres, and a ramp into shorter ones" {
-  expect walkway(10_000, 300, 100).size == 24
-  expect walkway(10_000, 300, 100)[0].area_cm2 == 416 * 300
-  expect walkway(10_000, 300, 80).size == 31
-  expect walkway(50, 300, 100).map(cell => cell.area_cm2) == [402 * 300]
+  expect walkway(10_000, 300, 100, 300).size == 24
+  expect walkway(10_000, 300, 100, 300)[0].area_cm2 == 416 * 300
+  expect walkway(10_000, 300, 80, 300).size == 31
+  expect walkway(50, 300, 100, 300).map(cell => cell.area_cm2) == [402 * 300]
 }
 
 test "a walkway is a queue only above 2 per m², but a waiting area is always for waiting" {
-  cell = walkway(500, 200, 100)[0]
+  cell = walkway(500, 200, 100, 200)[0]
   expect not cell.is_for_waiting(20) and cell.is_for_waiting(21)
   expect waiting_area(100_000).is_for_waiting(1)
 }

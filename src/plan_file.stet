@@ -145,7 +145,8 @@ fn build(file: PlanFile) -> Plan {
     draft.add_exit(name)
   }
 
-  for walkway in file.walkways { draft.add_walkway(walkway) }
+  streams_cm = file.stream_widths_cm()
+  for at, walkway in file.walkways { draft.add_walkway(walkway, streams_cm[at]) }
   for route in file.routes { draft.add_route(route) }
   for done, group in file.groups {
     invariant draft.plan.groups.size == done
@@ -203,7 +204,7 @@ fn Draft.add_exit(edit self, name: Str) {
   @plan.exits.push(name)
 }
 
-fn Draft.add_walkway(edit self, walkway: WalkwayEntry) {
+fn Draft.add_walkway(edit self, walkway: WalkwayEntry, stream_cm: Int) {
   WalkwayEntry { name, from, to, length_m, width_m, slope_percent, shaded } = walkway
   if @features.get(from) is not some(:area(_) | :junction) {
     fail bad("walkway", name, "\"{from}\" isn't a waiting area or a junction")
@@ -214,9 +215,33 @@ fn Draft.add_walkway(edit self, walkway: WalkwayEntry) {
   }
 
   @check_unused(name)
-  ground = cells.walkway(length_m.units, width_m.units, pace_on(slope_percent))
+  ground = cells.walkway(length_m.units, width_m.units, pace_on(slope_percent), stream_cm)
   place = @add_place(name, from, to, ground, shaded)
   @features[name] = :walkway(place)
+}
+
+// For each walkway, how wide a stream can reach it. That's its own width, unless it's short and
+// starts at a junction whose walkways bring less. What a short one passes on is no wider, so this
+// repeats until every row of short walkways has settled.
+fn PlanFile.stream_widths_cm(self) -> List<Int> {
+  var widths = @walkways.map(walkway => walkway.width_m.units)
+  loop {
+    var arriving = Map<Text, Int>.of(@junctions, name => (name, 0))
+    for at, walkway in @walkways {
+      if edit arriving.get(walkway.to) is some(total) { total += widths[at] }
+    }
+
+    var is_settled = true
+    for at, walkway in @walkways {
+      if walkway.length_m.units >= cells.level_stride_cm { continue }
+      if arriving.get(walkway.from) is some(total) and 0 < total < widths[at] {
+        widths[at] = total
+        is_settled = false
+      }
+    }
+
+    if is_settled { return widths }
+  }
 }
 
 // Each percent of slope, up or down, takes two percent off the walking speed.

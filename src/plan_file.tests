@@ -30,6 +30,24 @@ test "a route passes through a waiting area that's on its way" {
   expect plan.routes[0].cells[15] == 2 and plan.cells[2].area_cm2 == 90_000
 }
 
+test "a short walkway keeps its own area, or a cell of the stream that can reach it" {
+  // Both roads feed the bridge.
+  (length, area_cm2) = each(("0.1", 402 * 600), ("2", 402 * 995))
+  bridge = plan_of(merge, [(`"length_m": 40`, "\"length_m\": {length}"), ("3.00", "20")])
+  expect bridge.cells.last()?.area_cm2 == area_cm2
+
+  // A camp can fill any width.
+  road = plan_of(merge, [(`60, "width_m": 3}`, `0.1, "width_m": 20}`)])
+  expect road.cells[2].area_cm2 == 402 * 2000
+
+  // No route can use this one, since nothing leads to it.
+  spur = plan_of(merge, [
+    (`["Fork"]`, `["Fork", "End"]`),
+    (`3.00}`, `3}, {"name": "Spur", "from": "End", "to": "Gate", "length_m": 0.01, "width_m": 1}`),
+  ])
+  expect spur.cells.last()?.area_cm2 == 402 * 100
+}
+
 test "a slope slows people down, whichever way it goes" {
   expect pace_on(0) == 100 and pace_on(8.3) == 83 and pace_on(-25) == 50
 }
