@@ -1,6 +1,6 @@
 import ./review
 import ./schedule
-import ./samples { Sketch, merge, plan_of, prayer }
+import ./samples { Leg, Sketch, corridor, merge, plan_of, prayer }
 
 const eight = 8 * 60
 
@@ -31,6 +31,13 @@ test "a ramp at 25% takes twice as long" {
     (`3.00}`, `3, "slope_percent": -25}`),
   ])
   expect 147 <= seconds_after_eight(rehearse(plan, [eight, none]).parties[0].last_out) <= 153
+}
+
+test "nobody in a small group is left to walk an empty road at half speed" {
+  (length_cm, size) = each((30_000, 17), (100_000, 26))
+  plan = corridor([Leg { length_cm, width_cm: 300 }], [size])
+  crowd = rehearse(plan, [eight])
+  expect crowd.parties[0].spread(crowd.tick) * clock.tick_seconds <= 60
 }
 
 test "a group on its own streams out at the walkway's capacity, with no queue" {
