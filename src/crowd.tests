@@ -40,6 +40,35 @@ test "nobody in a small group is left to walk an empty road at half speed" {
   expect crowd.parties[0].spread(crowd.tick) * clock.tick_seconds <= 60
 }
 
+type RoadLengthCm = Int where 1 <= it <= 30_000
+type RoadWidthCm = Int where 50 <= it <= 600
+type SmallGroup = Int where 1 <= it <= 40
+
+test "those who have left a road make no difference to the next group" (
+  length_cm: RoadLengthCm,
+  width_cm: RoadWidthCm,
+  sizes: [SmallGroup; 2],
+) {
+  plan = corridor([Leg { length_cm, width_cm }], sizes)
+  expect rehearse(plan, [eight, eight + 15]).parties[1]
+    == rehearse(plan, [none, eight + 15]).parties[1]
+}
+
+test "on a clear road, nobody gets out long after the person ahead" (
+  length_cm: RoadLengthCm,
+  width_cm: RoadWidthCm,
+  size: SmallGroup,
+) {
+  plan = corridor([Leg { length_cm, width_cm }], [size])
+  var crowd = Crowd.new(plan), gap_ticks = 0
+  while not crowd.is_over([eight]) {
+    before = crowd.parties[0].out
+    crowd.step(plan, [eight])
+    gap_ticks = if before > 0 and crowd.parties[0].out == before { gap_ticks + 1 } else { 0 }
+    expect gap_ticks * clock.tick_seconds <= 10
+  }
+}
+
 test "a group on its own streams out at the walkway's capacity, with no queue" {
   plan = plan_of(merge, [("600", "3675")])
   crowd = rehearse(plan, [eight, none])
