@@ -28,5 +28,6 @@
 - `plan` takes groups in the order that their windows open, and gives each its first workable minute. If any is left out, it tries the order that the windows close, and keeps whichever places more people.
 - Once the last release time has come, if nobody anywhere moves for ten minutes outside a prayer, the rehearsal ends in gridlock.
 - A walkway that's shorter than one cell is rehearsed as one cell long, and narrowed to keep its own area. It's never made narrower than the stream that can reach it, so a gate keeps its width.
+- People cross a cell in whole steps, so those at the front can gain up to a step on each walkway, or lose one on a walkway shorter than a cell.
 - A slope slows people equally up and down.
 - A plan is refused if it has an unknown field, no groups, a measure with more than two decimal places, or a number outside these ranges: widths of 0.5 to 1,000 m, lengths up to 100 km, areas of 1 to 10,000,000 m², slopes up to 25%, groups of 1 to 10,000,000, a spread of 1 to 6,000 minutes, and times up to 99:59.

@@ -2,10 +2,15 @@
 
 import ./cells { Cell, one_person }
 
+// What an empty cell starts with, so that the first to leave it are rounded to the nearest person.
+// If it kept what the last crowd left over, so would each cell along the walkway, and whoever came
+// up short in one would be held for a tick in them all.
+const fresh_sending = one_person / 2
+
 // What a cell may still send and take in this tick, in thousandths of a person. Up to a person of
 // each is carried over, so a rate of half a person lets one through every second tick.
 type Allowance {
-  sending: Int = one_person / 2,
+  sending: Int = fresh_sending,
   receiving: Int = one_person,
   is_blocked: Bool = false,  // Someone at the front can't move on, so nobody behind them can.
 }
@@ -31,7 +36,12 @@ fn Allowance.renew(edit self, cell: Cell, people: Int) {
   @is_blocked = false
   if cell.stretch is some(stretch) {
     rates = stretch.rates(people)
-    @sending = min(@sending, one_person - 1) + rates.sending
+    @sending = if people == 0 {
+      fresh_sending
+    } else {
+      min(@sending, one_person - 1) + rates.sending
+    }
+
     @receiving = min(min(@receiving, one_person) + rates.receiving, room)
   } else {
     @sending = people * one_person

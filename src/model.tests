@@ -74,6 +74,7 @@ fn Model.start_tick(edit self) {
     if cell.stretch is some(stretch) {
       rates = stretch.rates(patch.heads)
       patch.may_send = min(patch.may_send, 999) + rates.sending
+      if patch.heads == 0 { patch.may_send = 500 }
       patch.may_receive = min(min(patch.may_receive, 1000) + rates.receiving, room)
     } else {
       patch.may_send = 1000 * patch.heads

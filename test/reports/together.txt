@@ -7,18 +7,18 @@ Peak density, in people per m² (limit 3.00)
 Place      All exits open
 East camp  1.20 at 08:00
 West camp  1.00 at 08:00
-East road  4.13 at 08:01 OVER
-West road  4.13 at 08:01 OVER
-Bridge     1.73 at 08:04
+East road  4.21 at 08:02 OVER
+West road  4.21 at 08:02 OVER
+Bridge     1.66 at 08:02
 
 Waiting without shade
                        All exits open
-Everyone, added up     2,454 person-min
+Everyone, added up     2,449 person-min
 Worst group's average  2.4 min
 
 All exits open: 1,100 of 1,100 people out.
-  East road is over the limit, with 4.13 per m² at 08:01.
-  West road is over the limit, with 4.13 per m² at 08:01.
+  East road is over the limit, with 4.21 per m² at 08:02.
+  West road is over the limit, with 4.21 per m² at 08:02.
 Not retested with an exit closed, as there's only one.
 
 NOT ACCEPTABLE
