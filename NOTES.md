@@ -21,6 +21,7 @@
 - A waiting area's density is its people over its whole area. Crossing one takes a single step, so a long plaza is better drawn as a wide walkway.
 - A group stands in its waiting area from when it gathers, whether or not it fits. After its release it files out as fast as the walkway takes it, which may go on past the end of its window.
 - Both ends of a window are permitted. A group isn't released while its waiting area is at prayer, and a steward's time that's in a prayer or outside the window makes the group unplaced.
+- Of those who reach a merge in the same step, an unbroken stream can keep going first, so two equal roads may get shares that differ by a few percent.
 - People can still walk into a place that's at prayer, if they aren't at prayer themselves.
 - Waiting is time spent in a waiting area, at prayer, blocked by people ahead, or not advancing in a crowd of over 2 per m². A place has no shade unless the plan says so.
 - A plan with only one exit isn't retested unless `--close` names it, and the report says so.

@@ -128,6 +128,28 @@ fn Model.move_everyone(edit self) {
   }
 
   @walkers.append(moved)
+  @close_ranks()
+}
+
+// Except at a walkway's end, whoever is right behind their own group in a cell shares its turn.
+// That only settles which of those who reach a merge in the same tick go first.
+fn Model.close_ranks(edit self) {
+  var turns = List<(Int, Pilgrim)>(), rearmost = List<(Int, Pilgrim)?>.filled(@patches.size, none)
+  for at, pilgrim in @walkers {
+    cell = @journeys[pilgrim.group].path[pilgrim.position]
+    is_at_end = @plan.cells[cell].stretch is not none
+      and cell + 1 == @plan.places[@plan.place_of[cell]].end_cell
+    var turn = at
+    if not is_at_end and rearmost[cell] is some((shared, ahead)) and ahead == pilgrim {
+      turn = shared
+    }
+
+    rearmost[cell] = (turn, pilgrim)
+    turns.push((turn, pilgrim))
+  }
+
+  turns.sort_by_int(((turn, _)) => turn)
+  @walkers = turns.map(((_, pilgrim)) => pilgrim)
 }
 
 fn Model.release_and_count(edit self) {

@@ -77,6 +77,7 @@ pub data Sketch {
   limit: Choice,
   spread: Choice?,
   widths: [Choice; 5],
+  longer_roads: [Choice; 2],  // Each camp's road is about one cell long, and this many more.
   north_slope: Choice,
   shaded_walkways: [Bool; 5],
   shaded_areas: [Bool; 3],
@@ -110,9 +111,10 @@ pub fn Sketch.plan(self) -> Plan {
   var walkways = List<Text>(), routes = List<Text>(), groups = List<Text>()
   for at, (from, to) in legs {
     slope = if to == "N" { 6 * @north_slope } else { 0 }
+    length = 3 + 5 * at + 4 * (@longer_roads.get(at) else 0)
     walkways.push(
       object(
-        "'name': '{from}-{to}', 'from': '{from}', 'to': '{to}', 'length_m': {3 + 5 * at}, "
+        "'name': '{from}-{to}', 'from': '{from}', 'to': '{to}', 'length_m': {length}, "
           + "'width_m': {@widths[at]}.8, 'slope_percent': {slope}, "
           + "'shaded': {@shaded_walkways[at]}"
       )
