@@ -92,7 +92,7 @@ pub fn Cell.is_for_waiting(self, people: Int) -> Bool {
 // that, since its own groups gather there whether or not they fit.
 pub fn Cell.room(self, people: Int) -> Int {
   // No limit lets a jam pass for safe.
-  claim if result == 0 { people * 100 * 10_000 > highest_limit * @area_cm2 }
+  claim if result <= 0 { people * 100 * 10_000 > highest_limit * @area_cm2 }
 
   // In whole people, a cell of under 2.5 m² could otherwise be full while it's still within a
   // limit.

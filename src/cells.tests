@@ -21,6 +21,19 @@ test "a cell never sends more people than it holds" (length_cm: u16, pace: Pace)
   for people in 0..=cell.room(0) { expect stretch.rates(people).sending <= people * one_person }
 }
 
+type WidthCm = Int where 50 <= it <= 1000
+
+// Otherwise a crowd could come to a stop without ever being over a limit.
+test "a cell within the highest limit still lets people in" (
+  length_cm: u16,
+  width_cm: WidthCm,
+  pace: Pace,
+) {
+  cell = walkway(length_cm, width_cm, pace, width_cm)[0]
+  stretch = cell.stretch else panic("a walkway's cells are stretches")
+  for people in 0..=5 * cell.area_cm2 / 10_000 { expect stretch.rates(people).receiving > 0 }
+}
+
 test "a walkway is cut into cells of about four metres, and a ramp into shorter ones" {
   expect walkway(10_000, 300, 100, 300).size == 24
   expect walkway(10_000, 300, 100, 300)[0].area_cm2 == 416 * 300
