@@ -5,6 +5,9 @@ import ./samples
 const together_report: Str = embed "../test/reports/together.txt"
 const retested_report: Str = embed "../test/reports/retested.txt"
 const comparison: Str = embed "../test/reports/comparison.txt"
+const just_in_time_report: Str = embed "../test/reports/just-in-time.txt"
+const still_leaving_report: Str = embed "../test/reports/still-leaving.txt"
+const window_too_short_report: Str = embed "../test/reports/window-too-short.txt"
 
 fn with_tool(scene: fn()) {
   files: [(Str, [u8])] = [
@@ -94,6 +97,24 @@ test "plan lists a group that it can't place, and says why" with scenarios {
     expect result.stdout.contains(
       "\nBadr: no time in its window works. With a release at 08:00 and East gate closed, West road"
     )
+  })
+}
+
+test "check refuses a group whose last person sets off after its window" with scenarios {
+  with_tool(() => {
+    (size, exit_code, stdout) = each((148, 0, just_in_time_report), (149, 1, still_leaving_report))
+    write_file("road.json", samples.one_group(size, "08:00", "08:00"))
+    write_file("times.csv", "group,release\nA,08:00\n")
+    expect run_command("check road.json times.csv") == CommandResult { exit_code, stdout }
+    expect run_command("compare road.json times.csv").exit_code == exit_code
+  })
+}
+
+test "plan leaves out a group that can't all set off inside its window" with scenarios {
+  with_tool(() => {
+    write_file("road.json", samples.one_group(1000, "08:00", "08:05"))
+    expect run_command("plan road.json")
+      == CommandResult { exit_code: 1, stdout: window_too_short_report }
   })
 }
 

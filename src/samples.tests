@@ -10,6 +10,16 @@ pub const merge: Str = embed "../test/plans/merge.json"
 // Two camps, whose groups only meet if one of the two gates is closed.
 pub const two_gates: Str = embed "../test/plans/two-gates.json"
 
+const road: Str = embed "../test/plans/road.json"
+
+// One group in a roomy camp, whose road takes 148 people in the first minute.
+pub fn one_group(size: Int, earliest: Str, latest: Str) -> Text {
+  edited(road, [
+    ("148", "{size}"),
+    (`"08:00", "latest": "08:00"`, "\"{earliest}\", \"latest\": \"{latest}\""),
+  ])
+}
+
 // Replaces pieces of a plan's text, each of which has to be there exactly once.
 pub fn edited(source: Str, edits: [(Str, Str)]) -> Text {
   var text: Text = source
