@@ -128,6 +128,9 @@ pub spec fn Snapshot.reached(self, group: Int, position: Int) -> Int {
   at_or_past(@parcels, group, position) + (@parties.get(group)?.out else 0)
 }
 
+// How many of this group have left the waiting area where it gathered, even if they've come back.
+pub spec fn Snapshot.departed(self, group: Int) -> Int { @reached(group, 1) }
+
 // Nobody has gone backward, skipped a cell, or got out from anywhere but their route's last cell.
 pub spec fn Snapshot.is_step_after(self, earlier: Snapshot, plan: Plan) -> Bool {
   every group, party in @parties {

@@ -1,6 +1,6 @@
 // Rehearses a schedule, and decides whether it's acceptable.
 
-import ./clock { Minute, tick_of }
+import ./clock { Minute, tick_of, tick_seconds }
 import ./crowd { Crowd, Snapshot }
 import ./faults { Fault }
 import ./plan { Group, Plan }
@@ -96,6 +96,20 @@ pub fn review(plan: Plan, take schedule: Schedule, closures: [Size]) -> Review {
       every at, slot in result.schedule.slots {
         slot is :released(minute)
           and faults.kept_pace(plan, each_run.crowd.parties[at], minute, each_run.crowd.tick)
+      }
+    }
+  }
+
+  // Counting heads, nobody has set off when their window opens, and everybody has when it closes.
+  claim if result.is_acceptable {
+    every each_run in result.runs {
+      every snapshot in each_run.crowd.history() {
+        every at, group in plan.groups {
+          (if snapshot.tick * tick_seconds <= group.earliest * 60 { snapshot.departed(at) == 0 })
+            and if snapshot.tick * tick_seconds >= (group.latest + 1) * 60 {
+              snapshot.departed(at) == group.size
+            }
+        }
       }
     }
   }
