@@ -1,7 +1,6 @@
 # Notes
 
 ## Open questions
-- **Must all of a group leave its waiting area inside its window, and without a break?** Only its first person has to set off on time. So 10,000 people with a window of 08:00 to 08:00 may file onto a 2 m road for over an hour. And 1,200 released at 12:19, with a prayer in their camp from 12:20 to 12:40, go in two parts 20 minutes apart. Both are acceptable unless `max_spread_minutes` rules them out. The alternative is to fail a group whose last person sets off after its window, or after a prayer that the first ones missed.
 - **Should a walkway shorter than one cell be refused?** It's allowed, for gates, and may still be rehearsed with ground that it doesn't have: up to 4 m of the stream that reaches it. From a waiting area that's its full width, so 200 people at prayer on a 1 m by 20 m landing beside their camp show 2.49 per m². A road drawn in 1 m pieces is four times too long. The alternative is to have stewards draw nothing shorter than 4.02 m.
 
 ## Rules that must always hold
@@ -12,6 +11,7 @@
 5. A schedule that leaves anybody behind is never called acceptable.
 6. Nobody is sent to a closed exit.
 7. A cell that's too full to walk into is over any limit that a plan may set.
+8. In an acceptable schedule, everyone in every group sets off inside its window, in every retest too.
 
 ## Other rules
 - A density exactly at the limit is allowed. Densities and waits are printed rounded up.
@@ -20,7 +20,7 @@
 - The density limit is at most 5 per m². The modelled crowd stops at 5.4, so a higher limit would pass even a jammed walkway.
 - A cell takes the most whole people that fit at 5.4 per m². Under 2.5 m² that can be 5 per m² or less, which would let a jam pass. Such a cell takes one more person, so it can show up to 6 per m².
 - Crossing a waiting area takes a single step, so a long plaza is better drawn as a wide walkway.
-- A group stands in its waiting area from when it gathers, whether or not it fits. After its release it files out as fast as the walkway takes it, which may go on past the end of its window.
+- A group stands in its waiting area from when it gathers, whether or not it fits. After its release it files out as fast as the walkway takes it, even once its window has closed.
 - A group can't be let out more slowly. It fills its walkway to about 1.7 per m², so with a lower limit only small groups can be placed.
 - An unplaced group is taken to be kept out of the waiting areas. It's left out of the figures, and fails the schedule.
 - Both ends of a window are permitted. A group isn't released while its waiting area is at prayer, and a steward's time that's in a prayer or outside the window makes the group unplaced.
@@ -29,9 +29,9 @@
 - Waiting is time spent in a waiting area, at prayer, blocked by people ahead, or not advancing in a crowd of over 2 per m². A place has no shade unless the plan says so.
 - Each exit is closed in turn, for the whole rehearsal, and a schedule has to pass every retest.
 - A plan with only one exit isn't retested unless `--close` names it, and the report says so.
-- A group with no route to an open exit stays in its waiting area until that retest ends, and its waiting is counted only that far. The retest fails. `plan` still gives it a time.
+- A group with no route to an open exit stays in its waiting area until that retest ends, and its waiting is counted only that far. The retest fails, with no other finding for that group. `plan` still gives it a time.
 - `plan` takes groups in the order that their windows open, and gives each its first workable minute. If any is left out, it tries the order that the windows close, and keeps whichever places more people. It searches no harder, so "no time in its window works" means with the other groups' times as they are.
-- Once the last release time has come, if nobody anywhere moves for ten minutes outside a prayer, the rehearsal ends in gridlock.
+- Once the last release time has come, if nobody anywhere moves for ten minutes outside a prayer, the rehearsal ends in gridlock. Anyone who hasn't set off by then has missed their window, however long it is.
 - A walkway that's shorter than one cell is rehearsed as one cell long, and narrowed to keep its own area. It's never made narrower than the stream that can reach it, so a gate keeps its width.
 - People cross a cell in whole steps, so those at the front can gain up to a step on each walkway, or lose one on a walkway shorter than a cell.
 - A slope slows people equally up and down.

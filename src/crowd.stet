@@ -15,8 +15,10 @@ pub data Party {
   start_cell: Size,
   route: Size?,  // With no open route, a group is never released.
   stage: Stage = :expected,
-  out: Int = 0,           // How many have left by the exit.
-  set_off: Tick? = none,  // When the first of them left the start cell.
+  departed: Int = 0,      // How many have set off, by leaving the start cell for the first time.
+  set_off: Tick? = none,  // When the first of them did.
+  last_set_off: Tick? = none,
+  out: Size = 0,  // How many have left by the exit.
   first_out: Tick? = none,
   last_out: Tick? = none,
   unshaded_wait: Int = 0,  // In ticks, added up over its people.
@@ -56,6 +58,21 @@ pub type Crowd {
   claim every at, party in @parties {
     on_the_way(@parcels, at) + party.out == if party.stage is :released { party.size } else { 0 }
   }
+
+  // A party's record of who has set off agrees with where its people are.
+  claim every at, party in @parties {
+    party.departed == at_or_past(@parcels, at, 1) + party.out and party.has_set_off_times()
+  }
+
+spec fn Party.has_set_off_times(self) -> Bool {
+  (if @set_off is none { @departed == 0 }) and if @last_set_off is not none { @departed >= @size }
+}
+
+// Each time of setting off is as it was, or has just been recorded as this tick.
+spec fn Party.keeps_set_off_times(self, earlier: Party, tick: Tick) -> Bool {
+  (@set_off == earlier.set_off or (earlier.set_off is none and @set_off == tick))
+    and (@last_set_off == earlier.last_set_off or @last_set_off == tick)
+}
 
 spec fn on_the_way(parcels: [Parcel], party: Int) -> Int {
   parcels.sum(parcel => if parcel.party == party { parcel.people } else { 0 })
@@ -99,6 +116,9 @@ pub fn Crowd.step(edit self, plan: Plan, releases: [Minute?]) {
       and party.route == (old @parties)[at].route
   }
 
+  claim every at, party in @parties { party.keeps_set_off_times((old @parties)[at], old @tick) }
+  claim every at, party in old @parties { party.stage is :released or @now().departed(at) == 0 }
+
   claim if (old self).now().is_on_time(plan, releases) { @now().is_on_time(plan, releases) }
   claim @now().is_step_after((old self).now(), plan)
   claim if (old self).now().keeps_to_routes(plan) and (old self).now().starts_on_routes(plan) {
@@ -134,11 +154,18 @@ pub fn rehearse(plan: Plan, releases: [Minute?], closed: Size? = none) -> Crowd 
     invariant every snapshot in crowd.past { snapshot.follows(plan, closed) }
     invariant crowd.has_every_tick(plan)
     invariant crowd.peaks_cover_history()
+    invariant crowd.set_off_times_cover_history()
+    invariant every party in crowd.parties {
+      if party.set_off is some(tick) { tick < crowd.tick }
+    }
+
     invariant crowd.moves_cell_by_cell(plan)
     invariant crowd.now().keeps_to_routes(plan)
     invariant every snapshot in crowd.past { snapshot.keeps_to_routes(plan) }
     invariant crowd.now().is_on_time(plan, releases)
     invariant every snapshot in crowd.past { snapshot.is_on_time(plan, releases) }
+    invariant crowd.now().has_no_early_start(releases)
+    invariant every snapshot in crowd.past { snapshot.has_no_early_start(releases) }
     invariant every snapshot in crowd.past { snapshot.has_everyone() }
 
     crowd.step(plan, releases)
@@ -168,6 +195,10 @@ fn Crowd.wait_for_release(edit self, plan: Plan) {
 fn Crowd.walk(edit self, plan: Plan) {
   claim @now().is_step_after((old self).now(), plan)
   claim if (old self).now().keeps_to_routes(plan) { @now().keeps_to_routes(plan) }
+  claim every at, party in @parties {
+    party.keeps_set_off_times((old @parties)[at], @tick)
+      and @now().departed(at) <= (old self).now().released(at)
+  }
 
   spec before = @now()
   var staying = List<Parcel>(), moving = List<Parcel>()
@@ -180,6 +211,18 @@ fn Crowd.walk(edit self, plan: Plan) {
         and party.stage == (old @parties)[at].stage
         and on_the_way(staying, at) + on_the_way(moving, at) + party.out
           == on_the_way(@parcels[..done], at) + (old @parties)[at].out
+    }
+
+    invariant every at, party in @parties {
+      party.has_set_off_times() and party.keeps_set_off_times(before.parties[at], @tick)
+    }
+
+    invariant every at, party in @parties {
+      party.departed + at_or_past(@parcels[..done], at, 1)
+        == at_or_past(@parcels, at, 1)
+          + at_or_past(staying, at, 1)
+          + at_or_past(moving, at, 1)
+          + party.out
     }
 
     invariant every at, party in @parties { party.route == before.parties[at].route }
@@ -216,7 +259,7 @@ fn Crowd.walk(edit self, plan: Plan) {
     if going == 0 { continue }
 
     @last_movement = @tick
-    if party.set_off is none { party.set_off = @tick }
+    if parcel.position == 0 { party.depart(going, @tick) }
     if next is some(cell) {
       moving.push(Parcel { ..parcel, position: parcel.position + 1, cell, people: going })
     } else {
@@ -226,6 +269,12 @@ fn Crowd.walk(edit self, plan: Plan) {
 
   staying.append(moving)
   @parcels = joined(staying, plan.cells)
+}
+
+fn Party.depart(edit self, people: Size, tick: Tick) {
+  @departed += people
+  if @set_off is none { @set_off = tick }
+  if @departed == @size { @last_set_off = tick }
 }
 
 fn Party.leave(edit self, people: Size, tick: Tick) {
@@ -288,6 +337,15 @@ fn Crowd.admit(edit self, plan: Plan, releases: [Minute?]) {
   }
 
   for at, release in releases {
+    invariant @parties.size == (old @parties).size
+    invariant every later in at..@parties.size { @parties[later] == (old @parties)[later] }
+    invariant if Snapshot { ..(old self).now(), tick: @tick - 1 }.is_on_time(plan, releases) {
+      every done in 0..at {
+        @parties[done].stage
+          == stage_due(plan.groups[done], releases[done], @parties[done].route, @tick)
+      }
+    }
+
     minute = release else continue
     edit party = @parties[at]
     if party.stage is :expected and tick_of(plan.groups[at].gathers) <= @tick {

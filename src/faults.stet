@@ -10,7 +10,8 @@ pub data PlacePeak { density: Density, tick: Tick }
 
 pub type Fault =
   | crowded(place: Size, PlacePeak)
-  | held_back(group: Size)  // It couldn't set off in the minute of its release.
+  | held_back(group: Size)      // It couldn't set off in the minute of its release.
+  | still_leaving(group: Size)  // Some of it hadn't set off by the end of its window.
   | spread_out(group: Size)
   | stranded(group: Size)  // Each of its routes ends at the closed exit.
   | gridlocked(group: Size, people: Int)
@@ -47,6 +48,12 @@ pub spec fn kept_pace(plan: Plan, party: Party, release: Minute, now: Tick) -> B
     and if plan.max_spread_minutes is some(most) { spread * tick_seconds <= most * 60 }
 }
 
+// By its recorded times, nobody in the party was still to set off when its window closed.
+pub spec fn left_whole(plan: Plan, at: Int, party: Party, now: Tick) -> Bool {
+  group = plan.groups.get(at) else return false
+  (party.last_set_off else now) * tick_seconds < (group.latest + 1) * 60
+}
+
 // Lists what has gone wrong so far. A fault stays once it has appeared, so a trial can stop at one.
 pub fn faults_of(plan: Plan, releases: [Minute?], crowd: Crowd) -> List<Fault> {
   claim crowd.parties.size <= releases.size
@@ -60,6 +67,12 @@ pub fn faults_of(plan: Plan, releases: [Minute?], crowd: Crowd) -> List<Fault> {
   claim if result.is_empty() {
     every group, party in crowd.parties {
       if releases[group] is some(release) { kept_pace(plan, party, release, crowd.tick) }
+    }
+  }
+
+  claim if result.is_empty() {
+    every group, party in crowd.parties {
+      if releases[group] is not none { left_whole(plan, group, party, crowd.tick) }
     }
   }
 
@@ -83,6 +96,13 @@ pub fn faults_of(plan: Plan, releases: [Minute?], crowd: Crowd) -> List<Fault> {
 
     if (party.set_off else crowd.tick) >= tick_of(release) + ticks_per_minute {
       faults.push(:held_back(group))
+    }
+
+    // Anyone who hasn't set off when the rehearsal is over is in gridlock, and never will.
+    window_end = tick_of(plan.groups[group].latest) + ticks_per_minute
+    if (party.last_set_off else crowd.tick) >= window_end
+        or (is_over and party.last_set_off is none) {
+      faults.push(:still_leaving(group))
     }
 
     if plan.max_spread_minutes is some(most)

@@ -1,4 +1,4 @@
-import ./samples { Leg, corridor, merge, plan_of, prayer }
+import ./samples { Leg, corridor, merge, one_group, plan_of, prayer }
 
 const eight = 8 * 60
 
@@ -33,6 +33,7 @@ test "a jam in the narrowest walkway is over the highest limit, and still clears
   plan = plan_of(merge, [
     (`"density_limit": 3`, `"density_limit": 5`),
     (`60, "width_m": 3}`, `40.2, "width_m": 0.5, "slope_percent": ` + each("0", "25") + "}"),
+    (`"08:30"`, `"09:30"`),
     (`"groups"`, prayer("08:02", "08:30", `, "at": ["East road"]`)),
   ])
   expect rehearsed(plan, [eight, none]) is [:crowded(2, _)]
@@ -104,6 +105,35 @@ test "a group may set off in the last tick of its minute, but not in the next" {
   plan = plan_of(merge, [("600", ahead), (`["West"]`, `["East"]`)])
   expect crowd.rehearse(plan, [eight, eight]).parties[1].set_off == tick_of(eight) + ticks_late
   expect rehearsed(plan, [eight, eight]) == if ticks_late == 19 { [] } else { [:held_back(1)] }
+}
+
+test "a group's last person may set off in the last tick of its window, but not in the next" {
+  (size, ticks_late) = each((148, 19), (149, 20))
+  plan = plan_of(one_group(size, "07:00", "08:00"))
+  expect crowd.rehearse(plan, [eight]).parties[0].last_set_off == tick_of(eight) + ticks_late
+  expect rehearsed(plan, [eight]) == if ticks_late == 19 { [] } else { [:still_leaving(0)] }
+}
+
+// Takes `one_group` round a ring road and back through its own camp.
+const through_camp: List<(Str, Str)> = [
+  (`2}`, `2}, {"name": "Ring", "from": "Camp", "to": "Camp", "length_m": 100, "width_m": 2}`),
+  (`["Road"]`, `["Ring", "Road"]`),
+]
+
+test "passing through its waiting area again isn't setting off" {
+  expect rehearsed(plan_of(one_group(400, "08:00", "08:02"), through_camp), [eight]) == []
+  expect rehearsed(plan_of(one_group(500, "08:00", "08:02"), through_camp), [eight])
+    == [:still_leaving(0)]
+}
+
+test "those whom gridlock keeps in their waiting area miss their window, however long it is" {
+  plan = plan_of(merge, [
+    ("600", "1500"),
+    (`"08:30"`, `"20:00"`),
+    (`3.00}`, `3}, {"name": "Loop", "from": "Fork", "to": "Fork", "length_m": 8, "width_m": 1}`),
+    (`["East road", "Bridge"]`, `["East road", "Loop", "Loop", "Bridge"]`),
+  ])
+  expect rehearsed(plan, [eight, none]).last_items(2) is [:still_leaving(0), :gridlocked(0, _)]
 }
 
 test "people who never get out are a fault" {

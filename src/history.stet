@@ -16,11 +16,13 @@ pub spec fn Crowd.is_rehearsal_of(self, plan: Plan, releases: [Minute?], closed:
   @has_every_tick(plan)
     and @has_reached(releases)
     and @peaks_cover_history()
+    and @set_off_times_cover_history()
     and @moves_cell_by_cell(plan)
     and every snapshot in @history() {
       snapshot.follows(plan, closed)
         and snapshot.has_everyone()
         and snapshot.is_on_time(plan, releases)
+        and snapshot.has_no_early_start(releases)
         and snapshot.keeps_to_routes(plan)
     }
 }
@@ -130,6 +132,24 @@ pub spec fn Snapshot.reached(self, group: Int, position: Int) -> Int {
 
 // How many of this group have left the waiting area where it gathered, even if they've come back.
 pub spec fn Snapshot.departed(self, group: Int) -> Int { @reached(group, 1) }
+
+spec fn Snapshot.has_no_early_start(self, releases: [Minute?]) -> Bool {
+  every at, release in releases {
+    if release is some(minute) and @tick <= tick_of(minute) { @departed(at) == 0 }
+  }
+}
+
+// Nobody in a party set off before its first recorded time, or after its last.
+pub spec fn Crowd.set_off_times_cover_history(self) -> Bool {
+  every snapshot in @history() {
+    every at, party in @parties {
+      (if snapshot.tick <= (party.set_off else @tick) { snapshot.departed(at) == 0 })
+        and if snapshot.tick > (party.last_set_off else @tick) {
+          snapshot.departed(at) == party.size
+        }
+    }
+  }
+}
 
 // Nobody has gone backward, skipped a cell, or got out from anywhere but their route's last cell.
 pub spec fn Snapshot.is_step_after(self, earlier: Snapshot, plan: Plan) -> Bool {

@@ -89,8 +89,8 @@ test "plan saves times that check then reports in the same words" with scenarios
 test "plan lists a group that it can't place, and says why" with scenarios {
   with_tool(() => {
     write_file("tight.json", samples.edited(samples.two_gates, [
-      (`"08:30"`, `"08:00"`),
-      (`"8:30"`, `"8:00"`),
+      (`"08:30"`, `"08:02"`),
+      (`"8:30"`, `"8:02"`),
     ]))
     result = run_command("plan tight.json")
     expect result.exit_code == 1 and result.stdout.ends_with("\nNOT ACCEPTABLE\n")

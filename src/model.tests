@@ -13,9 +13,9 @@ data Pilgrim { group: Size, position: Size }
 
 data Journey {
   release: Minute?,
-  path: List<Size>,  // This is empty if the group has no open route.
-  set_off: Int? = none,
-  exit_ticks: List<Int> = [],  // When each of its people got out.
+  path: List<Size>,               // This is empty if the group has no open route.
+  set_off_ticks: List<Int> = [],  // When each of its people first left its waiting area.
+  exit_ticks: List<Int> = [],     // When each of its people got out.
   unshaded_wait: Int = 0,
 }
 
@@ -111,7 +111,7 @@ fn Model.move_everyone(edit self) {
     here = @journeys[group].path[position]
     next = @journeys[group].path.get(position + 1)
     if @crosses(here, next) {
-      if @journeys[group].set_off is none { @journeys[group].set_off = @tick }
+      if position == 0 { @journeys[group].set_off_ticks.push(@tick) }
       if next is none {
         @journeys[group].exit_ticks.push(@tick + 1)
       } else {
@@ -192,8 +192,13 @@ fn Model.faults(self) -> List<Fault> {
 
   for group, journey in @journeys {
     release = journey.release else continue
-    if journey.set_off is some(tick) {
+    if journey.set_off_ticks.first() is some(tick) {
       if tick / 20 != release { found.push(:held_back(group)) }
+      minutes = journey.set_off_ticks.map(each_tick => each_tick / 20)
+      if minutes.any(minute => minute > @plan.groups[group].latest) {
+        found.push(:still_leaving(group))
+      }
+
       spread = journey.exit_ticks[@plan.groups[group].size - 1] - journey.exit_ticks[0]
       if @plan.max_spread_minutes is some(most) and spread > most * 20 {
         found.push(:spread_out(group))
@@ -227,7 +232,9 @@ test "a review agrees with moving one person at a time" (
     expect run.crowd.peaks == model.patches.map(patch => patch.peak)
     for at, journey in model.journeys {
       party = run.crowd.parties[at]
-      expect party.set_off == journey.set_off and party.out == journey.exit_ticks.size
+      expect party.set_off == journey.set_off_ticks.first()
+      expect party.last_set_off == journey.set_off_ticks.last()
+      expect party.out == journey.exit_ticks.size
       expect party.first_out == journey.exit_ticks.first()
       expect party.last_out == journey.exit_ticks.last()
       expect party.unshaded_wait == journey.unshaded_wait

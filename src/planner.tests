@@ -29,11 +29,22 @@ test "a group is delayed for a closed exit too" {
 }
 
 test "a group with no safe time is unplaced, with what stopped it first" {
-  plan = plan_of(merge, [(`"08:30"`, `"08:00"`), (`"8:30"`, `"8:01"`)])
+  plan = plan_of(merge, [(`"08:30"`, `"08:02"`), (`"8:30"`, `"8:03"`)])
   expect planned(plan).slots is [
     :released(480),
     :unplaced(:no_safe_time(Obstacle { minute: 480, closed: none, fault: :crowded(2, _) })),
   ]
+}
+
+test "a group is delayed so that one that's already placed can all set off in time" {
+  // The queue at the merge is within this limit, but it reaches back to Amal's camp.
+  edits: List<(Str, Str)> = [(`"density_limit": 3`, `"density_limit": 5`), ("600", "1500")]
+  expect planned(plan_of(merge, edits)).releases() == [eight, eight]
+
+  tight = plan_of(merge, edits + [(`"08:30"`, `"08:06"`)])
+  expect planned(tight).releases() == [eight, eight + 2]
+  sooner = Schedule { slots: [:released(eight), :released(eight + 1)] }
+  expect review.review(tight, sooner, []).runs[0].faults == [:still_leaving(0)]
 }
 
 test "a group isn't placed if it would overfill the waiting area where it gathers" {
@@ -64,7 +75,7 @@ test "a plan may start at midnight" {
 }
 
 test "a tight window goes first when that's the only way to place everyone" {
-  plan = plan_of(merge, [(badr_window, `"earliest": "8:01", "latest": "8:01"`)])
+  plan = plan_of(merge, [(badr_window, `"earliest": "8:01", "latest": "8:03"`)])
   expect planned(plan).releases() == [eight + 4, eight + 1]
 }
 
@@ -73,8 +84,8 @@ test "if only one group fits, the order that places more people wins, and the fi
   size = each(599, 600, 601)
   plan = plan_of(merge, [
     (`"size": 500`, "\"size\": {size}"),
-    (`"08:30"`, `"08:02"`),
-    (badr_window, `"earliest": "8:01", "latest": "8:01"`),
+    (`"08:30"`, `"08:04"`),
+    (badr_window, `"earliest": "8:01", "latest": "8:03"`),
   ])
   expect planned(plan).releases() == if size > 600 { [none, eight + 1] } else { [eight, none] }
 }

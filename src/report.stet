@@ -195,6 +195,8 @@ fn describe(plan: Plan, fault: Fault) -> Text {
       "{plan.places[place].name} is over the limit, with {density(peak.density)} per m² at "
         + clock.format_tick(peak.tick)
     :held_back(group) => "{plan.groups[group].name} can't set off on time, as the way is full"
+    :still_leaving(group) =>
+      "{plan.groups[group].name} is still leaving its waiting area when its window closes"
     :spread_out(group) => "{plan.groups[group].name} is more spread out than the plan allows"
     :stranded(group) => "{plan.groups[group].name} has no route to an open exit"
     :gridlocked(group, left) => "{plan.groups[group].name} has {people(left)} stuck in gridlock"

@@ -28,6 +28,7 @@ spec fn Run.is_sound(self, plan: Plan, releases: [Minute?]) -> Bool {
           if releases[at] is some(release) {
             @crowd.parties[at].out == group.size
               and faults.kept_pace(plan, @crowd.parties[at], release, @crowd.tick)
+              and faults.left_whole(plan, at, @crowd.parties[at], @crowd.tick)
           }
         }
     }

@@ -1,4 +1,4 @@
-import ./samples { merge, plan_of, two_gates }
+import ./samples { merge, one_group, plan_of, two_gates }
 
 const eight = 8 * 60
 
@@ -18,6 +18,20 @@ test "a schedule that's only safe while every exit is open isn't acceptable" {
   expect not retested.is_acceptable
   expect retested.runs.map(run => run.faults.is_empty()) == [true, false, false]
   expect reviewed(plan, [eight, eight + 4], [0, 1]).is_acceptable
+}
+
+// Gives `one_group` a second exit, by a lane that's half as wide as its road.
+const side_exit: List<(Str, Str)> = [
+  (`["Out"]`, `["Out", "Side"]`),
+  (`2}`, `2}, {"name": "Lane", "from": "Camp", "to": "Side", "length_m": 100, "width_m": 1}`),
+  (`["Road"]}`, `["Road"]}, {"name": "L", "walkways": ["Lane"]}`),
+  (`["R"]`, `["R", "L"]`),
+]
+
+test "all of a group has to set off inside its window in each retest too" {
+  retested = reviewed(plan_of(one_group(148, "08:00", "08:00"), side_exit), [eight], [0, 1])
+  expect not retested.is_acceptable
+  expect retested.runs.map(run => run.faults) == [[], [:still_leaving(0)], []]
 }
 
 test "a group takes its first route whose exit is open" {

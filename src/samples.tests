@@ -165,10 +165,11 @@ fn GroupSketch.json(self, number: Int) -> Text {
   camp = if @is_from_east { "E" } else { "W" }
   routes = if @prefers_north { "'{camp}N', '{camp}S'" } else { "'{camp}S', '{camp}N'" }
   earliest = 5 * 60 + 10 + @opens
+  latest = earliest + 1 + 2 * @window
   object(
     "'name': 'G{number}', 'size': {256 - Int(@size)}, 'routes': [{routes}], "
       + "'gathers': '{clock.format(earliest - @gathers_early)}', "
-      + "'earliest': '{clock.format(earliest)}', 'latest': '{clock.format(earliest + 2 * @window)}'"
+      + "'earliest': '{clock.format(earliest)}', 'latest': '{clock.format(latest)}'"
   )
 }
 

@@ -36,12 +36,13 @@ END
 "$PROGRAM" check camps.json times.csv | diff - planned
 "$PROGRAM" compare camps.json times.csv times.csv > compared
 
-# The largest group and area, at the latest time, through the widest walkway.
+# The largest group and area, through the widest walkway, and then one more at the latest time.
 cat > largest.json <<END
 {"density_limit":5, "waiting_areas":[{"name":"Plain","area_m2":10000000}], "exits":["Out"],
  "walkways":[{"name":"Road","from":"Plain","to":"Out","length_m":1000,"width_m":1000}],
  "routes":[{"name":"R","walkways":["Road"]}],
- "groups":[{"name":"All","size":10000000,"routes":["R"],"earliest":"99:59","latest":"99:59"}]}
+ "groups":[{"name":"All","size":10000000,"routes":["R"],"earliest":"97:43","latest":"99:59"},
+  {"name":"Last","size":1,"routes":["R"],"earliest":"99:59","latest":"99:59"}]}
 END
 "$PROGRAM" plan largest.json > planned
-grep -q '10,000,000 of 10,000,000 people out' planned
+grep -q '10,000,001 of 10,000,001 people out' planned
