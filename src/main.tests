@@ -8,6 +8,9 @@ const comparison: Str = embed "../test/reports/comparison.txt"
 const just_in_time_report: Str = embed "../test/reports/just-in-time.txt"
 const still_leaving_report: Str = embed "../test/reports/still-leaving.txt"
 const window_too_short_report: Str = embed "../test/reports/window-too-short.txt"
+const cut_in_two_report: Str = embed "../test/reports/cut-in-two.txt"
+const late_and_cut_report: Str = embed "../test/reports/late-and-cut.txt"
+const after_prayer_report: Str = embed "../test/reports/after-prayer.txt"
 
 fn with_tool(scene: fn()) {
   files: [(Str, [u8])] = [
@@ -115,6 +118,30 @@ test "plan leaves out a group that can't all set off inside its window" with sce
     write_file("road.json", samples.one_group(1000, "08:00", "08:05"))
     expect run_command("plan road.json")
       == CommandResult { exit_code: 1, stdout: window_too_short_report }
+  })
+}
+
+// The group's window opens a minute before the prayer.
+fn before_dhuhr(size: Int, latest: Str) -> Text {
+  dhuhr = samples.prayer("12:20", "12:40")
+  samples.edited(samples.one_group(size, "12:19", latest), [(`"groups"`, dhuhr)])
+}
+
+test "check refuses a group that a prayer in its waiting area cuts in two" with scenarios {
+  with_tool(() => {
+    (size, latest, stdout) =
+      each((149, "13:00", cut_in_two_report), (1200, "12:30", late_and_cut_report))
+    write_file("road.json", before_dhuhr(size, latest))
+    write_file("times.csv", "group,release\nA,12:19\n")
+    expect run_command("check road.json times.csv") == CommandResult { exit_code: 1, stdout }
+    expect run_command("compare road.json times.csv").exit_code == 1
+  })
+}
+
+test "plan holds a group until after a prayer that would cut it in two" with scenarios {
+  with_tool(() => {
+    write_file("road.json", before_dhuhr(1200, "13:00"))
+    expect run_command("plan road.json") == CommandResult { stdout: after_prayer_report }
   })
 }
 
