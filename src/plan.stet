@@ -55,6 +55,14 @@ pub fn Plan.usual_closures(self) -> List<Size> {
   if @exits.size == 1 { [] } else { List.filled_by(@exits.size, exit => exit) }
 }
 
+// Whether this cell is at prayer, counting the instants when the prayer begins and ends.
+pub spec fn Plan.is_at_prayer(self, cell: Size, second: Int) -> Bool {
+  place = @place_of.get(cell) else return false
+  any prayer in @prayers {
+    prayer.places.has(place) and prayer.start * 60 <= second <= prayer.end * 60
+  }
+}
+
 pub spec fn Plan.is_open(self, route: Size, closed: Size?) -> Bool {
   route < @routes.size and closed != @routes[route].exit
 }

@@ -115,6 +115,19 @@ pub fn review(plan: Plan, take schedule: Schedule, closures: [Size]) -> Review {
     }
   }
 
+  // Counting heads, all of a group or none has set off whenever its waiting area is at prayer.
+  claim if result.is_acceptable {
+    every each_run in result.runs {
+      every snapshot in each_run.crowd.history() {
+        every at, group in plan.groups {
+          if plan.is_at_prayer(group.start_cell, snapshot.tick * tick_seconds) {
+            snapshot.departed(at) == 0 or snapshot.departed(at) == group.size
+          }
+        }
+      }
+    }
+  }
+
   // Counting heads, and not trusting the peaks, no cell is over the limit at any tick.
   claim if result.is_acceptable {
     every each_run in result.runs {
