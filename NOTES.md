@@ -12,6 +12,7 @@
 6. Nobody is sent to a closed exit.
 7. A cell that's too full to walk into is over any limit that a plan may set.
 8. In an acceptable schedule, everyone in every group sets off inside its window, in every retest too.
+9. In an acceptable schedule, no prayer in a group's own waiting area separates those who have set off from those who haven't.
 
 ## Other rules
 - A density exactly at the limit is allowed. Densities and waits are printed rounded up.
@@ -26,6 +27,8 @@
 - Both ends of a window are permitted. A group isn't released while its waiting area is at prayer, and a steward's time that's in a prayer or outside the window makes the group unplaced.
 - Of those who reach a merge in the same step, an unbroken stream can keep going first, so two equal roads may get shares that differ by a few percent.
 - People can still walk into a place that's at prayer, if they aren't at prayer themselves.
+- A prayer cuts a group in two only if it begins where the group gathered, while some have yet to set off for the first time. One that's met further on just stops people, and only `max_spread_minutes` limits the gap.
+- A group's findings are each given once, in this order: it can't set off on time, is still leaving, is cut in two, is too spread out, is in gridlock.
 - Waiting is time spent in a waiting area, at prayer, blocked by people ahead, or not advancing in a crowd of over 2 per m². A place has no shade unless the plan says so.
 - Each exit is closed in turn, for the whole rehearsal, and a schedule has to pass every retest.
 - A plan with only one exit isn't retested unless `--close` names it, and the report says so.

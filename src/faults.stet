@@ -2,7 +2,7 @@
 
 import ./clock { Minute, Tick, tick_of, tick_seconds, ticks_per_minute }
 import ./crowd { Crowd, Party }
-import ./plan { Plan }
+import ./plan { Group, Plan }
 import ./cells { Density }
 
 // The densest that any cell of a place has been.
@@ -12,6 +12,7 @@ pub type Fault =
   | crowded(place: Size, PlacePeak)
   | held_back(group: Size)      // It couldn't set off in the minute of its release.
   | still_leaving(group: Size)  // Some of it hadn't set off by the end of its window.
+  | cut_by_prayer(group: Size)
   | spread_out(group: Size)
   | stranded(group: Size)  // Each of its routes ends at the closed exit.
   | gridlocked(group: Size, people: Int)
@@ -48,10 +49,27 @@ pub spec fn kept_pace(plan: Plan, party: Party, release: Minute, now: Tick) -> B
     and if plan.max_spread_minutes is some(most) { spread * tick_seconds <= most * 60 }
 }
 
-// By its recorded times, nobody in the party was still to set off when its window closed.
+// By its recorded times, nobody in the party was still to set off when its window closed, and its
+// waiting area wasn't at prayer between its first person and its last.
 pub spec fn left_whole(plan: Plan, at: Int, party: Party, now: Tick) -> Bool {
   group = plan.groups.get(at) else return false
-  (party.last_set_off else now) * tick_seconds < (group.latest + 1) * 60
+  last = party.last_set_off else now
+  last * tick_seconds < (group.latest + 1) * 60 and every tick: Int {
+    if (party.set_off else now) < tick <= min(last, now) {
+      not plan.is_at_prayer(group.start_cell, tick * tick_seconds)
+    }
+  }
+}
+
+// Whether the group's own waiting area has been at prayer with only some of it gone.
+fn is_cut_by_prayer(plan: Plan, group: Group, party: Party, now: Tick) -> Bool {
+  first = party.set_off else return false
+  last = party.last_set_off else now
+  plan.prayers.any(prayer => {
+    first < tick_of(prayer.end)
+      and tick_of(prayer.start) <= last
+      and prayer.places.has(plan.place_of[group.start_cell])
+  })
 }
 
 // Lists what has gone wrong so far. A fault stays once it has appeared, so a trial can stop at one.
@@ -103,6 +121,10 @@ pub fn faults_of(plan: Plan, releases: [Minute?], crowd: Crowd) -> List<Fault> {
     if (party.last_set_off else crowd.tick) >= window_end
         or (is_over and party.last_set_off is none) {
       faults.push(:still_leaving(group))
+    }
+
+    if is_cut_by_prayer(plan, plan.groups[group], party, crowd.tick) {
+      faults.push(:cut_by_prayer(group))
     }
 
     if plan.max_spread_minutes is some(most)

@@ -114,6 +114,35 @@ test "a group's last person may set off in the last tick of its window, but not 
   expect rehearsed(plan, [eight]) == if ticks_late == 19 { [] } else { [:still_leaving(0)] }
 }
 
+test "a group's last person may set off in the tick before a prayer, but not after it" {
+  size = each(148, 149)
+  plan = plan_of(one_group(size, "08:00", "09:00"), [
+    (`"groups"`, prayer("08:01", "08:02", each("", `, "at": ["Camp"]`))),
+  ])
+  expect rehearsed(plan, [eight]) == if size == 148 { [] } else { [:cut_by_prayer(0)] }
+  expect rehearsed(plan, [eight + 2]) == []
+}
+
+test "only a prayer in a group's own waiting area cuts it in two" {
+  elsewhere = prayer("08:01", "08:02", `, "at": ["West camp", "East road", "Bridge"]`)
+  plan = plan_of(merge, [(`"groups"`, elsewhere)])
+  expect rehearsed(plan, [eight, none]) is [:crowded(2, _)]
+}
+
+test "a group that a prayer holds back whole isn't cut in two" {
+  plan = plan_of(merge, [(`["West"]`, `["East"]`), (`"groups"`, prayer("08:01", "08:05"))])
+  expect rehearsed(plan, [eight, eight]) == [:cut_by_prayer(0), :held_back(1)]
+}
+
+test "a group's faults come in order, and two prayers that cut it give one" {
+  prayers = `"prayers": [`
+    + `{"name": "Second", "start": "08:05", "end": "08:06"}, `
+    + `{"name": "First", "start": "08:03", "end": "08:04"}], "max_spread_minutes": 2, "groups"`
+  plan = plan_of(merge, [(`["West"]`, `["East"]`), (`"8:30"`, `"8:03"`), (`"groups"`, prayers)])
+  expect rehearsed(plan, [eight, eight])
+    == [:spread_out(0), :held_back(1), :still_leaving(1), :cut_by_prayer(1), :spread_out(1)]
+}
+
 // Takes `one_group` round a ring road and back through its own camp.
 const through_camp: List<(Str, Str)> = [
   (`2}`, `2}, {"name": "Ring", "from": "Camp", "to": "Camp", "length_m": 100, "width_m": 2}`),
@@ -121,9 +150,11 @@ const through_camp: List<(Str, Str)> = [
 ]
 
 test "passing through its waiting area again isn't setting off" {
-  expect rehearsed(plan_of(one_group(400, "08:00", "08:02"), through_camp), [eight]) == []
-  expect rehearsed(plan_of(one_group(500, "08:00", "08:02"), through_camp), [eight])
-    == [:still_leaving(0)]
+  dhuhr = prayer("08:03", "08:10")
+  edits = through_camp + [(`"groups"`, dhuhr[..])]
+  expect rehearsed(plan_of(one_group(400, "08:00", "08:02"), edits), [eight]) == []
+  expect rehearsed(plan_of(one_group(500, "08:00", "08:02"), edits), [eight])
+    == [:still_leaving(0), :cut_by_prayer(0)]
 }
 
 test "those whom gridlock keeps in their waiting area miss their window, however long it is" {

@@ -199,6 +199,14 @@ fn Model.faults(self) -> List<Fault> {
         found.push(:still_leaving(group))
       }
 
+      camp = @plan.place_of[journey.path[0]]
+      for prayer in @plan.prayers {
+        gone = minutes.count(minute => minute < prayer.start)
+        if prayer.places.has(camp) and 0 < gone < minutes.size {
+          found.push_unique(:cut_by_prayer(group))
+        }
+      }
+
       spread = journey.exit_ticks[@plan.groups[group].size - 1] - journey.exit_ticks[0]
       if @plan.max_spread_minutes is some(most) and spread > most * 20 {
         found.push(:spread_out(group))

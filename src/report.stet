@@ -197,6 +197,8 @@ fn describe(plan: Plan, fault: Fault) -> Text {
     :held_back(group) => "{plan.groups[group].name} can't set off on time, as the way is full"
     :still_leaving(group) =>
       "{plan.groups[group].name} is still leaving its waiting area when its window closes"
+    :cut_by_prayer(group) =>
+      "{plan.groups[group].name} is cut in two by a prayer in its waiting area"
     :spread_out(group) => "{plan.groups[group].name} is more spread out than the plan allows"
     :stranded(group) => "{plan.groups[group].name} has no route to an open exit"
     :gridlocked(group, left) => "{plan.groups[group].name} has {people(left)} stuck in gridlock"

@@ -5,6 +5,7 @@ test "each fault is put into words, with the right group's name" {
   expect describe(plan, :held_back(1)) == "Badr can't set off on time, as the way is full"
   expect describe(plan, :still_leaving(1))
     == "Badr is still leaving its waiting area when its window closes"
+  expect describe(plan, :cut_by_prayer(1)) == "Badr is cut in two by a prayer in its waiting area"
   expect describe(plan, :spread_out(1)) == "Badr is more spread out than the plan allows"
   expect describe(plan, :stranded(1)) == "Badr has no route to an open exit"
   expect describe(plan, :gridlocked(0, 1)) == "Amal has 1 person stuck in gridlock"

@@ -1,4 +1,4 @@
-import ./samples { merge, one_group, plan_of, two_gates }
+import ./samples { merge, one_group, plan_of, prayer, two_gates }
 
 const eight = 8 * 60
 
@@ -34,6 +34,14 @@ test "all of a group has to set off inside its window in each retest too" {
   expect retested.runs.map(run => run.faults) == [[], [:still_leaving(0)], []]
 }
 
+test "a prayer mustn't cut a group in two in a retest either" {
+  dhuhr = prayer("08:01", "08:10")
+  plan = plan_of(one_group(148, "08:00", "09:00"), side_exit + [(`"groups"`, dhuhr[..])])
+  retested = reviewed(plan, [eight], [0, 1])
+  expect not retested.is_acceptable
+  expect retested.runs.map(run => run.faults) == [[], [:cut_by_prayer(0)], []]
+}
+
 test "a group takes its first route whose exit is open" {
   runs = reviewed(plan_of(two_gates), [eight, eight + 4], [0, 1]).runs
   expect runs.map(run => run.crowd.parties.map(party => party.route)) == [[0, 1], [2, 1], [0, 3]]
@@ -45,6 +53,11 @@ test "a group with no open route stays in its waiting area, where it still count
   expect not retested.is_acceptable and retested.runs[1].faults == [:stranded(0)]
   expect retested.runs[1].crowd.parties.map(party => party.out) == [0, 500]
   expect retested.runs[1].crowd.peaks[0].people == 600
+}
+
+test "a group with no open route has no other fault, even once its window has closed" {
+  plan = plan_of(two_gates, [(`["East", "Cross west"]`, `["East"]`), (`"08:30"`, `"08:02"`)])
+  expect reviewed(plan, [eight, eight + 10], [0]).runs[1].faults == [:stranded(0)]
 }
 
 test "each exit is retested, unless it's the only one" {
