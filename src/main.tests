@@ -11,6 +11,7 @@ const window_too_short_report: Str = embed "../test/reports/window-too-short.txt
 const cut_in_two_report: Str = embed "../test/reports/cut-in-two.txt"
 const late_and_cut_report: Str = embed "../test/reports/late-and-cut.txt"
 const after_prayer_report: Str = embed "../test/reports/after-prayer.txt"
+const landing_report: Str = embed "../test/reports/landing.txt"
 
 fn with_tool(scene: fn()) {
   files: [(Str, [u8])] = [
@@ -142,6 +143,20 @@ test "plan holds a group until after a prayer that would cut it in two" with sce
   with_tool(() => {
     write_file("road.json", before_dhuhr(1200, "13:00"))
     expect run_command("plan road.json") == CommandResult { stdout: after_prayer_report }
+  })
+}
+
+test "a walkway of 4.02 m is rehearsed, and a shorter one is refused" with scenarios {
+  with_tool(() => {
+    write_file("times.csv", "group,release\nA,12:20\n")
+    write_file("landing.json", samples.landing)
+    expect run_command("check landing.json times.csv") == CommandResult { stdout: landing_report }
+
+    write_file("short.json", samples.edited(samples.landing, [("4.02", "1")]))
+    expect run_command("check short.json times.csv") == CommandResult {
+      exit_code: 2,
+      stderr: "pilgrim: short.json: walkway \"Landing\": it has to be at least 4.02 m long\n",
+    }
   })
 }
 

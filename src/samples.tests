@@ -10,6 +10,9 @@ pub const merge: Str = embed "../test/plans/merge.json"
 // Two camps, whose groups only meet if one of the two gates is closed.
 pub const two_gates: Str = embed "../test/plans/two-gates.json"
 
+// A group prays on a wide landing beside its camp. The landing is as short as a walkway can be.
+pub const landing: Str = embed "../test/plans/landing.json"
+
 const road: Str = embed "../test/plans/road.json"
 
 // One group in a roomy camp, whose road takes 148 people in the first minute.
