@@ -78,6 +78,14 @@ pub spec fn Plan.groups_start_on_routes(self) -> Bool {
 
 pub spec fn Plan.place_at(self, cell: Int) -> Place? { @places.get(try @place_of.get(cell)) }
 
+// Whether the place has this name, and its cells cover no more ground than this.
+pub spec fn Plan.has_place_within(self, at: Int, name: Str, ground_cm2: Int) -> Bool {
+  @places.get(at) is some(place)
+    and place.name == name
+    and place.first_cell <= place.end_cell <= @cells.size
+    and @cells[place.first_cell..place.end_cell].sum(cell => cell.area_cm2) <= ground_cm2
+}
+
 // Whether this cell is part of a walkway that ends at this exit.
 pub spec fn Plan.leads_out_by(self, cell: Size, exit: Size) -> Bool {
   @place_at(cell) is some(place) and @exits.get(exit) == place.to

@@ -109,6 +109,14 @@ spec fn GroupEntry.describes(self, group: Group) -> Bool {
     and clock.parse(@gathers else @earliest) == group.gathers
 }
 
+spec fn AreaEntry.bounds(self, plan: Plan, place: Int) -> Bool {
+  plan.has_place_within(place, @name, @area_m2.units * 100)
+}
+
+spec fn WalkwayEntry.bounds(self, plan: Plan, place: Int) -> Bool {
+  plan.has_place_within(place, @name, @length_m.units * @width_m.units)
+}
+
 fn build(file: PlanFile) -> Plan {
   claim if succeeds {
     result.fits_together() and result.density_limit <= cells.highest_limit
@@ -121,6 +129,15 @@ fn build(file: PlanFile) -> Plan {
       and result.exits == file.exits
       and result.groups.size == file.groups.size
       and every at, entry in file.groups { entry.describes(result.groups[at]) }
+  }
+
+  // No place is rehearsed with more ground than the file gives it.
+  claim if succeeds {
+    result.places.size == file.waiting_areas.size + file.walkways.size
+      and (every at, area in file.waiting_areas { area.bounds(result, at) })
+      and every at, walkway in file.walkways {
+        walkway.bounds(result, file.waiting_areas.size + at)
+      }
   }
 
   var draft = Draft {
