@@ -1,7 +1,7 @@
 # Notes
 
 ## Open questions
-- **Should a walkway shorter than one cell be refused?** It's allowed, for gates, and may still be rehearsed with ground that it doesn't have: up to 4 m of the stream that reaches it. From a waiting area that's its full width, so 200 people at prayer on a 1 m by 20 m landing beside their camp show 2.49 per m². A road drawn in 1 m pieces is four times too long. The alternative is to have stewards draw nothing shorter than 4.02 m.
+None.
 
 ## Rules that must always hold
 1. Nobody is lost or counted twice, at a merge or anywhere else, and people are counted in whole numbers.
@@ -13,6 +13,7 @@
 7. A cell that's too full to walk into is over any limit that a plan may set.
 8. In an acceptable schedule, everyone in every group sets off inside its window, in every retest too.
 9. In an acceptable schedule, no prayer in a group's own waiting area separates those who have set off from those who haven't.
+10. No place is rehearsed with more ground than the plan gives it.
 
 ## Other rules
 - A density exactly at the limit is allowed. Densities and waits are printed rounded up.
@@ -35,7 +36,6 @@
 - A group with no route to an open exit stays in its waiting area until that retest ends, and its waiting is counted only that far. The retest fails, with no other finding for that group. `plan` still gives it a time.
 - `plan` takes groups in the order that their windows open, and gives each its first workable minute. If any is left out, it tries the order that the windows close, and keeps whichever places more people. It searches no harder, so "no time in its window works" means with the other groups' times as they are.
 - Once the last release time has come, if nobody anywhere moves for ten minutes outside a prayer, the rehearsal ends in gridlock. Anyone who hasn't set off by then has missed their window, however long it is.
-- A walkway that's shorter than one cell is rehearsed as one cell long, and narrowed to keep its own area. It's never made narrower than the stream that can reach it, so a gate keeps its width.
-- People cross a cell in whole steps, so those at the front can gain up to a step on each walkway, or lose one on a walkway shorter than a cell.
+- People cross a cell in whole steps, so those at the front can gain up to a step on each walkway.
 - A slope slows people equally up and down.
-- A plan is refused if it has an unknown field, no groups, a measure with more than two decimal places, or a number outside these ranges: widths of 0.5 to 1,000 m, lengths up to 100 km, areas of 1 to 10,000,000 m², slopes up to 25%, groups of 1 to 10,000,000, a spread of 1 to 6,000 minutes, and times up to 99:59.
+- A plan is refused if it has an unknown field, no groups, a measure with more than two decimal places, or a number outside these ranges: widths of 0.5 to 1,000 m, lengths of 4.02 m to 100 km, areas of 1 to 10,000,000 m², slopes up to 25%, groups of 1 to 10,000,000, a spread of 1 to 6,000 minutes, and times up to 99:59.

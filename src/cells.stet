@@ -51,32 +51,21 @@ pub data Stretch { length_cm: Int, width_cm: Int, pace: Pace } where length_cm >
 pub fn waiting_area(area_cm2: Int) -> Cell { Cell { area_cm2, stretch: none } }
 
 // How far someone on their own walks in a tick, on the level.
-pub const level_stride_cm = free_speed_mm * tick_seconds / 10
+const level_stride_cm = free_speed_mm * tick_seconds / 10
+
+// A walkway has to hold a whole cell, or it would be rehearsed with ground that it doesn't have.
+pub type WalkwayCm = Int where it >= level_stride_cm
 
 // Cuts a walkway into equal cells, as short as they can be without letting anyone cross two in a
-// tick. A walkway that's shorter than that, such as a gate, still takes up one whole cell. That's
-// narrowed to keep the walkway's own area, but not so far as to hold up a stream that's
-// `stream_cm` wide, the widest that can reach it.
-pub fn walkway(length_cm: Int, width_cm: Int, pace: Pace, stream_cm: Int) -> List<Cell> {
+// tick.
+pub fn walkway(length_cm: WalkwayCm, width_cm: Int, pace: Pace) -> List<Cell> {
   // A crowd would look thinner than it is if the cells covered more ground than the walkway.
-  claim if length_cm * 10 >= free_speed_mm * tick_seconds {
-    result.sum(cell => cell.area_cm2) <= length_cm * width_cm
-  }
-
-  // A shorter one gains ground only as far as a stride of the stream needs it.
-  claim result.sum(cell => cell.area_cm2)
-    <= max(length_cm * width_cm, level_stride_cm * min(width_cm, stream_cm))
+  claim result.sum(cell => cell.area_cm2) <= length_cm * width_cm
 
   stride_cm = (level_stride_cm * pace).ceil_div(100)
-  count = max(length_cm / stride_cm, 1)
-  stretch = if length_cm >= stride_cm {
-    Stretch { length_cm: length_cm / count, width_cm, pace }
-  } else {
-    ground_cm2 = max(length_cm * width_cm, level_stride_cm * stream_cm)
-    Stretch { length_cm: stride_cm, width_cm: min(width_cm, ground_cm2 / stride_cm), pace }
-  }
-
-  area_cm2 = stretch.length_cm * stretch.width_cm
+  count = length_cm / stride_cm
+  stretch = Stretch { length_cm: length_cm / count, width_cm, pace }
+  area_cm2 = stretch.length_cm * width_cm
   List.filled_by(count, at => Cell { area_cm2, stretch, ends_walkway: at == count - 1 })
 }
 

@@ -15,8 +15,10 @@ test "a dense cell still sends a full stream, but takes in less and less" {
   expect level.rates(54) == Rates { sending: 7350, receiving: 0 }
 }
 
-test "a cell never sends more people than it holds" (length_cm: u16, pace: Pace) {
-  cell = walkway(length_cm, 200, pace, 200)[0]
+type LengthCm = Int where 402 <= it <= 65_535
+
+test "a cell never sends more people than it holds" (length_cm: LengthCm, pace: Pace) {
+  cell = walkway(length_cm, 200, pace)[0]
   stretch = cell.stretch else panic("a walkway's cells are stretches")
   for people in 0..=cell.room(0) { expect stretch.rates(people).sending <= people * one_person }
 }
@@ -25,24 +27,24 @@ type WidthCm = Int where 50 <= it <= 1000
 
 // Otherwise a crowd could come to a stop without ever being over a limit.
 test "a cell within the highest limit still lets people in" (
-  length_cm: u16,
+  length_cm: LengthCm,
   width_cm: WidthCm,
   pace: Pace,
 ) {
-  cell = walkway(length_cm, width_cm, pace, width_cm)[0]
+  cell = walkway(length_cm, width_cm, pace)[0]
   stretch = cell.stretch else panic("a walkway's cells are stretches")
   for people in 0..=5 * cell.area_cm2 / 10_000 { expect stretch.rates(people).receiving > 0 }
 }
 
 test "a walkway is cut into cells of about four metres, and a ramp into shorter ones" {
-  expect walkway(10_000, 300, 100, 300).size == 24
-  expect walkway(10_000, 300, 100, 300)[0].area_cm2 == 416 * 300
-  expect walkway(10_000, 300, 80, 300).size == 31
-  expect walkway(50, 300, 100, 300).map(cell => cell.area_cm2) == [402 * 300]
+  expect walkway(10_000, 300, 100).size == 24
+  expect walkway(10_000, 300, 100)[0].area_cm2 == 416 * 300
+  expect walkway(10_000, 300, 80).size == 31
+  expect walkway(402, 300, 100).map(cell => cell.area_cm2) == [402 * 300]
 }
 
 test "a walkway is a queue only above 2 per m², but a waiting area is always for waiting" {
-  cell = walkway(500, 200, 100, 200)[0]
+  cell = walkway(500, 200, 100)[0]
   expect not cell.is_for_waiting(20) and cell.is_for_waiting(21)
   expect waiting_area(100_000).is_for_waiting(1)
 }

@@ -40,7 +40,7 @@ test "nobody in a small group is left to walk an empty road at half speed" {
   expect crowd.parties[0].spread(crowd.tick) * clock.tick_seconds <= 60
 }
 
-type RoadLengthCm = Int where 1 <= it <= 30_000
+type RoadLengthCm = Int where 402 <= it <= 30_000
 type RoadWidthCm = Int where 50 <= it <= 600
 type SmallGroup = Int where 1 <= it <= 40
 

@@ -41,19 +41,21 @@ test "a jam in the narrowest walkway is over the highest limit, and still clears
 
 test "a short, wide landing doesn't hide the queue for a narrow ramp" {
   road = Leg { length_cm: 6000, width_cm: 500 }
-  landing = Leg { length_cm: each(1, 100), width_cm: 2000 }
   ramp = Leg { length_cm: 4000, width_cm: 300 }
   expect rehearsed(corridor([road, ramp], [500]), [eight]) is [:crowded(1, _)]
-  expect rehearsed(corridor([road, landing, ramp], [500]), [eight]) is [:crowded(_, _), ..]
+
+  // A wider landing really has more ground, so it takes a larger group to fill it.
+  (width_cm, size) = each((500, 500), (2000, 1000))
+  landing = Leg { length_cm: 402, width_cm }
+  expect rehearsed(corridor([road, landing, ramp], [size]), [eight]) is [:crowded(_, _), ..]
 }
 
-type LengthCm = Int where 1 <= it <= 900
+type LengthCm = Int where 402 <= it <= 900
 type WidthCm = Int where 50 <= it <= 3000
 type SlopePercent = Int where 0 <= it <= 25
 type PieceCount = Int where 1 <= it <= 3
 
-// A road leads to a row of equal pieces, and a prayer collects the whole group on the last. If
-// that's too short for a step, they may also stand on a step's length of the road, which is 4.02 m.
+// A road leads to a row of equal pieces, and a prayer collects the whole group on the last.
 test "a crowd that's within the limit fits on ground that's really there" (
   road_cm: WidthCm,
   pieces: PieceCount,
@@ -61,8 +63,7 @@ test "a crowd that's within the limit fits on ground that's really there" (
   width_cm: WidthCm,
   slope_percent: SlopePercent,
 ) {
-  borrowed_cm2 = if length_cm < 402 { 402 * road_cm } else { 0 }
-  most = 3 * (length_cm * width_cm + borrowed_cm2) / 10_000
+  most = 3 * length_cm * width_cm / 10_000
   var legs: List<Leg> = [Leg { length_cm: 1000, width_cm: road_cm }]
   legs.grow_by(pieces, Leg { length_cm, width_cm, slope_percent })
   on_last = prayer("08:00", "08:30", ", \"at\": [\"W{pieces}\"]")
@@ -88,7 +89,7 @@ test "a short walkway that's wide enough doesn't hold a stream up" (
 }
 
 test "a jam shows even on a short walkway from a camp to a narrow lane" {
-  lobby = Leg { length_cm: 50, width_cm: 300 }
+  lobby = Leg { length_cm: 402, width_cm: 300 }
   lane = Leg { length_cm: 3000, width_cm: 50 }
   expect rehearsed(corridor([lobby, lane], [300]), [eight]) is [:crowded(1, _)]
 }

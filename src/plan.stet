@@ -78,12 +78,16 @@ pub spec fn Plan.groups_start_on_routes(self) -> Bool {
 
 pub spec fn Plan.place_at(self, cell: Int) -> Place? { @places.get(try @place_of.get(cell)) }
 
-// Whether the place has this name, and its cells cover no more ground than this.
-pub spec fn Plan.has_place_within(self, at: Int, name: Str, ground_cm2: Int) -> Bool {
-  @places.get(at) is some(place)
-    and place.name == name
-    and place.first_cell <= place.end_cell <= @cells.size
-    and @cells[place.first_cell..place.end_cell].sum(cell => cell.area_cm2) <= ground_cm2
+// The ground that this place's cells cover.
+pub spec fn Plan.ground_cm2(self, place: Place) -> Int? {
+  if not place.first_cell <= place.end_cell <= @cells.size { return none }
+  @cells[place.first_cell..place.end_cell].sum(cell => cell.area_cm2)
+}
+
+// Whether the place has this name, and no more ground than this.
+pub spec fn Plan.has_place_within(self, at: Int, name: Str, most_cm2: Int) -> Bool {
+  place = @places.get(at) else return false
+  place.name == name and @ground_cm2(place) is some(ground) and ground <= most_cm2
 }
 
 // Whether this cell is part of a walkway that ends at this exit.

@@ -20,11 +20,13 @@ type Hundredths = Decimal(2)
 // Nobody can walk into a jam, so a limit near the jam density would pass even a blocked walkway.
 type Limit = Hundredths where 0 < it <= 5, "must be above 0 and at most 5 people per square metre"
 type Area = Hundredths where 1 <= it <= 10_000_000, "must be from 1 to 10,000,000 square metres"
-type Length = Hundredths where 0 < it <= 100_000, "must be above 0 and at most 100,000 metres"
 type Width = Hundredths where 0.5 <= it <= 1000, "must be from 0.5 to 1,000 metres"
 type Slope = Hundredths where -25 <= it <= 25, "must be from -25 to 25"
 type Spread = Int where 1 <= it <= 6000
 type Names = List<Name> where it.size > 0, "can't be empty"
+
+// A length that's too short is refused by `add_walkway`, whose message can name the walkway.
+type Length = Hundredths where it <= 100_000, "must be from 4.02 to 100,000 metres"
 
 data PlanFile {
   density_limit: Limit,
@@ -154,7 +156,13 @@ fn build(file: PlanFile) -> Plan {
     },
   }
 
-  for area in file.waiting_areas { draft.add_area(area) }
+  for done, area in file.waiting_areas {
+    invariant draft.plan.places.size == done
+    invariant every at in 0..done { file.waiting_areas[at].bounds(draft.plan, at) }
+
+    draft.add_area(area)
+  }
+
   for name in file.junctions { draft.add_junction(name) }
   for done, name in file.exits {
     invariant draft.plan.exits == file.exits[..done]
@@ -162,8 +170,16 @@ fn build(file: PlanFile) -> Plan {
     draft.add_exit(name)
   }
 
-  streams_cm = file.stream_widths_cm()
-  for at, walkway in file.walkways { draft.add_walkway(walkway, streams_cm[at]) }
+  for done, walkway in file.walkways {
+    invariant draft.plan.places.size == file.waiting_areas.size + done
+    invariant every at, area in file.waiting_areas { area.bounds(draft.plan, at) }
+    invariant every at in 0..done {
+      file.walkways[at].bounds(draft.plan, file.waiting_areas.size + at)
+    }
+
+    draft.add_walkway(walkway)
+  }
+
   for route in file.routes { draft.add_route(route) }
   for done, group in file.groups {
     invariant draft.plan.groups.size == done
@@ -185,6 +201,13 @@ fn Draft.check_unused(self, name: Str) {
   if @features.has(name) { fail bad("the name", name, "it's used twice") }
 }
 
+// The earlier places keep their ground.
+spec fn has_one_more_place(before: Plan, after: Plan) -> Bool {
+  after.places.size == before.places.size + 1 and every at, place in before.places {
+    after.places[at] == place and after.ground_cm2(place) == before.ground_cm2(place)
+  }
+}
+
 // Returns the new place's position.
 fn Draft.add_place(
   edit self,
@@ -195,6 +218,8 @@ fn Draft.add_place(
   is_shaded: Bool,
 ) -> Size {
   proved require not ground.is_empty()
+  claim has_one_more_place(old @plan, @plan)
+  claim @plan.has_place_within(result, name, ground.sum(cell => cell.area_cm2))
 
   first_cell = @plan.cells.size
   @plan.cells.append(ground.map(cell => cells.Cell { ..cell, is_shaded }))
@@ -204,6 +229,10 @@ fn Draft.add_place(
 }
 
 fn Draft.add_area(edit self, area: AreaEntry) {
+  claim if succeeds {
+    has_one_more_place(old @plan, @plan) and area.bounds(@plan, @plan.places.size - 1)
+  }
+
   AreaEntry { name, area_m2, shaded } = area
   @check_unused(name)
   place = @add_place(name, name, name, [cells.waiting_area(area_m2.units * 100)], shaded)
@@ -221,7 +250,11 @@ fn Draft.add_exit(edit self, name: Str) {
   @plan.exits.push(name)
 }
 
-fn Draft.add_walkway(edit self, walkway: WalkwayEntry, stream_cm: Int) {
+fn Draft.add_walkway(edit self, walkway: WalkwayEntry) {
+  claim if succeeds {
+    has_one_more_place(old @plan, @plan) and walkway.bounds(@plan, @plan.places.size - 1)
+  }
+
   WalkwayEntry { name, from, to, length_m, width_m, slope_percent, shaded } = walkway
   if @features.get(from) is not some(:area(_) | :junction) {
     fail bad("walkway", name, "\"{from}\" isn't a waiting area or a junction")
@@ -232,33 +265,11 @@ fn Draft.add_walkway(edit self, walkway: WalkwayEntry, stream_cm: Int) {
   }
 
   @check_unused(name)
-  ground = cells.walkway(length_m.units, width_m.units, pace_on(slope_percent), stream_cm)
+  length_cm = cells.WalkwayCm.of(length_m.units)
+    else fail bad("walkway", name, "it has to be at least 4.02 m long")
+  ground = cells.walkway(length_cm, width_m.units, pace_on(slope_percent))
   place = @add_place(name, from, to, ground, shaded)
   @features[name] = :walkway(place)
-}
-
-// For each walkway, how wide a stream can reach it. That's its own width, unless it's short and
-// starts at a junction whose walkways bring less. What a short one passes on is no wider, so this
-// repeats until every row of short walkways has settled.
-fn PlanFile.stream_widths_cm(self) -> List<Int> {
-  var widths = @walkways.map(walkway => walkway.width_m.units)
-  loop {
-    var arriving = Map<Text, Int>.of(@junctions, name => (name, 0))
-    for at, walkway in @walkways {
-      if edit arriving.get(walkway.to) is some(total) { total += widths[at] }
-    }
-
-    var is_settled = true
-    for at, walkway in @walkways {
-      if walkway.length_m.units >= cells.level_stride_cm { continue }
-      if arriving.get(walkway.from) is some(total) and 0 < total < widths[at] {
-        widths[at] = total
-        is_settled = false
-      }
-    }
-
-    if is_settled { return widths }
-  }
 }
 
 // Each percent of slope, up or down, takes two percent off the walking speed.
@@ -338,6 +349,8 @@ fn Draft.add_group(edit self, group: GroupEntry) {
 }
 
 fn Draft.add_prayer(edit self, prayer: PrayerEntry) {
+  claim @plan == Plan { ..old @plan, prayers: @plan.prayers }
+
   name = prayer.name
   start = read_time("prayer", name, prayer.start)
   end = read_time("prayer", name, prayer.end)

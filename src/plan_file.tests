@@ -30,22 +30,21 @@ test "a route passes through a waiting area that's on its way" {
   expect plan.routes[0].cells[15] == 2 and plan.cells[2].area_cm2 == 90_000
 }
 
-test "a short walkway keeps its own area, or a cell of the stream that can reach it" {
-  // Both roads feed the bridge.
-  (length, area_cm2) = each(("0.1", 402 * 600), ("2", 402 * 995))
-  bridge = plan_of(merge, [(`"length_m": 40`, "\"length_m\": {length}"), ("3.00", "20")])
-  expect bridge.cells.last()?.area_cm2 == area_cm2
+test "a walkway shorter than 4.02 m is refused, whatever its slope, even if no route uses it" {
+  measures = "\"length_m\": {each("4.01", "0.01", "0", "-1")}, \"slope_percent\": {each(0, 25)}"
+  expect refusal(`"length_m": 40`, measures)
+    == `walkway "Bridge": it has to be at least 4.02 m long`
 
-  // A camp can fill any width.
-  road = plan_of(merge, [(`60, "width_m": 3}`, `0.1, "width_m": 20}`)])
+  spur = `3}, {"name": "Spur", "from": "Fork", "to": "Gate", "width_m": 1, ` + measures + "}"
+  expect refusal(`3.00}`, spur) == `walkway "Spur": it has to be at least 4.02 m long`
+}
+
+test "the shortest walkway keeps its own area, whether a junction or a camp feeds it" {
+  bridge = plan_of(merge, [(`"length_m": 40`, `"length_m": 4.02`), ("3.00", "20")])
+  expect bridge.cells.last()?.area_cm2 == 402 * 2000
+
+  road = plan_of(merge, [(`60, "width_m": 3}`, `4.02, "width_m": 20}`)])
   expect road.cells[2].area_cm2 == 402 * 2000
-
-  // No route can use this one, since nothing leads to it.
-  spur = plan_of(merge, [
-    (`["Fork"]`, `["Fork", "End"]`),
-    (`3.00}`, `3}, {"name": "Spur", "from": "End", "to": "Gate", "length_m": 0.01, "width_m": 1}`),
-  ])
-  expect spur.cells.last()?.area_cm2 == 402 * 100
 }
 
 test "a slope slows people down, whichever way it goes" {
@@ -65,7 +64,7 @@ test "each number is accepted at both ends of its range, and refused just beyond
   (before, after, inside, outside) = each(
     (`"density_limit": 3`, `"density_limit": #`, ["0.01", "5"], ["0", "5.01"]),
     (`500}]`, `#}]`, ["1", "10000000"], ["0.99", "10000000.01"]),
-    (`"length_m": 40`, `"length_m": #`, ["0.01", "100000"], ["0", "100000.01"]),
+    (`"length_m": 40`, `"length_m": #`, ["4.02", "100000"], ["4.01", "100000.01"]),
     (`3.00`, `#`, ["0.5", "1000"], ["0.49", "1000.01"]),
     (`3.00`, `3, "slope_percent": #`, ["-25", "25"], ["-25.01", "25.01"]),
     (`600`, `#`, ["1", "10000000"], ["0", "10000001"]),

@@ -124,7 +124,7 @@ pub fn Sketch.plan(self) -> Plan {
   var walkways = List<Text>(), routes = List<Text>(), groups = List<Text>()
   for at, (from, to) in legs {
     slope = if to == "N" { 6 * @north_slope } else { 0 }
-    length = 3 + 5 * at + 4 * (@longer_roads.get(at) else 0)
+    length = metres(max(300 + 500 * at + 400 * (@longer_roads.get(at) else 0), 402))
     walkways.push(
       object(
         "'name': '{from}-{to}', 'from': '{from}', 'to': '{to}', 'length_m': {length}, "
