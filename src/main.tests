@@ -160,6 +160,14 @@ test "a walkway of 4.02 m is rehearsed, and a shorter one is refused" with scena
   })
 }
 
+test "a spreadsheet's blank rows are skipped" with scenarios {
+  with_tool(() => {
+    write_file("road.json", samples.one_group(148, "08:00", "08:00"))
+    write_file("times.csv", "group,release\n,\nA,08:00\n , \n")
+    expect run_command("check road.json times.csv") == CommandResult { stdout: just_in_time_report }
+  })
+}
+
 test "--save never replaces the plan, or leaves half a file" with scenarios {
   with_tool(() => {
     expect run_command("plan merge.json --save ./merge.json")
