@@ -21,6 +21,37 @@ test "a row with no time doesn't hide the rows after it" {
   expect slots_for("Amal,\nBadr,08:10\n") == [:unplaced(:no_time_given), :released(490)]
 }
 
+table BlankCell | text: Str {
+  empty         | ""
+  spaces        | "  "
+  tab           | "\t"
+  quoted        | `" "`
+}
+
+data BlankRow { cells: List<BlankCell>, ends_in_crlf: Bool }
+
+fn BlankRow.line(self) -> Text {
+  @cells.map(cell => cell.text).join(",") + if @ends_in_crlf { "\r\n" } else { "\n" }
+}
+
+test "blank rows of any length make no difference to a schedule" (gaps: [List<BlankRow>; 3]) {
+  blanks = gaps.map(gap => gap.map(row => row.line()).join(""))
+  expect slots_for("{blanks[0]}Amal,08:00\n{blanks[1]}Badr,08:10\n{blanks[2]}")
+    == [:released(480), :released(490)]
+}
+
+test "a row with anything in it isn't blank" {
+  expect refusal(each(",08:00\n", " ,08:00\n")) == `group "": it isn't in the plan`
+  expect refusal(each("Amal\n", "Amal,08:00,\n", ",,x\n"))
+    == "a row has a different number of cells than the header, on line 2"
+  expect read(plan_of(merge), "group,release,note\n,,late\n") fails BadSchedule { .. }
+}
+
+test "a blank row counts as a line, and can't stand before the header" {
+  expect refusal(",\n\n  \nAmal\n").ends_with("on line 5")
+  expect read(plan_of(merge), ",\ngroup,release\n") fails BadSchedule { .. }
+}
+
 test "a group that has gathered early still waits for its window" {
   plan = plan_of(merge, [(`"size": 600`, `"size": 600, "gathers": "07:30"`)])
   expect slot_at(plan, plan.groups[0], 479) == :unplaced(:outside_window(479))
