@@ -38,4 +38,5 @@ None.
 - Once the last release time has come, if nobody anywhere moves for ten minutes outside a prayer, the rehearsal ends in gridlock. Anyone who hasn't set off by then has missed their window, however long it is.
 - People cross a cell in whole steps, so those at the front can gain up to a step on each walkway.
 - A slope slows people equally up and down.
+- A schedule's row after the header is skipped if its cells, however many, hold only spaces, tabs or nothing. A time with no group is refused.
 - A plan is refused if it has an unknown field, no groups, a measure with more than two decimal places, or a number outside these ranges: widths of 0.5 to 1,000 m, lengths of 4.02 m to 100 km, areas of 1 to 10,000,000 m², slopes up to 25%, groups of 1 to 10,000,000, a spread of 1 to 6,000 minutes, and times up to 99:59.

@@ -55,7 +55,8 @@ Row is csv.Csv
 pub fn read(plan: Plan, source: Str) -> Schedule {
   claim if succeeds { keeps_windows(plan, result.slots) }
 
-  rows = csv.decode<Row>(source, ',', csv.RecordOptions { trim_cells: true }) catch e {
+  text = without_blank_rows(source)
+  rows = csv.decode<Row>(text, ',', csv.RecordOptions { trim_cells: true }) catch e {
     fail BadSchedule { message: "{e}" }
   }
 
@@ -77,6 +78,21 @@ pub fn read(plan: Plan, source: Str) -> Schedule {
   }
 
   Schedule { slots }
+}
+
+// Empties the line of each blank row after the header. The decoder then skips it, even if it had
+// the wrong number of cells, and still counts it in line numbers.
+fn without_blank_rows(source: Str) -> Text {
+  var lines = source.split('\n').list(), reader = csv.reader(source, ','), is_header = true
+
+  // Invalid CSV is left for the decoder to report.
+  while reader.next() catch _ { false } {
+    is_blank = reader.row.all(cell => cell.bytes.all(byte => byte is ' ' | '\t'))
+    if is_blank and not is_header { lines[reader.line - 1] = "" }
+    is_header = false
+  }
+
+  lines.join("\n")
 }
 
 // Writes what `read` reads. An unplaced group's time is left empty.
