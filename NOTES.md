@@ -5,7 +5,7 @@ None.
 
 ## Rules that must always hold
 1. Nobody is lost or counted twice, at a merge or anywhere else, and people are counted in whole numbers.
-2. A group is released all at once, or not at all.
+2. A group is released whole, at one time, or not at all, even if it has a pace.
 3. Every group is released inside its permitted window, or listed as unplaced.
 4. A schedule that goes over the density limit anywhere, even in a waiting area, for one step, or only with an exit closed, is never called acceptable.
 5. A schedule that leaves anybody behind is never called acceptable.
@@ -14,6 +14,9 @@ None.
 8. In an acceptable schedule, everyone in every group sets off inside its window, in every retest too.
 9. In an acceptable schedule, no prayer in a group's own waiting area separates those who have set off from those who haven't.
 10. No place is rehearsed with more ground than the plan gives it.
+11. In any 60 seconds of any rehearsal, no more of a group set off than its pace.
+12. Nobody sets off ahead of someone who was released earlier from the same waiting area onto the same walkway.
+13. Listing paces never makes `plan` place fewer people, or change a schedule that placed everyone.
 
 ## Other rules
 - A density exactly at the limit is allowed. Densities and waits are printed rounded up.
@@ -22,8 +25,11 @@ None.
 - The density limit is at most 5 per m². The modelled crowd stops at 5.4, so a higher limit would pass even a jammed walkway.
 - A cell takes the most whole people that fit at 5.4 per m². Under 2.5 m² that can be 5 per m² or less, which would let a jam pass. Such a cell takes one more person, so it can show up to 6 per m².
 - Crossing a waiting area takes a single step, so a long plaza is better drawn as a wide walkway.
-- A group stands in its waiting area from when it gathers, whether or not it fits. After its release it files out as fast as the walkway takes it, even once its window has closed.
-- A group can't be let out more slowly. It fills its walkway to about 1.7 per m², so with a lower limit only small groups can be placed.
+- A group stands in its waiting area from when it gathers, whether or not it fits. After its release it files out as fast as the walkway and its pace allow, even once its window has closed. Those yet to go count there, and are waiting.
+- A free group fills its walkway to about 1.7 per m², so with a lower limit a large group needs a pace.
+- In the k-th 3-second step from its release, at most ⌈pace × k / 20⌉ − ⌈pace × (k − 1) / 20⌉ of a group may set off. Turns that go unused, for a full way, a prayer or the group ahead, are lost.
+- Of groups that gathered in one waiting area and leave by one walkway, the one that's released later, or in the same minute and later in the plan, waits for the last of the one ahead. It may follow in that same step. If that's after its minute, it "can't set off on time, as the way is full", however thin the stream ahead is.
+- A pace doesn't hold people who take another walkway, or are only passing through, even if they're of the same group.
 - An unplaced group is taken to be kept out of the waiting areas. It's left out of the figures, and fails the schedule.
 - Both ends of a window are permitted. A group isn't released while its waiting area is at prayer, and a steward's time that's in a prayer or outside the window makes the group unplaced.
 - Of those who reach a merge in the same step, an unbroken stream can keep going first, so two equal roads may get shares that differ by a few percent.
@@ -34,9 +40,14 @@ None.
 - Each exit is closed in turn, for the whole rehearsal, and a schedule has to pass every retest.
 - A plan with only one exit isn't retested unless `--close` names it, and the report says so.
 - A group with no route to an open exit stays in its waiting area until that retest ends, and its waiting is counted only that far. The retest fails, with no other finding for that group. `plan` still gives it a time.
-- `plan` takes groups in the order that their windows open, and gives each its first workable minute. If any is left out, it tries the order that the windows close, and keeps whichever places more people. It searches no harder, so "no time in its window works" means with the other groups' times as they are.
+- `plan` takes groups in the order that their windows open, and gives each its first workable minute. If any is left out, it tries the order that the windows close, and keeps whichever places more people. It searches no harder, so "no time in its window works" means with the other groups' times and paces as they are.
+- If a group is still left out and the plan lists paces, `plan` searches afresh in the same way. At each minute it tries the group free, and then at each pace from fastest to slowest. It keeps this second answer unless that places fewer people.
+- Where the second answer says that no time works, it gives two findings for the group's first permitted minute: free, and then at the slowest pace.
 - Once the last release time has come, if nobody anywhere moves for ten minutes outside a prayer, the rehearsal ends in gridlock. Anyone who hasn't set off by then has missed their window, however long it is.
 - People cross a cell in whole steps, so those at the front can gain up to a step on each walkway.
 - A slope slows people equally up and down.
 - A schedule's row after the header is skipped if its cells, however many, hold only spaces, tabs or nothing. A time with no group is refused.
+- A schedule's pace is written in plain digits, so `1,200`, `200/min` and `free` are refused, even for a group with no time. Its column is headed exactly `pace`, and a column with any other heading is ignored.
+- The report and the saved times have a column for paces only if a placed group has one.
+- A plan's `paces` may be empty, but may not list a pace twice.
 - A plan is refused if it has an unknown field, no groups, a measure with more than two decimal places, or a number outside these ranges: widths of 0.5 to 1,000 m, lengths of 4.02 m to 100 km, areas of 1 to 10,000,000 m², slopes up to 25%, groups of 1 to 10,000,000, a spread of 1 to 6,000 minutes, and times up to 99:59.
