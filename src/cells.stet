@@ -36,7 +36,7 @@ fn weidmann_speed_mm(density: Density) -> Int {
 }
 
 // Walking speed, as a percentage of the speed on the level.
-pub type Pace = Int where 50 <= it <= 100
+pub type SpeedPercent = Int where 50 <= it <= 100
 
 // A waiting area is one cell, and a walkway is a row of them.
 pub data Cell {
@@ -46,7 +46,7 @@ pub data Cell {
   is_shaded: Bool = false,
 } where area_cm2 > 0
 
-pub data Stretch { length_cm: Int, width_cm: Int, pace: Pace } where length_cm > 0
+pub data Stretch { length_cm: Int, width_cm: Int, speed_percent: SpeedPercent } where length_cm > 0
 
 pub fn waiting_area(area_cm2: Int) -> Cell { Cell { area_cm2, stretch: none } }
 
@@ -58,13 +58,13 @@ pub type WalkwayCm = Int where it >= level_stride_cm
 
 // Cuts a walkway into equal cells, as short as they can be without letting anyone cross two in a
 // tick.
-pub fn walkway(length_cm: WalkwayCm, width_cm: Int, pace: Pace) -> List<Cell> {
+pub fn walkway(length_cm: WalkwayCm, width_cm: Int, speed_percent: SpeedPercent) -> List<Cell> {
   // A crowd would look thinner than it is if the cells covered more ground than the walkway.
   claim result.sum(cell => cell.area_cm2) <= length_cm * width_cm
 
-  stride_cm = (level_stride_cm * pace).ceil_div(100)
+  stride_cm = (level_stride_cm * speed_percent).ceil_div(100)
   count = length_cm / stride_cm
-  stretch = Stretch { length_cm: length_cm / count, width_cm, pace }
+  stretch = Stretch { length_cm: length_cm / count, width_cm, speed_percent }
   area_cm2 = stretch.length_cm * width_cm
   List.filled_by(count, at => Cell { area_cm2, stretch, ends_walkway: at == count - 1 })
 }
@@ -95,13 +95,13 @@ pub data Rates { sending: Int, receiving: Int }
 // A thin crowd leaves at its own speed and lets a full stream in. A dense one leaves as a full
 // stream, but lets people in only as fast as it shuffles, which is how a queue spreads backward.
 pub fn Stretch.rates(self, people: Int) -> Rates {
-  capacity =
-    critical_density * speeds_mm[critical_density] * tick_seconds * @pace * @width_cm / 1_000_000
+  capacity = critical_density * speeds_mm[critical_density] * tick_seconds * @speed_percent
+    * @width_cm / 1_000_000
   if people == 0 { return Rates { sending: 0, receiving: capacity } }
 
   // The last person into a very small cell can take it past the jam density.
   density = min(people * 1_000_000 / (@length_cm * @width_cm), jam_density)
-  walking = people * speeds_mm[density] * tick_seconds * @pace / @length_cm
+  walking = people * speeds_mm[density] * tick_seconds * @speed_percent / @length_cm
   if density < critical_density {
     Rates { sending: walking, receiving: capacity }
   } else {

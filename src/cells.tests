@@ -1,5 +1,5 @@
 // Ten square metres of level walkway.
-const level = Stretch { length_cm: 500, width_cm: 200, pace: 100 }
+const level = Stretch { length_cm: 500, width_cm: 200, speed_percent: 100 }
 
 test "people slow down as the crowd gets denser, and stop when it's jammed" {
   expect speeds_mm[0] == 1340 and speeds_mm[100] == 1058 and speeds_mm[jam_density] == 0
@@ -17,8 +17,11 @@ test "a dense cell still sends a full stream, but takes in less and less" {
 
 type LengthCm = Int where 402 <= it <= 65_535
 
-test "a cell never sends more people than it holds" (length_cm: LengthCm, pace: Pace) {
-  cell = walkway(length_cm, 200, pace)[0]
+test "a cell never sends more people than it holds" (
+  length_cm: LengthCm,
+  speed_percent: SpeedPercent,
+) {
+  cell = walkway(length_cm, 200, speed_percent)[0]
   stretch = cell.stretch else panic("a walkway's cells are stretches")
   for people in 0..=cell.room(0) { expect stretch.rates(people).sending <= people * one_person }
 }
@@ -29,9 +32,9 @@ type WidthCm = Int where 50 <= it <= 1000
 test "a cell within the highest limit still lets people in" (
   length_cm: LengthCm,
   width_cm: WidthCm,
-  pace: Pace,
+  speed_percent: SpeedPercent,
 ) {
-  cell = walkway(length_cm, width_cm, pace)[0]
+  cell = walkway(length_cm, width_cm, speed_percent)[0]
   stretch = cell.stretch else panic("a walkway's cells are stretches")
   for people in 0..=5 * cell.area_cm2 / 10_000 { expect stretch.rates(people).receiving > 0 }
 }

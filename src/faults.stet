@@ -43,7 +43,7 @@ pub spec fn kept_to_limit(plan: Plan, crowd: Crowd) -> Bool {
 
 // By its recorded times, the party set off before the minute of its release was over, and has kept
 // as close together as the plan asks.
-pub spec fn kept_pace(plan: Plan, party: Party, release: Minute, now: Tick) -> Bool {
+pub spec fn was_prompt_and_close(plan: Plan, party: Party, release: Minute, now: Tick) -> Bool {
   spread = (party.last_out else now) - (party.first_out else now)
   (party.set_off else now) * tick_seconds < (release + 1) * 60
     and if plan.max_spread_minutes is some(most) { spread * tick_seconds <= most * 60 }
@@ -84,7 +84,7 @@ pub fn faults_of(plan: Plan, releases: [Minute?], crowd: Crowd) -> List<Fault> {
 
   claim if result.is_empty() {
     every group, party in crowd.parties {
-      if releases[group] is some(release) { kept_pace(plan, party, release, crowd.tick) }
+      if releases[group] is some(release) { was_prompt_and_close(plan, party, release, crowd.tick) }
     }
   }
 

@@ -267,13 +267,13 @@ fn Draft.add_walkway(edit self, walkway: WalkwayEntry) {
   @check_unused(name)
   length_cm = cells.WalkwayCm.of(length_m.units)
     else fail bad("walkway", name, "it has to be at least 4.02 m long")
-  ground = cells.walkway(length_cm, width_m.units, pace_on(slope_percent))
+  ground = cells.walkway(length_cm, width_m.units, speed_on(slope_percent))
   place = @add_place(name, from, to, ground, shaded)
   @features[name] = :walkway(place)
 }
 
 // Each percent of slope, up or down, takes two percent off the walking speed.
-fn pace_on(slope: Slope) -> cells.Pace { 100 - (2 * slope.units.abs()).ceil_div(100) }
+fn speed_on(slope: Slope) -> cells.SpeedPercent { 100 - (2 * slope.units.abs()).ceil_div(100) }
 
 fn Draft.add_route(edit self, route: RouteEntry) {
   claim @plan == Plan { ..old @plan, routes: @plan.routes }

@@ -48,7 +48,7 @@ test "the shortest walkway keeps its own area, whether a junction or a camp feed
 }
 
 test "a slope slows people down, whichever way it goes" {
-  expect pace_on(0) == 100 and pace_on(8.3) == 83 and pace_on(-25) == 50
+  expect speed_on(0) == 100 and speed_on(8.3) == 83 and speed_on(-25) == 50
 }
 
 test "numbers and names are checked as they come in" {

@@ -27,7 +27,7 @@ spec fn Run.is_sound(self, plan: Plan, releases: [Minute?]) -> Bool {
         and every at, group in plan.groups {
           if releases[at] is some(release) {
             @crowd.parties[at].out == group.size
-              and faults.kept_pace(plan, @crowd.parties[at], release, @crowd.tick)
+              and faults.was_prompt_and_close(plan, @crowd.parties[at], release, @crowd.tick)
               and faults.left_whole(plan, at, @crowd.parties[at], @crowd.tick)
           }
         }
@@ -96,7 +96,12 @@ pub fn review(plan: Plan, take schedule: Schedule, closures: [Size]) -> Review {
     every each_run in result.runs {
       every at, slot in result.schedule.slots {
         slot is :released(minute)
-          and faults.kept_pace(plan, each_run.crowd.parties[at], minute, each_run.crowd.tick)
+          and faults.was_prompt_and_close(
+            plan,
+            each_run.crowd.parties[at],
+            minute,
+            each_run.crowd.tick,
+          )
       }
     }
   }
