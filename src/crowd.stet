@@ -3,9 +3,10 @@
 part history
 
 import ./cells { Cell }
-import ./clock { Minute, Tick, tick_of, ticks_per_minute }
+import ./clock { Tick, tick_of, ticks_per_minute }
 import ./flow { Flow }
 import ./plan { Group, Headcount, Plan }
+import ./release { Release }
 
 pub type Stage = expected | gathered | released
 
@@ -100,7 +101,7 @@ pub fn Crowd.new(plan: Plan, closed: Size? = none) -> Crowd {
 }
 
 // Moves on by one tick. A group with no release time stays away altogether.
-pub fn Crowd.step(edit self, plan: Plan, releases: [Minute?]) {
+pub fn Crowd.step(edit self, plan: Plan, releases: [Release?]) {
   claim @tick == old @tick + 1 and @past == (old self).history()
 
   // A cell's peak covers everyone who's in it now, and everyone who was at any earlier tick.
@@ -136,15 +137,15 @@ pub fn Crowd.step(edit self, plan: Plan, releases: [Minute?]) {
 }
 
 // Whether there's nothing left to happen, because everybody is out or nobody can move.
-pub fn Crowd.is_over(self, releases: [Minute?]) -> Bool {
-  if releases.any(release => release is some(minute) and tick_of(minute) > @tick) { return false }
+pub fn Crowd.is_over(self, releases: [Release?]) -> Bool {
+  if releases.any(release => release is some(due) and tick_of(due.minute) > @tick) { return false }
   @parcels.is_empty() or @tick - @last_movement > gridlock_ticks
 }
 
 // In ticks, added up over everybody.
 pub fn Crowd.unshaded_wait(self) -> Int { @parties.sum(party => party.unshaded_wait) }
 
-pub fn rehearse(plan: Plan, releases: [Minute?], closed: Size? = none) -> Crowd {
+pub fn rehearse(plan: Plan, releases: [Release?], closed: Size? = none) -> Crowd {
   proved require releases.size == plan.groups.size and plan.groups_start_on_routes()
   claim result.is_rehearsal_of(plan, releases, closed) and result.is_over(releases)
 
@@ -315,7 +316,7 @@ fn joined(parcels: [Parcel], ground: [Cell]) -> List<Parcel> {
 }
 
 // Gathers and releases the groups whose time has come.
-fn Crowd.admit(edit self, plan: Plan, releases: [Minute?]) {
+fn Crowd.admit(edit self, plan: Plan, releases: [Release?]) {
   claim @parties.size == (old @parties).size
   claim every at, party in @parties { party == Party { ..(old @parties)[at], stage: party.stage } }
 
@@ -346,7 +347,7 @@ fn Crowd.admit(edit self, plan: Plan, releases: [Minute?]) {
       }
     }
 
-    minute = release else continue
+    minute = release?.minute else continue
     edit party = @parties[at]
     if party.stage is :expected and tick_of(plan.groups[at].gathers) <= @tick {
       party.stage = :gathered

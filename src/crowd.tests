@@ -1,6 +1,6 @@
 import ./review
 import ./schedule
-import ./samples { Leg, Sketch, corridor, merge, plan_of, prayer }
+import ./samples { Leg, Sketch, corridor, free, free_at, merge, plan_of, prayer }
 
 const eight = 8 * 60
 
@@ -20,7 +20,7 @@ fn seconds_after_eight(tick: Tick?) -> Int {
 }
 
 test "one person walks 100 metres at 1.34 metres a second, after a tick to set off" {
-  crowd = rehearse(plan_of(merge, [("600", "1")]), [eight, none])
+  crowd = rehearse(plan_of(merge, [("600", "1")]), free([eight, none]))
   expect 72 <= seconds_after_eight(crowd.parties[0].last_out) <= 78
 }
 
@@ -30,13 +30,13 @@ test "a ramp at 25% takes twice as long" {
     (`"width_m": 3}`, `"width_m": 3, "slope_percent": 25}`),
     (`3.00}`, `3, "slope_percent": -25}`),
   ])
-  expect 147 <= seconds_after_eight(rehearse(plan, [eight, none]).parties[0].last_out) <= 153
+  expect 147 <= seconds_after_eight(rehearse(plan, free([eight, none])).parties[0].last_out) <= 153
 }
 
 test "nobody in a small group is left to walk an empty road at half speed" {
   (length_cm, size) = each((30_000, 17), (100_000, 26))
   plan = corridor([Leg { length_cm, width_cm: 300 }], [size])
-  crowd = rehearse(plan, [eight])
+  crowd = rehearse(plan, free([eight]))
   expect crowd.parties[0].spread(crowd.tick) * clock.tick_seconds <= 60
 }
 
@@ -50,8 +50,8 @@ test "those who have left a road make no difference to the next group" (
   sizes: [SmallGroup; 2],
 ) {
   plan = corridor([Leg { length_cm, width_cm }], sizes)
-  expect rehearse(plan, [eight, eight + 15]).parties[1]
-    == rehearse(plan, [none, eight + 15]).parties[1]
+  expect rehearse(plan, free([eight, eight + 15])).parties[1]
+    == rehearse(plan, free([none, eight + 15])).parties[1]
 }
 
 test "on a clear road, nobody gets out long after the person ahead" (
@@ -61,9 +61,9 @@ test "on a clear road, nobody gets out long after the person ahead" (
 ) {
   plan = corridor([Leg { length_cm, width_cm }], [size])
   var crowd = Crowd.new(plan), gap_ticks = 0
-  while not crowd.is_over([eight]) {
+  while not crowd.is_over(free([eight])) {
     before = crowd.parties[0].out
-    crowd.step(plan, [eight])
+    crowd.step(plan, free([eight]))
     gap_ticks = if before > 0 and crowd.parties[0].out == before { gap_ticks + 1 } else { 0 }
     expect gap_ticks * clock.tick_seconds <= 10
   }
@@ -71,7 +71,7 @@ test "on a clear road, nobody gets out long after the person ahead" (
 
 test "a group on its own streams out at the walkway's capacity, with no queue" {
   plan = plan_of(merge, [("600", "3675")])
-  crowd = rehearse(plan, [eight, none])
+  crowd = rehearse(plan, free([eight, none]))
 
   // Three metres carry 3,675 people in 1,000 seconds, and the last then walks for 75 to 145.
   expect 1075 <= seconds_after_eight(crowd.parties[0].last_out) <= 1145
@@ -81,7 +81,7 @@ test "a group on its own streams out at the walkway's capacity, with no queue" {
 
 test "a queue at a merge spreads back along both roads, and nobody is lost" {
   plan = plan_of(merge)
-  crowd = rehearse(plan, [eight, eight])
+  crowd = rehearse(plan, free([eight, eight]))
   expect crowd.parties.map(party => party.out) == [600, 500]
 
   // Each road gets half its capacity, which on Weidmann's curve is a queue of about 4 per m².
@@ -96,13 +96,13 @@ test "a queue at a merge spreads back along both roads, and nobody is lost" {
 test "two queues share a merge by their widths" {
   plan = plan_of(merge, [("600", "2000"), (`"size": 500`, `"size": 2000`), ("3.0}", "6}")])
   var crowd = Crowd.new(plan)
-  while crowd.parties[1].out < 1600 { crowd.step(plan, [eight, eight]) }
+  while crowd.parties[1].out < 1600 { crowd.step(plan, free([eight, eight])) }
   expect 720 <= crowd.parties[0].out <= 880
 }
 
 test "a group fills its waiting area from when it gathers until it's released" {
   plan = plan_of(merge, [(`"size": 600`, `"size": 600, "gathers": "07:30"`)])
-  crowd = rehearse(plan, [eight + 10, none])
+  crowd = rehearse(plan, free([eight + 10, none]))
   expect crowd.peaks[0] == Peak { people: 600, tick: tick_of(eight - 30) }
   expect seconds_after_eight(crowd.parties[0].set_off) == 600
 }
@@ -112,7 +112,7 @@ test "a route that loops back into its own queue ends in gridlock, not in an end
     (`3.00}`, `3}, {"name": "Loop", "from": "Fork", "to": "Fork", "length_m": 8, "width_m": 1}`),
     (`["East road", "Bridge"]`, `["East road", "Loop", "Loop", "Bridge"]`),
   ])
-  crowd = rehearse(plan, [eight, none])
+  crowd = rehearse(plan, free([eight, none]))
   expect crowd.parties[0].last_out is none
   expect crowd.parties[0].out + crowd.loads.sum() == 600
 
@@ -120,7 +120,7 @@ test "a route that loops back into its own queue ends in gridlock, not in an end
   var watched = Crowd.new(plan), still_ticks = 0
   while watched.tick < crowd.tick {
     before = watched.loads
-    watched.step(plan, [eight, none])
+    watched.step(plan, free([eight, none]))
     still_ticks = if watched.loads == before { still_ticks + 1 } else { 0 }
   }
 
@@ -128,9 +128,9 @@ test "a route that loops back into its own queue ends in gridlock, not in an end
 }
 
 test "a prayer stops everyone where they stand, however long it lasts" {
-  walking = rehearse(plan_of(merge), [eight, none])
+  walking = rehearse(plan_of(merge), free([eight, none]))
   plan = plan_of(merge, [(`"groups"`, prayer("08:02", "08:32"))])
-  praying = rehearse(plan, [eight, none])
+  praying = rehearse(plan, free([eight, none]))
   extra = seconds_after_eight(praying.parties[0].last_out)
     - seconds_after_eight(walking.parties[0].last_out)
   expect (extra - 30 * 60).abs() <= clock.tick_seconds
@@ -139,7 +139,7 @@ test "a prayer stops everyone where they stand, however long it lasts" {
 
 test "a prayer in one place makes the people behind it queue" {
   plan = plan_of(merge, [(`"groups"`, prayer("08:01", "08:10", `, "at": ["Bridge"]`))])
-  crowd = rehearse(plan, [eight, none])
+  crowd = rehearse(plan, free([eight, none]))
   expect crowd.peak_in(plan, "East road") > 500 and crowd.parties[0].out == 600
   expect seconds_after_eight(crowd.parties[0].first_out) > 600
 }
@@ -160,9 +160,10 @@ test "each of a day's five prayers stops people, in whatever order the plan list
 
   // The walk takes 75 seconds, so the prayer begins before it's over.
   met = plan.prayers[each(0..5)]
-  out = rehearse(plan, [met.start - 1, none]).parties[0].last_out else panic("it gets out")
+  out = rehearse(plan, free([met.start - 1, none])).parties[0].last_out else panic("it gets out")
   expect out / ticks_per_minute == met.end
-  expect schedule.slot_at(plan, plan.groups[0], met.start) is :unplaced(:during_prayer(_, at))
+  expect schedule.slot_at(plan, plan.groups[0], free_at(met.start))
+      is :unplaced(:during_prayer(_, at))
     and plan.prayers[at] == met
 }
 
@@ -171,23 +172,24 @@ const shade_east_camp: (Str, Str) =
 
 test "the whole group waits from when it gathers until it has filed out" {
   plan = plan_of(merge)
-  prompt = rehearse(plan, [eight, none]).unshaded_wait()
-  expect rehearse(plan, [eight + 10, none]).unshaded_wait() - prompt == 600 * 10 * ticks_per_minute
+  prompt = rehearse(plan, free([eight, none])).unshaded_wait()
+  expect rehearse(plan, free([eight + 10, none])).unshaded_wait() - prompt
+    == 600 * 10 * ticks_per_minute
 
   // It takes 163 seconds for all 600 to file out, so on average they wait about 80.
   expect 78 <= prompt * clock.tick_seconds / 600 <= 82
 }
 
 test "neither waiting in the shade nor walking in the sun counts" {
-  expect rehearse(plan_of(merge, [shade_east_camp]), [eight + 10, none]).unshaded_wait() == 0
+  expect rehearse(plan_of(merge, [shade_east_camp]), free([eight + 10, none])).unshaded_wait() == 0
 }
 
 test "queueing and praying in the sun are waiting" {
-  queued = rehearse(plan_of(merge, [shade_east_camp]), [eight, eight])
+  queued = rehearse(plan_of(merge, [shade_east_camp]), free([eight, eight]))
   expect queued.parties[0].average_unshaded_wait() > ticks_per_minute
 
   plan = plan_of(merge, [shade_east_camp, ("600", "5"), (`"groups"`, prayer("08:01", "08:21"))])
-  expect rehearse(plan, [eight, none]).unshaded_wait() == 5 * 20 * ticks_per_minute
+  expect rehearse(plan, free([eight, none])).unshaded_wait() == 5 * 20 * ticks_per_minute
 }
 
 test "a queue in a tunnel isn't waiting in the sun" {
@@ -196,7 +198,7 @@ test "a queue in a tunnel isn't waiting in the sun" {
     (`"width_m": 3}`, `"width_m": 3, "shaded": true}`),
     (`3.00}`, `3, "shaded": true}`),
   ])
-  crowd = rehearse(plan, [eight, eight])
+  crowd = rehearse(plan, free([eight, eight]))
   expect crowd.peak_in(plan, "East road") > 400 and crowd.parties[0].unshaded_wait == 0
 }
 
@@ -210,19 +212,19 @@ test "not advancing in a crowd of over 2 per m² is waiting, even with the way a
     (`"groups"`, prayer("08:00", "08:05", `, "at": ["Bridge"]`)),
   ])
   var crowd = Crowd.new(plan)
-  while crowd.tick < tick_of(eight + 5) { crowd.step(plan, [eight, none]) }
+  while crowd.tick < tick_of(eight + 5) { crowd.step(plan, free([eight, none])) }
   expect crowd.loads.last() == 81
 
   // Twelve leave in the first tick, with the fraction that was carried over, and then eleven in
   // each. The rest wait, until a tick starts with no more than 30 there.
-  expect rehearse(plan, [eight, none]).unshaded_wait() - crowd.unshaded_wait()
+  expect rehearse(plan, free([eight, none])).unshaded_wait() - crowd.unshaded_wait()
     == 69 + 58 + 47 + 36 + 25
 }
 
 // Watches every tick and counts heads itself, without using the crowd's loads or peaks.
 test "the verdict agrees with a head count at every tick" (sketch: Sketch) {
   plan = sketch.plan()
-  slots = plan.groups.map(group => schedule.slot_at(plan, group, group.earliest))
+  slots = plan.groups.map(group => schedule.slot_at(plan, group, free_at(group.earliest)))
   reviewed = review.review(plan, schedule.Schedule { slots }, [0, 1])
   releases = reviewed.schedule.releases()
   for run in reviewed.runs {
@@ -232,7 +234,7 @@ test "the verdict agrees with a head count at every tick" (sketch: Sketch) {
       var heads = List.filled(plan.cells.size, 0), arrived = 0
       for parcel in crowd.parcels { heads[parcel.cell] += parcel.people }
       for at, group in plan.groups {
-        release = releases[at] else continue
+        release = releases[at]?.minute else continue
         if crowd.tick >= group.gathers * 20 { arrived += group.size }
         if group.gathers * 20 <= crowd.tick < release * 20 { heads[group.start_cell] += group.size }
       }

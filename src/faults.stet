@@ -1,8 +1,9 @@
 // What can go wrong in a rehearsal.
 
-import ./clock { Minute, Tick, tick_of, tick_seconds, ticks_per_minute }
+import ./clock { Tick, tick_of, tick_seconds, ticks_per_minute }
 import ./crowd { Crowd, Party }
 import ./plan { Group, Plan }
+import ./release { Release }
 import ./cells { Density }
 
 // The densest that any cell of a place has been.
@@ -43,9 +44,9 @@ pub spec fn kept_to_limit(plan: Plan, crowd: Crowd) -> Bool {
 
 // By its recorded times, the party set off before the minute of its release was over, and has kept
 // as close together as the plan asks.
-pub spec fn was_prompt_and_close(plan: Plan, party: Party, release: Minute, now: Tick) -> Bool {
+pub spec fn was_prompt_and_close(plan: Plan, party: Party, release: Release, now: Tick) -> Bool {
   spread = (party.last_out else now) - (party.first_out else now)
-  (party.set_off else now) * tick_seconds < (release + 1) * 60
+  (party.set_off else now) * tick_seconds < (release.minute + 1) * 60
     and if plan.max_spread_minutes is some(most) { spread * tick_seconds <= most * 60 }
 }
 
@@ -73,7 +74,7 @@ fn is_cut_by_prayer(plan: Plan, group: Group, party: Party, now: Tick) -> Bool {
 }
 
 // Lists what has gone wrong so far. A fault stays once it has appeared, so a trial can stop at one.
-pub fn faults_of(plan: Plan, releases: [Minute?], crowd: Crowd) -> List<Fault> {
+pub fn faults_of(plan: Plan, releases: [Release?], crowd: Crowd) -> List<Fault> {
   claim crowd.parties.size <= releases.size
   claim if result.is_empty() { kept_to_limit(plan, crowd) }
   claim if result.is_empty() and crowd.is_over(releases) {
@@ -112,7 +113,7 @@ pub fn faults_of(plan: Plan, releases: [Minute?], crowd: Crowd) -> List<Fault> {
       continue
     }
 
-    if (party.set_off else crowd.tick) >= tick_of(release) + ticks_per_minute {
+    if (party.set_off else crowd.tick) >= tick_of(release.minute) + ticks_per_minute {
       faults.push(:held_back(group))
     }
 

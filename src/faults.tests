@@ -1,8 +1,10 @@
-import ./samples { Leg, corridor, merge, one_group, plan_of, prayer }
+import ./clock { Minute }
+import ./samples { Leg, corridor, free, merge, one_group, plan_of, prayer }
 
 const eight = 8 * 60
 
-fn rehearsed(plan: Plan, releases: [Minute?]) -> List<Fault> {
+fn rehearsed(plan: Plan, minutes: [Minute?]) -> List<Fault> {
+  releases = free(minutes)
   faults_of(plan, releases, crowd.rehearse(plan, releases))
 }
 
@@ -20,7 +22,7 @@ test "a waiting area may be at the limit, but not one person over it" {
 
 test "a walkway's peak is dated from the first of its cells to reach it" {
   plan = plan_of(merge, [("600", "1")])
-  expect place_peaks(plan, crowd.rehearse(plan, [eight, none]))[2]
+  expect place_peaks(plan, crowd.rehearse(plan, free([eight, none])))[2]
     == PlacePeak { density: 8, tick: tick_of(eight) + 1 }
 }
 
@@ -69,8 +71,8 @@ test "a crowd that's within the limit fits on ground that's really there" (
   on_last = prayer("08:00", "08:30", ", \"at\": [\"W{pieces}\"]")
   plan = corridor(legs, [most + 1], [(`"groups"`, on_last)])
   var praying = Crowd.new(plan)
-  while praying.tick < tick_of(eight + 30) { praying.step(plan, [eight]) }
-  expect faults_of(plan, [eight], praying).any(fault => fault is :crowded(_, _))
+  while praying.tick < tick_of(eight + 30) { praying.step(plan, free([eight])) }
+  expect faults_of(plan, free([eight]), praying).any(fault => fault is :crowded(_, _))
 }
 
 test "a short walkway that's wide enough doesn't hold a stream up" (
@@ -81,8 +83,8 @@ test "a short walkway that's wide enough doesn't hold a stream up" (
   road = Leg { length_cm: 2000, width_cm }
   plan =
     corridor([road, Leg { length_cm, width_cm: 2 * width_cm, slope_percent }, road], [width_cm])
-  ended = crowd.rehearse(plan, [eight])
-  expect faults_of(plan, [eight], ended) == []
+  ended = crowd.rehearse(plan, free([eight]))
+  expect faults_of(plan, free([eight]), ended) == []
 
   // At the road's capacity the group needs 82 seconds, and the last then walk at 0.7 m/s or more.
   expect (ended.tick - tick_of(eight)) * tick_seconds <= 82 + 85
@@ -104,14 +106,15 @@ test "a group may set off in the last tick of its minute, but not in the next" {
   // Eleven people enter the road in each tick, and Badr follows the last of Amal.
   (ahead, ticks_late) = each(("215", 19), ("226", 20))
   plan = plan_of(merge, [("600", ahead), (`["West"]`, `["East"]`)])
-  expect crowd.rehearse(plan, [eight, eight]).parties[1].set_off == tick_of(eight) + ticks_late
+  expect crowd.rehearse(plan, free([eight, eight])).parties[1].set_off
+    == tick_of(eight) + ticks_late
   expect rehearsed(plan, [eight, eight]) == if ticks_late == 19 { [] } else { [:held_back(1)] }
 }
 
 test "a group's last person may set off in the last tick of its window, but not in the next" {
   (size, ticks_late) = each((148, 19), (149, 20))
   plan = plan_of(one_group(size, "07:00", "08:00"))
-  expect crowd.rehearse(plan, [eight]).parties[0].last_set_off == tick_of(eight) + ticks_late
+  expect crowd.rehearse(plan, free([eight])).parties[0].last_set_off == tick_of(eight) + ticks_late
   expect rehearsed(plan, [eight]) == if ticks_late == 19 { [] } else { [:still_leaving(0)] }
 }
 
@@ -193,7 +196,7 @@ test "a group may be as spread out as the plan allows, but not by a tick more" {
       ("600", "{size}"),
       (`"density_limit": 3`, `"density_limit": 3, "max_spread_minutes": 1`),
     ])
-    party = crowd.rehearse(plan, [eight, none]).parties[0]
+    party = crowd.rehearse(plan, free([eight, none])).parties[0]
     (some(first), some(last)) = (party.first_out, party.last_out) else panic("it gets out")
     spreads.add(last - first)
     expect rehearsed(plan, [eight, none]) == if last - first <= 20 { [] } else { [:spread_out(0)] }

@@ -12,7 +12,7 @@ pub spec fn Crowd.now(self) -> Snapshot {
 pub spec fn Crowd.history(self) -> List<Snapshot> { @past + [@now()] }
 
 // All that a rehearsal promises.
-pub spec fn Crowd.is_rehearsal_of(self, plan: Plan, releases: [Minute?], closed: Size?) -> Bool {
+pub spec fn Crowd.is_rehearsal_of(self, plan: Plan, releases: [Release?], closed: Size?) -> Bool {
   @has_every_tick(plan)
     and @has_reached(releases)
     and @peaks_cover_history()
@@ -35,9 +35,9 @@ pub spec fn Crowd.has_every_tick(self, plan: Plan) -> Bool {
 }
 
 // The history doesn't stop before the last release.
-spec fn Crowd.has_reached(self, releases: [Minute?]) -> Bool {
+spec fn Crowd.has_reached(self, releases: [Release?]) -> Bool {
   every release in releases {
-    if release is some(minute) { tick_of(minute) <= @tick }
+    if release is some(due) { tick_of(due.minute) <= @tick }
   }
 }
 
@@ -70,7 +70,7 @@ pub spec fn Snapshot.has_everyone(self) -> Bool {
 
 // Each group that has a time stands in its waiting area from when it gathers, and is released at
 // that time if it has a route. Neither happens a tick early or late.
-pub spec fn Snapshot.is_on_time(self, plan: Plan, releases: [Minute?]) -> Bool {
+pub spec fn Snapshot.is_on_time(self, plan: Plan, releases: [Release?]) -> Bool {
   @parties.size == plan.groups.size
     and releases.size == plan.groups.size
     and every at, party in @parties {
@@ -78,8 +78,8 @@ pub spec fn Snapshot.is_on_time(self, plan: Plan, releases: [Minute?]) -> Bool {
     }
 }
 
-spec fn stage_due(group: Group, release: Minute?, route: Size?, tick: Int) -> Stage {
-  minute = release else return :expected
+spec fn stage_due(group: Group, release: Release?, route: Size?, tick: Int) -> Stage {
+  minute = release?.minute else return :expected
   if tick < tick_of(group.gathers) { return :expected }
   if tick < tick_of(minute) or route is none { :gathered } else { :released }
 }
@@ -133,9 +133,9 @@ pub spec fn Snapshot.reached(self, group: Int, position: Int) -> Int {
 // How many of this group have left the waiting area where it gathered, even if they've come back.
 pub spec fn Snapshot.departed(self, group: Int) -> Int { @reached(group, 1) }
 
-spec fn Snapshot.has_no_early_start(self, releases: [Minute?]) -> Bool {
+spec fn Snapshot.has_no_early_start(self, releases: [Release?]) -> Bool {
   every at, release in releases {
-    if release is some(minute) and @tick <= tick_of(minute) { @departed(at) == 0 }
+    if release is some(due) and @tick <= tick_of(due.minute) { @departed(at) == 0 }
   }
 }
 

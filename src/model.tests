@@ -1,10 +1,10 @@
 // A slow, plain rehearsal that moves one person at a time, to test the real one against. The two
 // share only the plan and the walking rates, so don't tidy this by calling the real code.
 
-import ./clock { Minute }
 import ./crowd { Peak }
 import ./faults { Fault, PlacePeak }
 import ./plan { Plan }
+import ./release { Release }
 import ./review
 import ./samples { Choice, Sketch }
 import ./schedule { Schedule, Slot }
@@ -12,7 +12,7 @@ import ./schedule { Schedule, Slot }
 data Pilgrim { group: Size, position: Size }
 
 data Journey {
-  release: Minute?,
+  release: Release?,
   path: List<Size>,               // This is empty if the group has no open route.
   set_off_ticks: List<Int> = [],  // When each of its people first left its waiting area.
   exit_ticks: List<Int> = [],     // When each of its people got out.
@@ -36,7 +36,7 @@ data Model {
   walkers: List<Pilgrim> = [],  // Whoever has been in their cell the longest comes first.
 }
 
-fn modelled(plan: Plan, releases: [Minute?], closed: Size?) -> Model {
+fn modelled(plan: Plan, releases: [Release?], closed: Size?) -> Model {
   var journeys = List<Journey>()
   for at, group in plan.groups {
     open = group.routes.filter(route => closed != plan.routes[route].exit)
@@ -47,7 +47,7 @@ fn modelled(plan: Plan, releases: [Minute?], closed: Size?) -> Model {
   first_gathering = plan.groups.map(group => group.gathers).sorted()[0]
   patches = List.filled(plan.cells.size, Patch {})
   var model = Model { plan, tick: first_gathering * 20 - 1, journeys, patches }
-  while not model.walkers.is_empty() or releases.any(at => model.tick < (at else 0) * 20) {
+  while not model.walkers.is_empty() or releases.any(at => model.tick < (at?.minute else 0) * 20) {
     model.start_tick()
     model.move_everyone()
     model.tick += 1
@@ -58,7 +58,7 @@ fn modelled(plan: Plan, releases: [Minute?], closed: Size?) -> Model {
 }
 
 fn Model.is_standing(self, group: Size) -> Bool {
-  release = @journeys[group].release else return false
+  release = @journeys[group].release?.minute else return false
   minute = @tick / 20
   @plan.groups[group].gathers <= minute and (minute < release or @journeys[group].path.is_empty())
 }
@@ -157,7 +157,7 @@ fn Model.release_and_count(edit self) {
   for at, group in @plan.groups {
     if @is_standing(at) {
       @patches[group.start_cell].heads += group.size
-    } else if @journeys[at].release is some(minute) and minute * 20 == @tick {
+    } else if @journeys[at].release?.minute is some(minute) and minute * 20 == @tick {
       @walkers.grow_by(group.size, Pilgrim { group: at, position: 0 })
     }
   }
@@ -191,7 +191,7 @@ fn Model.faults(self) -> List<Fault> {
   }
 
   for group, journey in @journeys {
-    release = journey.release else continue
+    release = journey.release?.minute else continue
     if journey.set_off_ticks.first() is some(tick) {
       if tick / 20 != release { found.push(:held_back(group)) }
       minutes = journey.set_off_ticks.map(each_tick => each_tick / 20)
@@ -228,7 +228,7 @@ test "a review agrees with moving one person at a time" (
   var plan = sketch.plan(), slots = List<Slot>()
   if lacks_fallback { plan.groups[1].routes.truncate(1) }
   for at, group in plan.groups {
-    slots.push(schedule.slot_at(plan, group, group.earliest + delays[at]))
+    slots.push(schedule.slot_at(plan, group, Release { minute: group.earliest + delays[at] }))
   }
 
   reviewed = review.review(plan, Schedule { slots }, [0, 1])

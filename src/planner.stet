@@ -6,10 +6,11 @@ import ./clock { Minute, tick_of, ticks_per_minute }
 import ./crowd { Crowd }
 import ./faults
 import ./plan { Group, Plan }
+import ./release { Release }
 import ./schedule { Obstacle, Schedule, Slot }
 
 // A rehearsal that's under way. A copy of it can go on with different times from here on.
-type Trial { closed: Size?, releases: List<Minute?>, crowd: Crowd }
+type Trial { closed: Size?, releases: List<Release?>, crowd: Crowd }
 
 fn Trial.new(plan: Plan, closed: Size?) -> Trial {
   Trial { closed, releases: List.filled(plan.groups.size, none), crowd: Crowd.new(plan, closed) }
@@ -17,8 +18,8 @@ fn Trial.new(plan: Plan, closed: Size?) -> Trial {
 
 // No choice of time helps a group that has no open route. It's left for the review to report, so
 // that it doesn't keep itself and the other groups from being placed.
-fn Trial.set_release(edit self, group: Size, minute: Minute) {
-  if @crowd.parties[group].route is not none { @releases[group] = minute }
+fn Trial.set_release(edit self, group: Size, release: Release) {
+  if @crowd.parties[group].route is not none { @releases[group] = release }
 }
 
 // Stops just before this minute, so anything that happens in it or later can still be changed.
@@ -44,26 +45,28 @@ const batch_size = 4
 
 // The trials mustn't have reached the time that the group gathers.
 fn first_safe_slot(plan: Plan, take trials: List<Trial>, at: Size) -> Slot {
-  claim if result is :released(minute) {
-    plan.groups[at].earliest <= minute <= plan.groups[at].latest
+  claim if result is :released(release) {
+    plan.groups[at].earliest <= release.minute <= plan.groups[at].latest
   }
 
   group = plan.groups[at]
-  var permitted = List<Minute>()
+  var permitted = List<Release>()
   for minute in group.earliest..=group.latest {
-    if schedule.slot_at(plan, group, minute) is :released(_) { permitted.push(minute) }
+    if schedule.slot_at(plan, group, Release { minute }) is :released(release) {
+      permitted.push(release)
+    }
   }
 
   var first_obstacle: Obstacle? = none
-  for minutes in permitted.chunks(batch_size) {
+  for batch in permitted.chunks(batch_size) {
     trials.parallel_each((_, edit trial) => {
-      trial.set_release(at, minutes[0])
-      trial.run_until(plan, minutes[0])
+      trial.set_release(at, batch[0])
+      trial.run_until(plan, batch[0].minute)
     })
 
-    obstacles = parallel.map(minutes, minute => obstacle_to(plan, trials, at, minute))
+    obstacles = parallel.map(batch, release => obstacle_to(plan, trials, at, release))
     for tried, found in obstacles {
-      obstacle = found else return schedule.slot_at(plan, group, minutes[tried])
+      obstacle = found else return schedule.slot_at(plan, group, batch[tried])
       if first_obstacle is none { first_obstacle = obstacle }
     }
   }
@@ -71,12 +74,12 @@ fn first_safe_slot(plan: Plan, take trials: List<Trial>, at: Size) -> Slot {
   :unplaced(if first_obstacle is some(first) { :no_safe_time(first) } else { :window_in_prayer })
 }
 
-fn obstacle_to(plan: Plan, trials: [Trial], group: Size, minute: Minute) -> Obstacle? {
+fn obstacle_to(plan: Plan, trials: [Trial], group: Size, release: Release) -> Obstacle? {
   for paused in trials {
     var trial = copy paused
-    trial.set_release(group, minute)
+    trial.set_release(group, release)
     if trial.first_fault(plan) is some(fault) {
-      return Obstacle { minute, closed: paused.closed, fault }
+      return Obstacle { minute: release.minute, closed: paused.closed, fault }
     }
   }
 
@@ -97,8 +100,8 @@ fn place_in_order(plan: Plan, closures: [Size], order: [Size]) -> Schedule {
     for edit trial in trials { trial.run_until(plan, next_gathering) }
 
     slots[at] = first_safe_slot(plan, copy trials, at)
-    if slots[at] is :released(minute) {
-      for edit trial in trials { trial.set_release(at, minute) }
+    if slots[at] is :released(release) {
+      for edit trial in trials { trial.set_release(at, release) }
     }
   }
 

@@ -1,5 +1,5 @@
 import ./review
-import ./samples { Sketch, merge, plan_of, prayer, two_gates }
+import ./samples { Sketch, free, free_at, merge, plan_of, prayer, two_gates }
 
 const eight = 8 * 60
 const badr_window = `"earliest": "8:00", "latest": "8:30"`
@@ -8,22 +8,22 @@ fn planned(plan: Plan) -> Schedule { find_schedule(plan, plan.usual_closures()) 
 
 test "a group is delayed just long enough to miss the other at the merge" {
   plan = plan_of(merge)
-  expect planned(plan).releases() == [eight, eight + 3]
+  expect planned(plan).releases() == free([eight, eight + 3])
   expect review.review(plan, planned(plan), []).is_acceptable
   expect not review.review(
     plan,
-    Schedule { slots: [:released(eight), :released(eight + 2)] },
+    Schedule { slots: [:released(free_at(eight)), :released(free_at(eight + 2))] },
     [],
   ).is_acceptable
 }
 
 test "a group is delayed for a closed exit too" {
   plan = plan_of(two_gates)
-  expect find_schedule(plan, []).releases() == [eight, eight]
-  expect planned(plan).releases() == [eight, eight + 4]
+  expect find_schedule(plan, []).releases() == free([eight, eight])
+  expect planned(plan).releases() == free([eight, eight + 4])
 
   // Amal's detour brings it to the merge later than in the plan with one gate.
-  sooner = Schedule { slots: [:released(eight), :released(eight + 3)] }
+  sooner = Schedule { slots: [:released(free_at(eight)), :released(free_at(eight + 3))] }
   expect review.review(plan, sooner, [0, 1]).runs.map(run => run.faults.is_empty())
     == [true, false, true]
 }
@@ -31,7 +31,7 @@ test "a group is delayed for a closed exit too" {
 test "a group with no safe time is unplaced, with what stopped it first" {
   plan = plan_of(merge, [(`"08:30"`, `"08:02"`), (`"8:30"`, `"8:03"`)])
   expect planned(plan).slots is [
-    :released(480),
+    :released(Release { minute: 480 }),
     :unplaced(:no_safe_time(Obstacle { minute: 480, closed: none, fault: :crowded(2, _) })),
   ]
 }
@@ -39,18 +39,20 @@ test "a group with no safe time is unplaced, with what stopped it first" {
 test "a group is delayed so that one that's already placed can all set off in time" {
   // The queue at the merge is within this limit, but it reaches back to Amal's camp.
   edits: List<(Str, Str)> = [(`"density_limit": 3`, `"density_limit": 5`), ("600", "1500")]
-  expect planned(plan_of(merge, edits)).releases() == [eight, eight]
+  expect planned(plan_of(merge, edits)).releases() == free([eight, eight])
 
   tight = plan_of(merge, edits + [(`"08:30"`, `"08:06"`)])
-  expect planned(tight).releases() == [eight, eight + 2]
-  sooner = Schedule { slots: [:released(eight), :released(eight + 1)] }
+  expect planned(tight).releases() == free([eight, eight + 2])
+  sooner = Schedule { slots: [:released(free_at(eight)), :released(free_at(eight + 1))] }
   expect review.review(tight, sooner, []).runs[0].faults == [:still_leaving(0)]
 }
 
 test "a group isn't placed if it would overfill the waiting area where it gathers" {
   plan = plan_of(merge, [("600", "1100"), (`["West"]`, `["East"]`)])
-  expect planned(plan).slots
-    is [:released(480), :unplaced(:no_safe_time(Obstacle { fault: :crowded(0, _), .. }))]
+  expect planned(plan).slots is [
+    :released(Release { minute: 480 }),
+    :unplaced(:no_safe_time(Obstacle { fault: :crowded(0, _), .. })),
+  ]
 }
 
 test "a group that gathers early takes up room long before its window opens" {
@@ -60,23 +62,24 @@ test "a group that gathers early takes up room long before its window opens" {
     (`["West"]`, `["East"]`),
     (`"earliest": "8:00"`, `"earliest": "8:20", "gathers": "` + gathers + `"`),
   ])
-  expect planned(plan).releases() == if fits { [eight, eight + 20] } else { [eight, none] }
+  expect planned(plan).releases()
+    == if fits { free([eight, eight + 20]) } else { free([eight, none]) }
 }
 
 test "groups go in the order that their windows open, and not the order that they gather" {
   plan = plan_of(merge, [(`"earliest": "8:00"`, `"earliest": "8:01", "gathers": "7:00"`)])
-  expect planned(plan).releases() == [eight, eight + 3]
+  expect planned(plan).releases() == free([eight, eight + 3])
 }
 
 test "a plan may start at midnight" {
   plan = plan_of(merge, [(`"08:00"`, `"00:00"`), (`"8:00"`, `"0:00"`)])
-  expect planned(plan).releases() == [0, 3]
+  expect planned(plan).releases() == free([0, 3])
   expect review.review(plan, planned(plan), []).is_acceptable
 }
 
 test "a tight window goes first when that's the only way to place everyone" {
   plan = plan_of(merge, [(badr_window, `"earliest": "8:01", "latest": "8:03"`)])
-  expect planned(plan).releases() == [eight + 4, eight + 1]
+  expect planned(plan).releases() == free([eight + 4, eight + 1])
 }
 
 test "if only one group fits, the order that places more people wins, and the first in a tie" {
@@ -87,12 +90,13 @@ test "if only one group fits, the order that places more people wins, and the fi
     (`"08:30"`, `"08:04"`),
     (badr_window, `"earliest": "8:01", "latest": "8:03"`),
   ])
-  expect planned(plan).releases() == if size > 600 { [none, eight + 1] } else { [eight, none] }
+  expect planned(plan).releases()
+    == if size > 600 { free([none, eight + 1]) } else { free([eight, none]) }
 }
 
 test "a group waits for a prayer to end, if its window lasts that long" {
   expect planned(plan_of(merge, [(`"groups"`, prayer("07:50", "08:10"))])).releases()
-    == [eight + 10, eight + 13]
+    == free([eight + 10, eight + 13])
   expect planned(plan_of(merge, [(`"groups"`, prayer("07:50", "08:31"))])).slots
     == [:unplaced(:window_in_prayer), :unplaced(:window_in_prayer)]
 }
@@ -105,12 +109,12 @@ test "a group with no fallback route is placed, and the retest then fails" {
 }
 
 // The planner's rule without its shortcuts: each try is a whole review, from the very start.
-fn plain_releases(plan: Plan, closures: [Size], order: [Size]) -> List<Minute?> {
+fn plain_releases(plan: Plan, closures: [Size], order: [Size]) -> List<Release?> {
   var slots = List<Slot>.filled(plan.groups.size, :unplaced(:no_time_given))
   for at in order {
     for minute in plan.groups[at].earliest..=plan.groups[at].latest {
       var tried = Schedule { slots }
-      tried.slots[at] = schedule.slot_at(plan, plan.groups[at], minute)
+      tried.slots[at] = schedule.slot_at(plan, plan.groups[at], free_at(minute))
       if tried.slots[at] is :unplaced(_) { continue }
       if review.review(plan, copy tried, closures).runs.all(run => run.faults.is_empty()) {
         slots = take tried.slots

@@ -76,11 +76,11 @@ fn release_times(plan: Plan, review: Review) -> Text {
   ]
   for at, group in plan.groups {
     var row: List<Text> = [group.name, group.size.with_commas(), window(group)]
-    if review.schedule.slots[at] is :released(minute) {
+    if review.schedule.slots[at] is :released(release) {
       party = review.runs[0].crowd.parties[at]
       row += [
-        clock.format(minute),
-        "{minute - group.earliest} min",
+        clock.format(release.minute),
+        "{release.minute - group.earliest} min",
         plan.routes[party.route else panic("with every exit open, a group has a route")].name,
         time_or_never(party.last_out),
         minutes(party.spread(review.runs[0].crowd.tick)),

@@ -1,9 +1,10 @@
 // Rehearses a schedule, and decides whether it's acceptable.
 
-import ./clock { Minute, tick_of, tick_seconds }
+import ./clock { tick_of, tick_seconds }
 import ./crowd { Crowd, Snapshot }
 import ./faults { Fault }
 import ./plan { Group, Plan }
+import ./release { Release }
 import ./schedule { Schedule, Slot, keeps_windows }
 
 // One rehearsal, run to its end.
@@ -18,7 +19,7 @@ pub type Review {
 }
 
 // If the run shows no fault, it kept to the limit and everyone who was scheduled got out.
-spec fn Run.is_sound(self, plan: Plan, releases: [Minute?]) -> Bool {
+spec fn Run.is_sound(self, plan: Plan, releases: [Release?]) -> Bool {
   @crowd.is_rehearsal_of(plan, releases, @closed)
     and @crowd.now().follows(plan, @closed)
     and if @faults.is_empty() {
@@ -38,8 +39,8 @@ spec fn Run.is_sound(self, plan: Plan, releases: [Minute?]) -> Bool {
 // route. From when it gathers until then, all of it counts in its waiting area.
 spec fn keeps_slot(snapshot: Snapshot, at: Int, group: Group, slot: Slot) -> Bool {
   party = snapshot.parties.get(at) else return false
-  :released(minute) = slot else return snapshot.released(at) == 0
-  if snapshot.tick >= tick_of(minute) and party.route is not none {
+  :released(release) = slot else return snapshot.released(at) == 0
+  if snapshot.tick >= tick_of(release.minute) and party.route is not none {
     return snapshot.released(at) == group.size
   }
 
@@ -49,7 +50,7 @@ spec fn keeps_slot(snapshot: Snapshot, at: Int, group: Group, slot: Slot) -> Boo
     }
 }
 
-fn run(plan: Plan, releases: [Minute?], closed: Size?) -> Run {
+fn run(plan: Plan, releases: [Release?], closed: Size?) -> Run {
   proved require releases.size == plan.groups.size and plan.groups_start_on_routes()
   claim result.closed == closed and result.is_sound(plan, releases)
 
@@ -95,11 +96,11 @@ pub fn review(plan: Plan, take schedule: Schedule, closures: [Size]) -> Review {
   claim if result.is_acceptable {
     every each_run in result.runs {
       every at, slot in result.schedule.slots {
-        slot is :released(minute)
+        slot is :released(release)
           and faults.was_prompt_and_close(
             plan,
             each_run.crowd.parties[at],
-            minute,
+            release,
             each_run.crowd.tick,
           )
       }

@@ -1,12 +1,15 @@
-import ./samples { merge, one_group, plan_of, prayer, two_gates }
+import ./clock { Minute }
+import ./samples { free_at, merge, one_group, plan_of, prayer, two_gates }
 
 const eight = 8 * 60
 
 fn reviewed(plan: Plan, minutes: [Minute], closures: [Size]) -> Review {
   proved require plan.fits_together()
 
-  slots =
-    List.filled_by(plan.groups.size, at => schedule.slot_at(plan, plan.groups[at], minutes[at]))
+  slots = List.filled_by(
+    plan.groups.size,
+    at => schedule.slot_at(plan, plan.groups[at], free_at(minutes[at])),
+  )
   review(plan, Schedule { slots }, closures)
 }
 

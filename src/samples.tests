@@ -1,8 +1,9 @@
 // Plans that several modules' tests use.
 
-import ./clock
+import ./clock { Minute }
 import ./plan { Plan }
 import ./plan_file
+import ./release { Release }
 
 // Two camps, whose roads merge onto a bridge that's no wider than either of them.
 pub const merge: Str = embed "../test/plans/merge.json"
@@ -21,6 +22,13 @@ pub fn one_group(size: Int, earliest: Str, latest: Str) -> Text {
     ("148", "{size}"),
     (`"08:00", "latest": "08:00"`, "\"{earliest}\", \"latest\": \"{latest}\""),
   ])
+}
+
+pub fn free_at(minute: Minute) -> Release { Release { minute } }
+
+// Releases each group freely at its minute, if it has one.
+pub fn free(minutes: [Minute?]) -> List<Release?> {
+  minutes.map(given => given.map(minute => free_at(minute)))
 }
 
 // Replaces pieces of a plan's text, each of which has to be there exactly once.

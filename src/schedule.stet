@@ -5,6 +5,7 @@ import json
 import ./clock { Minute }
 import ./faults { Fault }
 import ./plan { Group, Plan }
+import ./release { Release }
 
 pub type Unplaced =
   | no_time_given
@@ -16,7 +17,7 @@ pub type Unplaced =
 // What went wrong when a group's release was tried at this minute.
 pub data Obstacle { minute: Minute, closed: Size?, fault: Fault }
 
-pub type Slot = released(Minute) | unplaced(Unplaced)
+pub type Slot = released(Release) | unplaced(Unplaced)
 
 // There's a slot for each group, in the plan's order.
 pub data Schedule { slots: List<Slot> }
@@ -24,26 +25,31 @@ pub data Schedule { slots: List<Slot> }
 // Every group is either released inside its window, or unplaced.
 pub spec fn keeps_windows(plan: Plan, slots: [Slot]) -> Bool {
   slots.size == plan.groups.size and every at, slot in slots {
-    if slot is :released(minute) { plan.groups[at].earliest <= minute <= plan.groups[at].latest }
+    if slot is :released(release) {
+      plan.groups[at].earliest <= release.minute <= plan.groups[at].latest
+    }
   }
 }
 
-pub fn Schedule.releases(self) -> List<Minute?> {
-  @slots.map(slot => if slot is :released(minute) { minute } else { none })
+pub fn Schedule.releases(self) -> List<Release?> {
+  @slots.map(slot => if slot is :released(release) { release } else { none })
 }
 
 pub fn Schedule.unplaced_count(self) -> Int { @slots.count(slot => slot is :unplaced(_)) }
 
-// Releases the group at this minute, if that's permitted.
-pub fn slot_at(plan: Plan, group: Group, minute: Minute) -> Slot {
-  claim if result is :released(at) { at == minute and group.earliest <= at <= group.latest }
+// Releases the group in this way, if its minute is permitted.
+pub fn slot_at(plan: Plan, group: Group, release: Release) -> Slot {
+  claim if result is :released(given) {
+    given == release and group.earliest <= given.minute <= group.latest
+  }
 
+  minute = release.minute
   if not group.earliest <= minute <= group.latest { return :unplaced(:outside_window(minute)) }
   if plan.prayer_at(group.start_cell, minute) is some(prayer) {
     return :unplaced(:during_prayer(minute, prayer))
   }
 
-  :released(minute)
+  :released(release)
 }
 
 pub data BadSchedule { message: Text }
@@ -74,7 +80,7 @@ pub fn read(plan: Plan, source: Str) -> Schedule {
 
     minute = clock.parse(row.release)
       else fail bad_row(row, "{json.quote(row.release)} isn't a time such as 08:05")
-    slots[at] = slot_at(plan, plan.groups[at], minute)
+    slots[at] = slot_at(plan, plan.groups[at], Release { minute })
   }
 
   Schedule { slots }
@@ -100,7 +106,7 @@ pub fn write(plan: Plan, schedule: Schedule) -> Text {
   var out = csv.Writer.for_programs(',', line_ending: :lf)
   out.write_row(["group", "release"])
   for at, release in schedule.releases() {
-    out.write_row([plan.groups[at].name, release.map(minute => clock.format(minute)) else ""])
+    out.write_row([plan.groups[at].name, release.map(due => clock.format(due.minute)) else ""])
   }
 
   out.take_text()

@@ -1,4 +1,4 @@
-import ./samples { merge, plan_of, prayer }
+import ./samples { free_at, merge, plan_of, prayer }
 
 fn slots_for(rows: Str) -> List<Slot> { read(plan_of(merge), "group,release\n{rows}").slots }
 
@@ -8,7 +8,8 @@ fn refusal(rows: Str) -> Text {
 }
 
 test "both ends of a window are permitted, and rows may come in any order" {
-  expect slots_for("Badr, 8:30\r\nAmal,08:00\r\n") == [:released(480), :released(510)]
+  expect slots_for("Badr, 8:30\r\nAmal,08:00\r\n")
+    == [:released(free_at(480)), :released(free_at(510))]
 }
 
 test "a group with a time outside its window, or with no time, is unplaced" {
@@ -18,7 +19,7 @@ test "a group with a time outside its window, or with no time, is unplaced" {
 }
 
 test "a row with no time doesn't hide the rows after it" {
-  expect slots_for("Amal,\nBadr,08:10\n") == [:unplaced(:no_time_given), :released(490)]
+  expect slots_for("Amal,\nBadr,08:10\n") == [:unplaced(:no_time_given), :released(free_at(490))]
 }
 
 table BlankCell | text: Str {
@@ -37,7 +38,7 @@ fn BlankRow.line(self) -> Text {
 test "blank rows of any length make no difference to a schedule" (gaps: [List<BlankRow>; 3]) {
   blanks = gaps.map(gap => gap.map(row => row.line()).join(""))
   expect slots_for("{blanks[0]}Amal,08:00\n{blanks[1]}Badr,08:10\n{blanks[2]}")
-    == [:released(480), :released(490)]
+    == [:released(free_at(480)), :released(free_at(490))]
 }
 
 test "a row with anything in it isn't blank" {
@@ -54,7 +55,7 @@ test "a blank row counts as a line, and can't stand before the header" {
 
 test "a group that has gathered early still waits for its window" {
   plan = plan_of(merge, [(`"size": 600`, `"size": 600, "gathers": "07:30"`)])
-  expect slot_at(plan, plan.groups[0], 479) == :unplaced(:outside_window(479))
+  expect slot_at(plan, plan.groups[0], free_at(479)) == :unplaced(:outside_window(479))
 }
 
 test "a row that can't be followed is refused" {
@@ -67,13 +68,13 @@ test "a row that can't be followed is refused" {
 
 test "a group isn't released while its own waiting area is at prayer" {
   plan = plan_of(merge, [(`"groups"`, prayer("08:10", "08:20", `, "at": ["East camp"]`))])
-  expect slot_at(plan, plan.groups[0], each(490, 499)) is :unplaced(:during_prayer(_, 0))
-  expect slot_at(plan, plan.groups[0], each(489, 500)) is :released(_)
-  expect slot_at(plan, plan.groups[1], 495) == :released(495)
+  expect slot_at(plan, plan.groups[0], free_at(each(490, 499))) is :unplaced(:during_prayer(_, 0))
+  expect slot_at(plan, plan.groups[0], free_at(each(489, 500))) is :released(_)
+  expect slot_at(plan, plan.groups[1], free_at(495)) == :released(free_at(495))
 }
 
 test "a schedule reads back as it was written" {
   plan = plan_of(merge, [(`"Amal"`, `"أمل, \"the first\""`)])
-  written = Schedule { slots: [:released(485), :unplaced(:no_time_given)] }
+  written = Schedule { slots: [:released(free_at(485)), :unplaced(:no_time_given)] }
   expect read(plan, write(plan, written)) == written
 }
