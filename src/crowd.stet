@@ -130,7 +130,7 @@ pub fn Crowd.step(edit self, plan: Plan, releases: [Release?]) {
   @flow.start_tick(plan.cells, @loads)
   @pause_for_prayers(plan)
   @wait_for_release(plan)
-  @walk(plan)
+  @walk(plan, releases)
   @tick += 1
   @admit(plan, releases)
   @count()
@@ -193,7 +193,7 @@ fn Crowd.wait_for_release(edit self, plan: Plan) {
   }
 }
 
-fn Crowd.walk(edit self, plan: Plan) {
+fn Crowd.walk(edit self, plan: Plan, releases: [Release?]) {
   claim @now().is_step_after((old self).now(), plan)
   claim if (old self).now().keeps_to_routes(plan) { @now().keeps_to_routes(plan) }
   claim every at, party in @parties {
@@ -249,7 +249,13 @@ fn Crowd.walk(edit self, plan: Plan) {
     edit party = @parties[parcel.party]
     route = party.route else panic("only a group with a route is released")
     next = plan.routes[route].cells.get(parcel.position + 1)
-    going = @flow.let_through(plan.cells, parcel.cell, next, parcel.people)
+    var ready = parcel.people
+    if parcel.position == 0 {
+      release = releases[parcel.party] else panic("only a group with a time is released")
+      ready = release.may_set_off(parcel.people, @tick)
+    }
+
+    going = @flow.let_through(plan.cells, parcel.cell, next, ready)
     if going < parcel.people {
       staying.push(Parcel { ..parcel, people: parcel.people - going })
       here = plan.cells[parcel.cell]

@@ -1,6 +1,8 @@
 import ./review
 import ./schedule
-import ./samples { Leg, Sketch, corridor, free, free_at, merge, plan_of, prayer }
+import ./samples {
+  Leg, Sketch, corridor, free, free_at, merge, one_group, paced_at, plan_of, prayer,
+}
 
 const eight = 8 * 60
 
@@ -165,6 +167,55 @@ test "each of a day's five prayers stops people, in whatever order the plan list
   expect schedule.slot_at(plan, plan.groups[0], free_at(met.start))
       is :unplaced(:during_prayer(_, at))
     and plan.prayers[at] == met
+}
+
+// How many of each group set off in each tick, from 08:00 to the end of the rehearsal.
+fn departures(plan: Plan, releases: [Release?], closed: Size? = none) -> List<List<Int>> {
+  var crowd = Crowd.new(plan, closed), counts = List.filled(plan.groups.size, List<Int>())
+  while crowd.tick < tick_of(eight) { crowd.step(plan, releases) }
+  while not crowd.is_over(releases) {
+    before = crowd.parties
+    crowd.step(plan, releases)
+    for at, party in crowd.parties { counts[at].push(party.departed - before[at].departed) }
+  }
+
+  counts
+}
+
+test "a group with a pace sets off a few at a time, from its release" {
+  counts = departures(plan_of(one_group(12, "08:00", "09:00")), [paced_at(eight + 1, 50)])[0]
+  expect counts[19..26] == [0, 3, 2, 3, 2, 2, 0]
+}
+
+test "a pace that the walkway can't carry changes nothing" {
+  plan = plan_of(merge)
+  expect rehearse(plan, [paced_at(eight, 100_000), paced_at(eight, 1000)]).parties
+    == rehearse(plan, free([eight, eight])).parties
+}
+
+test "turns that go unused in a prayer or a jam aren't made up afterward" {
+  // The road stands still, so its first cell fills, and has room for more once it moves again.
+  stopped = prayer("08:01", "08:05", each(`, "at": ["Camp"]`, `, "at": ["Road"]`))
+  plan = plan_of(one_group(200, "08:00", "09:00"), [(`"groups"`, stopped)])
+  counts = departures(plan, [paced_at(eight, 40)])[0]
+  expect counts[60..100].sum() == 0 and counts.max() == 2 and counts.sum() == 200
+}
+
+test "those whom a pace keeps back are waiting" {
+  // One goes in each tick, so the first doesn't wait at all, and the last waits for 99.
+  crowd = rehearse(plan_of(one_group(100, "08:00", "09:00")), [paced_at(eight, 20)])
+  expect crowd.unshaded_wait() == 99 * 100 / 2
+}
+
+test "a pace doesn't slow a group once it has set off, even back in its own waiting area" {
+  // A prayer collects the whole group in its camp after the ring road, and it leaves as a crowd.
+  plan = plan_of(one_group(100, "08:00", "09:00"), [
+    (`2}`, `2}, {"name": "Ring", "from": "Camp", "to": "Camp", "length_m": 600, "width_m": 2}`),
+    (`["Road"]`, `["Ring", "Road"]`),
+    (`"groups"`, prayer("08:05", "08:20", `, "at": ["Camp"]`)),
+  ])
+  crowd = rehearse(plan, [paced_at(eight, 20)])
+  expect crowd.parties[0].spread(crowd.tick) < 2 * ticks_per_minute
 }
 
 const shade_east_camp: (Str, Str) =

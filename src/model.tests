@@ -6,7 +6,7 @@ import ./faults { Fault, PlacePeak }
 import ./plan { Plan }
 import ./release { Release }
 import ./review
-import ./samples { Choice, Sketch }
+import ./samples { Choice, Sketch, SketchPace }
 import ./schedule { Schedule, Slot }
 
 data Pilgrim { group: Size, position: Size }
@@ -104,13 +104,21 @@ fn Model.crosses(edit self, here: Size, next: Size?) -> Bool {
   true
 }
 
+// Whether the group's pace lets one more of it set off in this step.
+fn Model.has_turn(self, group: Size) -> Bool {
+  some(Release { minute, pace: some(pace) }) = @journeys[group].release else return true
+  step = @tick - minute * 20 + 1
+  turns = (pace * step + 19) / 20 - (pace * (step - 1) + 19) / 20
+  @journeys[group].set_off_ticks.last_items(turns).count(tick => tick == @tick) < turns
+}
+
 fn Model.move_everyone(edit self) {
   var moved = List<Pilgrim>()
   for pilgrim in replace(edit @walkers, []) {
     Pilgrim { group, position } = pilgrim
     here = @journeys[group].path[position]
     next = @journeys[group].path.get(position + 1)
-    if @crosses(here, next) {
+    if (position > 0 or @has_turn(group)) and @crosses(here, next) {
       if position == 0 { @journeys[group].set_off_ticks.push(@tick) }
       if next is none {
         @journeys[group].exit_ticks.push(@tick + 1)
@@ -222,13 +230,15 @@ fn Model.faults(self) -> List<Fault> {
 test "a review agrees with moving one person at a time" (
   sketch: Sketch,
   delays: [Choice; 3],
+  paces: [SketchPace?; 3],
   lacks_fallback: Bool,
 ) {
   set_time_limit(120s)
   var plan = sketch.plan(), slots = List<Slot>()
   if lacks_fallback { plan.groups[1].routes.truncate(1) }
   for at, group in plan.groups {
-    slots.push(schedule.slot_at(plan, group, Release { minute: group.earliest + delays[at] }))
+    release = Release { minute: group.earliest + delays[at], pace: paces[at] }
+    slots.push(schedule.slot_at(plan, group, release))
   }
 
   reviewed = review.review(plan, Schedule { slots }, [0, 1])

@@ -31,7 +31,7 @@ test "a group is delayed for a closed exit too" {
 test "a group with no safe time is unplaced, with what stopped it first" {
   plan = plan_of(merge, [(`"08:30"`, `"08:02"`), (`"8:30"`, `"8:03"`)])
   expect planned(plan).slots is [
-    :released(Release { minute: 480 }),
+    :released(Release { minute: 480, pace: none }),
     :unplaced(:no_safe_time(Obstacle { minute: 480, closed: none, fault: :crowded(2, _) })),
   ]
 }
@@ -50,7 +50,7 @@ test "a group is delayed so that one that's already placed can all set off in ti
 test "a group isn't placed if it would overfill the waiting area where it gathers" {
   plan = plan_of(merge, [("600", "1100"), (`["West"]`, `["East"]`)])
   expect planned(plan).slots is [
-    :released(Release { minute: 480 }),
+    :released(Release { minute: 480, pace: none }),
     :unplaced(:no_safe_time(Obstacle { fault: :crowded(0, _), .. })),
   ]
 }

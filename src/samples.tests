@@ -3,7 +3,7 @@
 import ./clock { Minute }
 import ./plan { Plan }
 import ./plan_file
-import ./release { Release }
+import ./release { Pace, Release }
 
 // Two camps, whose roads merge onto a bridge that's no wider than either of them.
 pub const merge: Str = embed "../test/plans/merge.json"
@@ -25,6 +25,8 @@ pub fn one_group(size: Int, earliest: Str, latest: Str) -> Text {
 }
 
 pub fn free_at(minute: Minute) -> Release { Release { minute } }
+
+pub fn paced_at(minute: Minute, pace: Pace) -> Release { Release { minute, pace } }
 
 // Releases each group freely at its minute, if it has one.
 pub fn free(minutes: [Minute?]) -> List<Release?> {
@@ -108,6 +110,9 @@ pub data Sketch {
 }
 
 pub type Choice = Int where 0 <= it <= 4
+
+// From the slowest pace to one that no sketched walkway can carry.
+pub type SketchPace = Int where 20 <= it <= 420
 
 pub data GroupSketch {
   size: u8,
