@@ -205,6 +205,10 @@ fn Crowd.walk(edit self, plan: Plan, releases: [Release?]) {
   var staying = List<Parcel>(), moving = List<Parcel>()
   staying.reserve(2 * @parcels.size)
   moving.reserve(@parcels.size)
+
+  // The first cell of each walkway that a group has yet to finish setting off along. Those who
+  // haven't set off come in the order of their release, so any that are still to come wait for it.
+  var taken = Set<Size?>()
   for done, parcel in @parcels {
     invariant @parties.size == (old @parties).size
     invariant every at, party in @parties {
@@ -252,12 +256,13 @@ fn Crowd.walk(edit self, plan: Plan, releases: [Release?]) {
     var ready = parcel.people
     if parcel.position == 0 {
       release = releases[parcel.party] else panic("only a group with a time is released")
-      ready = release.may_set_off(parcel.people, @tick)
+      ready = if taken.has(next) { 0 } else { release.may_set_off(parcel.people, @tick) }
     }
 
     going = @flow.let_through(plan.cells, parcel.cell, next, ready)
     if going < parcel.people {
       staying.push(Parcel { ..parcel, people: parcel.people - going })
+      if parcel.position == 0 { taken.add(next) }
       here = plan.cells[parcel.cell]
       is_waiting = @flow.is_blocked(parcel.cell) or here.is_for_waiting(@loads[parcel.cell])
       if is_waiting and not here.is_shaded { party.unshaded_wait += parcel.people - going }

@@ -1,7 +1,7 @@
 import ./review
 import ./schedule
 import ./samples {
-  Leg, Sketch, corridor, free, free_at, merge, one_group, paced_at, plan_of, prayer,
+  Leg, Sketch, corridor, free, free_at, merge, one_group, paced_at, plan_of, prayer, two_gates,
 }
 
 const eight = 8 * 60
@@ -216,6 +216,27 @@ test "a pace doesn't slow a group once it has set off, even back in its own wait
   ])
   crowd = rehearse(plan, [paced_at(eight, 20)])
   expect crowd.parties[0].spread(crowd.tick) < 2 * ticks_per_minute
+}
+
+test "groups that leave by one walkway go in the order of their release, and then of the plan" {
+  plan = corridor([Leg { length_cm: 2000, width_cm: 400 }], [3, 2, 43])
+  counts = departures(plan, [paced_at(eight + 1, 20), free_at(eight + 1), paced_at(eight, 40)])
+
+  // Each follows the last of the group ahead in that same tick, and its unused turns are lost.
+  expect counts[2][20..25] == [2, 1, 0, 0, 0]
+  expect counts[0][20..25] == [0, 1, 1, 1, 0]
+  expect counts[1][20..25] == [0, 0, 0, 2, 0]
+}
+
+test "a pace holds another group only in a retest that sends both along one walkway" {
+  plan = plan_of(two_gates, [
+    (`"from": "West camp"`, `"from": "East camp"`),
+    (`["East", "Cross west"]`, `["East", "West"]`),
+    (`["West", "Cross east"]`, `["West", "East"]`),
+  ])
+  releases: List<Release?> = [paced_at(eight, 200), free_at(eight)]
+  expect seconds_after_eight(rehearse(plan, releases).parties[1].set_off) == 0
+  expect seconds_after_eight(rehearse(plan, releases, each(0, 1)).parties[1].set_off) == 177
 }
 
 const shade_east_camp: (Str, Str) =

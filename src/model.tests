@@ -112,13 +112,30 @@ fn Model.has_turn(self, group: Size) -> Bool {
   @journeys[group].set_off_ticks.last_items(turns).count(tick => tick == @tick) < turns
 }
 
+// Whether anyone who was released before this group, onto the same walkway, has yet to set off.
+fn Model.is_behind_another(self, group: Size) -> Bool {
+  mine = @journeys[group]
+  my_minute = mine.release?.minute else return false
+  for other, theirs in @journeys {
+    minute = theirs.release?.minute else continue
+    if (minute, other) < (my_minute, group)
+        and theirs.path.first_items(2) == mine.path[..2]
+        and theirs.set_off_ticks.size < @plan.groups[other].size {
+      return true
+    }
+  }
+
+  false
+}
+
 fn Model.move_everyone(edit self) {
   var moved = List<Pilgrim>()
   for pilgrim in replace(edit @walkers, []) {
     Pilgrim { group, position } = pilgrim
     here = @journeys[group].path[position]
     next = @journeys[group].path.get(position + 1)
-    if (position > 0 or @has_turn(group)) and @crosses(here, next) {
+    may_go = position > 0 or (@has_turn(group) and not @is_behind_another(group))
+    if may_go and @crosses(here, next) {
       if position == 0 { @journeys[group].set_off_ticks.push(@tick) }
       if next is none {
         @journeys[group].exit_ticks.push(@tick + 1)
