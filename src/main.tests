@@ -12,6 +12,9 @@ const cut_in_two_report: Str = embed "../test/reports/cut-in-two.txt"
 const late_and_cut_report: Str = embed "../test/reports/late-and-cut.txt"
 const after_prayer_report: Str = embed "../test/reports/after-prayer.txt"
 const landing_report: Str = embed "../test/reports/landing.txt"
+const three_paces_report: Str = embed "../test/reports/three-paces.txt"
+const slow_paces_report: Str = embed "../test/reports/slow-paces.txt"
+const behind_a_pace_report: Str = embed "../test/reports/behind-a-pace.txt"
 
 fn with_tool(scene: fn()) {
   files: [(Str, [u8])] = [
@@ -165,6 +168,52 @@ test "a spreadsheet's blank rows are skipped" with scenarios {
     write_file("road.json", samples.one_group(148, "08:00", "08:00"))
     write_file("times.csv", "group,release\n,\nA,08:00\n , \n")
     expect run_command("check road.json times.csv") == CommandResult { stdout: just_in_time_report }
+  })
+}
+
+fn check_paces(plan: Str, rows: Str) -> CommandResult {
+  write_file("plan.json", plan)
+  write_file("paces.csv", "group,release,pace\n{rows}")
+  run_command("check plan.json paces.csv")
+}
+
+test "check rehearses paces that the plan doesn't list, and shows them" with scenarios {
+  with_tool(() => {
+    expect check_paces(samples.narrow_gate, "A,08:00,210\nB,08:05,\nC,08:10,1200\n")
+      == CommandResult { stdout: three_paces_report }
+  })
+}
+
+test "a slow pace can miss a window, or be cut by a prayer" with scenarios {
+  with_tool(() => {
+    expect check_paces(samples.short_windows, "A,08:00,50\nB,08:10,50\nC,08:19,30\n")
+      == CommandResult { exit_code: 1, stdout: slow_paces_report }
+  })
+}
+
+test "a pace holds the next group, but not one that goes another way or passes by" with scenarios {
+  with_tool(() => {
+    expect check_paces(samples.two_ways_out, "A,08:00,60\nB,08:01,\nC,08:01,\nD,08:00,\n")
+      == CommandResult { exit_code: 1, stdout: behind_a_pace_report }
+  })
+}
+
+test "a report has no column for paces unless a placed group has one" with scenarios {
+  with_tool(() => {
+    write_file("half.csv", "group,release\nAmal,08:00\nBadr,09:00\n")
+    expect check_paces(samples.merge, "Amal,08:00,\nBadr,09:00,200\n")
+      == run_command("check merge.json half.csv")
+  })
+}
+
+test "an invalid pace is an error that names the group" with scenarios {
+  with_tool(() => {
+    expect check_paces(samples.edited(samples.narrow_gate, [(`"A"`, `"Amal"`)]), "Amal,08:00,19\n")
+      == CommandResult {
+        exit_code: 2,
+        stderr: `pilgrim: paces.csv: group "Amal": "19" isn't a pace from 20 to 100000, `
+          + "in plain digits\n",
+      }
   })
 }
 

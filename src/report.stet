@@ -5,6 +5,7 @@ import ./cells { Density }
 import ./clock { Tick }
 import ./faults { Fault }
 import ./plan { Group, Plan }
+import ./release { Pace }
 import ./review { Review }
 import ./schedule { Unplaced }
 
@@ -68,18 +69,33 @@ fn verdict(review: Review) -> Str {
 }
 
 fn release_times(plan: Plan, review: Review) -> Text {
-  var rows: List<List<Text>> = [
-    [
-      "Group", "People", "Window", "Release", "Delay", "Route", "All out", "Spread",
-      "Unshaded wait",
-    ],
+  has_pace = review.schedule.has_pace()
+  var columns: List<(Text, unicode.Align)> = [
+    ("Group", :left),
+    ("People", :right),
+    ("Window", :left),
+    ("Release", :left),
   ]
+  if has_pace { columns.push(("Pace", :right)) }
+  columns += [
+    ("Delay", :right),
+    ("Route", :left),
+    ("All out", :left),
+    ("Spread", :right),
+    ("Unshaded wait", :right),
+  ]
+
+  var rows: List<List<Text>> = [columns.map(((title, _)) => title)]
   for at, group in plan.groups {
     var row: List<Text> = [group.name, group.size.with_commas(), window(group)]
     if review.schedule.slots[at] is :released(release) {
       party = review.runs[0].crowd.parties[at]
+      row.push(clock.format(release.minute))
+      if has_pace {
+        row.push(release.pace.map(pace => per_minute(pace)) else "free")
+      }
+
       row += [
-        clock.format(release.minute),
         "{release.minute - group.earliest} min",
         plan.routes[party.route else panic("with every exit open, a group has a route")].name,
         time_or_never(party.last_out),
@@ -93,17 +109,8 @@ fn release_times(plan: Plan, review: Review) -> Text {
     rows.push(row)
   }
 
-  "Release times, with all exits open\n" + unicode.format_table(rows, [
-    :left,
-    :right,
-    :left,
-    :left,
-    :right,
-    :left,
-    :left,
-    :right,
-    :right,
-  ])
+  "Release times, with all exits open\n"
+    + unicode.format_table(rows, columns.map(((_, align)) => align))
 }
 
 fn unplaced_groups(plan: Plan, review: Review) -> Text {
@@ -208,6 +215,8 @@ fn describe(plan: Plan, fault: Fault) -> Text {
 fn window(group: Group) -> Text {
   "{clock.format(group.earliest)}-{clock.format(group.latest)}"
 }
+
+fn per_minute(pace: Pace) -> Text { "{pace.with_commas()}/min" }
 
 fn time_or_never(tick: Tick?) -> Text { tick.map(at => clock.format_tick(at)) else "never" }
 

@@ -14,6 +14,15 @@ pub const two_gates: Str = embed "../test/plans/two-gates.json"
 // A group prays on a wide landing beside its camp. The landing is as short as a walkway can be.
 pub const landing: Str = embed "../test/plans/landing.json"
 
+// Three groups share an 8 m road to a 3 m gate.
+pub const narrow_gate: Str = embed "../test/plans/narrow-gate.json"
+
+// Two groups have two minutes each to leave, and a third has one before a prayer.
+pub const short_windows: Str = embed "../test/plans/short-windows.json"
+
+// A camp has a road and a lane, and a group from another camp passes through it.
+pub const two_ways_out: Str = embed "../test/plans/two-ways-out.json"
+
 const road: Str = embed "../test/plans/road.json"
 
 // One group in a roomy camp, whose road takes 148 people in the first minute.

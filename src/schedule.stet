@@ -5,7 +5,7 @@ import json
 import ./clock { Minute }
 import ./faults { Fault }
 import ./plan { Group, Plan }
-import ./release { Release }
+import ./release { Pace, Release }
 
 pub type Unplaced =
   | no_time_given
@@ -37,6 +37,11 @@ pub fn Schedule.releases(self) -> List<Release?> {
 
 pub fn Schedule.unplaced_count(self) -> Int { @slots.count(slot => slot is :unplaced(_)) }
 
+// Whether any group that's placed has a pace.
+pub fn Schedule.has_pace(self) -> Bool {
+  @slots.any(slot => slot is :released(release) and release.pace is not none)
+}
+
 // Releases the group in this way, if its minute is permitted.
 pub fn slot_at(plan: Plan, group: Group, release: Release) -> Slot {
   claim if result is :released(given) {
@@ -54,17 +59,16 @@ pub fn slot_at(plan: Plan, group: Group, release: Release) -> Slot {
 
 pub data BadSchedule { message: Text }
 
-data Row { group: Text, release: Text }
+data Row { group: Text, release: Text, pace: Text = "" }
 Row is csv.Csv
 
-// Reads a steward's own times, from CSV with the columns `group` and `release`.
+// Reads a steward's own times, from CSV with the columns `group`, `release` and perhaps `pace`.
 pub fn read(plan: Plan, source: Str) -> Schedule {
   claim if succeeds { keeps_windows(plan, result.slots) }
 
   text = without_blank_rows(source)
-  rows = csv.decode<Row>(text, ',', csv.RecordOptions { trim_cells: true }) catch e {
-    fail BadSchedule { message: "{e}" }
-  }
+  options = csv.RecordOptions { allow_missing: ["pace"], trim_cells: true }
+  rows = csv.decode<Row>(text, ',', options) catch e { fail BadSchedule { message: "{e}" } }
 
   var slots = List<Slot>.filled(plan.groups.size, :unplaced(:no_time_given))
   var seen = Set<Size>()
@@ -76,14 +80,22 @@ pub fn read(plan: Plan, source: Str) -> Schedule {
     }
 
     seen.add(at)
+    pace = read_pace(row)
     if row.release.is_empty() { continue }
 
     minute = clock.parse(row.release)
       else fail bad_row(row, "{json.quote(row.release)} isn't a time such as 08:05")
-    slots[at] = slot_at(plan, plan.groups[at], Release { minute })
+    slots[at] = slot_at(plan, plan.groups[at], Release { minute, pace })
   }
 
   Schedule { slots }
+}
+
+// An empty cell means that the group is free.
+fn read_pace(row: Row) -> Pace? {
+  if row.pace.is_empty() { return none }
+  if row.pace.parse_digits(10) is some(number) and Pace.of(number) is some(pace) { return pace }
+  fail bad_row(row, "{json.quote(row.pace)} isn't a pace from 20 to 100000, in plain digits")
 }
 
 // Empties the line of each blank row after the header. The decoder then skips it, even if it had
@@ -104,9 +116,16 @@ fn without_blank_rows(source: Str) -> Text {
 // Writes what `read` reads. An unplaced group's time is left empty.
 pub fn write(plan: Plan, schedule: Schedule) -> Text {
   var out = csv.Writer.for_programs(',', line_ending: :lf)
-  out.write_row(["group", "release"])
+  columns = if schedule.has_pace() { 3 } else { 2 }
+  header: List<Text> = ["group", "release", "pace"]
+  out.write_row(header[..columns])
   for at, release in schedule.releases() {
-    out.write_row([plan.groups[at].name, release.map(due => clock.format(due.minute)) else ""])
+    row: List<Text> = [
+      plan.groups[at].name,
+      release.map(due => clock.format(due.minute)) else "",
+      if release?.pace is some(pace) { "{pace}" } else { "" },
+    ]
+    out.write_row(row[..columns])
   }
 
   out.take_text()

@@ -1,4 +1,4 @@
-import ./samples { free_at, merge, plan_of, prayer }
+import ./samples { free_at, merge, paced_at, plan_of, prayer }
 
 fn slots_for(rows: Str) -> List<Slot> { read(plan_of(merge), "group,release\n{rows}").slots }
 
@@ -76,5 +76,35 @@ test "a group isn't released while its own waiting area is at prayer" {
 test "a schedule reads back as it was written" {
   plan = plan_of(merge, [(`"Amal"`, `"أمل, \"the first\""`)])
   written = Schedule { slots: [:released(free_at(485)), :unplaced(:no_time_given)] }
+  expect read(plan, write(plan, written)) == written
+}
+
+test "a pace may be at either end of its range, and an empty cell is free" {
+  expect read(plan_of(merge), "pace,group,release\n 20 ,Amal,08:00\n,,\n100000,Badr,08:10\n").slots
+    == [:released(paced_at(480, 20)), :released(paced_at(490, 100_000))]
+  expect read(plan_of(merge), "group,release,pace\nAmal,08:00, \nBadr,,200\n").slots
+    == [:released(free_at(480)), :unplaced(:no_time_given)]
+}
+
+test "an invalid pace is refused, even if its group has no time or isn't placed" {
+  pace = each("19", "100001", "0", "-200", "200.5", "1,200", "free", "99999999999999999999")
+  source = "group,release,pace\nBadr,{each("08:00", "", "07:00")},\"{pace}\"\n"
+  expect read(plan_of(merge), source) fails BadSchedule { message }
+    and message == "group \"Badr\": \"{pace}\" isn't a pace from 20 to 100000, in plain digits"
+}
+
+test "paces are written in plain digits, and only if a placed group has one" {
+  plan = plan_of(merge)
+  expect write(plan, Schedule {
+    slots: [:released(paced_at(480, 1200)), :unplaced(:no_time_given)],
+  }) == "group,release,pace\nAmal,08:00,1200\nBadr,,\n"
+
+  expect write(plan, Schedule { slots: [:released(free_at(480)), :unplaced(:no_time_given)] })
+    == "group,release\nAmal,08:00\nBadr,\n"
+}
+
+test "any paces read back as they were written" (paces: [Pace?; 2]) {
+  plan = plan_of(merge)
+  written = Schedule { slots: paces.map(pace => Slot.released(Release { minute: 485, pace })) }
   expect read(plan, write(plan, written)) == written
 }
