@@ -2,6 +2,7 @@
 
 import ./cells { Cell, Density }
 import ./clock { Minute }
+import ./release { Pace }
 
 pub data Plan {
   density_limit: Density,
@@ -13,6 +14,7 @@ pub data Plan {
   routes: List<Route>,
   groups: List<Group>,
   prayers: List<Prayer>,
+  paces: List<Pace>,  // Those that the stewards can keep, from fastest to slowest.
 }
 
 // A waiting area or a walkway, which has the cells from first_cell up to end_cell.

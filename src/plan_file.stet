@@ -4,6 +4,7 @@ import json { Json }
 import ./cells
 import ./clock { Minute }
 import ./plan { Group, Headcount, Place, Plan, Prayer, Route }
+import ./release { Pace }
 
 pub data BadPlan { message: Text }
 
@@ -25,6 +26,9 @@ type Slope = Hundredths where -25 <= it <= 25, "must be from -25 to 25"
 type Spread = Int where 1 <= it <= 6000
 type Names = List<Name> where it.size > 0, "can't be empty"
 
+type Paces = List<Pace>
+  where it.size <= 6 and Set.of(it).size == it.size, "must list up to six different paces"
+
 // A length that's too short is refused by `add_walkway`, whose message can name the walkway.
 type Length = Hundredths where it <= 100_000, "must be from 4.02 to 100,000 metres"
 
@@ -38,6 +42,7 @@ data PlanFile {
   routes: List<RouteEntry>,
   groups: List<GroupEntry>,
   prayers: List<PrayerEntry> = [],
+  paces: Paces = [],
 }
 
 PlanFile is Json
@@ -153,6 +158,7 @@ fn build(file: PlanFile) -> Plan {
       routes: [],
       groups: [],
       prayers: [],
+      paces: file.paces.sorted().reversed(),
     },
   }
 

@@ -1,4 +1,4 @@
-import ./samples { edited, merge, plan_of, prayer }
+import ./samples { edited, merge, plan_of, prayer, with_paces }
 
 // Says why the merge sample is refused after an edit.
 fn refusal(before: Str, after: Str) -> Text {
@@ -119,4 +119,31 @@ test "a prayer needs a length, and places where people can stand" {
     == `prayer "Dhuhr": it has to end after it starts`
   expect refusal(`"groups"`, prayer("12:20", "12:40", `, "at": ["Fork"]`))
     == `prayer "Dhuhr": "Fork" isn't a waiting area or a walkway`
+}
+
+test "a plan may list up to six paces, in any order" {
+  expect plan_of(merge).paces == [] and plan_of(with_paces(merge, "[]")).paces == []
+  expect plan_of(with_paces(merge, "[100, 100000, 20, 500, 21, 200]")).paces
+    == [100_000, 500, 200, 100, 21, 20]
+}
+
+test "anything else in a plan's paces is refused by name" {
+  paces = each(
+    "[19]",
+    "[100001]",
+    "[200, -200]",
+    "[200.5]",
+    `["200"]`,
+    "[null]",
+    "[[200]]",
+    "[1e30]",
+    "[200, 100, 200]",
+    "[20, 21, 22, 23, 24, 25, 26]",
+    "200",
+    "null",
+    `"free"`,
+    `{}`,
+    "true",
+  )
+  expect read(with_paces(merge, paces)) fails BadPlan { message } and message.starts_with(`"paces`)
 }

@@ -69,6 +69,11 @@ pub fn prayer(start: Str, end: Str, more: Str = "") -> Text {
     + `}], "groups"`
 }
 
+// Gives a sample this JSON as its paces.
+pub fn with_paces(source: Str, paces: Str) -> Text {
+  edited(source, [(`"groups"`, "\"paces\": {paces}, \"groups\"")])
+}
+
 // One walkway of a `corridor`.
 pub data Leg { length_cm: Int, width_cm: Int, slope_percent: Int = 0 }
 
