@@ -15,6 +15,10 @@ const landing_report: Str = embed "../test/reports/landing.txt"
 const three_paces_report: Str = embed "../test/reports/three-paces.txt"
 const slow_paces_report: Str = embed "../test/reports/slow-paces.txt"
 const behind_a_pace_report: Str = embed "../test/reports/behind-a-pace.txt"
+const paced_for_a_retest_report: Str = embed "../test/reports/paced-for-a-retest.txt"
+const paced_comparison: Str = embed "../test/reports/paced-comparison.txt"
+const no_pace_needed_report: Str = embed "../test/reports/no-pace-needed.txt"
+const no_pace_works_report: Str = embed "../test/reports/no-pace-works.txt"
 
 fn with_tool(scene: fn()) {
   files: [(Str, [u8])] = [
@@ -214,6 +218,39 @@ test "an invalid pace is an error that names the group" with scenarios {
         stderr: `pilgrim: paces.csv: group "Amal": "19" isn't a pace from 20 to 100000, `
           + "in plain digits\n",
       }
+  })
+}
+
+test "plan saves the fastest pace that passes each retest, for check and compare" with scenarios {
+  with_tool(() => {
+    write_file("paces.json", samples.paced_gates)
+    planned = run_command("plan paces.json --save times.csv")
+    expect planned == CommandResult { stdout: paced_for_a_retest_report }
+    expect read_file("times.csv") == "group,release,pace\nA,08:00,200\nB,08:03,\n"
+    expect run_command("check paces.json times.csv") == planned
+
+    write_file("free.csv", "group,release\nA,08:00\nB,08:03\n")
+    expect run_command("compare paces.json free.csv times.csv")
+      == CommandResult { stdout: paced_comparison }
+  })
+}
+
+test "plan uses no pace if it can place everyone without one" with scenarios {
+  with_tool(() => {
+    plan = samples.at_narrow_gate([150, 150, 150], "08:30")
+    write_file("gate.json", samples.with_paces(plan, "[100]"))
+    expect run_command("plan gate.json --save times.csv")
+      == CommandResult { stdout: no_pace_needed_report }
+    expect read_file("times.csv") == "group,release\nA,08:00\nB,08:01\nC,08:02\n"
+  })
+}
+
+test "plan says what stopped the slowest pace too" with scenarios {
+  with_tool(() => {
+    plan = samples.at_narrow_gate([1000], "08:03")
+    write_file("gate.json", samples.with_paces(plan, "[200, 500]"))
+    expect run_command("plan gate.json")
+      == CommandResult { exit_code: 1, stdout: no_pace_works_report }
   })
 }
 

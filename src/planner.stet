@@ -1,5 +1,6 @@
 // Finds release times. It takes the groups one at a time, and gives each the first minute at which
 // a trial with the groups placed so far shows no fault, with all exits open or with any one closed.
+// At each minute it tries the group free, and then at each of the plan's paces.
 
 import parallel
 import ./clock { Minute, tick_of, ticks_per_minute }
@@ -40,7 +41,7 @@ fn Trial.first_fault(take self, plan: Plan) -> faults.Fault? {
   }
 }
 
-// How many release times are tried at once, each on its own core. It doesn't affect the result.
+// How many releases are tried at once, each on its own core. It doesn't affect the result.
 const batch_size = 4
 
 // The trials mustn't have reached the time that the group gathers.
@@ -50,28 +51,36 @@ fn first_safe_slot(plan: Plan, take trials: List<Trial>, at: Size) -> Slot {
   }
 
   group = plan.groups[at]
-  var permitted = List<Release>()
-  for minute in group.earliest..=group.latest {
-    if schedule.slot_at(plan, group, Release { minute }) is :released(release) {
-      permitted.push(release)
-    }
-  }
+  permitted = permitted_releases(plan, group)
+  if permitted.is_empty() { return :unplaced(:window_in_prayer) }
 
-  var first_obstacle: Obstacle? = none
+  var obstacles = List<Obstacle>()
   for batch in permitted.chunks(batch_size) {
     trials.parallel_each((_, edit trial) => {
       trial.set_release(at, batch[0])
       trial.run_until(plan, batch[0].minute)
     })
 
-    obstacles = parallel.map(batch, release => obstacle_to(plan, trials, at, release))
-    for tried, found in obstacles {
+    for tried, found in parallel.map(batch, release => obstacle_to(plan, trials, at, release)) {
       obstacle = found else return schedule.slot_at(plan, group, batch[tried])
-      if first_obstacle is none { first_obstacle = obstacle }
+      obstacles.push(obstacle)
     }
   }
 
-  :unplaced(if first_obstacle is some(first) { :no_safe_time(first) } else { :window_in_prayer })
+  slowest = if plan.paces.is_empty() { none } else { obstacles[plan.paces.size] }
+  :unplaced(:no_safe_time(obstacles[0], slowest))
+}
+
+// In the order that they're tried.
+fn permitted_releases(plan: Plan, group: Group) -> List<Release> {
+  var releases = List<Release>()
+  for minute in group.earliest..=group.latest {
+    if schedule.slot_at(plan, group, Release { minute }) is :unplaced(_) { continue }
+    releases.push(Release { minute })
+    for pace in plan.paces { releases.push(Release { minute, pace }) }
+  }
+
+  releases
 }
 
 fn obstacle_to(plan: Plan, trials: [Trial], group: Size, release: Release) -> Obstacle? {
@@ -79,7 +88,7 @@ fn obstacle_to(plan: Plan, trials: [Trial], group: Size, release: Release) -> Ob
     var trial = copy paused
     trial.set_release(group, release)
     if trial.first_fault(plan) is some(fault) {
-      return Obstacle { minute: release.minute, closed: paused.closed, fault }
+      return Obstacle { release, closed: paused.closed, fault }
     }
   }
 
@@ -124,7 +133,7 @@ fn people_placed(plan: Plan, schedule: Schedule) -> Int {
 
 // Takes the groups as their windows open. If that leaves any out, it tries again with the windows
 // that close soonest going first, and keeps whichever places more people.
-pub fn find_schedule(plan: Plan, closures: [Size]) -> Schedule {
+fn search(plan: Plan, closures: [Size]) -> Schedule {
   claim schedule.keeps_windows(plan, result.slots)
 
   by_opening = order_by(plan, group => (group.earliest, group.latest))
@@ -134,4 +143,16 @@ pub fn find_schedule(plan: Plan, closures: [Size]) -> Schedule {
 
   second = place_in_order(plan, closures, by_closing)
   if people_placed(plan, second) > people_placed(plan, first) { second } else { first }
+}
+
+// Paces are only used if a search without them leaves a group out, and then only if they place at
+// least as many people.
+pub fn find_schedule(plan: Plan, closures: [Size]) -> Schedule {
+  claim schedule.keeps_windows(plan, result.slots)
+
+  unpaced = search(Plan { ..plan, paces: [] }, closures)
+  if unpaced.unplaced_count() == 0 or plan.paces.is_empty() { return unpaced }
+
+  paced = search(plan, closures)
+  if people_placed(plan, paced) < people_placed(plan, unpaced) { unpaced } else { paced }
 }

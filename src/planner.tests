@@ -32,7 +32,16 @@ test "a group with no safe time is unplaced, with what stopped it first" {
   plan = plan_of(merge, [(`"08:30"`, `"08:02"`), (`"8:30"`, `"8:03"`)])
   expect planned(plan).slots is [
     :released(Release { minute: 480, pace: none }),
-    :unplaced(:no_safe_time(Obstacle { minute: 480, closed: none, fault: :crowded(2, _) })),
+    :unplaced(
+      :no_safe_time(
+        Obstacle {
+          release: Release { minute: 480, pace: none },
+          closed: none,
+          fault: :crowded(2, _),
+        },
+        none,
+      )
+    ),
   ]
 }
 
@@ -51,7 +60,7 @@ test "a group isn't placed if it would overfill the waiting area where it gather
   plan = plan_of(merge, [("600", "1100"), (`["West"]`, `["East"]`)])
   expect planned(plan).slots is [
     :released(Release { minute: 480, pace: none }),
-    :unplaced(:no_safe_time(Obstacle { fault: :crowded(0, _), .. })),
+    :unplaced(:no_safe_time(Obstacle { fault: :crowded(0, _), .. }, none)),
   ]
 }
 

@@ -5,9 +5,9 @@ import ./cells { Density }
 import ./clock { Tick }
 import ./faults { Fault }
 import ./plan { Group, Plan }
-import ./release { Pace }
+import ./release { Release }
 import ./review { Review }
-import ./schedule { Unplaced }
+import ./schedule { Obstacle, Unplaced }
 
 pub fn full(plan: Plan, review: Review) -> Text {
   claim review.is_acceptable or result.ends_with("\nNOT ACCEPTABLE\n")
@@ -91,9 +91,7 @@ fn release_times(plan: Plan, review: Review) -> Text {
     if review.schedule.slots[at] is :released(release) {
       party = review.runs[0].crowd.parties[at]
       row.push(clock.format(release.minute))
-      if has_pace {
-        row.push(release.pace.map(pace => per_minute(pace)) else "free")
-      }
+      if has_pace { row.push(pace_of(release)) }
 
       row += [
         "{release.minute - group.earliest} min",
@@ -131,12 +129,23 @@ fn why_unplaced(plan: Plan, group: Group, reason: Unplaced) -> Text {
     :outside_window(minute) => "{clock.format(minute)} is outside its window, {window(group)}"
     :during_prayer(minute, prayer) => "{clock.format(minute)} is during {plan.prayers[prayer].name}"
     :window_in_prayer => "its whole window is during prayer"
-    :no_safe_time(first) => {
-      closure = if first.closed is some(exit) { " and {plan.exits[exit]} closed" } else { "" }
-      "no time in its window works. With a release at {clock.format(first.minute)}{closure}, "
-        + describe(plan, first.fault)
+    :no_safe_time(first, slowest) => {
+      var text =
+        "no time in its window works. With a release at {clock.format(first.release.minute)}"
+          + describe_obstacle(plan, first)
+      if slowest is some(paced) {
+        text += ". At {pace_of(paced.release)}" + describe_obstacle(plan, paced)
+      }
+
+      text
     }
   }
+}
+
+// Ends a sentence that has said which release was tried.
+fn describe_obstacle(plan: Plan, obstacle: Obstacle) -> Text {
+  closure = if obstacle.closed is some(exit) { " and {plan.exits[exit]} closed" } else { "" }
+  "{closure}, {describe(plan, obstacle.fault)}"
 }
 
 fn peak_densities(plan: Plan, review: Review) -> Text {
@@ -216,7 +225,9 @@ fn window(group: Group) -> Text {
   "{clock.format(group.earliest)}-{clock.format(group.latest)}"
 }
 
-fn per_minute(pace: Pace) -> Text { "{pace.with_commas()}/min" }
+fn pace_of(release: Release) -> Text {
+  if release.pace is some(pace) { "{pace.with_commas()}/min" } else { "free" }
+}
 
 fn time_or_never(tick: Tick?) -> Text { tick.map(at => clock.format_tick(at)) else "never" }
 

@@ -1,4 +1,4 @@
-import ./samples { merge, plan_of, prayer }
+import ./samples { free_at, merge, paced_at, plan_of, prayer, two_gates }
 
 test "each fault is put into words, with the right group's name" {
   plan = plan_of(merge)
@@ -17,10 +17,20 @@ test "an unplaced group is told what was in its way" {
   expect why_unplaced(plan, badr, :during_prayer(495, 0)) == "08:15 is during Dhuhr"
   expect why_unplaced(plan, badr, :window_in_prayer) == "its whole window is during prayer"
 
-  obstacle = schedule.Obstacle { minute: 481, closed: none, fault: :spread_out(0) }
-  expect why_unplaced(plan, badr, :no_safe_time(obstacle))
+  obstacle = Obstacle { release: free_at(481), closed: none, fault: :spread_out(0) }
+  expect why_unplaced(plan, badr, :no_safe_time(obstacle, none))
     == "no time in its window works. With a release at 08:01, "
       + "Amal is more spread out than the plan allows"
+}
+
+test "what stopped the slowest pace follows, with its own retest" {
+  plan = plan_of(two_gates)
+  first = Obstacle { release: free_at(481), closed: 1, fault: :spread_out(0) }
+  slowest = Obstacle { release: paced_at(481, 1200), closed: 0, fault: :held_back(1) }
+  expect why_unplaced(plan, plan.groups[1], :no_safe_time(first, slowest))
+    == "no time in its window works. With a release at 08:01 and West gate closed, "
+      + "Amal is more spread out than the plan allows. "
+      + "At 1,200/min and East gate closed, Badr can't set off on time, as the way is full"
 }
 
 test "a wait of one tick isn't shown as none" {

@@ -23,6 +23,9 @@ pub const short_windows: Str = embed "../test/plans/short-windows.json"
 // A camp has a road and a lane, and a group from another camp passes through it.
 pub const two_ways_out: Str = embed "../test/plans/two-ways-out.json"
 
+// A group's road is too wide for the gate that it takes when its usual one is closed.
+pub const paced_gates: Str = embed "../examples/paces.json"
+
 const road: Str = embed "../test/plans/road.json"
 
 // One group in a roomy camp, whose road takes 148 people in the first minute.
@@ -40,6 +43,19 @@ pub fn paced_at(minute: Minute, pace: Pace) -> Release { Release { minute, pace 
 // Releases each group freely at its minute, if it has one.
 pub fn free(minutes: [Minute?]) -> List<Release?> {
   minutes.map(given => given.map(minute => free_at(minute)))
+}
+
+// Puts groups of these sizes, named A, B and so on, on the road to `narrow_gate`'s gate.
+pub fn at_narrow_gate(sizes: [Int], latest: Str) -> Text {
+  groups = List.filled_by(
+    sizes.size,
+    at => object(
+      "'name': '{"ABC"[at..at + 1]}', 'size': {sizes[at]}, 'routes': ['R'], "
+        + "'earliest': '08:00', 'latest': '{latest}'"
+    ),
+  )
+  (ground, _) = narrow_gate.cut_text(`"groups"`)
+  "{ground}\"groups\": [{groups.join(", ")}]}"
 }
 
 // Replaces pieces of a plan's text, each of which has to be there exactly once.

@@ -12,10 +12,10 @@ pub type Unplaced =
   | outside_window(Minute)
   | during_prayer(Minute, prayer: Size)
   | window_in_prayer
-  | no_safe_time(first: Obstacle)
+  | no_safe_time(first: Obstacle, slowest: Obstacle?)  // Both are at its first permitted minute.
 
-// What went wrong when a group's release was tried at this minute.
-pub data Obstacle { minute: Minute, closed: Size?, fault: Fault }
+// What went wrong when this release was tried for a group.
+pub data Obstacle { release: Release, closed: Size?, fault: Fault }
 
 pub type Slot = released(Release) | unplaced(Unplaced)
 
