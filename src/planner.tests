@@ -1,5 +1,9 @@
 import ./review
-import ./samples { Sketch, free, free_at, merge, plan_of, prayer, two_gates }
+import ./release { Pace }
+import ./samples {
+  Sketch, SketchPace, at_narrow_gate, free, free_at, merge, paced_at, plan_of, prayer, two_gates,
+  with_paces,
+}
 
 const eight = 8 * 60
 const badr_window = `"earliest": "8:00", "latest": "8:30"`
@@ -117,13 +121,64 @@ test "a group with no fallback route is placed, and the retest then fails" {
     == [[], [:stranded(0)], []]
 }
 
+test "a group gets the fastest pace that works" {
+  plan = plan_of(with_paces(at_narrow_gate([500], "09:00"), "[100, 500, 200]"))
+  expect planned(plan).releases() == [paced_at(eight, 200)]
+}
+
+test "in the search with paces, an earlier minute at a pace wins over a later one that's free" {
+  // Paces aren't needed here, so only a direct search with them shows it.
+  plan = plan_of(with_paces(merge, "[20]"))
+  expect planned(plan).releases() == free([eight, eight + 3])
+  expect search(plan, []).releases() == [free_at(eight), paced_at(eight, 20)]
+}
+
+test "the answer with paces is kept unless it places fewer people" {
+  // A needs a pace, and then takes the whole window, which the other two could have shared.
+  (size, latest) = each((280, "08:13"), (300, "08:14"), (320, "08:15"))
+  plan = plan_of(with_paces(at_narrow_gate([size, 150, 150], latest), "[20]"))
+  found = planned(plan)
+  if size < 300 {
+    expect found.releases() == free([none, eight, eight + 1])
+    expect found.slots[0] is :unplaced(:no_safe_time(_, none))
+  } else {
+    expect found.releases() == [paced_at(eight, 20), none, none]
+    expect found.slots[each(1, 2)] is :unplaced(:no_safe_time(_, some(_)))
+  }
+}
+
+test "the search with paces also tries the order that the windows close" {
+  plan = plan_of(with_paces(samples.narrow_gate, "[100]"), [
+    (
+      `"C", "size": 100, "routes": ["R"], "earliest": "08:00", "latest": "09:00"`,
+      `"C", "size": 100, "routes": ["R"], "earliest": "08:01", "latest": "08:01"`,
+    ),
+  ])
+  expect planned(plan).releases() == [paced_at(eight + 2, 100), free_at(eight), free_at(eight + 1)]
+}
+
+test "both findings for an unplaced group are at its first minute after a prayer" {
+  plan = plan_of(with_paces(at_narrow_gate([1000], "08:05"), "[200, 500, 600, 700, 800, 900]"), [
+    (`"groups"`, prayer("07:50", "08:02")),
+  ])
+  expect planned(plan).slots is [:unplaced(:no_safe_time(first, some(slowest)))]
+    and first.release == free_at(eight + 2)
+    and slowest
+      == Obstacle { release: paced_at(eight + 2, 200), closed: none, fault: :still_leaving(0) }
+}
+
 // The planner's rule without its shortcuts: each try is a whole review, from the very start.
 fn plain_releases(plan: Plan, closures: [Size], order: [Size]) -> List<Release?> {
   var slots = List<Slot>.filled(plan.groups.size, :unplaced(:no_time_given))
   for at in order {
+    var tries = List<Release>()
     for minute in plan.groups[at].earliest..=plan.groups[at].latest {
+      tries += [free_at(minute)] + plan.paces.map(pace => paced_at(minute, pace))
+    }
+
+    for release in tries {
       var tried = Schedule { slots }
-      tried.slots[at] = schedule.slot_at(plan, plan.groups[at], free_at(minute))
+      tried.slots[at] = schedule.slot_at(plan, plan.groups[at], release)
       if tried.slots[at] is :unplaced(_) { continue }
       if review.review(plan, copy tried, closures).runs.all(run => run.faults.is_empty()) {
         slots = take tried.slots
@@ -148,4 +203,35 @@ test "a found schedule is acceptable unless it lists a group as unplaced" (sketc
   reviewed = review.review(plan, planned(plan), [0, 1])
   expect reviewed.runs.all(run => run.faults.is_empty())
   expect reviewed.is_acceptable == (reviewed.schedule.unplaced_count() == 0)
+}
+
+fn paced_plan(sketch: Sketch, paces: [SketchPace]) -> Plan {
+  Plan { ..sketch.plan(), paces: Set.of(paces).keys().sorted().reversed().map(pace => Pace(pace)) }
+}
+
+test "each group gets the first minute and pace that a whole review passes" (
+  sketch: Sketch,
+  paces: [SketchPace; 2],
+) {
+  set_time_limit(120s)
+  plan = paced_plan(sketch, paces)
+  expect place_in_order(plan, [0, 1], [0, 1, 2]).releases()
+    == plain_releases(plan, [0, 1], [0, 1, 2])
+}
+
+test "listing paces gives a schedule that's as safe, and places no fewer" (
+  sketch: Sketch,
+  paces: [SketchPace; 2],
+) {
+  set_time_limit(120s)
+  plan = paced_plan(sketch, paces)
+  without = review.review(plan, planned(sketch.plan()), [0, 1])
+  reviewed = review.review(plan, planned(plan), [0, 1])
+  expect reviewed.runs.all(run => run.faults.is_empty())
+  expect people_out(reviewed) >= people_out(without)
+  if without.is_acceptable { expect reviewed.schedule == without.schedule }
+}
+
+fn people_out(reviewed: review.Review) -> Int {
+  reviewed.runs[0].crowd.parties.sum(party => party.out)
 }
