@@ -47,7 +47,7 @@ pub type Crowd {
 
   // Everyone who has been released and isn't out, in the order that they entered their cells. Going
   // through them in order keeps each walkway in file, and at a merge, serves the longest wait
-  // first.
+  // first. Those who have yet to set off are in the order of their release.
   parcels: List<Parcel>,
   loads: List<Int>,  // How many people are in each cell.
   flow: Flow,
@@ -205,10 +205,6 @@ fn Crowd.walk(edit self, plan: Plan, releases: [Release?]) {
   var staying = List<Parcel>(), moving = List<Parcel>()
   staying.reserve(2 * @parcels.size)
   moving.reserve(@parcels.size)
-
-  // The first cell of each walkway that a group has yet to finish setting off along. Those who
-  // haven't set off come in the order of their release, so any that are still to come wait for it.
-  var taken = Set<Size?>()
   for done, parcel in @parcels {
     invariant @parties.size == (old @parties).size
     invariant every at, party in @parties {
@@ -253,16 +249,17 @@ fn Crowd.walk(edit self, plan: Plan, releases: [Release?]) {
     edit party = @parties[parcel.party]
     route = party.route else panic("only a group with a route is released")
     next = plan.routes[route].cells.get(parcel.position + 1)
-    var ready = parcel.people
-    if parcel.position == 0 {
+    going = if parcel.position == 0 {
+      way = next else panic("a route has a walkway")
       release = releases[parcel.party] else panic("only a group with a time is released")
-      ready = if taken.has(next) { 0 } else { release.may_set_off(parcel.people, @tick) }
+      turns = release.may_set_off(parcel.people, @tick)
+      @flow.let_set_off(plan.cells, parcel.cell, way, parcel.people, turns)
+    } else {
+      @flow.let_through(plan.cells, parcel.cell, next, parcel.people)
     }
 
-    going = @flow.let_through(plan.cells, parcel.cell, next, ready)
     if going < parcel.people {
       staying.push(Parcel { ..parcel, people: parcel.people - going })
-      if parcel.position == 0 { taken.add(next) }
       here = plan.cells[parcel.cell]
       is_waiting = @flow.is_blocked(parcel.cell) or here.is_for_waiting(@loads[parcel.cell])
       if is_waiting and not here.is_shaded { party.unshaded_wait += parcel.people - going }

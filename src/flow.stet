@@ -13,6 +13,7 @@ type Allowance {
   sending: Int = fresh_sending,
   receiving: Int = one_person,
   is_blocked: Bool = false,  // Someone at the front can't move on, so nobody behind them can.
+  is_taken: Bool = false,    // A group is still setting off into this cell, so no later one can.
 }
 
 pub type Flow { allowances: List<Allowance> }
@@ -34,6 +35,7 @@ pub fn Flow.is_blocked(self, cell: Size) -> Bool { @allowances[cell].is_blocked 
 fn Allowance.renew(edit self, cell: Cell, people: Int) {
   room = cell.room(people) * one_person
   @is_blocked = false
+  @is_taken = false
   if cell.stretch is some(stretch) {
     rates = stretch.rates(people)
     @sending = if people == 0 {
@@ -69,5 +71,23 @@ pub fn Flow.let_through(edit self, ground: [Cell], from: Size, to: Size?, people
   }
 
   @allowances[from].sending -= going * one_person
+  going
+}
+
+// Returns how many of a group set off, of those who are waiting where it gathered. Until the last
+// of them has, no group that asks later can set off the same way, though others can pass through.
+pub fn Flow.let_set_off(
+  edit self,
+  ground: [Cell],
+  from: Size,
+  to: Size,
+  waiting: Size,
+  turns: Size,
+) -> Size {
+  claim result <= turns
+
+  if @allowances[to].is_taken { return 0 }
+  going = @let_through(ground, from, to, turns)
+  @allowances[to].is_taken = going < waiting
   going
 }
