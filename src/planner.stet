@@ -122,9 +122,19 @@ fn order_by(plan: Plan, key: fn(Group) -> (Int, Int)) -> List<Size> {
   List<Size>.filled_by(plan.groups.size, at => at).sorted_by(at => key(plan.groups[at]))
 }
 
+spec fn heads_released(plan: Plan, slots: [Slot]) -> Int {
+  last = slots.last() else return 0
+  size = plan.groups.get(slots.size - 1)?.size else 0
+  heads_released(plan, slots[..slots.size - 1]) + if last is :released(_) { size } else { 0 }
+}
+
 fn people_placed(plan: Plan, schedule: Schedule) -> Int {
+  claim result == heads_released(plan, schedule.slots)
+
   var total = 0
   for at, slot in schedule.slots {
+    invariant total == heads_released(plan, schedule.slots[..at])
+
     if slot is :released(_) { total += plan.groups[at].size }
   }
 
@@ -149,6 +159,13 @@ fn search(plan: Plan, closures: [Size]) -> Schedule {
 // least as many people.
 pub fn find_schedule(plan: Plan, closures: [Size]) -> Schedule {
   claim schedule.keeps_windows(plan, result.slots)
+
+  // This is the answer if the plan lists no paces. Listing some never places fewer people, or
+  // changes a schedule that placed everyone.
+  spec unlisted = search(Plan { ..plan, paces: [] }, closures).slots
+  claim if plan.paces.is_empty() { result.slots == unlisted }
+  claim heads_released(plan, result.slots) >= heads_released(plan, unlisted)
+  claim if unlisted.all(slot => slot is :released(_)) { result.slots == unlisted }
 
   unpaced = search(Plan { ..plan, paces: [] }, closures)
   if unpaced.unplaced_count() == 0 or plan.paces.is_empty() { return unpaced }
