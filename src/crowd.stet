@@ -1,6 +1,6 @@
 // Steps the groups along their routes, and keeps count of where everybody is.
 
-part history
+part departures, history
 
 import ./cells { Cell }
 import ./clock { Tick, tick_of, ticks_per_minute }
@@ -126,6 +126,14 @@ pub fn Crowd.step(edit self, plan: Plan, releases: [Release?]) {
     @now().keeps_to_routes(plan)
   }
 
+  spec was_in_file = is_in_file(old @parcels, releases, old @tick)
+  claim if was_in_file { @now().keeps_turns_since((old self).now(), releases) }
+  claim if was_in_file
+      and (old self).now().is_on_time(plan, releases)
+      and follow_gathering(plan, releases) {
+    is_in_file(@parcels, releases, @tick)
+  }
+
   @past = proof_only(@history())
   @flow.start_tick(plan.cells, @loads)
   @pause_for_prayers(plan)
@@ -146,7 +154,7 @@ pub fn Crowd.is_over(self, releases: [Release?]) -> Bool {
 pub fn Crowd.unshaded_wait(self) -> Int { @parties.sum(party => party.unshaded_wait) }
 
 pub fn rehearse(plan: Plan, releases: [Release?], closed: Size? = none) -> Crowd {
-  proved require releases.size == plan.groups.size and plan.groups_start_on_routes()
+  proved require follow_gathering(plan, releases) and plan.groups_start_on_routes()
   claim result.is_rehearsal_of(plan, releases, closed) and result.is_over(releases)
 
   var crowd = Crowd.new(plan, closed)
@@ -168,10 +176,13 @@ pub fn rehearse(plan: Plan, releases: [Release?], closed: Size? = none) -> Crowd
     invariant crowd.now().has_no_early_start(releases)
     invariant every snapshot in crowd.past { snapshot.has_no_early_start(releases) }
     invariant every snapshot in crowd.past { snapshot.has_everyone() }
+    invariant is_in_file(crowd.parcels, releases, crowd.tick)
+    invariant crowd.keeps_turns(releases)
 
     crowd.step(plan, releases)
   }
 
+  proof turns_keep_paces(crowd, releases)
   crowd
 }
 
@@ -199,6 +210,13 @@ fn Crowd.walk(edit self, plan: Plan, releases: [Release?]) {
   claim every at, party in @parties {
     party.keeps_set_off_times((old @parties)[at], @tick)
       and @now().departed(at) <= (old self).now().released(at)
+  }
+
+  spec was_in_file = is_in_file(old @parcels, releases, old @tick)
+  claim if was_in_file {
+    is_in_file(@parcels, releases, @tick) and every at, party in @parties {
+      is_within_turns(releases, at, party.departed - (old @parties)[at].departed, @tick, @tick + 1)
+    }
   }
 
   spec before = @now()
@@ -243,6 +261,21 @@ fn Crowd.walk(edit self, plan: Plan, releases: [Release?]) {
         at_or_past(@parcels[..done], at, position)
           <= at_or_past(staying, at, position) + at_or_past(moving, at, position) + left
           <= at_or_past(@parcels[..done], at, position - 1)
+      }
+    }
+
+    invariant every moved in moving { moved.position > 0 }
+    invariant if was_in_file {
+      is_in_file(staying, releases, @tick) and every stayed in staying {
+        if stayed.position == 0 { is_ahead_of(releases, stayed.party, @parcels, done) }
+      }
+    }
+
+    invariant if was_in_file {
+      every at, party in @parties {
+        gone = party.departed - before.parties[at].departed
+        is_within_turns(releases, at, gone, @tick, @tick + 1)
+          and (gone == 0 or is_ahead_of(releases, at, @parcels, done))
       }
     }
 
@@ -307,9 +340,25 @@ fn joined(parcels: [Parcel], ground: [Cell]) -> List<Parcel> {
     any parcel in parcels { kept == Parcel { ..parcel, people: kept.people } }
   }
 
+  claim every releases: [Release?] {
+    every now: Int {
+      if is_in_file(parcels, releases, now) { is_in_file(result, releases, now) }
+    }
+  }
+
   var fewer = List<Parcel>(), rearmost = List<Size?>.filled(ground.size, none)
   fewer.reserve(parcels.size)
-  for parcel in parcels {
+  for done, parcel in parcels {
+    invariant every releases: [Release?] {
+      every now: Int {
+        if is_in_file(parcels, releases, now) {
+          is_in_file(fewer, releases, now) and every kept in fewer {
+            if kept.position == 0 { is_ahead_of(releases, kept.party, parcels, done) }
+          }
+        }
+      }
+    }
+
     if rearmost[parcel.cell] is some(ahead)
         and fewer[ahead].party == parcel.party
         and fewer[ahead].position == parcel.position {
@@ -345,6 +394,11 @@ fn Crowd.admit(edit self, plan: Plan, releases: [Release?]) {
     }
   }
 
+  spec was_in_file = is_in_file(old @parcels, releases, old @tick - 1)
+    and Snapshot { ..(old self).now(), tick: old @tick - 1 }.is_on_time(plan, releases)
+    and follow_gathering(plan, releases)
+  claim if was_in_file { is_in_file(@parcels, releases, @tick) }
+
   for at, release in releases {
     invariant @parties.size == (old @parties).size
     invariant every later in at..@parties.size { @parties[later] == (old @parties)[later] }
@@ -352,6 +406,14 @@ fn Crowd.admit(edit self, plan: Plan, releases: [Release?]) {
       every done in 0..at {
         @parties[done].stage
           == stage_due(plan.groups[done], releases[done], @parties[done].route, @tick)
+      }
+    }
+
+    invariant if was_in_file {
+      is_in_file(@parcels, releases, @tick) and every parcel in @parcels {
+        if parcel.position == 0 {
+          release_tick(releases, parcel.party) < @tick or parcel.party < at
+        }
       }
     }
 

@@ -18,6 +18,7 @@ pub spec fn Crowd.is_rehearsal_of(self, plan: Plan, releases: [Release?], closed
     and @peaks_cover_history()
     and @set_off_times_cover_history()
     and @moves_cell_by_cell(plan)
+    and @keeps_paces(releases)
     and every snapshot in @history() {
       snapshot.follows(plan, closed)
         and snapshot.has_everyone()

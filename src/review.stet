@@ -51,7 +51,7 @@ spec fn keeps_slot(snapshot: Snapshot, at: Int, group: Group, slot: Slot) -> Boo
 }
 
 fn run(plan: Plan, releases: [Release?], closed: Size?) -> Run {
-  proved require releases.size == plan.groups.size and plan.groups_start_on_routes()
+  proved require crowd.follow_gathering(plan, releases) and plan.groups_start_on_routes()
   claim result.closed == closed and result.is_sound(plan, releases)
 
   ended = crowd.rehearse(plan, releases, closed)
@@ -81,6 +81,13 @@ pub fn review(plan: Plan, take schedule: Schedule, closures: [Size]) -> Review {
       every parcel in snapshot.parcels {
         if each_run.closed is some(exit) { not plan.leads_out_by(parcel.cell, exit) }
       }
+    }
+  }
+
+  // Counting heads, no more of a group set off in any 60 seconds than its pace.
+  claim every each_run in result.runs {
+    every at, slot in result.schedule.slots {
+      if slot is :released(release) { each_run.crowd.keeps_pace(at, release) }
     }
   }
 

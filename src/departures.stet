@@ -1,0 +1,82 @@
+// Words for claims about who sets off when. None of this is in the built program.
+
+part of crowd
+
+spec fn release_tick(releases: [Release?], group: Int) -> Int {
+  if releases.get(group) is some(some(release)) { tick_of(release.minute) } else { 0 }
+}
+
+// The first group is released before the second, or in the same minute and earlier in the plan.
+spec fn is_ahead(releases: [Release?], first: Int, second: Int) -> Bool {
+  release_tick(releases, first) < release_tick(releases, second)
+    or (release_tick(releases, first) == release_tick(releases, second) and first < second)
+}
+
+// No group is released before it has gathered.
+pub spec fn follow_gathering(plan: Plan, releases: [Release?]) -> Bool {
+  releases.size == plan.groups.size and every at, release in releases {
+    if release is some(due) { plan.groups[at].gathers <= due.minute }
+  }
+}
+
+// Those who have yet to set off are in the order of their release, with one parcel for each party.
+spec fn is_in_file(parcels: [Parcel], releases: [Release?], now: Int) -> Bool {
+  every at, parcel in parcels {
+    if parcel.position == 0 {
+      release_tick(releases, parcel.party) <= now
+        and is_ahead_of(releases, parcel.party, parcels, at + 1)
+    }
+  }
+}
+
+// This party is ahead of all who have yet to set off, in the parcels from this one on.
+spec fn is_ahead_of(releases: [Release?], party: Int, parcels: [Parcel], from: Int) -> Bool {
+  every at, parcel in parcels {
+    if at >= from and parcel.position == 0 { is_ahead(releases, party, parcel.party) }
+  }
+}
+
+// If this group has a pace, this many people are within its turns from one tick up to another.
+spec fn is_within_turns(releases: [Release?], group: Int, people: Int, from: Int, to: Int) -> Bool {
+  if releases.get(group) is some(some(release)) and release.pace is not none {
+    people <= release.turns_before(to) - release.turns_before(from)
+  }
+}
+
+spec fn Snapshot.keeps_turns_since(self, earlier: Snapshot, releases: [Release?]) -> Bool {
+  every at, _ in @parties {
+    is_within_turns(releases, at, @departed(at) - earlier.departed(at), earlier.tick, @tick)
+  }
+}
+
+spec fn Crowd.keeps_turns(self, releases: [Release?]) -> Bool {
+  every later in @history() {
+    every earlier in @history() {
+      if earlier.tick <= later.tick { later.keeps_turns_since(earlier, releases) }
+    }
+  }
+}
+
+// Counting heads, no more of this group have set off in any 60 seconds than its pace.
+pub spec fn Crowd.keeps_pace(self, group: Int, release: Release) -> Bool {
+  pace = release.pace else return true
+  every later in @history() {
+    every earlier in @history() {
+      if 0 <= (later.tick - earlier.tick) * clock.tick_seconds <= 60 {
+        later.departed(group) - earlier.departed(group) <= pace
+      }
+    }
+  }
+}
+
+spec fn Crowd.keeps_paces(self, releases: [Release?]) -> Bool {
+  every at, given in releases {
+    if given is some(release) { @keeps_pace(at, release) }
+  }
+}
+
+proof fn turns_keep_paces(crowd: Crowd, releases: [Release?]) {
+  require crowd.keeps_turns(releases)
+  require every snapshot in crowd.history() { snapshot.parties.size == releases.size }
+  claim crowd.keeps_paces(releases)
+}
