@@ -132,6 +132,7 @@ pub fn Crowd.step(edit self, plan: Plan, releases: [Release?]) {
       and (old self).now().is_on_time(plan, releases)
       and follow_gathering(plan, releases) {
     is_in_file(@parcels, releases, @tick)
+      and if (old self).now().keeps_order(plan, releases) { @now().keeps_order(plan, releases) }
   }
 
   @past = proof_only(@history())
@@ -178,6 +179,8 @@ pub fn rehearse(plan: Plan, releases: [Release?], closed: Size? = none) -> Crowd
     invariant every snapshot in crowd.past { snapshot.has_everyone() }
     invariant is_in_file(crowd.parcels, releases, crowd.tick)
     invariant crowd.keeps_turns(releases)
+    invariant crowd.now().keeps_order(plan, releases)
+    invariant every snapshot in crowd.past { snapshot.keeps_order(plan, releases) }
 
     crowd.step(plan, releases)
   }
@@ -217,6 +220,13 @@ fn Crowd.walk(edit self, plan: Plan, releases: [Release?]) {
     is_in_file(@parcels, releases, @tick) and every at, party in @parties {
       is_within_turns(releases, at, party.departed - (old @parties)[at].departed, @tick, @tick + 1)
     }
+  }
+
+  claim if was_in_file
+      and (old self).now().is_on_time(plan, releases)
+      and follow_gathering(plan, releases)
+      and (old self).now().keeps_order(plan, releases) {
+    @now().keeps_order(plan, releases)
   }
 
   spec before = @now()
@@ -279,6 +289,19 @@ fn Crowd.walk(edit self, plan: Plan, releases: [Release?]) {
       }
     }
 
+    invariant every stayed in staying {
+      if stayed.position == 0 and before.path(plan, stayed.party).get(1) is some(way) {
+        @flow.is_taken(way)
+      }
+    }
+
+    invariant if was_in_file {
+      every at, party in @parties {
+        party.departed == before.parties[at].departed
+          or before.is_way_clear(plan, releases, at, staying)
+      }
+    }
+
     edit party = @parties[parcel.party]
     route = party.route else panic("only a group with a route is released")
     next = plan.routes[route].cells.get(parcel.position + 1)
@@ -311,6 +334,14 @@ fn Crowd.walk(edit self, plan: Plan, releases: [Release?]) {
 
   staying.append(moving)
   @parcels = joined(staying, plan.cells)
+  prove if was_in_file {
+    every at, party in @parties {
+      party.departed == before.parties[at].departed
+        or before.is_way_clear(plan, releases, at, @parcels)
+    }
+  }
+
+  proof order_is_kept(before, @now(), plan, releases)
 }
 
 fn Party.depart(edit self, people: Size, tick: Tick) {

@@ -80,3 +80,73 @@ proof fn turns_keep_paces(crowd: Crowd, releases: [Release?]) {
   require every snapshot in crowd.history() { snapshot.parties.size == releases.size }
   claim crowd.keeps_paces(releases)
 }
+
+// Whether these groups both set off into the same cell, which is the first of a walkway.
+pub spec fn Snapshot.share_a_way(self, plan: Plan, first: Int, second: Int) -> Bool {
+  @path(plan, first).get(1) is some(way) and @path(plan, second).get(1) == way
+}
+
+// Of those who have yet to set off in these parcels, none is ahead of this group on its way.
+spec fn Snapshot.is_way_clear(
+  self,
+  plan: Plan,
+  releases: [Release?],
+  group: Int,
+  parcels: [Parcel],
+) -> Bool {
+  every parcel in parcels {
+    if parcel.position == 0 and @share_a_way(plan, parcel.party, group) {
+      not is_ahead(releases, parcel.party, group)
+    }
+  }
+}
+
+// Counting heads, nobody has set off ahead of anyone who was released before them the same way.
+pub spec fn Snapshot.keeps_order(self, plan: Plan, releases: [Release?]) -> Bool {
+  every first, party in @parties {
+    every second, _ in @parties {
+      if releases.get(first) is some(some(_))
+          and is_ahead(releases, first, second)
+          and @share_a_way(plan, first, second)
+          and @departed(second) > 0 {
+        @departed(first) == party.size
+      }
+    }
+  }
+}
+
+proof fn all_have_set_off(parcels: [Parcel], party: Int) {
+  claim at_or_past(parcels, party, 1) <= on_the_way(parcels, party)
+  claim at_or_past(parcels, party, 1) == on_the_way(parcels, party)
+    or any parcel in parcels { parcel.party == party and parcel.position == 0 }
+}
+
+// A tick keeps the order if all who set off in it had a clear way.
+proof fn order_is_kept(before: Snapshot, after: Snapshot, plan: Plan, releases: [Release?]) {
+  claim if before.keeps_order(plan, releases)
+      and before.is_on_time(plan, releases)
+      and follow_gathering(plan, releases)
+      and after.has_everyone()
+      and after.parties.size == before.parties.size
+      and every at, party in after.parties {
+        party.size == before.parties[at].size
+          and party.stage == before.parties[at].stage
+          and party.route == before.parties[at].route
+          and before.departed(at) <= after.departed(at)
+          and (after.departed(at) == before.departed(at)
+            or before.is_way_clear(plan, releases, at, after.parcels))
+      } {
+    after.keeps_order(plan, releases)
+  }
+
+  prove every at, _ in after.parties { after.departed(at) <= after.released(at) } by {
+    all_have_set_off(after.parcels, at)
+  }
+
+  prove every at, _ in after.parties {
+    after.departed(at) == after.released(at)
+      or any parcel in after.parcels { parcel.party == at and parcel.position == 0 }
+  } by {
+    all_have_set_off(after.parcels, at)
+  }
+}

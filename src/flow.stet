@@ -32,6 +32,8 @@ pub fn Flow.halt(edit self, cell: Size) { @allowances[cell].is_blocked = true }
 
 pub fn Flow.is_blocked(self, cell: Size) -> Bool { @allowances[cell].is_blocked }
 
+pub spec fn Flow.is_taken(self, cell: Int) -> Bool { @allowances.get(cell)?.is_taken else false }
+
 fn Allowance.renew(edit self, cell: Cell, people: Int) {
   room = cell.room(people) * one_person
   @is_blocked = false
@@ -55,6 +57,7 @@ fn Allowance.renew(edit self, cell: Cell, people: Int) {
 // Those who ask first are served first.
 pub fn Flow.let_through(edit self, ground: [Cell], from: Size, to: Size?, people: Size) -> Size {
   claim result <= people
+  claim every cell: Int { @is_taken(cell) == (old self).is_taken(cell) }
 
   if @allowances[from].is_blocked { return 0 }
   var going = min(people, @allowances[from].sending / one_person)
@@ -85,6 +88,10 @@ pub fn Flow.let_set_off(
   turns: Size,
 ) -> Size {
   claim result <= turns
+  claim if (old self).is_taken(to) { result == 0 }
+  claim every cell: Int {
+    @is_taken(cell) == ((old self).is_taken(cell) or (cell == to and result < waiting))
+  }
 
   if @allowances[to].is_taken { return 0 }
   going = @let_through(ground, from, to, turns)

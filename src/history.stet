@@ -25,6 +25,7 @@ pub spec fn Crowd.is_rehearsal_of(self, plan: Plan, releases: [Release?], closed
         and snapshot.is_on_time(plan, releases)
         and snapshot.has_no_early_start(releases)
         and snapshot.keeps_to_routes(plan)
+        and snapshot.keeps_order(plan, releases)
     }
 }
 

@@ -50,6 +50,30 @@ spec fn keeps_slot(snapshot: Snapshot, at: Int, group: Group, slot: Slot) -> Boo
     }
 }
 
+// If any of a group has set off, so has all of each that was released earlier along the same
+// walkway, or in the same minute and is earlier in the plan.
+spec fn takes_turns(snapshot: Snapshot, plan: Plan, slots: [Slot]) -> Bool {
+  every first, group in plan.groups {
+    every second, slot in slots {
+      if slots.get(first) is some(:released(ahead))
+          and slot is :released(behind)
+          and (ahead.minute < behind.minute or (ahead.minute == behind.minute and first < second))
+          and snapshot.share_a_way(plan, first, second)
+          and snapshot.departed(second) > 0 {
+        snapshot.departed(first) == group.size
+      }
+    }
+  }
+}
+
+proof fn order_gives_turns(snapshot: Snapshot, plan: Plan, schedule: Schedule, closed: Size?) {
+  claim if snapshot.follows(plan, closed)
+      and snapshot.keeps_order(plan, schedule.releases())
+      and schedule.slots.size == plan.groups.size {
+    takes_turns(snapshot, plan, schedule.slots)
+  }
+}
+
 fn run(plan: Plan, releases: [Release?], closed: Size?) -> Run {
   proved require crowd.follow_gathering(plan, releases) and plan.groups_start_on_routes()
   claim result.closed == closed and result.is_sound(plan, releases)
@@ -88,6 +112,13 @@ pub fn review(plan: Plan, take schedule: Schedule, closures: [Size]) -> Review {
   claim every each_run in result.runs {
     every at, slot in result.schedule.slots {
       if slot is :released(release) { each_run.crowd.keeps_pace(at, release) }
+    }
+  }
+
+  // Counting heads, groups that set off along one walkway do so one after the other.
+  claim every each_run in result.runs {
+    every snapshot in each_run.crowd.history() {
+      takes_turns(snapshot, plan, result.schedule.slots)
     }
   }
 
@@ -158,6 +189,12 @@ pub fn review(plan: Plan, take schedule: Schedule, closures: [Size]) -> Review {
     invariant every each_run in runs { each_run.is_sound(plan, releases) }
 
     runs.push(run(plan, releases, exit))
+  }
+
+  prove every each_run in runs {
+    every snapshot in each_run.crowd.history() { takes_turns(snapshot, plan, schedule.slots) }
+  } by {
+    order_gives_turns(snapshot, plan, schedule, each_run.closed)
   }
 
   is_acceptable =
