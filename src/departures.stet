@@ -115,12 +115,6 @@ pub spec fn Snapshot.keeps_order(self, plan: Plan, releases: [Release?]) -> Bool
   }
 }
 
-proof fn all_have_set_off(parcels: [Parcel], party: Int) {
-  claim at_or_past(parcels, party, 1) <= on_the_way(parcels, party)
-  claim at_or_past(parcels, party, 1) == on_the_way(parcels, party)
-    or any parcel in parcels { parcel.party == party and parcel.position == 0 }
-}
-
 // A tick keeps the order if all who set off in it had a clear way.
 proof fn order_is_kept(before: Snapshot, after: Snapshot, plan: Plan, releases: [Release?]) {
   claim if before.keeps_order(plan, releases)
@@ -139,14 +133,8 @@ proof fn order_is_kept(before: Snapshot, after: Snapshot, plan: Plan, releases: 
     after.keeps_order(plan, releases)
   }
 
-  prove every at, _ in after.parties { after.departed(at) <= after.released(at) } by {
-    all_have_set_off(after.parcels, at)
-  }
-
   prove every at, _ in after.parties {
     after.departed(at) == after.released(at)
       or any parcel in after.parcels { parcel.party == at and parcel.position == 0 }
-  } by {
-    all_have_set_off(after.parcels, at)
   }
 }

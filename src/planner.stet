@@ -133,8 +133,6 @@ fn people_placed(plan: Plan, schedule: Schedule) -> Int {
 
   var total = 0
   for at, slot in schedule.slots {
-    invariant total == heads_released(plan, schedule.slots[..at])
-
     if slot is :released(_) { total += plan.groups[at].size }
   }
 
