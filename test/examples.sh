@@ -24,4 +24,8 @@ expect_exit 0 compare "$examples/mina.json" times.csv "$examples/no-delays.csv"
 grep -q '^times.csv .*[0-9]  *ACCEPTABLE$' out
 grep -q 'no-delays.csv .* NOT ACCEPTABLE$' out
 
+expect_exit 0 plan "$examples/paces.json" --save paced.csv
+printf 'group,release,pace\nA,08:00,200\nB,08:03,\n' | diff - paced.csv
+expect_exit 0 check "$examples/paces.json" paced.csv
+
 expect_exit 2 plan missing.json

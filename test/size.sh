@@ -46,3 +46,24 @@ cat > largest.json <<END
 END
 "$PROGRAM" plan largest.json > planned
 grep -q '10,000,001 of 10,000,001 people out' planned
+
+# The largest group needs one of six paces to get through a gate that's half as wide as its road.
+cat > paced.json <<END
+{"density_limit":3, "paces":[20,1000,30000,50000,70000,100000],
+ "waiting_areas":[{"name":"Plain","area_m2":10000000}], "junctions":["J"], "exits":["Out"],
+ "walkways":[{"name":"Road","from":"Plain","to":"J","length_m":20,"width_m":1000},
+  {"name":"Gate","from":"J","to":"Out","length_m":5,"width_m":500}],
+ "routes":[{"name":"R","walkways":["Road","Gate"]}],
+ "groups":[{"name":"All","size":10000000,"routes":["R"],"earliest":"00:00","latest":"99:59"}]}
+END
+"$PROGRAM" plan paced.json --save times.csv > planned
+grep -qx 'All,00:00,30000' times.csv
+"$PROGRAM" check paced.json times.csv | diff - planned
+
+# At the slowest pace it takes most of a year to leave.
+printf 'group,release,pace\nAll,99:59,20\n' > slowest.csv
+code=0
+"$PROGRAM" check paced.json slowest.csv > checked || code=$?
+[ "$code" = 1 ]
+grep -q '10,000,000 of 10,000,000 people out' checked
+grep -q 'All is still leaving' checked
