@@ -64,6 +64,10 @@ fn chosen_closures(plan: Plan, names: [Text]) -> List<Size> {
 }
 
 fn find_schedule(plan_path: cli.File, save: cli.File?, close: [Text]) -> Answer {
+  claim if succeeds and result.is_acceptable {
+    any review.review returned reviewed { reviewed.is_acceptable }
+  }
+
   loaded = load_plan(plan_path)
   closures = chosen_closures(loaded, close)
   found = planner.find_schedule(loaded, closures)
@@ -88,6 +92,10 @@ fn save_schedule(text: Str, file: cli.File, plan_path: cli.File) {
 }
 
 fn check_schedule(plan_path: cli.File, schedule_path: cli.File, close: [Text]) -> Answer {
+  claim if succeeds and result.is_acceptable {
+    any review.review returned reviewed { reviewed.is_acceptable }
+  }
+
   loaded = load_plan(plan_path)
   closures = chosen_closures(loaded, close)
   reviewed = review.review(loaded, load_schedule(loaded, schedule_path), closures)
