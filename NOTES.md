@@ -17,6 +17,8 @@ None.
 11. In any 60 seconds of any rehearsal, no more of a group set off than its pace.
 12. Nobody sets off ahead of someone who was released earlier from the same waiting area onto the same walkway.
 13. Listing paces never makes `plan` place fewer people, or change a schedule that placed everyone.
+14. Holding a group for a hot prayer never turns an acceptable schedule into one that isn't.
+15. Holding never makes a release earlier, changes a pace, or moves a group that gathers without shade.
 
 ## Other rules
 - A density exactly at the limit is allowed. Densities and waits are printed rounded up.
@@ -43,6 +45,9 @@ None.
 - `plan` takes groups in the order that their windows open, and gives each its first workable minute. If any is left out, it tries the order that the windows close, and keeps whichever places more people. It searches no harder, so "no time in its window works" means with the other groups' times and paces as they are.
 - If a group is still left out and the plan lists paces, `plan` searches afresh in the same way. At each minute it tries the group free, and then at each pace from fastest to slowest. It keeps this second answer unless that places fewer people.
 - Where the second answer says that no time works, it gives two findings for the group's first permitted minute: free, and then at the slowest pace.
+- A hot prayer is on from the first step of its start until its end. So it catches someone who walks into its place while it's on, but not someone who gets out just as it starts, or walks in just as it ends.
+- A minute won't do for a held group if it's outside the group's window, if its waiting area is at prayer, or if the schedule would then have any finding. That includes a group that's still leaving or in gridlock.
+- Only the held group has to escape being caught. If its move gets another group caught, that one is held only if its turn is still to come.
 - Once the last release time has come, if nobody anywhere moves for ten minutes outside a prayer, the rehearsal ends in gridlock. Anyone who hasn't set off by then has missed their window, however long it is.
 - People cross a cell in whole steps, so those at the front can gain up to a step on each walkway.
 - A slope slows people equally up and down.
