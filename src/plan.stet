@@ -37,7 +37,7 @@ pub data Group {
 } where gathers <= earliest <= latest
 
 // From `start` up to `end`, everyone in these places stands still.
-pub data Prayer { name: Text, start: Minute, end: Minute, places: List<Size> }
+pub data Prayer { name: Text, start: Minute, end: Minute, places: List<Size>, is_hot: Bool }
 
 // Finds a prayer that keeps people in this cell during this minute.
 pub fn Plan.prayer_at(self, cell: Size, minute: Minute) -> Size? {

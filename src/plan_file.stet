@@ -71,7 +71,7 @@ data GroupEntry {
 }
 
 // With no `at`, a prayer stops people everywhere.
-data PrayerEntry { name: Name, start: Text, end: Text, at: Names? }
+data PrayerEntry { name: Name, start: Text, end: Text, at: Names?, hot: Bool = false }
 
 // What a name on the map stands for. Each number is a position in the Plan.
 type Feature = area(place: Size) | junction | exit(Size) | walkway(place: Size)
@@ -371,7 +371,7 @@ fn Draft.add_prayer(edit self, prayer: PrayerEntry) {
     places.push(place)
   }
 
-  @plan.prayers.push(Prayer { name, start, end, places })
+  @plan.prayers.push(Prayer { name, start, end, places, is_hot: prayer.hot })
 }
 
 fn read_time(kind: Str, name: Str, text: Str) -> Minute {

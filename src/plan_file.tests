@@ -121,6 +121,17 @@ test "a prayer needs a length, and places where people can stand" {
     == `prayer "Dhuhr": "Fork" isn't a waiting area or a walkway`
 }
 
+test "a prayer is only hot if the plan says so" {
+  (field, is_hot) = each(("", false), (`, "hot": false`, false), (`, "hot": true`, true))
+  expect plan_of(merge, [(`"groups"`, prayer("12:20", "12:40", field))]).prayers[0].is_hot == is_hot
+}
+
+test "anything else for a prayer's `hot` is refused by name" {
+  value = each(`"yes"`, `"true"`, "1", "0", "null", "[true]", `{}`)
+  expect refusal(`"groups"`, prayer("12:20", "12:40", ", \"hot\": {value}"))
+    .starts_with(`"prayers[0].hot"`)
+}
+
 test "a plan may list up to six paces, in any order" {
   expect plan_of(merge).paces == [] and plan_of(with_paces(merge, "[]")).paces == []
   expect plan_of(with_paces(merge, "[100, 100000, 20, 500, 21, 200]")).paces
