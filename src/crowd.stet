@@ -3,9 +3,9 @@
 part departures, history
 
 import ./cells { Cell }
-import ./clock { Tick, tick_of, ticks_per_minute }
+import ./clock { Minute, Tick, tick_of, ticks_per_minute }
 import ./flow { Flow }
-import ./plan { Group, Headcount, Plan }
+import ./plan { Group, Headcount, Plan, Prayer }
 import ./release { Release }
 
 pub type Stage = expected | gathered | released
@@ -23,6 +23,10 @@ pub data Party {
   first_out: Tick? = none,
   last_out: Tick? = none,
   unshaded_wait: Int = 0,  // In ticks, added up over its people.
+
+  // When the last hot prayer ends, of those that have found any of it without shade since its
+  // release.
+  caught_until: Minute? = none,
 }
 
 // The ticks from its first person getting out to its last, or until `now` if some are still in.
@@ -195,6 +199,18 @@ fn Crowd.pause_for_prayers(edit self, plan: Plan) {
     @last_movement = @tick  // Standing still to pray isn't gridlock.
     for at in prayer.places {
       for cell in plan.places[at].first_cell..plan.places[at].end_cell { @flow.halt(cell) }
+    }
+
+    if prayer.is_hot { @note_caught(plan, prayer) }
+  }
+}
+
+fn Crowd.note_caught(edit self, plan: Plan, prayer: Prayer) {
+  for parcel in @parcels {
+    edit party = @parties[parcel.party]
+    if party.caught_until is some(end) and end >= prayer.end { continue }
+    if not plan.cells[parcel.cell].is_shaded and prayer.places.has(plan.place_of[parcel.cell]) {
+      party.caught_until = prayer.end
     }
   }
 }

@@ -146,6 +146,47 @@ test "a prayer in one place makes the people behind it queue" {
   expect seconds_after_eight(crowd.parties[0].first_out) > 600
 }
 
+fn caught_until(plan: Plan) -> Minute? {
+  rehearse(plan, free([eight, none])).parties[0].caught_until
+}
+
+test "a group is caught only by a hot prayer, in a place where it's on and there's no shade" {
+  (fields, road, is_caught) = each(
+    (`, "hot": true`, `"width_m": 3}`, true),
+    (`, "hot": true, "at": ["East road"]`, `"width_m": 3}`, true),
+    (`, "hot": false`, `"width_m": 3}`, false),
+    (`, "hot": true, "at": ["West road"]`, `"width_m": 3}`, false),
+    (`, "hot": true, "at": ["East road"]`, `"width_m": 3, "shaded": true}`, false),
+  )
+  plan = plan_of(merge, [(`"groups"`, prayer("08:01", "08:05", fields)), (`"width_m": 3}`, road)])
+  expect caught_until(plan) == if is_caught { eight + 5 } else { none }
+}
+
+test "someone who gets out just as a hot prayer starts isn't caught" {
+  // These take 20 and 21 ticks.
+  (length_cm, expected) = each((7700, none), (8100, some(eight + 5)))
+  hot = prayer("08:01", "08:05", `, "hot": true`)
+  plan = corridor([Leg { length_cm, width_cm: 200 }], [1, 1], [(`"groups"`, hot)])
+  expect caught_until(plan) == expected
+}
+
+test "someone who walks into a hot prayer is caught, unless it's just ending" {
+  // These take 19 and 20 ticks.
+  (length_cm, expected) = each((7300, some(eight + 1)), (7700, none))
+  legs = [Leg { length_cm, width_cm: 200 }, Leg { length_cm: 1000, width_cm: 200 }]
+  hot = prayer("07:50", "08:01", `, "hot": true, "at": ["W1"]`)
+  expect caught_until(corridor(legs, [1, 1], [(`"groups"`, hot)])) == expected
+}
+
+test "a group that several prayers catch is caught until the last of the hot ones ends" {
+  prayers = `"prayers": [`
+    + `{"name": "Long", "start": "08:01", "end": "08:20", "hot": true}, `
+    + `{"name": "Short", "start": "08:02", "end": "08:10", "hot": true}, `
+    + `{"name": "Cool", "start": "08:15", "end": "08:30"}, `
+    + `{"name": "Missed", "start": "09:00", "end": "09:10", "hot": true}], "groups"`
+  expect caught_until(plan_of(merge, [(`"groups"`, prayers)])) == eight + 20
+}
+
 test "each of a day's five prayers stops people, in whatever order the plan lists them" {
   prayers = `"prayers": [`
     + `{"name": "Asr", "start": "15:40", "end": "15:44"}, `

@@ -17,6 +17,7 @@ data Journey {
   set_off_ticks: List<Int> = [],  // When each of its people first left its waiting area.
   exit_ticks: List<Int> = [],     // When each of its people got out.
   unshaded_wait: Int = 0,
+  caught_by: Set<Size> = Set(),  // The hot prayers that found any of it on its way without shade.
 }
 
 // One cell. What it may send and receive is in thousandths of a person.
@@ -49,6 +50,7 @@ fn modelled(plan: Plan, releases: [Release?], closed: Size?) -> Model {
   var model = Model { plan, tick: first_gathering * 20 - 1, journeys, patches }
   while not model.walkers.is_empty() or releases.any(at => model.tick < (at?.minute else 0) * 20) {
     model.start_tick()
+    model.look_for_the_caught()
     model.move_everyone()
     model.tick += 1
     model.release_and_count()
@@ -85,6 +87,18 @@ fn Model.start_tick(edit self) {
   for at, group in @plan.groups {
     if @is_standing(at) and not @plan.cells[group.start_cell].is_shaded {
       @journeys[at].unshaded_wait += group.size
+    }
+  }
+}
+
+fn Model.look_for_the_caught(edit self) {
+  for at, prayer in @plan.prayers {
+    if not (prayer.is_hot and prayer.start <= @tick / 20 < prayer.end) { continue }
+    for pilgrim in @walkers {
+      cell = @journeys[pilgrim.group].path[pilgrim.position]
+      if prayer.places.has(@plan.place_of[cell]) and not @plan.cells[cell].is_shaded {
+        @journeys[pilgrim.group].caught_by.add(at)
+      }
     }
   }
 }
@@ -273,6 +287,7 @@ test "a review agrees with moving one person at a time" (
       expect party.first_out == journey.exit_ticks.first()
       expect party.last_out == journey.exit_ticks.last()
       expect party.unshaded_wait == journey.unshaded_wait
+      expect party.caught_until == journey.caught_by.map(by => plan.prayers[by].end).max()
     }
 
     expect run.faults == model.faults()

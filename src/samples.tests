@@ -154,7 +154,7 @@ pub data GroupSketch {
 }
 
 // Prayers may overlap, and come in any order. Each stops people everywhere, or in just one place.
-pub data PrayerSketch { start: Choice, only_in: Choice? }
+pub data PrayerSketch { start: Choice, only_in: Choice?, is_hot: Bool }
 
 pub fn Sketch.plan(self) -> Plan {
   legs: [(Str, Str)] = [
@@ -222,7 +222,7 @@ fn GroupSketch.json(self, number: Int) -> Text {
 fn PrayerSketch.json(self) -> Text {
   places = ["Court", "E", "W-Fork", "Fork-Court", "Court-S"]
   only = if @only_in is some(place) { ", 'at': ['{places[place]}']" } else { "" }
-  object("'name': 'Fajr', 'start': '5:1{@start}', 'end': '5:1{@start + 2}'{only}")
+  object("'name': 'Fajr', 'start': '5:1{@start}', 'end': '5:1{@start + 2}', 'hot': {@is_hot}{only}")
 }
 
 fn object(members: Str) -> Text { "\{{members.replace("'", "\"")}}" }
