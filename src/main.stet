@@ -70,7 +70,7 @@ fn find_schedule(plan_path: cli.File, save: cli.File?, close: [Text]) -> Answer 
 
   loaded = load_plan(plan_path)
   closures = chosen_closures(loaded, close)
-  found = planner.find_schedule(loaded, closures)
+  found = planner.hold_caught(loaded, planner.find_schedule(loaded, closures), closures)
   if save is some(file) {
     save_schedule(schedule.write(loaded, found), file, plan_path)
   }

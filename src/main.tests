@@ -19,6 +19,13 @@ const paced_for_a_retest_report: Str = embed "../test/reports/paced-for-a-retest
 const paced_comparison: Str = embed "../test/reports/paced-comparison.txt"
 const no_pace_needed_report: Str = embed "../test/reports/no-pace-needed.txt"
 const no_pace_works_report: Str = embed "../test/reports/no-pace-works.txt"
+const held_report: Str = embed "../test/reports/held.txt"
+const not_held_report: Str = embed "../test/reports/not-held.txt"
+const held_in_turn_report: Str = embed "../test/reports/held-in-turn.txt"
+const no_room_to_hold_report: Str = embed "../test/reports/no-room-to-hold.txt"
+const two_hot_prayers_report: Str = embed "../test/reports/two-hot-prayers.txt"
+const held_at_a_pace_report: Str = embed "../test/reports/held-at-a-pace.txt"
+const held_comparison: Str = embed "../test/reports/held-comparison.txt"
 
 fn with_tool(scene: fn()) {
   files: [(Str, [u8])] = [
@@ -251,6 +258,63 @@ test "plan says what stopped the slowest pace too" with scenarios {
     write_file("gate.json", samples.with_paces(plan, "[200, 500]"))
     expect run_command("plan gate.json")
       == CommandResult { exit_code: 1, stdout: no_pace_works_report }
+  })
+}
+
+fn plan_for(source: Str) -> CommandResult {
+  write_file("plan.json", source)
+  run_command("plan plan.json --save times.csv")
+}
+
+test "plan holds a group in the shade until a hot prayer is over" with scenarios {
+  with_tool(() => {
+    expect plan_for(samples.hot_road) == CommandResult { stdout: held_report }
+    expect read_file("times.csv") == "group,release\nA,12:40\n"
+  })
+}
+
+test "plan doesn't hold a group that isn't caught, or that gathers without shade" with scenarios {
+  with_tool(() => {
+    expect plan_for(samples.not_held) == CommandResult { stdout: not_held_report }
+  })
+}
+
+test "plan holds groups in the order of their release, and moves nobody else" with scenarios {
+  with_tool(() => {
+    expect plan_for(samples.held_in_turn) == CommandResult { stdout: held_in_turn_report }
+  })
+}
+
+test "a group keeps its time if holding it would overfill its camp" with scenarios {
+  with_tool(() => {
+    expect plan_for(samples.no_room_to_hold) == CommandResult { stdout: no_room_to_hold_report }
+  })
+}
+
+test "a group is held longer if it would be caught again" with scenarios {
+  with_tool(() => {
+    expect plan_for(samples.two_hot_prayers) == CommandResult { stdout: two_hot_prayers_report }
+  })
+}
+
+test "a held group keeps its pace, and being caught isn't a finding" with scenarios {
+  with_tool(() => {
+    expect plan_for(samples.held_at_a_pace) == CommandResult { stdout: held_at_a_pace_report }
+    expect read_file("times.csv") == "group,release,pace\nA,12:40,100\n"
+
+    write_file("early.csv", "group,release,pace\nA,12:12,100\n")
+    expect run_command("compare plan.json early.csv times.csv")
+      == CommandResult { stdout: held_comparison }
+
+    write_file("cool.json", samples.edited(samples.held_at_a_pace, [(`, "hot": true`, "")]))
+    expect run_command("check plan.json early.csv") == run_command("plan cool.json")
+  })
+}
+
+test "a `hot` that isn't true or false is an error that names it" with scenarios {
+  with_tool(() => {
+    result = plan_for(samples.edited(samples.hot_road, [(`"hot": true`, `"hot": "yes"`)]))
+    expect result.exit_code == 2 and result.stdout == "" and result.stderr.contains("hot")
   })
 }
 

@@ -2,12 +2,15 @@
 // a trial with the groups placed so far shows no fault, with all exits open or with any one closed.
 // At each minute it tries the group free, and then at each of the plan's paces.
 
+part holding
+
 import parallel
 import ./clock { Minute, tick_of, ticks_per_minute }
 import ./crowd { Crowd }
 import ./faults
 import ./plan { Group, Plan }
 import ./release { Release }
+import ./review { Review }
 import ./schedule { Obstacle, Schedule, Slot }
 
 // A rehearsal that's under way. A copy of it can go on with different times from here on.

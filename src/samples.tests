@@ -26,6 +26,24 @@ pub const two_ways_out: Str = embed "../test/plans/two-ways-out.json"
 // A group's road is too wide for the gate that it takes when its usual one is closed.
 pub const paced_gates: Str = embed "../examples/paces.json"
 
+// A group's first minute would leave it on an open road for the whole of a hot prayer.
+pub const hot_road: Str = embed "../examples/shade.json"
+
+// Each of four groups has its own reason not to be held.
+pub const not_held: Str = embed "../test/plans/not-held.json"
+
+// Two groups would be caught, and a third already has the minute that the prayer ends.
+pub const held_in_turn: Str = embed "../test/plans/held-in-turn.json"
+
+// A group would be caught, but another needs its place in the camp during the prayer.
+pub const no_room_to_hold: Str = embed "../test/plans/no-room-to-hold.json"
+
+// A group that waits out a hot prayer on its road would meet another on the ramp beyond.
+pub const two_hot_prayers: Str = embed "../test/plans/two-hot-prayers.json"
+
+// A group that needs a pace would be caught.
+pub const held_at_a_pace: Str = embed "../test/plans/held-at-a-pace.json"
+
 const road: Str = embed "../test/plans/road.json"
 
 // One group in a roomy camp, whose road takes 148 people in the first minute.
