@@ -1,0 +1,167 @@
+import ./faults { Fault }
+import ./release { Pace }
+import ./samples {
+  Choice, PrayerSketch, Sketch, SketchPace, edited, free, free_at, held_in_turn, hot_road, plan_of,
+  two_hot_prayers,
+}
+
+const noon = 12 * 60
+
+fn held_times(plan: Plan, closures: [Size] = []) -> List<Release?> {
+  hold_caught(plan, find_schedule(plan, closures), closures).releases()
+}
+
+// What's found with all exits open, if the groups are released freely at these minutes.
+fn faults_at(plan: Plan, minutes: [Minute]) -> List<Fault> {
+  slots = List.filled_by(
+    plan.groups.size,
+    at => schedule.slot_at(plan, plan.groups[at], free_at(minutes[at])),
+  )
+  review.review(plan, Schedule { slots }, []).runs[0].faults
+}
+
+// Gives `hot_road` a second prayer, with these fields.
+fn with_prayer(fields: Str) -> Text {
+  edited(hot_road, [(`"hot": true}`, `"hot": true}, {"name": "Other", ` + fields + "}")])
+}
+
+// Gives `hot_road` a second group, with these fields.
+fn with_group(fields: Str) -> Text {
+  edited(hot_road, [(`"13:00"}`, `"13:00"}, {"name": "B", "routes": ["R"], ` + fields + "}")])
+}
+
+test "a group keeps its time unless all of it can set off in its window after the prayer" {
+  (size, latest, minute) =
+    each(("250", "12:39", 15), ("250", "12:40", 40), ("600", "12:40", 15), ("600", "12:41", 40))
+  plan = plan_of(hot_road, [("250", size), ("13:00", latest)])
+  expect held_times(plan) == free([noon + minute])
+}
+
+test "a group can be held until the last minute that a plan may name" {
+  plan = plan_of(hot_road, [("12:40", "99:59"), ("13:00", "99:59")])
+  expect held_times(plan) == free([99 * 60 + 59])
+}
+
+test "a group isn't held until its camp is at prayer, or until it would be cut in two" {
+  start = each("12:35", "12:40", "12:41")
+  source = with_prayer(`"start": "` + start + `", "end": "12:45", "at": ["Camp"]`)
+  expect held_times(plan_of(source, [("250", "600")])) == free([noon + 45])
+}
+
+test "a held group may meet a prayer that isn't hot, unless that spreads it out too far" {
+  source = with_prayer(`"start": "12:50", "end": "12:55"`)
+  expect held_times(plan_of(source)) == free([noon + 40])
+
+  strict = plan_of(source, [(`"groups"`, `"max_spread_minutes": 3, "groups"`)])
+  expect faults_at(strict, [noon + 40]) == [:spread_out(0)]
+  expect held_times(strict) == free([noon + 41])
+}
+
+test "a group that two prayers catch waits for the last, though it could slip past in between" {
+  // From 12:30 it would reach the ramp after the prayer there.
+  plan = plan_of(two_hot_prayers, [("12:40", "12:30"), ("12:45", "12:31"), ("12:50", "12:34")])
+  expect held_times(plan) == free([noon + 34])
+}
+
+test "a group isn't held if that would leave another still leaving when its window closes" {
+  // B can start behind A at 12:40, but needs the whole minute.
+  plan = plan_of(with_group(`"size": 400, "earliest": "12:40", "latest": "12:40"`))
+  expect faults_at(plan, [noon + 40, noon + 40]) == [:still_leaving(1)]
+  expect held_times(plan) == free([noon + 41, noon + 40])
+}
+
+test "nobody is held in a schedule that isn't acceptable" {
+  plan = plan_of(with_group(`"size": 5000, "earliest": "14:00", "latest": "14:00"`))
+  expect held_times(plan) == free([noon + 15, none])
+}
+
+test "a hold has to pass each retest that was asked for" {
+  // With Out closed, a lane takes A so slowly that B couldn't follow it at 12:41.
+  plan = plan_of(with_group(`"size": 10, "earliest": "12:41", "latest": "12:41"`), [
+    (`["Out"]`, `["Out", "Side"]`),
+    (`6}`, `6}, {"name": "Lane", "from": "Camp", "to": "Side", "length_m": 50, "width_m": 1}`),
+    (`["Road"]}`, `["Road"]}, {"name": "L", "walkways": ["Lane"]}`),
+    (`["R"], "earliest"`, `["R", "L"], "earliest"`),
+    (`["R"], "size"`, `["R", "L"], "size"`),
+  ])
+  expect held_times(plan, [1]) == free([noon + 40, noon + 41])
+  expect held_times(plan, [0, 1]) == free([noon + 42, noon + 41])
+}
+
+test "of groups that were released in the same minute, the first in the plan is held first" {
+  // C can follow one of them in its minute, but not both.
+  plan = plan_of(held_in_turn.replace("400", "130"), [("12:12", "12:16")])
+  expect find_schedule(plan, []).releases() == free([noon + 16, noon + 16, noon + 40])
+  expect held_times(plan) == free([noon + 40, noon + 41, noon + 40])
+}
+
+test "a group isn't held if it was only caught behind one that has now been held" {
+  source = with_group(`"size": 10, "earliest": "12:16", "latest": "13:00"`)
+  plan = plan_of(source, [("250", "800"), ("800, \"width", "280, \"width")])
+  found = review.review(plan, find_schedule(plan, []), [])
+  expect found.runs[0].crowd.parties.all(party => party.caught_until == noon + 40)
+  expect held_times(plan) == free([noon + 40, noon + 16])
+}
+
+// The ticket's rule, word for word. Each try is a whole review, from the very start.
+fn plain_holds(plan: Plan, found: Schedule, closures: [Size]) -> Schedule {
+  if not review.review(plan, found, closures).is_acceptable { return found }
+  var turns = List<(Minute, Size, Pace?)>()
+  for at, slot in found.slots {
+    if slot is :released(release) { turns.push((release.minute, at, release.pace)) }
+  }
+
+  var times = copy found
+  for (_, at, pace) in turns.sorted_by(turn => (turn.0, turn.1)) {
+    group = plan.groups[at]
+    end = review.review(plan, times, []).runs[0].crowd.parties[at].caught_until else continue
+    if not plan.cells[group.start_cell].is_shaded { continue }
+    for minute in end..=group.latest {
+      var tried = copy times
+      tried.slots[at] = schedule.slot_at(plan, group, Release { minute, pace })
+      reviewed = review.review(plan, tried, closures)
+      if reviewed.is_acceptable and reviewed.runs[0].crowd.parties[at].caught_until is none {
+        times = tried
+        break
+      }
+    }
+  }
+
+  times
+}
+
+// Few sketches have a group to hold. So this has the groups leave soon, with longer windows, and
+// pass through a roomy court that has no shade and a hot prayer. The east camp is always shaded.
+fn hot_plan(sketch: Sketch, start: Choice, paces: List<Pace>) -> Plan {
+  var sunny = Sketch { ..sketch, court: 4, shaded_areas: [true, sketch.shaded_areas[1], false] }
+  sunny.prayers[0] = PrayerSketch { start: start / 2, only_in: 0, is_hot: true }
+  for edit group in sunny.groups { group.opens /= 3 }
+
+  var plan = Plan { ..sunny.plan(), paces }
+  for edit group in plan.groups { group.latest += 6 }
+  plan
+}
+
+test "each caught group gets the first minute that a whole review passes" (
+  sketch: Sketch,
+  start: Choice,
+  pace: SketchPace,
+) {
+  set_time_limit(120s)
+  plan = hot_plan(sketch, start, [pace])
+  found = find_schedule(plan, [0, 1])
+  held = hold_caught(plan, found, [0, 1])
+  expect held == plain_holds(plan, found, [0, 1])
+}
+
+test "listing paces doesn't change who is held, if everyone was placed without them" (
+  sketch: Sketch,
+  start: Choice,
+  pace: SketchPace,
+) {
+  set_time_limit(120s)
+  without = held_times(hot_plan(sketch, start, []), [0, 1])
+  if not without.has(none) {
+    expect held_times(hot_plan(sketch, start, [pace]), [0, 1]) == without
+  }
+}
