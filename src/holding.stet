@@ -12,12 +12,21 @@ pub fn hold_caught(plan: Plan, found: Schedule, closures: [Size]) -> Schedule {
   var standing = review.review(plan, found, closures)
   if not standing.is_acceptable { return found }
 
+  var trials = start_trials(plan, closures)
+  for edit trial in trials { trial.releases = found.releases() }
+
   for at in release_order(found) {
     group = plan.groups[at]
     if not plan.cells[group.start_cell].is_shaded { continue }
     prayer_end = standing.runs[0].crowd.parties[at].caught_until else continue
-    later = later_releases(plan, group, release_of(found, at), prayer_end)
-    if first_hold(plan, standing.schedule, closures, at, later) is some(held) { standing = held }
+
+    // No hold that's still to be decided can change what happens before this group's release.
+    given = release_of(found, at)
+    trials.parallel_each((_, edit trial) => trial.run_until(plan, given.minute))
+
+    later = later_releases(plan, group, given, prayer_end)
+    standing = first_hold(plan, standing.schedule, closures, copy trials, at, later) else continue
+    for edit trial in trials { trial.releases = standing.schedule.releases() }
   }
 
   standing.schedule
@@ -46,22 +55,50 @@ fn later_releases(plan: Plan, group: Group, given: Release, prayer_end: Minute) 
   releases
 }
 
-// Reviews the schedule with this group at the first of these releases that will do.
+// Reviews the schedule with this group at the first of these releases that will do. Only a whole
+// review can pass one. The trials, which mustn't have released the group, just save most of those.
 fn first_hold(
   plan: Plan,
   times: Schedule,
   closures: [Size],
+  take trials: List<Trial>,
   at: Size,
   later: [Release],
 ) -> Review? {
-  for release in later {
-    var tried = copy times
-    tried.slots[at] = :released(release)
-    reviewed = review.review(plan, tried, closures)
-    if reviewed.is_acceptable and reviewed.runs[0].crowd.parties[at].caught_until is none {
-      return reviewed
+  for batch in later.chunks(batch_size) {
+    skip_to(plan, edit trials, at, batch[0])
+    for tried, is_hopeless in parallel.map(
+      batch,
+      release => is_ruled_out(plan, trials, at, release),
+    ) {
+      if is_hopeless { continue }
+
+      var held = copy times
+      held.slots[at] = :released(batch[tried])
+      reviewed = review.review(plan, held, closures)
+      if reviewed.is_acceptable and reviewed.runs[0].crowd.parties[at].caught_until is none {
+        return reviewed
+      }
     }
   }
 
   none
+}
+
+// Whether this release would get the group caught, or cause a fault before all of the group is out.
+fn is_ruled_out(plan: Plan, trials: [Trial], group: Size, release: Release) -> Bool {
+  for paused in trials {
+    var trial = copy paused
+    trial.set_release(group, release)
+    while trial.crowd.parties[group].last_out is none {
+      for _ in 0..ticks_per_minute { trial.crowd.step(plan, trial.releases) }
+      if trial.closed is none and trial.crowd.parties[group].caught_until is not none {
+        return true
+      }
+
+      if not faults.faults_of(plan, trial.releases, trial.crowd).is_empty() { return true }
+    }
+  }
+
+  false
 }

@@ -20,6 +20,13 @@ fn Trial.new(plan: Plan, closed: Size?) -> Trial {
   Trial { closed, releases: List.filled(plan.groups.size, none), crowd: Crowd.new(plan, closed) }
 }
 
+// One has all exits open, and each of the others has one closed.
+fn start_trials(plan: Plan, closures: [Size]) -> List<Trial> {
+  var trials: List<Trial> = [Trial.new(plan, none)]
+  for exit in closures { trials.push(Trial.new(plan, exit)) }
+  trials
+}
+
 // No choice of time helps a group that has no open route. It's left for the review to report, so
 // that it doesn't keep itself and the other groups from being placed.
 fn Trial.set_release(edit self, group: Size, release: Release) {
@@ -47,6 +54,14 @@ fn Trial.first_fault(take self, plan: Plan) -> faults.Fault? {
 // How many releases are tried at once, each on its own core. It doesn't affect the result.
 const batch_size = 4
 
+// Runs the trials up to this release, so that it and later ones can be tried from there.
+fn skip_to(plan: Plan, edit trials: List<Trial>, group: Size, release: Release) {
+  trials.parallel_each((_, edit trial) => {
+    trial.set_release(group, release)
+    trial.run_until(plan, release.minute)
+  })
+}
+
 // The trials mustn't have reached the time that the group gathers.
 fn first_safe_slot(plan: Plan, take trials: List<Trial>, at: Size) -> Slot {
   claim if result is :released(release) {
@@ -59,11 +74,7 @@ fn first_safe_slot(plan: Plan, take trials: List<Trial>, at: Size) -> Slot {
 
   var obstacles = List<Obstacle>()
   for batch in permitted.chunks(batch_size) {
-    trials.parallel_each((_, edit trial) => {
-      trial.set_release(at, batch[0])
-      trial.run_until(plan, batch[0].minute)
-    })
-
+    skip_to(plan, edit trials, at, batch[0])
     for tried, found in parallel.map(batch, release => obstacle_to(plan, trials, at, release)) {
       obstacle = found else return schedule.slot_at(plan, group, batch[tried])
       obstacles.push(obstacle)
@@ -101,9 +112,7 @@ fn obstacle_to(plan: Plan, trials: [Trial], group: Size, release: Release) -> Ob
 fn place_in_order(plan: Plan, closures: [Size], order: [Size]) -> Schedule {
   claim schedule.keeps_windows(plan, result.slots)
 
-  var trials: List<Trial> = [Trial.new(plan, none)]
-  for exit in closures { trials.push(Trial.new(plan, exit)) }
-
+  var trials = start_trials(plan, closures)
   var slots = List<Slot>.filled(plan.groups.size, :unplaced(:no_time_given))
   for turn, at in order {
     // Nothing that's still to be decided can change what happens before this.
