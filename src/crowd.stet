@@ -194,6 +194,11 @@ pub fn rehearse(plan: Plan, releases: [Release?], closed: Size? = none) -> Crowd
 }
 
 fn Crowd.pause_for_prayers(edit self, plan: Plan) {
+  claim @parties.size == (old @parties).size
+  claim every at, party in @parties {
+    party == Party { ..(old @parties)[at], caught_until: party.caught_until }
+  }
+
   for prayer in plan.prayers {
     if not tick_of(prayer.start) <= @tick < tick_of(prayer.end) { continue }
     @last_movement = @tick  // Standing still to pray isn't gridlock.

@@ -2,20 +2,64 @@
 
 part of planner
 
-// Takes each group once, in the order of its release. One that gathers in the shade, and is caught
-// with the times as they then stand, gets the first minute that will do from the prayer's end on.
+// Each group is as it was, or gathers in the shade and is released later at the same pace.
+spec fn only_holds(plan: Plan, found: Schedule, held: Schedule) -> Bool {
+  every at, slot in held.slots {
+    found.slots.get(at) == slot
+      or (found.slots.get(at) is some(:released(given))
+        and slot is :released(release)
+        and plan.groups.get(at) is some(group)
+        and plan.cells.get(group.start_cell)?.is_shaded == true
+        and release.minute > given.minute
+        and release.pace == given.pace)
+  }
+}
+
+// Returns the schedule that `plan` reports, given the one that the search found.
 pub fn hold_caught(plan: Plan, found: Schedule, closures: [Size]) -> Schedule {
   proved require plan.fits_together() and schedule.keeps_windows(plan, found.slots)
-  claim schedule.keeps_windows(plan, result.slots)
+  claim schedule.keeps_windows(plan, result.slots) and only_holds(plan, found, result)
+
+  // An acceptable schedule stays acceptable. Any other is left alone, as is a plan with no heat.
+  spec was_acceptable = review.review(plan, found, closures).is_acceptable
+  claim if was_acceptable { review.review(plan, result, closures).is_acceptable }
+  claim if not was_acceptable or plan.prayers.all(prayer => not prayer.is_hot) { result == found }
 
   if not plan.prayers.any(prayer => prayer.is_hot) { return found }
-  var standing = review.review(plan, found, closures)
-  if not standing.is_acceptable { return found }
+  reviewed = review.review(plan, found, closures)
+  if not reviewed.is_acceptable { return found }
 
+  // Groups keep their own paces, so the plan's list is kept out of sight.
+  hold_each(Plan { ..plan, paces: [] }, reviewed, closures)
+}
+
+// With `find_schedule`'s claims, this shows that listing paces never changes a schedule that placed
+// everyone.
+pub proof fn holding_ignores_listed_paces(plan: Plan, found: Schedule, closures: [Size]) {
+  require plan.fits_together() and schedule.keeps_windows(plan, found.slots)
+
+  claim hold_caught(plan, found, closures)
+    == hold_caught(Plan { ..plan, paces: [] }, found, closures)
+}
+
+// Takes each group once, in the order of its release. One that gathers in the shade, and is caught
+// with the times as they then stand, gets the first minute that will do from the prayer's end on.
+fn hold_each(plan: Plan, accepted: Review, closures: [Size]) -> Schedule {
+  proved require plan.fits_together() and schedule.keeps_windows(plan, accepted.schedule.slots)
+  proved require review.review(plan, accepted.schedule, closures).is_acceptable
+  claim schedule.keeps_windows(plan, result.slots) and only_holds(plan, accepted.schedule, result)
+  claim review.review(plan, result, closures).is_acceptable
+
+  found = accepted.schedule
+  var standing = accepted
   var trials = start_trials(plan, closures)
   for edit trial in trials { trial.releases = found.releases() }
 
   for at in release_order(found) {
+    invariant schedule.keeps_windows(plan, standing.schedule.slots)
+    invariant only_holds(plan, found, standing.schedule)
+    invariant review.review(plan, standing.schedule, closures).is_acceptable
+
     group = plan.groups[at]
     if not plan.cells[group.start_cell].is_shaded { continue }
     prayer_end = standing.runs[0].crowd.parties[at].caught_until else continue
@@ -44,6 +88,12 @@ fn release_order(found: Schedule) -> List<Size> {
 
 // The permitted minutes that a group could be held until, each at the pace that it has.
 fn later_releases(plan: Plan, group: Group, given: Release, prayer_end: Minute) -> List<Release> {
+  claim every release in result {
+    given.minute < release.minute
+      and group.earliest <= release.minute <= group.latest
+      and release.pace == given.pace
+  }
+
   var releases = List<Release>()
   for minute in given.minute + 1..=group.latest {
     if minute < prayer_end { continue }
@@ -65,16 +115,28 @@ fn first_hold(
   at: Size,
   later: [Release],
 ) -> Review? {
+  proved require plan.fits_together() and schedule.keeps_windows(plan, times.slots)
+  proved require at < plan.groups.size and every release in later {
+    plan.groups[at].earliest <= release.minute <= plan.groups[at].latest
+  }
+
+  claim if result is some(reviewed) {
+    held = reviewed.schedule
+    schedule.keeps_windows(plan, held.slots)
+      and review.review(plan, held, closures).is_acceptable
+      and held.slots[at] is :released(release)
+      and later.has(release)
+      and every other, slot in held.slots { other == at or slot == times.slots[other] }
+  }
+
   for batch in later.chunks(batch_size) {
     skip_to(plan, edit trials, at, batch[0])
-    for tried, is_hopeless in parallel.map(
-      batch,
-      release => is_ruled_out(plan, trials, at, release),
-    ) {
-      if is_hopeless { continue }
+    ruled_out = parallel.map(batch, release => is_ruled_out(plan, trials, at, release))
+    for tried, release in batch {
+      if ruled_out[tried] { continue }
 
       var held = copy times
-      held.slots[at] = :released(batch[tried])
+      held.slots[at] = :released(release)
       reviewed = review.review(plan, held, closures)
       if reviewed.is_acceptable and reviewed.runs[0].crowd.parties[at].caught_until is none {
         return reviewed

@@ -37,6 +37,8 @@ data Stopped { message: LogLine }
 data Answer { text: Text, is_acceptable: Bool }
 
 fn load_plan(file: cli.File) -> Plan {
+  claim if succeeds { result.fits_together() }
+
   source = io.read(file.path()) catch e { fail Stopped { message: "{file}: {e.reason}" } }
   plan_file.read(source) catch e {
     fail Stopped { message: "{file}: {system.unquoted_line(e.message)}" }
@@ -44,6 +46,8 @@ fn load_plan(file: cli.File) -> Plan {
 }
 
 fn load_schedule(plan: Plan, file: cli.File) -> Schedule {
+  claim if succeeds { schedule.keeps_windows(plan, result.slots) }
+
   source = io.read_text(file.path()) catch e { fail Stopped { message: "{file}: {e.reason}" } }
   schedule.read(plan, source) catch e {
     fail Stopped { message: "{file}: {system.unquoted_line(e.message)}" }
@@ -66,6 +70,11 @@ fn chosen_closures(plan: Plan, names: [Text]) -> List<Size> {
 fn find_schedule(plan_path: cli.File, save: cli.File?, close: [Text]) -> Answer {
   claim if succeeds and result.is_acceptable {
     any review.review returned reviewed { reviewed.is_acceptable }
+  }
+
+  // Holding reviews other schedules too, so the verdict has to be that of the one that's shown.
+  claim if succeeds {
+    any report.full(_, shown) returned _ { shown.is_acceptable == result.is_acceptable }
   }
 
   loaded = load_plan(plan_path)
