@@ -28,4 +28,7 @@ expect_exit 0 plan "$examples/paces.json" --save paced.csv
 printf 'group,release,pace\nA,08:00,200\nB,08:03,\n' | diff - paced.csv
 expect_exit 0 check "$examples/paces.json" paced.csv
 
+expect_exit 0 plan "$examples/shade.json" --save held.csv
+printf 'group,release\nA,12:40\n' | diff - held.csv
+
 expect_exit 2 plan missing.json

@@ -36,6 +36,13 @@ END
 "$PROGRAM" check camps.json times.csv | diff - planned
 "$PROGRAM" compare camps.json times.csv times.csv > compared
 
+# The same groups gather in the shade, and a hot prayer would catch about half of them on the road.
+dhuhr='"prayers":[{"name":"Dhuhr","start":"06:30","end":"06:50","hot":true}]'
+sed 's/"area_m2":20000/&,"shaded":true/g; s/"groups":/'"$dhuhr"', &/' camps.json > hot.json
+"$PROGRAM" plan hot.json --save held.csv > planned
+grep -q ',06:50$' held.csv
+"$PROGRAM" check hot.json held.csv | diff - planned
+
 # The largest group and area, through the widest walkway, and then one more at the latest time.
 cat > largest.json <<END
 {"density_limit":5, "waiting_areas":[{"name":"Plain","area_m2":10000000}], "exits":["Out"],
@@ -59,6 +66,12 @@ END
 "$PROGRAM" plan paced.json --save times.csv > planned
 grep -qx 'All,00:00,30000' times.csv
 "$PROGRAM" check paced.json times.csv | diff - planned
+
+# A prayer of nearly four days would catch the last of it, so it's held until that ends.
+long='"prayers":[{"name":"Long","start":"05:33","end":"94:00","at":["Road","Gate"],"hot":true}]'
+sed 's/"area_m2":10000000/&,"shaded":true/; s/"groups":/'"$long"', &/' paced.json > hot.json
+"$PROGRAM" plan hot.json --save held.csv > planned
+grep -qx 'All,94:00,30000' held.csv
 
 # At the slowest pace it takes most of a year to leave.
 printf 'group,release,pace\nAll,99:59,20\n' > slowest.csv
