@@ -1,10 +1,11 @@
 import ./faults { Fault }
 import ./release { Pace }
 import ./samples {
-  Choice, PrayerSketch, Sketch, SketchPace, edited, free, free_at, held_in_turn, hot_road, plan_of,
-  two_hot_prayers,
+  Choice, PrayerSketch, Sketch, SketchPace, edited, free, free_at, held_in_turn, hot_road, merge,
+  plan_of, prayer, two_hot_prayers,
 }
 
+const eight = 8 * 60
 const noon = 12 * 60
 
 fn held_times(plan: Plan, closures: [Size] = []) -> List<Release?> {
@@ -86,6 +87,28 @@ test "a hold has to pass each retest that was asked for" {
   ])
   expect held_times(plan, [1]) == free([noon + 40, noon + 41])
   expect held_times(plan, [0, 1]) == free([noon + 42, noon + 41])
+}
+
+test "a held group may be caught in a retest" {
+  plan = plan_of(with_prayer(`"start": "12:45", "end": "12:50", "at": ["Lane"], "hot": true`), [
+    (`["Out"]`, `["Out", "Side"]`),
+    (`6}`, `6}, {"name": "Lane", "from": "Camp", "to": "Side", "length_m": 800, "width_m": 6}`),
+    (`["Road"]}`, `["Road"]}, {"name": "L", "walkways": ["Lane"]}`),
+    (`["R"]`, `["R", "L"]`),
+  ])
+  expect held_times(plan, [0, 1]) == free([noon + 40])
+}
+
+test "a group can be held until a minute that an earlier hold has cleared for it" {
+  // From its first time, Amal would reach the merge just after the prayer, along with Badr.
+  plan = plan_of(merge.replace(`"area_m2"`, `"shaded": true, "area_m2"`), [
+    (`60, "width_m": 3}`, `520, "width_m": 3}`),
+    (`"8:00"`, `"8:02"`),
+    (`"groups"`, prayer("08:05", "08:20", `, "hot": true`)),
+  ])
+  expect find_schedule(plan, []).releases() == free([eight, eight + 2])
+  expect faults_at(plan, [eight, eight + 20]) is [:crowded(_, _), ..]
+  expect held_times(plan) == free([eight + 20, eight + 20])
 }
 
 test "of groups that were released in the same minute, the first in the plan is held first" {
