@@ -26,6 +26,8 @@ const no_room_to_hold_report: Str = embed "../test/reports/no-room-to-hold.txt"
 const two_hot_prayers_report: Str = embed "../test/reports/two-hot-prayers.txt"
 const held_at_a_pace_report: Str = embed "../test/reports/held-at-a-pace.txt"
 const held_comparison: Str = embed "../test/reports/held-comparison.txt"
+const four_parts_report: Str = embed "../test/reports/four-parts.txt"
+const shaded_end_report: Str = embed "../test/reports/shaded-end.txt"
 
 fn with_tool(scene: fn()) {
   files: [(Str, [u8])] = [
@@ -171,6 +173,16 @@ test "a walkway of 4.02 m is rehearsed, and a shorter one is refused" with scena
       exit_code: 2,
       stderr: "pilgrim: short.json: walkway \"Landing\": it has to be at least 4.02 m long\n",
     }
+  })
+}
+
+test "a crowded road is over the limit, even if it's drawn in parts" with scenarios {
+  with_tool(() => {
+    (plan, stdout) =
+      each((samples.four_parts, four_parts_report), (samples.shaded_end, shaded_end_report))
+    write_file("road.json", plan)
+    write_file("times.csv", "group,release\nA,08:00\n")
+    expect run_command("check road.json times.csv") == CommandResult { exit_code: 1, stdout }
   })
 }
 

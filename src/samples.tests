@@ -44,6 +44,12 @@ pub const two_hot_prayers: Str = embed "../test/plans/two-hot-prayers.json"
 // A group that needs a pace would be caught.
 pub const held_at_a_pace: Str = embed "../test/plans/held-at-a-pace.json"
 
+// An 80 m road to a narrow gate is drawn as four equal walkways.
+pub const four_parts: Str = embed "../test/plans/four-parts.json"
+
+// The same road is split where its shade begins, 8 m before the gate.
+pub const shaded_end: Str = embed "../test/plans/shaded-end.json"
+
 const road: Str = embed "../test/plans/road.json"
 
 // One group in a roomy camp, whose road takes 148 people in the first minute.

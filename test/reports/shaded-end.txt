@@ -1,0 +1,21 @@
+Release times, with all exits open
+Group  People  Window       Release  Delay  Route  All out   Spread  Unshaded wait
+A         200  08:00-08:30  08:00    0 min  R      08:02    1.4 min   0.3 min each
+
+Peak density, in people per m² (limit 3.00)
+Place  All exits open
+Camp   0.20 at 08:00
+W1     1.41 at 08:00
+W2     4.15 at 08:01 OVER
+Gate   1.62 at 08:01
+
+Waiting without shade
+                       All exits open
+Everyone, added up     41 person-min
+Worst group's average  0.3 min
+
+All exits open: 200 of 200 people out.
+  W2 is over the limit, with 4.15 per m² at 08:01.
+Not retested with an exit closed, as there's only one.
+
+NOT ACCEPTABLE
