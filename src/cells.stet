@@ -62,6 +62,14 @@ pub fn walkway(length_cm: WalkwayCm, width_cm: Int, speed_percent: SpeedPercent)
   // A crowd would look thinner than it is if the cells covered more ground than the walkway.
   claim result.sum(cell => cell.area_cm2) <= length_cm * width_cm
 
+  // However a road is drawn, each cell is one step long, and less than a step is left over.
+  spec step_cm = (402 * speed_percent).ceil_div(100)
+  claim every cell in result {
+    cell.stretch?.length_cm == step_cm and cell.area_cm2 == step_cm * width_cm
+  }
+
+  claim 0 <= length_cm - result.size * step_cm < step_cm
+
   stride_cm = (level_stride_cm * speed_percent).ceil_div(100)
   count = length_cm / stride_cm
   stretch = Stretch { length_cm: length_cm / count, width_cm, speed_percent }

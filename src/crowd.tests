@@ -56,6 +56,33 @@ test "those who have left a road make no difference to the next group" (
     == rehearse(plan, free([none, eight + 15])).parties[1]
 }
 
+type PartLengthCm = Int where 402 <= it <= 3000
+type SlopePercent = Int where 0 <= it <= 25
+
+test "a road in parts is as crowded, and as quick, as one walkway of as many steps" (
+  lengths_cm: [PartLengthCm; 4],
+  widths_cm: [RoadWidthCm; 2],
+  slope_percent: SlopePercent,
+  size: u8,
+) {
+  parts = lengths_cm.map(length_cm => Leg { length_cm, width_cm: widths_cm[0], slope_percent })
+  step_cm = (402 * (100 - 2 * slope_percent)).ceil_div(100)
+  whole = Leg { ..parts[0], length_cm: lengths_cm.sum(cm => cm / step_cm) * step_cm }
+  gate = Leg { length_cm: 500, width_cm: widths_cm[1] }
+
+  sizes: List<Int> = [Int(size) + 1]
+  in_parts = corridor(parts + [gate], sizes)
+  in_one = corridor([whole, gate], sizes)
+  expect densities_and_party(in_parts) == densities_and_party(in_one)
+}
+
+// Each cell's peak density, and how the plan's only group fared.
+fn densities_and_party(plan: Plan) -> (List<Int>, Party) {
+  crowd = rehearse(plan, free([eight]))
+  densities = List.filled_by(plan.cells.size, at => plan.cells[at].density(crowd.peaks[at].people))
+  (densities, crowd.parties[0])
+}
+
 test "on a clear road, nobody gets out long after the person ahead" (
   length_cm: RoadLengthCm,
   width_cm: RoadWidthCm,
