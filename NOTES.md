@@ -19,6 +19,7 @@ None.
 13. Listing paces never makes `plan` place fewer people, or change a schedule that placed everyone.
 14. Holding a group for a hot prayer never turns an acceptable schedule into one that isn't.
 15. Holding never makes a release earlier, changes a pace, or moves a group that gathers without shade.
+16. However a road is drawn, each of its cells is one step long.
 
 ## Other rules
 - A density exactly at the limit is allowed. Densities and waits are printed rounded up.
@@ -49,7 +50,6 @@ None.
 - A minute won't do for a held group if it's outside the group's window, if its waiting area is at prayer, or if the schedule would then have any finding. That includes a group that's still leaving or in gridlock.
 - Only the held group has to escape being caught. If its move gets another group caught, that one is held only if its turn is still to come.
 - Once the last release time has come, if nobody anywhere moves for ten minutes outside a prayer, the rehearsal ends in gridlock. Anyone who hasn't set off by then has missed their window, however long it is.
-- People cross a cell in whole steps, so those at the front can gain up to a step on each walkway.
 - A slope slows people equally up and down.
 - A schedule's row after the header is skipped if its cells, however many, hold only spaces, tabs or nothing. A time with no group is refused.
 - A schedule's pace is written in plain digits, so `1,200`, `200/min` and `free` are refused, even for a group with no time. Its column is headed exactly `pace`, and a column with any other heading is ignored.

@@ -56,8 +56,8 @@ const level_stride_cm = free_speed_mm * tick_seconds / 10
 // A walkway has to hold a whole cell, or it would be rehearsed with ground that it doesn't have.
 pub type WalkwayCm = Int where it >= level_stride_cm
 
-// Cuts a walkway into equal cells, as short as they can be without letting anyone cross two in a
-// tick.
+// Cuts a walkway into cells of one step each, and leaves out the length that's left over. Longer
+// cells would thin a crowd out, by an amount that depends on where the road happens to be split.
 pub fn walkway(length_cm: WalkwayCm, width_cm: Int, speed_percent: SpeedPercent) -> List<Cell> {
   // A crowd would look thinner than it is if the cells covered more ground than the walkway.
   claim result.sum(cell => cell.area_cm2) <= length_cm * width_cm
@@ -72,7 +72,7 @@ pub fn walkway(length_cm: WalkwayCm, width_cm: Int, speed_percent: SpeedPercent)
 
   stride_cm = (level_stride_cm * speed_percent).ceil_div(100)
   count = length_cm / stride_cm
-  stretch = Stretch { length_cm: length_cm / count, width_cm, speed_percent }
+  stretch = Stretch { length_cm: stride_cm, width_cm, speed_percent }
   area_cm2 = stretch.length_cm * width_cm
   List.filled_by(count, at => Cell { area_cm2, stretch, ends_walkway: at == count - 1 })
 }

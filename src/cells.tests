@@ -39,16 +39,17 @@ test "a cell within the highest limit still lets people in" (
   for people in 0..=5 * cell.area_cm2 / 10_000 { expect stretch.rates(people).receiving > 0 }
 }
 
-test "a walkway is cut into cells of about four metres, and a ramp into shorter ones" {
+test "a walkway is cut into cells of 4.02 m, and a ramp into shorter ones" {
   expect walkway(10_000, 300, 100).size == 24
-  expect walkway(10_000, 300, 100)[0].area_cm2 == 416 * 300
+  expect walkway(10_000, 300, 100)[0].area_cm2 == 402 * 300
   expect walkway(10_000, 300, 80).size == 31
+  expect walkway(10_000, 300, 80)[0].area_cm2 == 322 * 300
   expect walkway(402, 300, 100).map(cell => cell.area_cm2) == [402 * 300]
 }
 
 test "a walkway is a queue only above 2 per m², but a waiting area is always for waiting" {
-  cell = walkway(500, 200, 100)[0]
-  expect not cell.is_for_waiting(20) and cell.is_for_waiting(21)
+  cell = walkway(402, 2500, 100)[0]  // This is 100.5 m².
+  expect not cell.is_for_waiting(201) and cell.is_for_waiting(202)
   expect waiting_area(100_000).is_for_waiting(1)
 }
 

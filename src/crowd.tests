@@ -343,22 +343,22 @@ test "a queue in a tunnel isn't waiting in the sun" {
 }
 
 test "not advancing in a crowd of over 2 per m² is waiting, even with the way ahead clear" {
-  // The bridge is one cell of 15 m², which fills up during a prayer and then drains by the exit.
+  // The bridge is one cell of 12 m², which fills up during a prayer and then drains by the exit.
   plan = plan_of(merge, [
     shade_east_camp,
-    ("600", "81"),
+    ("600", "65"),
     (`"width_m": 3}`, `"width_m": 3, "shaded": true}`),
     (`"length_m": 40`, `"length_m": 5`),
     (`"groups"`, prayer("08:00", "08:05", `, "at": ["Bridge"]`)),
   ])
   var crowd = Crowd.new(plan)
   while crowd.tick < tick_of(eight + 5) { crowd.step(plan, free([eight, none])) }
-  expect crowd.loads.last() == 81
+  expect crowd.loads.last() == 65
 
   // Twelve leave in the first tick, with the fraction that was carried over, and then eleven in
-  // each. The rest wait, until a tick starts with no more than 30 there.
+  // each. The rest wait, until a tick starts with no more than 24 there.
   expect rehearse(plan, free([eight, none])).unshaded_wait() - crowd.unshaded_wait()
-    == 69 + 58 + 47 + 36 + 25
+    == 53 + 42 + 31 + 20
 }
 
 // Watches every tick and counts heads itself, without using the crowd's loads or peaks.

@@ -23,7 +23,7 @@ test "a waiting area may be at the limit, but not one person over it" {
 test "a walkway's peak is dated from the first of its cells to reach it" {
   plan = plan_of(merge, [("600", "1")])
   expect place_peaks(plan, crowd.rehearse(plan, free([eight, none])))[2]
-    == PlacePeak { density: 8, tick: tick_of(eight) + 1 }
+    == PlacePeak { density: 9, tick: tick_of(eight) + 1 }
 }
 
 test "a waiting area that's fuller than a jam is reported as it is, and still empties" {

@@ -70,10 +70,10 @@ test "each exit is closed in turn, or just those that --close names" with scenar
     both = run_command("check gates.json together.csv")
     expect both.exit_code == 1
     expect both.stdout.contains(
-      "\nEast-gate closed: 1,100 of 1,100 people out.\n  East road is over the limit, with 3.51"
+      "\nEast-gate closed: 1,100 of 1,100 people out.\n  East road is over the limit, with 4.15"
     )
     expect both.stdout.contains(
-      "\nWest-gate closed: 1,100 of 1,100 people out.\n  East road is over the limit, with 4.29"
+      "\nWest-gate closed: 1,100 of 1,100 people out.\n  East road is over the limit, with 4.15"
     )
 
     one = run_command("check gates.json together.csv --close West-gate")

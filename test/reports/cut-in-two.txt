@@ -5,7 +5,7 @@ A         149  12:19-13:00  12:19    0 min  R      12:41    1.5 min  20.5 min ea
 Peak density, in people per m² (limit 3.00)
 Place  All exits open
 Camp   0.03 at 12:19
-Road   1.57 at 12:19
+Road   1.62 at 12:20
 
 Waiting without shade
                        All exits open

@@ -5,7 +5,7 @@ A         148  08:00-08:00  08:00    0 min  R      08:02    1.5 min   0.5 min ea
 Peak density, in people per m² (limit 3.00)
 Place  All exits open
 Camp   0.03 at 08:00
-Road   1.57 at 08:00
+Road   1.62 at 08:01
 
 Waiting without shade
                        All exits open

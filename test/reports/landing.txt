@@ -1,12 +1,12 @@
 Release times, with all exits open
 Group  People  Window       Release  Delay  Route  All out   Spread  Unshaded wait
-A         200  12:20-13:00  12:20    0 min  R      12:41    0.4 min  20.0 min each
+A         200  12:20-13:00  12:20    0 min  R      12:41    0.3 min  20.0 min each
 
 Peak density, in people per m² (limit 3.00)
 Place    All exits open
 Camp     0.04 at 12:20
 Landing  2.49 at 12:20
-Road     1.05 at 12:40
+Road     1.07 at 12:40
 
 Waiting without shade
                        All exits open

@@ -1,14 +1,14 @@
 Release times, with all exits open
 Group  People  Window       Release  Delay  Route  All out   Spread  Unshaded wait
-A         150  08:00-08:30  08:00    0 min  R      08:02    0.8 min   0.2 min each
-B         150  08:00-08:30  08:01    1 min  R      08:03    0.8 min   1.2 min each
-C         150  08:00-08:30  08:02    2 min  R      08:04    0.8 min   2.2 min each
+A         150  08:00-08:30  08:00    0 min  R      08:02    0.7 min   0.2 min each
+B         150  08:00-08:30  08:01    1 min  R      08:03    0.7 min   1.2 min each
+C         150  08:00-08:30  08:02    2 min  R      08:04    0.7 min   2.2 min each
 
 Peak density, in people per m² (limit 3.00)
 Place  All exits open
 Camp   0.23 at 08:00
-Road   1.66 at 08:01
-Gate   1.40 at 08:01
+Road   1.81 at 08:01
+Gate   1.50 at 08:01
 
 Waiting without shade
                        All exits open

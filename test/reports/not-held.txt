@@ -1,19 +1,19 @@
 Release times, with all exits open
 Group    People  Window       Release  Delay  Route  All out   Spread  Unshaded wait
-Early       100  12:14-14:00  12:14    0 min  R      12:17    0.6 min   0.0 min each
-Covered     100  12:18-14:00  12:18    0 min  T      12:43    0.7 min   0.0 min each
-Open        100  12:18-14:00  12:18    0 min  FN     12:43    0.7 min  20.1 min each
-Night       100  19:29-21:00  19:29    0 min  R      19:47    0.6 min  15.0 min each
+Early       100  12:14-14:00  12:14    0 min  R      12:17    0.5 min   0.0 min each
+Covered     100  12:18-14:00  12:18    0 min  T      12:43    0.6 min   0.0 min each
+Open        100  12:18-14:00  12:18    0 min  FN     12:43    0.6 min  20.1 min each
+Night       100  19:29-21:00  19:29    0 min  R      19:47    0.5 min  15.0 min each
 
 Peak density, in people per m² (limit 4.00)
 Place      All exits open  North closed   South closed
 Camp       0.05 at 12:14   0.05 at 12:14  0.05 at 12:14
 Field      0.05 at 12:18   0.05 at 12:18  0.05 at 12:18
-Road       1.23 at 12:14   empty          1.23 at 12:14
+Road       1.25 at 12:14   empty          1.25 at 12:14
 Long road  empty           1.25 at 12:14  empty
-Tunnel     1.24 at 12:18   1.24 at 12:18  empty
-Track      1.24 at 12:18   empty          1.24 at 12:18
-Path       empty           1.24 at 12:18  empty
+Tunnel     1.25 at 12:18   1.25 at 12:18  empty
+Track      1.25 at 12:18   empty          1.25 at 12:18
+Path       empty           1.25 at 12:18  empty
 
 Waiting without shade
                        All exits open    North closed      South closed

@@ -1,12 +1,12 @@
 Release times, with all exits open
 Group  People  Window       Release   Delay  Route  All out   Spread  Unshaded wait
-A          60  12:16-13:30  12:45    29 min  R      12:53    0.5 min   0.0 min each
+A          60  12:16-13:30  12:45    29 min  R      12:53    0.4 min   0.0 min each
 
 Peak density, in people per m² (limit 4.00)
 Place  All exits open
 Camp   0.03 at 12:16
 Road   1.08 at 12:45
-Ramp   0.62 at 12:52
+Ramp   0.50 at 12:50
 
 Waiting without shade
                        All exits open
