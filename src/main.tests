@@ -28,6 +28,7 @@ const held_at_a_pace_report: Str = embed "../test/reports/held-at-a-pace.txt"
 const held_comparison: Str = embed "../test/reports/held-comparison.txt"
 const four_parts_report: Str = embed "../test/reports/four-parts.txt"
 const shaded_end_report: Str = embed "../test/reports/shaded-end.txt"
+const extra_column_report: Str = embed "../test/reports/extra-column.txt"
 
 fn with_tool(scene: fn()) {
   files: [(Str, [u8])] = [
@@ -237,6 +238,28 @@ test "an invalid pace is an error that names the group" with scenarios {
         stderr: `pilgrim: paces.csv: group "Amal": "19" isn't a pace from 20 to 100000, `
           + "in plain digits\n",
       }
+  })
+}
+
+test "a column headed Pace is an error that says what to write" with scenarios {
+  with_tool(() => {
+    write_file("plan.json", samples.paced_gates)
+    write_file("times.csv", "group,release,Pace\nA,08:00,20\nB,08:10,\n")
+    command = each("check", "compare")
+    expect run_command("{command} plan.json times.csv --close South") == CommandResult {
+      exit_code: 2,
+      stderr: `pilgrim: times.csv: heading "Pace": write exactly "pace" for a column of paces, `
+        + "and leave those letters out of any other heading\n",
+    }
+  })
+}
+
+test "an extra column is ignored, and so is a one-day plan's earlier prayer" with scenarios {
+  with_tool(() => {
+    fajr = samples.prayer("05:00", "05:20")
+    write_file("plan.json", samples.edited(samples.paced_gates, [(`"groups"`, fajr)]))
+    write_file("times.csv", "group,release,pace,Steward\nA,08:00,200,North team\nB,08:10,,\n")
+    expect run_command("check plan.json times.csv") == CommandResult { stdout: extra_column_report }
   })
 }
 

@@ -1,0 +1,22 @@
+Release times, with all exits open
+Group  People  Window       Release     Pace   Delay  Route  All out   Spread  Unshaded wait
+A         700  08:00-08:30  08:00    200/min   0 min  N      08:04    3.5 min   1.8 min each
+B         100  08:00-08:30  08:10       free  10 min  N      08:11    0.3 min  10.1 min each
+
+Peak density, in people per m² (limit 3.00)
+Place        All exits open  North closed   South closed
+Camp         0.40 at 08:00   0.40 at 08:00  0.40 at 08:00
+Road         1.19 at 08:10   1.19 at 08:10  1.19 at 08:10
+Wide gate    0.63 at 08:11   empty          0.63 at 08:11
+Narrow gate  empty           1.41 at 08:11  empty
+
+Waiting without shade
+                       All exits open    North closed      South closed
+Everyone, added up     2,214 person-min  2,220 person-min  2,214 person-min
+Worst group's average  10.1 min          10.2 min          10.1 min
+
+All exits open: 800 of 800 people out.
+North closed: 800 of 800 people out.
+South closed: 800 of 800 people out.
+
+ACCEPTABLE
