@@ -93,6 +93,50 @@ test "an invalid pace is refused, even if its group has no time or isn't placed"
     and message == "group \"Badr\": \"{pace}\" isn't a pace from 20 to 100000, in plain digits"
 }
 
+// What a steward, or a spreadsheet, might put beside a word in a heading.
+table Affix | text: Str | is_padding: Bool {
+  nothing   | ""        | true
+  spaces    | "  "      | true
+  tab       | "\t"      | true
+  new_line  | "\n"      | false
+  no_break  | "\u{a0}"  | false
+  letter    | "s"       | false
+  units     | " (/min)" | false
+}
+
+type Letter = Int where 0 <= it < 4
+
+test "a column that mentions pace is read or refused, and never ignored" (
+  before: Affix,
+  capitals: Set<Letter>,
+  after: Affix,
+  has_real_column: Bool,
+) {
+  word = List.filled_by(4, at => (if capitals.has(at) { "PACE" } else { "pace" })[at..at + 1])
+  heading = before.text + word.join("") + after.text
+  other = if has_real_column { "pace" } else { "Steward" }
+  source = "group,\"{heading}\",release,{other}\nAmal,200,08:00,\n"
+  if not (before.is_padding and capitals.is_empty() and after.is_padding) {
+    expect read(plan_of(merge), source) fails BadSchedule { message }
+      and message.starts_with("heading {json.quote(heading.trim_chars(ascii_set(" \t")))}: ")
+  } else if has_real_column {
+    expect read(plan_of(merge), source) fails BadSchedule { .. }
+  } else {
+    expect read(plan_of(merge), source).slots[0] == :released(paced_at(480, 200))
+  }
+}
+
+test "a wrong heading for paces is refused wherever it is, even with no rows below it" {
+  source = each("Pace,group,release\n", "\u{feff}PACE,group,release", "\ngroup,release,paces\r\n")
+  expect read(plan_of(merge), source) fails BadSchedule { message }
+    and message.starts_with("heading")
+}
+
+test "only a heading is refused for mentioning pace" {
+  expect read(plan_of(merge), "\u{feff}pace,group,release,note\n20,Amal,08:00,Slow Pace\n").slots[0]
+    == :released(paced_at(480, 20))
+}
+
 test "paces are written in plain digits, and only if a placed group has one" {
   plan = plan_of(merge)
   expect write(plan, Schedule {
