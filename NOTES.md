@@ -52,7 +52,8 @@ None.
 - Once the last release time has come, if nobody anywhere moves for ten minutes outside a prayer, the rehearsal ends in gridlock. Anyone who hasn't set off by then has missed their window, however long it is.
 - A slope slows people equally up and down.
 - A schedule's row after the header is skipped if its cells, however many, hold only spaces, tabs or nothing. A time with no group is refused.
-- A schedule's pace is written in plain digits, so `1,200`, `200/min` and `free` are refused, even for a group with no time. Its column is headed exactly `pace`, and a column with any other heading is ignored.
+- A schedule's pace is written in plain digits, so `1,200`, `200/min` and `free` are refused, even for a group with no time.
+- Spaces and tabs around a heading don't count, but a line break or a no-break space does.
 - The report and the saved times have a column for paces only if a placed group has one.
 - A plan's `paces` may be empty, but may not list a pace twice.
 - A plan is refused if it has an unknown field, no groups, a measure with more than two decimal places, or a number outside these ranges: widths of 0.5 to 1,000 m, lengths of 4.02 m to 100 km, areas of 1 to 10,000,000 m², slopes up to 25%, groups of 1 to 10,000,000, a spread of 1 to 6,000 minutes, and times up to 99:59.

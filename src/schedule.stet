@@ -66,6 +66,7 @@ Row is csv.Csv
 pub fn read(plan: Plan, source: Str) -> Schedule {
   claim if succeeds { keeps_windows(plan, result.slots) }
 
+  check_headings(source)
   text = without_blank_rows(source)
   options = csv.RecordOptions { allow_missing: ["pace"], trim_cells: true }
   rows = csv.decode<Row>(text, ',', options) catch e { fail BadSchedule { message: "{e}" } }
@@ -91,6 +92,24 @@ pub fn read(plan: Plan, source: Str) -> Schedule {
   Schedule { slots }
 }
 
+// What the decoder trims from a cell. It leaves other white space, such as a line break.
+const padding = ascii_set(" \t")
+
+// The decoder ignores a column that it doesn't know, so a misspelled `pace` would free every group.
+fn check_headings(source: Str) {
+  var reader = csv.reader(source, ',')
+  _ = reader.next() catch _ { return }  // Invalid CSV is left for the decoder to report.
+  for name in reader.row {
+    heading = name.trim_chars(padding)
+    if heading != "pace" and heading.lower_ascii().contains("pace") {
+      fail BadSchedule {
+        message: "heading {json.quote(heading)}: write exactly \"pace\" for a column of paces, "
+          + "and leave those letters out of any other heading",
+      }
+    }
+  }
+}
+
 // An empty cell means that the group is free.
 fn read_pace(row: Row) -> Pace? {
   if row.pace.is_empty() { return none }
@@ -105,7 +124,7 @@ fn without_blank_rows(source: Str) -> Text {
 
   // Invalid CSV is left for the decoder to report.
   while reader.next() catch _ { false } {
-    is_blank = reader.row.all(cell => cell.bytes.all(byte => byte is ' ' | '\t'))
+    is_blank = reader.row.all(cell => cell.trim_chars(padding).is_empty())
     if is_blank and not is_header { lines[reader.line - 1] = "" }
     is_header = false
   }

@@ -127,7 +127,8 @@ test "a column that mentions pace is read or refused, and never ignored" (
 }
 
 test "a wrong heading for paces is refused wherever it is, even with no rows below it" {
-  source = each("Pace,group,release\n", "\u{feff}PACE,group,release", "\ngroup,release,paces\r\n")
+  source =
+    each("Pace,Pace,group,release\n", "\u{feff}PACE,group,release", "\ngroup,release,paces\r\n")
   expect read(plan_of(merge), source) fails BadSchedule { message }
     and message.starts_with("heading")
 }
