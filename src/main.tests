@@ -29,6 +29,7 @@ const held_comparison: Str = embed "../test/reports/held-comparison.txt"
 const four_parts_report: Str = embed "../test/reports/four-parts.txt"
 const shaded_end_report: Str = embed "../test/reports/shaded-end.txt"
 const extra_column_report: Str = embed "../test/reports/extra-column.txt"
+const overnight_report: Str = embed "../test/reports/overnight.txt"
 
 fn with_tool(scene: fn()) {
   files: [(Str, [u8])] = [
@@ -160,6 +161,32 @@ test "plan holds a group until after a prayer that would cut it in two" with sce
   with_tool(() => {
     write_file("road.json", before_dhuhr(1200, "13:00"))
     expect run_command("plan road.json") == CommandResult { stdout: after_prayer_report }
+  })
+}
+
+test "an overnight plan's dawn prayer is an error if it has the first day's time" with scenarios {
+  with_tool(() => {
+    write_file("night.json", samples.overnight)
+    write_file("times.csv", "group,release\nA,28:58\n")
+    expect run_command(each("check night.json times.csv", "plan night.json")) == CommandResult {
+      exit_code: 2,
+      stderr: `pilgrim: night.json: prayer "Fajr": it's over before any group gathers, `
+        + "so remove it, or write 05:00 the next day as 29:00\n",
+    }
+  })
+}
+
+test "a dawn prayer that has the next day's time cuts a group in two" with scenarios {
+  with_tool(() => {
+    write_file("night.json", samples.edited(samples.overnight, [
+      (`"30:00"`, `"30:00", "gathers": "20:19"`),
+      (`{"name": "Fajr"`, `{"name": "Isha", "start": "20:00", "end": "20:20"}, {"name": "Fajr"`),
+      ("05:00", "29:00"),
+      ("05:20", "29:20"),
+    ]))
+    write_file("times.csv", "group,release\nA,28:58\n")
+    expect run_command("check night.json times.csv")
+      == CommandResult { exit_code: 1, stdout: overnight_report }
   })
 }
 

@@ -50,6 +50,9 @@ pub const four_parts: Str = embed "../test/plans/four-parts.json"
 // The same road is split where its shade begins, 8 m before the gate.
 pub const shaded_end: Str = embed "../test/plans/shaded-end.json"
 
+// A window runs past dawn, but Fajr is written with the first day's time, so the plan is refused.
+pub const overnight: Str = embed "../test/plans/overnight.json"
+
 const road: Str = embed "../test/plans/road.json"
 
 // One group in a roomy camp, whose road takes 148 people in the first minute.
