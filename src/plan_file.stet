@@ -147,6 +147,13 @@ fn build(file: PlanFile) -> Plan {
       }
   }
 
+  // If a plan runs past midnight, none of its prayers is over before anyone has come.
+  claim if succeeds and result.groups.any(group => group.latest >= 24 * 60) {
+    every prayer in result.prayers {
+      any group in result.groups { group.gathers < prayer.end }
+    }
+  }
+
   var draft = Draft {
     plan: Plan {
       density_limit: file.density_limit.units,

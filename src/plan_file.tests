@@ -121,6 +121,42 @@ test "a prayer needs a length, and places where people can stand" {
     == `prayer "Dhuhr": "Fork" isn't a waiting area or a walkway`
 }
 
+// Minutes around a time that matters, so that the drawn times often tie.
+type Offset = Int where -2 <= it <= 2
+
+test "an overnight plan is refused for its first prayer that's over before anyone gathers" (
+  gatherings: [Offset; 2],
+  closings: [Offset; 2],
+  ends: [Offset; 3],
+) {
+  (ground, _) = merge.cut_text(`"groups"`)
+  groups = List.filled_by(
+    2,
+    at => samples.object(
+      "'name': 'G{at}', 'size': 1, 'routes': ['East'], 'earliest': '23:00', "
+        + "'gathers': '{clock.format(20 * 60 + gatherings[at])}', "
+        + "'latest': '{clock.format(24 * 60 + closings[at])}'"
+    ),
+  )
+  prayers = List.filled_by(
+    3,
+    at => samples.object(
+      "'name': 'P{at}', 'start': '19:4{at}', 'end': '{clock.format(20 * 60 + ends[at])}'"
+    ),
+  )
+  source = "{ground}\"groups\": [{groups.join(", ")}], \"prayers\": [{prayers.join(", ")}]}"
+
+  missed = ends.find_where(end => end <= gatherings[0] and end <= gatherings[1])
+  if closings.any(closing => closing >= 0) and missed is some(at) {
+    expect read(source) fails BadPlan { message }
+      and message
+        == "prayer \"P{at}\": it's over before any group gathers, so remove it, "
+          + "or write 19:4{at} the next day as 43:4{at}"
+  } else {
+    expect read(source).prayers.size == 3
+  }
+}
+
 test "a prayer is only hot if the plan says so" {
   (field, is_hot) = each(("", false), (`, "hot": false`, false), (`, "hot": true`, true))
   expect plan_of(merge, [(`"groups"`, prayer("12:20", "12:40", field))]).prayers[0].is_hot == is_hot

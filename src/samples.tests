@@ -252,4 +252,5 @@ fn PrayerSketch.json(self) -> Text {
   object("'name': 'Fajr', 'start': '5:1{@start}', 'end': '5:1{@start + 2}', 'hot': {@is_hot}{only}")
 }
 
-fn object(members: Str) -> Text { "\{{members.replace("'", "\"")}}" }
+// Makes a JSON object of these members, which are written with single quotes.
+pub fn object(members: Str) -> Text { "\{{members.replace("'", "\"")}}" }
