@@ -55,5 +55,6 @@ None.
 - A schedule's pace is written in plain digits, so `1,200`, `200/min` and `free` are refused, even for a group with no time.
 - Spaces and tabs around a heading don't count, but a line break or a no-break space does.
 - The report and the saved times have a column for paces only if a placed group has one.
+- An overnight plan's prayers are compared with the earliest gathering of any group, and not that of the first one listed. A prayer that ends after that is taken as written, even if the steward meant it for the next day.
 - A plan's `paces` may be empty, but may not list a pace twice.
 - A plan is refused if it has an unknown field, no groups, a measure with more than two decimal places, or a number outside these ranges: widths of 0.5 to 1,000 m, lengths of 4.02 m to 100 km, areas of 1 to 10,000,000 m², slopes up to 25%, groups of 1 to 10,000,000, a spread of 1 to 6,000 minutes, and times up to 99:59.

@@ -6,6 +6,7 @@ pub type Minute = Int where 0 <= it < 100 * 60
 // Steps of the rehearsal since the first midnight.
 pub type Tick = Int
 
+pub const minutes_per_day = 24 * 60
 pub const tick_seconds = 3
 pub const ticks_per_minute = 60 / tick_seconds
 

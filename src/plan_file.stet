@@ -2,7 +2,7 @@
 
 import json { Json }
 import ./cells
-import ./clock { Minute }
+import ./clock { Minute, minutes_per_day }
 import ./plan { Group, Headcount, Place, Plan, Prayer, Route }
 import ./release { Pace }
 
@@ -369,6 +369,16 @@ fn Draft.add_prayer(edit self, prayer: PrayerEntry) {
   end = read_time("prayer", name, prayer.end)
   if end <= start { fail bad("prayer", name, "it has to end after it starts") }
 
+  // Prayers don't repeat daily, so one that's meant for the next day would stop nobody.
+  is_overnight = @plan.groups.any(group => group.latest >= minutes_per_day)
+  if is_overnight and @plan.groups.all(group => end <= group.gathers) {
+    fail bad(
+      "prayer",
+      name,
+      "it's over before any group gathers, so remove it, or {next_day_hint(start)}",
+    )
+  }
+
   everywhere = @plan.places.map(place => place.name)
   names: [Text] = prayer.at else everywhere
   var places = List<Size>()
@@ -379,6 +389,11 @@ fn Draft.add_prayer(edit self, prayer: PrayerEntry) {
   }
 
   @plan.prayers.push(Prayer { name, start, end, places, is_hot: prayer.hot })
+}
+
+fn next_day_hint(minute: Minute) -> Text {
+  time_of_day = minute % minutes_per_day
+  "write {clock.format(time_of_day)} the next day as {clock.format(time_of_day + minutes_per_day)}"
 }
 
 fn read_time(kind: Str, name: Str, text: Str) -> Minute {
