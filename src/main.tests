@@ -30,6 +30,8 @@ const four_parts_report: Str = embed "../test/reports/four-parts.txt"
 const shaded_end_report: Str = embed "../test/reports/shaded-end.txt"
 const extra_column_report: Str = embed "../test/reports/extra-column.txt"
 const overnight_report: Str = embed "../test/reports/overnight.txt"
+const placed_in_a_round_report: Str = embed "../test/reports/placed-in-a-round.txt"
+const left_out_of_every_round_report: Str = embed "../test/reports/left-out-of-every-round.txt"
 
 fn with_tool(scene: fn()) {
   files: [(Str, [u8])] = [
@@ -326,6 +328,21 @@ test "plan says what stopped the slowest pace too" with scenarios {
 fn plan_for(source: Str) -> CommandResult {
   write_file("plan.json", source)
   run_command("plan plan.json --save times.csv")
+}
+
+test "plan places a group that only fits once a later one has its time" with scenarios {
+  with_tool(() => {
+    expect plan_for(samples.shared_bridge) == CommandResult { stdout: placed_in_a_round_report }
+  })
+}
+
+test "what plan says of an unplaced group is true with the others as printed" with scenarios {
+  with_tool(() => {
+    first = `{"name": "C", "size": 3100, "routes": ["RB"], "earliest": "08:00", "latest": "08:30"}`
+    plan = samples.edited(samples.shared_bridge, [(`"groups": [`, "\"groups\": [{first},")])
+    expect plan_for(samples.with_paces(plan.replace("08:30", "08:02"), "[100]"))
+      == CommandResult { exit_code: 1, stdout: left_out_of_every_round_report }
+  })
 }
 
 test "plan holds a group in the shade until a hot prayer is over" with scenarios {

@@ -53,6 +53,9 @@ pub const shaded_end: Str = embed "../test/plans/shaded-end.json"
 // A window runs past dawn, but Fajr is written with the first day's time, so the plan is refused.
 pub const overnight: Str = embed "../test/plans/overnight.json"
 
+// On its own, A piles up at its gate. With B beside it on the bridge, it gets there more slowly.
+pub const shared_bridge: Str = embed "../test/plans/shared-bridge.json"
+
 const road: Str = embed "../test/plans/road.json"
 
 // One group in a roomy camp, whose road takes 148 people in the first minute.
