@@ -1,8 +1,8 @@
 import ./review
 import ./release { Pace }
 import ./samples {
-  Sketch, SketchPace, at_narrow_gate, free, free_at, merge, paced_at, plan_of, prayer, two_gates,
-  with_paces,
+  Choice, Sketch, SketchPace, at_narrow_gate, free, free_at, merge, paced_at, plan_of, prayer,
+  two_gates, with_paces,
 }
 
 const eight = 8 * 60
@@ -167,27 +167,32 @@ test "both findings for an unplaced group are at its first minute after a prayer
       == Obstacle { release: paced_at(eight + 2, 200), closed: none, fault: :still_leaving(0) }
 }
 
-// The planner's rule without its shortcuts: each try is a whole review, from the very start.
-fn plain_releases(plan: Plan, closures: [Size], order: [Size]) -> List<Release?> {
-  var slots = List<Slot>.filled(plan.groups.size, :unplaced(:no_time_given))
-  for at in order {
-    var tries = List<Release>()
-    for minute in plan.groups[at].earliest..=plan.groups[at].latest {
-      tries += [free_at(minute)] + plan.paces.map(pace => paced_at(minute, pace))
-    }
-
-    for release in tries {
-      var tried = Schedule { slots }
+// The planner's rule for one group, without its shortcuts: each try is a whole review, from the
+// very start, with the others at these times.
+fn plain_release(plan: Plan, closures: [Size], others: Schedule, at: Size) -> Release? {
+  for minute in plan.groups[at].earliest..=plan.groups[at].latest {
+    for release in [free_at(minute)] + plan.paces.map(pace => paced_at(minute, pace)) {
+      var tried = copy others
       tried.slots[at] = schedule.slot_at(plan, plan.groups[at], release)
       if tried.slots[at] is :unplaced(_) { continue }
-      if review.review(plan, copy tried, closures).runs.all(run => run.faults.is_empty()) {
-        slots = take tried.slots
-        break
+      if review.review(plan, tried, closures).runs.all(run => run.faults.is_empty()) {
+        return release
       }
     }
   }
 
-  Schedule { slots }.releases()
+  none
+}
+
+fn plain_releases(plan: Plan, closures: [Size], order: [Size]) -> List<Release?> {
+  var times = Schedule { slots: List.filled(plan.groups.size, :unplaced(:no_time_given)) }
+  for at in order {
+    if plain_release(plan, closures, times, at) is some(release) {
+      times.slots[at] = :released(release)
+    }
+  }
+
+  times.releases()
 }
 
 test "each group gets the first minute that a whole review passes" (sketch: Sketch) {
@@ -205,8 +210,12 @@ test "a found schedule is acceptable unless it lists a group as unplaced" (sketc
   expect reviewed.is_acceptable == (reviewed.schedule.unplaced_count() == 0)
 }
 
+fn listed(paces: [SketchPace]) -> List<Pace> {
+  Set.of(paces).keys().sorted().reversed().map(pace => Pace(pace))
+}
+
 fn paced_plan(sketch: Sketch, paces: [SketchPace]) -> Plan {
-  Plan { ..sketch.plan(), paces: Set.of(paces).keys().sorted().reversed().map(pace => Pace(pace)) }
+  Plan { ..sketch.plan(), paces: listed(paces) }
 }
 
 test "each group gets the first minute and pace that a whole review passes" (
@@ -234,4 +243,39 @@ test "listing paces gives a schedule that's as safe, and places no fewer" (
 
 fn people_out(reviewed: review.Review) -> Int {
   reviewed.runs[0].crowd.parties.sum(party => party.out)
+}
+
+// A group on the `shared_bridge` sample's ground, where one group often makes room for another.
+data Crossing { size: Choice, takes_gate: Bool, opens: Choice, window: Choice }
+
+fn bridge_plan(crossings: [Crossing], paces: [SketchPace]) -> Plan {
+  sample = plan_of(samples.shared_bridge)
+  var plan = Plan { ..sample, groups: [], paces: listed(paces) }
+  for at, crossing in crossings {
+    earliest = eight + crossing.opens / 2
+    plan.groups.push(Group {
+      ..sample.groups[if crossing.takes_gate { 0 } else { 1 }],
+      name: "G{at}",
+      size: 300 + 100 * crossing.size,
+      gathers: earliest,
+      earliest,
+      latest: earliest + 1 + crossing.window,
+    })
+  }
+
+  plan
+}
+
+test "if no time works for a group, a review fails it at every minute and pace" (
+  crossings: [Crossing; 4],
+  pace: SketchPace?,
+) {
+  set_time_limit(120s)
+  plan = bridge_plan(crossings, if pace is some(kept) { [kept] } else { [] })
+  found = planned(plan)
+  for at, slot in found.slots {
+    if slot is :released(_) { continue }
+    expect plain_release(plan, [], found, at) is none
+    expect slot is :unplaced(:no_safe_time(_, slowest)) and slowest?.release.pace == pace
+  }
 }
