@@ -20,6 +20,7 @@ None.
 14. Holding a group for a hot prayer never turns an acceptable schedule into one that isn't.
 15. Holding never makes a release earlier, changes a pace, or moves a group that gathers without shade.
 16. However a road is drawn, each of its cells is one step long.
+17. When `plan` says that no time works for a group, none does, free or at any listed pace, with the others as printed.
 
 ## Other rules
 - A density exactly at the limit is allowed. Densities and waits are printed rounded up.
@@ -43,9 +44,10 @@ None.
 - Each exit is closed in turn, for the whole rehearsal, and a schedule has to pass every retest.
 - A plan with only one exit isn't retested unless `--close` names it, and the report says so.
 - A group with no route to an open exit stays in its waiting area until that retest ends, and its waiting is counted only that far. The retest fails, with no other finding for that group. `plan` still gives it a time.
-- `plan` takes groups in the order that their windows open, and gives each its first workable minute. If any is left out, it tries the order that the windows close, and keeps whichever places more people. It searches no harder, so "no time in its window works" means with the other groups' times and paces as they are.
-- If a group is still left out and the plan lists paces, `plan` searches afresh in the same way. At each minute it tries the group free, and then at each pace from fastest to slowest. It keeps this second answer unless that places fewer people.
-- Where the second answer says that no time works, it gives two findings for the group's first permitted minute: free, and then at the slowest pace.
+- `plan` takes groups in the order that their windows open, and gives each its first workable minute. If any is left out, it tries the order that the windows close, and keeps whichever places more people.
+- It then goes through the groups that are left out, in the plan's order, and gives each its first workable minute with the others as they then stand. It repeats that until a round places nobody. It never moves a placed group to make room.
+- If a group is still left out and the plan lists paces, `plan` searches afresh in both orders. At each minute it tries the group free, and then at each pace from fastest to slowest. It keeps this second answer unless, before any round, that places fewer people than the first did after its rounds. Whichever is kept then gets rounds with the paces.
+- Where no time works for a group, its finding is for its first permitted minute, with the others as printed. If the plan lists paces it has two: free, and then at the slowest pace.
 - A hot prayer is on from the first step of its start until its end. So it catches someone who walks into its place while it's on, but not someone who gets out just as it starts, or walks in just as it ends.
 - A minute won't do for a held group if it's outside the group's window, if its waiting area is at prayer, or if the schedule would then have any finding. That includes a group that's still leaving or in gridlock.
 - Only the held group has to escape being caught. If its move gets another group caught, that one is held only if its turn is still to come.

@@ -52,9 +52,7 @@ fn hold_each(plan: Plan, accepted: Review, closures: [Size]) -> Schedule {
 
   found = accepted.schedule
   var standing = accepted
-  var trials = start_trials(plan, closures)
-  for edit trial in trials { trial.releases = found.releases() }
-
+  var trials = start_trials(plan, closures, found)
   for at in release_order(found) {
     invariant schedule.keeps_windows(plan, standing.schedule.slots)
     invariant only_holds(plan, found, standing.schedule)

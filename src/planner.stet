@@ -1,6 +1,7 @@
 // Finds release times. It takes the groups one at a time, and gives each the first minute at which
 // a trial with the groups placed so far shows no fault, with all exits open or with any one closed.
-// At each minute it tries the group free, and then at each of the plan's paces.
+// At each minute it tries the group free, and then at each of the plan's paces. A group can
+// make room for another, so those that are left out are tried again once any other has been placed.
 
 part holding
 
@@ -21,9 +22,14 @@ fn Trial.new(plan: Plan, closed: Size?) -> Trial {
 }
 
 // One has all exits open, and each of the others has one closed.
-fn start_trials(plan: Plan, closures: [Size]) -> List<Trial> {
+fn start_trials(plan: Plan, closures: [Size], times: Schedule) -> List<Trial> {
   var trials: List<Trial> = [Trial.new(plan, none)]
   for exit in closures { trials.push(Trial.new(plan, exit)) }
+  for at, slot in times.slots {
+    :released(release) = slot else continue
+    for edit trial in trials { trial.set_release(at, release) }
+  }
+
   trials
 }
 
@@ -109,24 +115,62 @@ fn obstacle_to(plan: Plan, trials: [Trial], group: Size, release: Release) -> Ob
   none
 }
 
-fn place_in_order(plan: Plan, closures: [Size], order: [Size]) -> Schedule {
-  claim schedule.keeps_windows(plan, result.slots)
+// The slot of a group that has yet to be tried with the others as they now stand.
+const untried = Slot.unplaced(:no_time_given)
 
-  var trials = start_trials(plan, closures)
-  var slots = List<Slot>.filled(plan.groups.size, :unplaced(:no_time_given))
+fn no_times(plan: Plan) -> Schedule { Schedule { slots: List.filled(plan.groups.size, untried) } }
+
+// Why a group was left out only holds for the times and paces that it was tried with.
+fn without_findings(times: Schedule) -> Schedule {
+  Schedule { slots: times.slots.map(slot => if slot is :released(_) { slot } else { untried }) }
+}
+
+// Each group that had a release still has that one.
+spec fn keeps_releases(before: [Slot], after: [Slot]) -> Bool {
+  after.size == before.size and every at, slot in before {
+    if slot is :released(_) { after[at] == slot }
+  }
+}
+
+// Goes through these groups once, and tries each that's untried when its turn comes.
+fn place_in_order(plan: Plan, closures: [Size], given: Schedule, order: [Size]) -> Schedule {
+  proved require schedule.keeps_windows(plan, given.slots)
+  claim schedule.keeps_windows(plan, result.slots) and keeps_releases(given.slots, result.slots)
+
+  var times = copy given
+  var trials = start_trials(plan, closures, given)
   for turn, at in order {
+    if times.slots[at] != untried { continue }
+
     // Nothing that's still to be decided can change what happens before this.
     next_gathering = order[turn..].map(later => plan.groups[later].gathers).min()
       else panic("this group is still to be placed")
     for edit trial in trials { trial.run_until(plan, next_gathering) }
 
-    slots[at] = first_safe_slot(plan, copy trials, at)
-    if slots[at] is :released(release) {
+    times.slots[at] = first_safe_slot(plan, copy trials, at)
+    if times.slots[at] is :released(release) {
       for edit trial in trials { trial.set_release(at, release) }
+      times = without_findings(times)
     }
   }
 
-  Schedule { slots }
+  times
+}
+
+// Goes round the groups that were left out, in the plan's order, until each has been placed or has
+// failed with all of the others as they finally stand.
+fn place_left_out(plan: Plan, closures: [Size], found: Schedule) -> Schedule {
+  proved require schedule.keeps_windows(plan, found.slots)
+  claim schedule.keeps_windows(plan, result.slots) and keeps_releases(found.slots, result.slots)
+
+  var times = copy found
+  while times.slots.has(untried) {
+    groups = List<Size>.filled_by(plan.groups.size, at => at)
+    left_out = groups.filter(at => times.slots[at] is :unplaced(_))
+    times = place_in_order(plan, closures, times, left_out)
+  }
+
+  times
 }
 
 // Groups with the same key stay in the plan's order.
@@ -158,28 +202,32 @@ fn search(plan: Plan, closures: [Size]) -> Schedule {
 
   by_opening = order_by(plan, group => (group.earliest, group.latest))
   by_closing = order_by(plan, group => (group.latest, group.earliest))
-  first = place_in_order(plan, closures, by_opening)
+  first = place_in_order(plan, closures, no_times(plan), by_opening)
   if first.unplaced_count() == 0 or by_closing == by_opening { return first }
 
-  second = place_in_order(plan, closures, by_closing)
+  second = place_in_order(plan, closures, no_times(plan), by_closing)
   if people_placed(plan, second) > people_placed(plan, first) { second } else { first }
 }
 
-// Paces are only used if a search without them leaves a group out, and then only if they place at
-// least as many people.
+// Paces are only used if a search without them leaves a group out, even after its rounds. The
+// search with them is kept if it places at least as many people, and either way they're tried in
+// the rounds.
 pub fn find_schedule(plan: Plan, closures: [Size]) -> Schedule {
   claim schedule.keeps_windows(plan, result.slots)
 
   // This is the answer if the plan lists no paces. Listing some never places fewer people, or
   // changes a schedule that placed everyone.
-  spec unlisted = search(Plan { ..plan, paces: [] }, closures).slots
+  spec bare = Plan { ..plan, paces: [] }
+  spec unlisted = place_left_out(bare, closures, search(bare, closures)).slots
   claim if plan.paces.is_empty() { result.slots == unlisted }
   claim heads_released(plan, result.slots) >= heads_released(plan, unlisted)
   claim if unlisted.all(slot => slot is :released(_)) { result.slots == unlisted }
 
-  unpaced = search(Plan { ..plan, paces: [] }, closures)
+  no_paces = Plan { ..plan, paces: [] }
+  unpaced = place_left_out(no_paces, closures, search(no_paces, closures))
   if unpaced.unplaced_count() == 0 or plan.paces.is_empty() { return unpaced }
 
   paced = search(plan, closures)
-  if people_placed(plan, paced) < people_placed(plan, unpaced) { unpaced } else { paced }
+  is_worse = people_placed(plan, paced) < people_placed(plan, unpaced)
+  place_left_out(plan, closures, if is_worse { without_findings(unpaced) } else { paced })
 }

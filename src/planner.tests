@@ -140,7 +140,7 @@ test "the answer with paces is kept unless it places fewer people" {
   found = planned(plan)
   if size < 300 {
     expect found.releases() == free([none, eight, eight + 1])
-    expect found.slots[0] is :unplaced(:no_safe_time(_, none))
+    expect found.slots[0] is :unplaced(:no_safe_time(_, some(_)))
   } else {
     expect found.releases() == [paced_at(eight, 20), none, none]
     expect found.slots[each(1, 2)] is :unplaced(:no_safe_time(_, some(_)))
@@ -155,6 +155,30 @@ test "the search with paces also tries the order that the windows close" {
     ),
   ])
   expect planned(plan).releases() == [paced_at(eight + 2, 100), free_at(eight), free_at(eight + 1)]
+}
+
+test "paces aren't used if a round without them places everyone" {
+  plan = plan_of(with_paces(samples.shared_bridge, "[100]"))
+  expect search(plan, []).releases()[0] == paced_at(eight, 100)
+  expect planned(plan).releases() == free([eight, eight])
+}
+
+test "the rounds go on until one places nobody" {
+  // B needs C beside it on the bridge, and A's gate is so narrow that it needs both.
+  plan = plan_of(samples.three_on_a_bridge)
+  one_round = place_in_order(plan, [], search(plan, []), [0, 1])
+  expect one_round.releases() == free([none, eight, eight])
+  expect planned(plan).releases() == free([eight, eight, eight])
+}
+
+test "the answer without paces, if it's kept, gets a round with them" {
+  // With paces, the search gives A the whole window, which the next four could have shared.
+  var plan = plan_of(with_paces(at_narrow_gate([280, 150], "08:13"), "[20]"))
+  plan.groups.grow_by(3, copy plan.groups[1])
+  plan.groups.push(Group { ..plan.groups[0], earliest: eight + 60, latest: eight + 90 })
+  expect search(plan, []).unplaced_count() == 4
+  expect planned(plan).releases()
+    == free([none, eight, eight + 1, eight + 2, eight + 3]) + [paced_at(eight + 60, 20)]
 }
 
 test "both findings for an unplaced group are at its first minute after a prayer" {
@@ -184,21 +208,51 @@ fn plain_release(plan: Plan, closures: [Size], others: Schedule, at: Size) -> Re
   none
 }
 
-fn plain_releases(plan: Plan, closures: [Size], order: [Size]) -> List<Release?> {
-  var times = Schedule { slots: List.filled(plan.groups.size, :unplaced(:no_time_given)) }
+// Goes through these groups once, and gives a release to each that has none, if it can.
+fn plain_round(plan: Plan, closures: [Size], take times: Schedule, order: [Size]) -> Schedule {
   for at in order {
-    if plain_release(plan, closures, times, at) is some(release) {
+    if times.slots[at] is :unplaced(_)
+        and plain_release(plan, closures, times, at) is some(release) {
       times.slots[at] = :released(release)
     }
   }
 
-  times.releases()
+  times
+}
+
+fn plain_releases(plan: Plan, closures: [Size], order: [Size]) -> List<Release?> {
+  plain_round(plan, closures, no_times(plan), order).releases()
+}
+
+fn plain_rounds(plan: Plan, times: Schedule) -> Schedule {
+  next = plain_round(plan, [], times, List<Size>.filled_by(plan.groups.size, at => at))
+  if next == times { next } else { plain_rounds(plan, next) }
+}
+
+fn plain_search(plan: Plan) -> Schedule {
+  first =
+    plain_round(plan, [], no_times(plan), order_by(plan, group => (group.earliest, group.latest)))
+  second =
+    plain_round(plan, [], no_times(plan), order_by(plan, group => (group.latest, group.earliest)))
+  if people_placed(plan, second) > people_placed(plan, first) { second } else { first }
+}
+
+// The whole of `find_schedule`'s rule, for a plan with one exit.
+fn plain_schedule(plan: Plan) -> Schedule {
+  no_paces = Plan { ..plan, paces: [] }
+  var kept = plain_rounds(no_paces, plain_search(no_paces))
+  if kept.unplaced_count() > 0 and not plan.paces.is_empty() {
+    paced = plain_search(plan)
+    if people_placed(plan, paced) >= people_placed(plan, kept) { kept = paced }
+  }
+
+  plain_rounds(plan, kept)
 }
 
 test "each group gets the first minute that a whole review passes" (sketch: Sketch) {
   set_time_limit(120s)
   plan = sketch.plan()
-  expect place_in_order(plan, [0, 1], [0, 1, 2]).releases()
+  expect place_in_order(plan, [0, 1], no_times(plan), [0, 1, 2]).releases()
     == plain_releases(plan, [0, 1], [0, 1, 2])
 }
 
@@ -224,7 +278,7 @@ test "each group gets the first minute and pace that a whole review passes" (
 ) {
   set_time_limit(120s)
   plan = paced_plan(sketch, paces)
-  expect place_in_order(plan, [0, 1], [0, 1, 2]).releases()
+  expect place_in_order(plan, [0, 1], no_times(plan), [0, 1, 2]).releases()
     == plain_releases(plan, [0, 1], [0, 1, 2])
 }
 
@@ -277,5 +331,15 @@ test "if no time works for a group, a review fails it at every minute and pace" 
     if slot is :released(_) { continue }
     expect plain_release(plan, [], found, at) is none
     expect slot is :unplaced(:no_safe_time(_, slowest)) and slowest?.release.pace == pace
+    expect slot == first_safe_slot(plan, start_trials(plan, [], found), at)
   }
+}
+
+test "the searches and their rounds give the times that whole reviews do" (
+  crossings: [Crossing; 4],
+  pace: SketchPace,
+) {
+  set_time_limit(120s)
+  plan = bridge_plan(crossings, [pace])
+  expect planned(plan).releases() == plain_schedule(plan).releases()
 }

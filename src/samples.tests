@@ -56,6 +56,9 @@ pub const overnight: Str = embed "../test/plans/overnight.json"
 // On its own, A piles up at its gate. With B beside it on the bridge, it gets there more slowly.
 pub const shared_bridge: Str = embed "../test/plans/shared-bridge.json"
 
+// A third group joins them, and the first two each have a gate.
+pub const three_on_a_bridge: Str = embed "../test/plans/three-on-a-bridge.json"
+
 const road: Str = embed "../test/plans/road.json"
 
 // One group in a roomy camp, whose road takes 148 people in the first minute.
