@@ -1,3 +1,4 @@
+import ./plan { Prayer }
 import ./review
 import ./release { Pace }
 import ./samples {
@@ -181,6 +182,30 @@ test "the answer without paces, if it's kept, gets a round with them" {
     == free([none, eight, eight + 1, eight + 2, eight + 3]) + [paced_at(eight + 60, 20)]
 }
 
+test "a group that fails on empty ground gets the first minute that a later group helps" {
+  gathers = each("08:00", "11:00", "12:00")
+  plan = plan_of(samples.shared_bridge, [
+    (
+      `["RA"], "earliest": "08:00", "latest": "08:30"`,
+      `["RA"], "earliest": "08:00", "latest": "20:00"`,
+    ),
+    (
+      `"earliest": "08:00", "latest": "08:30"`,
+      `"earliest": "12:00", "latest": "12:30", "gathers": "` + gathers + `"`,
+    ),
+  ])
+  expect planned(plan).releases() == free([12 * 60 - 1, 12 * 60])
+}
+
+test "a group that fails on empty ground gets the first minute that a prayer helps" {
+  // The prayer stops the back of A's stream for long enough that the queue at its gate clears.
+  plan = plan_of(samples.shared_bridge.replace("08:30", "20:00"), [
+    (`"A", "size": 500`, `"A", "size": 400`),
+    (`"groups"`, prayer("12:00", "12:10", `, "at": ["E"]`)),
+  ])
+  expect place_in_order(plan, [], no_times(plan), [0]).releases() == free([12 * 60 - 2, none])
+}
+
 test "both findings for an unplaced group are at its first minute after a prayer" {
   plan = plan_of(with_paces(at_narrow_gate([1000], "08:05"), "[200, 500, 600, 700, 800, 900]"), [
     (`"groups"`, prayer("07:50", "08:02")),
@@ -342,4 +367,47 @@ test "the searches and their rounds give the times that whole reviews do" (
   set_time_limit(120s)
   plan = bridge_plan(crossings, [pace])
   expect planned(plan).releases() == plain_schedule(plan).releases()
+}
+
+// A prayer of a minute or two, everywhere or in one place. On a road, it can thin a group's stream.
+data Pause { start: HalfHour, is_long: Bool, only_in: Choice? }
+
+type HalfHour = Int where 0 <= it < 30
+
+// The bridge's groups have long windows that open far apart, so the ground is often empty.
+fn quiet_plan(crossings: [Crossing], opens: [HalfHour], pause: Pause, paces: [SketchPace]) -> Plan {
+  var plan = bridge_plan(crossings, paces)
+  for at, edit group in plan.groups {
+    earliest = eight + opens[at]
+    group = Group {
+      ..group,
+      gathers: earliest - 3 * crossings[at].opens,
+      earliest,
+      latest: earliest + 2 + 6 * crossings[at].window,
+    }
+  }
+
+  start = eight + pause.start
+  everywhere = List<Size>.filled_by(plan.places.size, at => at)
+  plan.prayers.push(Prayer {
+    name: "Duha",
+    start,
+    end: start + if pause.is_long { 2 } else { 1 },
+    places: if pause.only_in is some(place) { [1 + place] } else { everywhere },
+    is_hot: false,
+  })
+
+  plan
+}
+
+test "on a quiet day, each group still gets the first minute and pace that a whole review passes" (
+  crossings: [Crossing; 3],
+  opens: [HalfHour; 3],
+  pause: Pause,
+  pace: SketchPace?,
+) {
+  set_time_limit(120s)
+  plan = quiet_plan(crossings, opens, pause, if pace is some(kept) { [kept] } else { [] })
+  expect place_in_order(plan, [], no_times(plan), [0, 1, 2]).releases()
+    == plain_releases(plan, [], [0, 1, 2])
 }
