@@ -21,6 +21,7 @@ None.
 15. Holding never makes a release earlier, changes a pace, or moves a group that gathers without shade.
 16. However a road is drawn, each of its cells is one step long.
 17. When `plan` says that no time works for a group, none does, free or at any listed pace, with the others as printed.
+18. Going faster changes no answer: `plan` only skips a try that is sure to fail.
 
 ## Other rules
 - A density exactly at the limit is allowed. Densities and waits are printed rounded up.

@@ -99,7 +99,7 @@ pub fn Crowd.new(plan: Plan, closed: Size? = none) -> Crowd {
     peaks: List.filled(plan.cells.size, Peak {}),
     parcels: [],
     loads: List.filled(plan.cells.size, 0),
-    flow: Flow.new(plan.cells.size),
+    flow: Flow.new(plan.cells),
     last_movement: tick_of(start),
   }
 }
@@ -149,10 +149,35 @@ pub fn Crowd.step(edit self, plan: Plan, releases: [Release?]) {
   @count()
 }
 
+// Steps from a minute's first tick to its last. Prayers and releases only come on the minute, so if
+// the first step changes nothing, nor will the rest, and most of them can be skipped. Those aren't
+// in the history, so this is for the planner's trials and not for `rehearse`.
+pub fn Crowd.finish_minute(edit self, plan: Plan, releases: [Release?]) {
+  require @tick % ticks_per_minute == 0
+
+  last = @tick + ticks_per_minute - 1
+  before = copy self
+  @step(plan, releases)
+  if @parcels == before.parcels and @flow == before.flow {
+    skipped = last - @tick - 1  // One is left, to note that a prayer isn't gridlock.
+    @tick += skipped
+    for at, edit party in @parties {
+      party.unshaded_wait += skipped * (party.unshaded_wait - before.parties[at].unshaded_wait)
+    }
+  }
+
+  while @tick < last { @step(plan, releases) }
+}
+
 // Whether there's nothing left to happen, because everybody is out or nobody can move.
 pub fn Crowd.is_over(self, releases: [Release?]) -> Bool {
   if releases.any(release => release is some(due) and tick_of(due.minute) > @tick) { return false }
   @parcels.is_empty() or @tick - @last_movement > gridlock_ticks
+}
+
+// Whether nobody is on the way, and the cells carry nothing over from those who last were.
+pub fn Crowd.is_at_rest(self, plan: Plan) -> Bool {
+  @parcels.is_empty() and @flow.is_settled(plan.cells, @loads)
 }
 
 // In ticks, added up over everybody.

@@ -1,7 +1,8 @@
 import ./review
 import ./schedule
 import ./samples {
-  Leg, Sketch, corridor, free, free_at, merge, one_group, paced_at, plan_of, prayer, two_gates,
+  Leg, Sketch, SketchPace, corridor, free, free_at, merge, one_group, paced_at, plan_of, prayer,
+  two_gates,
 }
 
 const eight = 8 * 60
@@ -389,5 +390,23 @@ test "the verdict agrees with a head count at every tick" (sketch: Sketch) {
     expect crowd.parcels.is_empty()
     expect run.faults.any(fault => fault is :crowded(_, _)) == was_crowded
     expect not (was_crowded and reviewed.is_acceptable)
+  }
+}
+
+test "finishing a minute is the same as stepping through it" (
+  sketch: Sketch,
+  paces: [SketchPace?; 3],
+) {
+  plan = sketch.plan()
+  releases =
+    List<Release?>.filled_by(3, at => Release { minute: plan.groups[at].earliest, pace: paces[at] })
+  var stepped = Crowd.new(plan), finished = Crowd.new(plan)
+  while not stepped.is_over(releases) {
+    for _ in 0..ticks_per_minute { stepped.step(plan, releases) }
+    finished.step(plan, releases)
+    finished.finish_minute(plan, releases)
+    expect finished.tick == stepped.tick and finished.last_movement == stepped.last_movement
+    expect finished.parties == stepped.parties and finished.parcels == stepped.parcels
+    expect finished.peaks == stepped.peaks and finished.flow == stepped.flow
   }
 }

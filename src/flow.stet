@@ -1,11 +1,23 @@
 // Decides how many whole people may cross from one cell into the next during a tick.
 
-import ./cells { Cell, one_person }
+import ./cells { Cell, Rates, one_person }
 
 // What an empty cell starts with, so that the first to leave it are rounded to the nearest person.
 // If it kept what the last crowd left over, so would each cell along the walkway, and whoever came
 // up short in one would be held for a tick in them all.
 const fresh_sending = one_person / 2
+
+// What a cell can do in a tick, in thousandths of a person, while it holds this many people. This
+// is slow to work out, so it's kept until the number of people changes.
+data Limits { people: Int, room: Int, rates: Rates? }
+
+fn Limits.new(cell: Cell, people: Int) -> Limits {
+  Limits {
+    people,
+    room: cell.room(people) * one_person,
+    rates: cell.stretch.map(stretch => stretch.rates(people)),
+  }
+}
 
 // What a cell may still send and take in this tick, in thousandths of a person. Up to a person of
 // each is carried over, so a rate of half a person lets one through every second tick.
@@ -14,17 +26,25 @@ type Allowance {
   receiving: Int = one_person,
   is_blocked: Bool = false,  // Someone at the front can't move on, so nobody behind them can.
   is_taken: Bool = false,    // A group is still setting off into this cell, so no later one can.
+  limits: Limits,
 }
 
 pub type Flow { allowances: List<Allowance> }
 
-pub fn Flow.new(cell_count: Size) -> Flow {
-  Flow { allowances: List.filled(cell_count, Allowance {}) }
+pub fn Flow.new(ground: [Cell]) -> Flow {
+  Flow { allowances: ground.map(cell => Allowance { limits: Limits(cell, 0) }) }
 }
 
 // Starts a tick. Every rate comes from how full the cells are before anyone has moved.
 pub fn Flow.start_tick(edit self, ground: [Cell], loads: [Int]) {
   for at, cell in ground { @allowances[at].renew(cell, loads[at]) }
+}
+
+// Whether starting another tick would change nothing.
+pub fn Flow.is_settled(self, ground: [Cell], loads: [Int]) -> Bool {
+  var next = copy self
+  next.start_tick(ground, loads)
+  next == self
 }
 
 // Keeps everyone in this cell where they are for the rest of the tick. Others can still walk in.
@@ -35,11 +55,11 @@ pub fn Flow.is_blocked(self, cell: Size) -> Bool { @allowances[cell].is_blocked 
 pub spec fn Flow.is_taken(self, cell: Int) -> Bool { @allowances.get(cell)?.is_taken else false }
 
 fn Allowance.renew(edit self, cell: Cell, people: Int) {
-  room = cell.room(people) * one_person
+  if @limits.people != people { @limits = Limits(cell, people) }
+  room = @limits.room
   @is_blocked = false
   @is_taken = false
-  if cell.stretch is some(stretch) {
-    rates = stretch.rates(people)
+  if @limits.rates is some(rates) {
     @sending = if people == 0 {
       fresh_sending
     } else {

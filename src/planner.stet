@@ -1,16 +1,16 @@
 // Finds release times. It takes the groups one at a time, and gives each the first minute at which
 // a trial with the groups placed so far shows no fault, with all exits open or with any one closed.
-// At each minute it tries the group free, and then at each of the plan's paces. A group can
-// make room for another, so those that are left out are tried again once any other has been placed.
+// At each minute it tries the group free, and then at each of the plan's paces. One group can make
+// room for another, so those that are left out are tried again whenever another has been placed.
 
-part holding
+part holding, tries
 
 import parallel
-import ./clock { Minute, tick_of, ticks_per_minute }
+import ./clock { Minute, Tick, tick_of, ticks_per_minute }
 import ./crowd { Crowd }
 import ./faults
 import ./plan { Group, Plan }
-import ./release { Release }
+import ./release { Pace, Release }
 import ./review { Review }
 import ./schedule { Obstacle, Schedule, Slot }
 
@@ -41,19 +41,19 @@ fn Trial.set_release(edit self, group: Size, release: Release) {
 
 // Stops just before this minute, so anything that happens in it or later can still be changed.
 fn Trial.run_until(edit self, plan: Plan, minute: Minute) {
-  while @crowd.tick + 1 < tick_of(minute) { @crowd.step(plan, @releases) }
+  while @crowd.tick + 1 < tick_of(minute) {
+    @crowd.step(plan, @releases)
+    @crowd.finish_minute(plan, @releases)
+  }
 }
 
-// Runs to the end, or until a fault shows.
-fn Trial.first_fault(take self, plan: Plan) -> faults.Fault? {
+// Runs to the end, or until a fault shows at the start of a minute.
+fn Trial.first_fault(edit self, plan: Plan) -> faults.Fault? {
   loop {
-    is_over = @crowd.is_over(@releases)
-    if is_over or @crowd.tick % ticks_per_minute == 0 {
-      if faults.faults_of(plan, @releases, @crowd).first() is some(fault) { return fault }
-    }
-
-    if is_over { return none }
     @crowd.step(plan, @releases)
+    if faults.faults_of(plan, @releases, @crowd).first() is some(fault) { return fault }
+    if @crowd.is_over(@releases) { return none }
+    @crowd.finish_minute(plan, @releases)
   }
 }
 
@@ -69,7 +69,7 @@ fn skip_to(plan: Plan, edit trials: List<Trial>, group: Size, release: Release) 
 }
 
 // The trials mustn't have reached the time that the group gathers.
-fn first_safe_slot(plan: Plan, take trials: List<Trial>, at: Size) -> Slot {
+fn first_safe_slot(plan: Plan, trials: [Trial], at: Size, edit suspect: Size) -> Slot {
   claim if result is :released(release) {
     plan.groups[at].earliest <= release.minute <= plan.groups[at].latest
   }
@@ -78,17 +78,21 @@ fn first_safe_slot(plan: Plan, take trials: List<Trial>, at: Size) -> Slot {
   permitted = permitted_releases(plan, group)
   if permitted.is_empty() { return :unplaced(:window_in_prayer) }
 
-  var obstacles = List<Obstacle>()
-  for batch in permitted.chunks(batch_size) {
-    skip_to(plan, edit trials, at, batch[0])
-    for tried, found in parallel.map(batch, release => obstacle_to(plan, trials, at, release)) {
-      obstacle = found else return schedule.slot_at(plan, group, batch[tried])
-      obstacles.push(obstacle)
-    }
+  var paused = copy trials
+  skip_to(plan, edit paused, at, permitted[0])
+  if first_safe_release(plan, copy paused, at, permitted, edit suspect) is some(release) {
+    return schedule.slot_at(plan, group, release)
   }
 
-  slowest = if plan.paces.is_empty() { none } else { obstacles[plan.paces.size] }
-  :unplaced(:no_safe_time(obstacles[0], slowest))
+  first = obstacle_to(plan, paused, at, permitted[0])
+  if plan.paces.is_empty() { return :unplaced(:no_safe_time(first, none)) }
+  :unplaced(:no_safe_time(first, obstacle_to(plan, paused, at, permitted[plan.paces.size])))
+}
+
+// What's reported of a release that has failed. It's from the first trial that fails it.
+fn obstacle_to(plan: Plan, trials: [Trial], group: Size, release: Release) -> Obstacle {
+  failure = failure_of(plan, trials, group, release, suspect: 0) else panic("it has failed before")
+  Obstacle { release, closed: trials[failure.trial].closed, fault: failure.fault }
 }
 
 // In the order that they're tried.
@@ -101,18 +105,6 @@ fn permitted_releases(plan: Plan, group: Group) -> List<Release> {
   }
 
   releases
-}
-
-fn obstacle_to(plan: Plan, trials: [Trial], group: Size, release: Release) -> Obstacle? {
-  for paused in trials {
-    var trial = copy paused
-    trial.set_release(group, release)
-    if trial.first_fault(plan) is some(fault) {
-      return Obstacle { release, closed: paused.closed, fault }
-    }
-  }
-
-  none
 }
 
 // The slot of a group that has yet to be tried with the others as they now stand.
@@ -138,7 +130,7 @@ fn place_in_order(plan: Plan, closures: [Size], given: Schedule, order: [Size]) 
   claim schedule.keeps_windows(plan, result.slots) and keeps_releases(given.slots, result.slots)
 
   var times = copy given
-  var trials = start_trials(plan, closures, given)
+  var trials = start_trials(plan, closures, given), suspect: Size = 0
   for turn, at in order {
     if times.slots[at] != untried { continue }
 
@@ -147,7 +139,7 @@ fn place_in_order(plan: Plan, closures: [Size], given: Schedule, order: [Size]) 
       else panic("this group is still to be placed")
     for edit trial in trials { trial.run_until(plan, next_gathering) }
 
-    times.slots[at] = first_safe_slot(plan, copy trials, at)
+    times.slots[at] = first_safe_slot(plan, trials, at, edit suspect)
     if times.slots[at] is :released(release) {
       for edit trial in trials { trial.set_release(at, release) }
       times = without_findings(times)

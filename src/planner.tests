@@ -206,6 +206,25 @@ test "a group that fails on empty ground gets the first minute that a prayer hel
   expect place_in_order(plan, [], no_times(plan), [0]).releases() == free([12 * 60 - 2, none])
 }
 
+test "a finding is from the first trial that fails, whichever the search ran first" {
+  // Only closing North stops A. B would overfill the camp in every trial.
+  plan = plan_of(samples.paced_gates, [
+    (`"paces": [100, 500, 200],`, ""),
+    (`"size": 100`, `"size": 7000`),
+  ])
+  expect planned(plan).slots is [
+    :unplaced(:no_safe_time(Obstacle { closed: some(0), .. }, none)),
+    :unplaced(:no_safe_time(Obstacle { closed: none, .. }, none)),
+  ]
+}
+
+test "a group follows one that has a pace in the first minute that it can" {
+  // At 100 a minute, the last of 1,000 sets off in the last tick of 08:09.
+  (size, minute) = each((1000, 9), (1001, 10))
+  plan = plan_of(with_paces(at_narrow_gate([size, 10], "09:00"), "[100]"))
+  expect planned(plan).releases() == [paced_at(eight, 100), free_at(eight + minute)]
+}
+
 test "both findings for an unplaced group are at its first minute after a prayer" {
   plan = plan_of(with_paces(at_narrow_gate([1000], "08:05"), "[200, 500, 600, 700, 800, 900]"), [
     (`"groups"`, prayer("07:50", "08:02")),
@@ -356,7 +375,9 @@ test "if no time works for a group, a review fails it at every minute and pace" 
     if slot is :released(_) { continue }
     expect plain_release(plan, [], found, at) is none
     expect slot is :unplaced(:no_safe_time(_, slowest)) and slowest?.release.pace == pace
-    expect slot == first_safe_slot(plan, start_trials(plan, [], found), at)
+
+    var suspect: Size = 0
+    expect slot == first_safe_slot(plan, start_trials(plan, [], found), at, edit suspect)
   }
 }
 
