@@ -393,13 +393,7 @@ test "the verdict agrees with a head count at every tick" (sketch: Sketch) {
   }
 }
 
-test "finishing a minute is the same as stepping through it" (
-  sketch: Sketch,
-  paces: [SketchPace?; 3],
-) {
-  plan = sketch.plan()
-  releases =
-    List<Release?>.filled_by(3, at => Release { minute: plan.groups[at].earliest, pace: paces[at] })
+fn expect_minutes_to_match(plan: Plan, releases: [Release?]) {
   var stepped = Crowd.new(plan), finished = Crowd.new(plan)
   while not stepped.is_over(releases) {
     for _ in 0..ticks_per_minute { stepped.step(plan, releases) }
@@ -409,4 +403,22 @@ test "finishing a minute is the same as stepping through it" (
     expect finished.parties == stepped.parties and finished.parcels == stepped.parcels
     expect finished.peaks == stepped.peaks and finished.flow == stepped.flow
   }
+}
+
+test "a minute isn't skipped just because nobody moves in its first tick" {
+  // The last few creep onto a ramp that's nearly full, at a time that depends on the road's length.
+  road = Leg { length_cm: 402 * each(1..=20), width_cm: 50 }
+  ramp = Leg { length_cm: 402, width_cm: 50, slope_percent: 24 }
+  on_ramp = prayer("08:00", "08:05", `, "at": ["W1"]`)
+  expect_minutes_to_match(corridor([road, ramp], [7], [(`"groups"`, on_ramp)]), free([eight]))
+}
+
+test "finishing a minute is the same as stepping through it" (
+  sketch: Sketch,
+  paces: [SketchPace?; 3],
+) {
+  plan = sketch.plan()
+  releases =
+    List<Release?>.filled_by(3, at => Release { minute: plan.groups[at].earliest, pace: paces[at] })
+  expect_minutes_to_match(plan, releases)
 }

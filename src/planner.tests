@@ -225,6 +225,15 @@ test "a group follows one that has a pace in the first minute that it can" {
   expect planned(plan).releases() == [paced_at(eight, 100), free_at(eight + minute)]
 }
 
+test "a pace on another walkway doesn't rule out a group's minutes" {
+  // A takes half an hour to leave by the road. C only has to wait for a prayer on the lane.
+  on_lane = prayer("08:00", "08:10", `, "at": ["Lane"]`)
+  plan = plan_of(samples.two_ways_out, [("130", "600"), (`"groups"`, on_lane)])
+  var times = no_times(plan)
+  times.slots[0] = :released(paced_at(eight, 20))
+  expect place_in_order(plan, [], times, [2]).releases()[2] == free_at(eight + 10)
+}
+
 test "both findings for an unplaced group are at its first minute after a prayer" {
   plan = plan_of(with_paces(at_narrow_gate([1000], "08:05"), "[200, 500, 600, 700, 800, 900]"), [
     (`"groups"`, prayer("07:50", "08:02")),
