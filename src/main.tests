@@ -32,6 +32,12 @@ const extra_column_report: Str = embed "../test/reports/extra-column.txt"
 const overnight_report: Str = embed "../test/reports/overnight.txt"
 const placed_in_a_round_report: Str = embed "../test/reports/placed-in-a-round.txt"
 const left_out_of_every_round_report: Str = embed "../test/reports/left-out-of-every-round.txt"
+const long_road_report: Str = embed "../test/reports/long-road.txt"
+const long_road_in_parts_report: Str = embed "../test/reports/long-road-in-parts.txt"
+const long_road_paced_report: Str = embed "../test/reports/long-road-paced.txt"
+const merge_and_fork_report: Str = embed "../test/reports/merge-and-fork.txt"
+const court_and_ramp_report: Str = embed "../test/reports/court-and-ramp.txt"
+const thin_road_report: Str = embed "../test/reports/thin-road.txt"
 
 fn with_tool(scene: fn()) {
   files: [(Str, [u8])] = [
@@ -328,6 +334,35 @@ test "plan says what stopped the slowest pace too" with scenarios {
 fn plan_for(source: Str) -> CommandResult {
   write_file("plan.json", source)
   run_command("plan plan.json --save times.csv")
+}
+
+test "a long road doesn't hide the crush at its gate, even if it's drawn in parts" with scenarios {
+  with_tool(() => {
+    (plan, stdout) = each(
+      (samples.long_road, long_road_report),
+      (samples.long_road_in_parts, long_road_in_parts_report),
+    )
+    expect check_paces(plan, "A,08:00,\n") == CommandResult { exit_code: 1, stdout }
+  })
+}
+
+test "a long road doesn't invent a queue at a gate that carries the pace" with scenarios {
+  with_tool(() => {
+    accepted = CommandResult { stdout: long_road_paced_report }
+    expect check_paces(samples.long_road_two_gates, "A,08:00,200\n") == accepted
+    expect plan_for(samples.with_paces(samples.long_road_two_gates, "[100, 200]")) == accepted
+  })
+}
+
+test "a stream stays even past junctions, a court and a prayer, or on a thin road" with scenarios {
+  with_tool(() => {
+    (plan, rows, stdout) = each(
+      (samples.merge_and_fork, "A,08:00,150\nB,08:00,110\n", merge_and_fork_report),
+      (samples.court_and_ramp, "A,08:00,130\n", court_and_ramp_report),
+      (samples.thin_road, "A,08:00,\nB,08:05,\n", thin_road_report),
+    )
+    expect check_paces(plan, rows) == CommandResult { stdout }
+  })
 }
 
 test "plan places a group that only fits once a later one has its time" with scenarios {

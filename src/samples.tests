@@ -59,6 +59,24 @@ pub const shared_bridge: Str = embed "../test/plans/shared-bridge.json"
 // A third group joins them, and the first two each have a gate.
 pub const three_on_a_bridge: Str = embed "../test/plans/three-on-a-bridge.json"
 
+// A group of 250 walks 3 km to a 1 m gate.
+pub const long_road: Str = embed "../test/plans/long-road.json"
+
+// The same road is drawn as three walkways.
+pub const long_road_in_parts: Str = embed "../test/plans/long-road-in-parts.json"
+
+// A group of 2,000 walks 2 km to two gates. The narrow one carries 220 a minute.
+pub const long_road_two_gates: Str = embed "../test/plans/long-road-two-gates.json"
+
+// Two groups' roads merge at one junction, and fork at another.
+pub const merge_and_fork: Str = embed "../test/plans/merge-and-fork.json"
+
+// A group crosses a court and climbs a ramp, and stops for a prayer on the way.
+pub const court_and_ramp: Str = embed "../test/plans/court-and-ramp.json"
+
+// One person, and then a small group, walk a kilometre of road that's 1 m wide.
+pub const thin_road: Str = embed "../test/plans/thin-road.json"
+
 const road: Str = embed "../test/plans/road.json"
 
 // One group in a roomy camp, whose road takes 148 people in the first minute.
