@@ -1,6 +1,7 @@
 // A slow, plain rehearsal that moves one person at a time, to test the real one against. The two
-// share only the plan and the walking rates, so don't tidy this by calling the real code.
+// share only the plan and what a cell can take in, so don't tidy this by calling the real code.
 
+import ./cells { Stretch }
 import ./crowd { Peak }
 import ./faults { Fault, PlacePeak }
 import ./plan { Plan }
@@ -27,6 +28,7 @@ data Patch {
   may_send: Int = 500,
   may_receive: Int = 1000,
   is_stopped: Bool = false,
+  senders: Set<Size> = Set(),  // The cells that sent it somebody in the last step.
 }
 
 data Model {
@@ -65,17 +67,45 @@ fn Model.is_standing(self, group: Size) -> Bool {
   @plan.groups[group].gathers <= minute and (minute < release or @journeys[group].path.is_empty())
 }
 
+fn Model.remainder(self, cell: Size) -> Int {
+  if @plan.cells[cell].stretch is none or @patches[cell].heads == 0 { return 0 }
+  min(@patches[cell].may_send, 999) - 500
+}
+
+fn Model.exact_load(self, cell: Size) -> Int {
+  patch = @patches[cell]
+  1000 * patch.heads - @remainder(cell) + patch.senders.keys().sum(sender => @remainder(sender))
+}
+
+fn speed_mm(density: Int) -> Int {
+  if density == 0 { return 1340 }
+  speed = 1340.0 * (1.0 - (-1.913 * (100.0 / F64(density) - 1.0 / 5.4)).exp())
+  speed.round().to_int() else panic("a speed is a number")
+}
+
+fn sending_rate(stretch: Stretch, load: Int) -> Int {
+  Stretch { length_cm, width_cm, speed_percent } = stretch
+  density = load * 1000 / (length_cm * width_cm)
+  if density >= 175 {
+    return 175 * speed_mm(175) * 3 * speed_percent * width_cm / 1_000_000
+  }
+
+  load * speed_mm(density) * 3 * speed_percent / (1000 * length_cm)
+}
+
 fn Model.start_tick(edit self) {
+  loads = List.filled_by(@patches.size, at => @exact_load(at))
   prayers = @plan.prayers.filter(prayer => prayer.start <= @tick / 20 < prayer.end)
   for at, cell in @plan.cells {
     edit patch = @patches[at]
     patch.is_stopped = prayers.any(prayer => prayer.places.has(@plan.place_of[at]))
+    patch.senders = Set()
     var full = cell.area_cm2 * 54 / 100_000
     if full * 10_000 <= 5 * cell.area_cm2 { full += 1 }
     room = 1000 * max(full - patch.heads, 0)
     if cell.stretch is some(stretch) {
       rates = stretch.rates(patch.heads)
-      patch.may_send = min(patch.may_send, 999) + rates.sending
+      patch.may_send = min(patch.may_send, 999) + sending_rate(stretch, loads[at])
       if patch.heads == 0 { patch.may_send = 500 }
       patch.may_receive = min(min(patch.may_receive, 1000) + rates.receiving, room)
     } else {
@@ -112,6 +142,7 @@ fn Model.crosses(edit self, here: Size, next: Size?) -> Bool {
     }
 
     @patches[ahead].may_receive -= 1000
+    @patches[ahead].senders.add(here)
   }
 
   @patches[here].may_send -= 1000
@@ -221,7 +252,7 @@ fn Model.peak_of(self, place: Size) -> PlacePeak {
   peaks.sorted_by(peak => (-peak.density, peak.tick))[0]
 }
 
-// A sketch has no loop, so it never gridlocks.
+// None of the plans that are tested here can gridlock.
 fn Model.faults(self) -> List<Fault> {
   var found = List<Fault>()
   for place in 0..@plan.places.size {
@@ -258,21 +289,14 @@ fn Model.faults(self) -> List<Fault> {
   found
 }
 
-test "a review agrees with moving one person at a time" (
-  sketch: Sketch,
-  delays: [Choice; 3],
-  paces: [SketchPace?; 3],
-  lacks_fallback: Bool,
-) {
-  set_time_limit(120s)
-  var plan = sketch.plan(), slots = List<Slot>()
-  if lacks_fallback { plan.groups[1].routes.truncate(1) }
+fn expect_agreement(plan: Plan, delays: [Choice], paces: [SketchPace?]) {
+  var slots = List<Slot>()
   for at, group in plan.groups {
     release = Release { minute: group.earliest + delays[at], pace: paces[at] }
     slots.push(schedule.slot_at(plan, group, release))
   }
 
-  reviewed = review.review(plan, Schedule { slots }, [0, 1])
+  reviewed = review.review(plan, Schedule { slots }, plan.usual_closures())
   releases = reviewed.schedule.releases()
   var is_acceptable = not releases.has(none)
   for run in reviewed.runs {
@@ -295,4 +319,35 @@ test "a review agrees with moving one person at a time" (
   }
 
   expect reviewed.is_acceptable == is_acceptable
+}
+
+test "a review agrees with moving one person at a time" (
+  sketch: Sketch,
+  delays: [Choice; 3],
+  paces: [SketchPace?; 3],
+  lacks_fallback: Bool,
+) {
+  set_time_limit(120s)
+  var plan = sketch.plan()
+  if lacks_fallback { plan.groups[1].routes.truncate(1) }
+  expect_agreement(plan, delays, paces)
+}
+
+test "they agree where streams merge and fork at one junction" (
+  sizes: [u8; 4],
+  delays: [Choice; 4],
+  paces: [SketchPace?; 4],
+) {
+  set_time_limit(120s)
+  var plan = samples.plan_of(samples.crossroads)
+  for at, edit group in plan.groups { group.size = 256 - Int(sizes[at]) }
+  expect_agreement(plan, delays.map(delay => Choice(delay / 3)), paces)
+}
+
+test "they agree where a cell sends people round a loop to itself" {
+  plan = samples.plan_of(samples.merge, [
+    (`3.00}`, `3}, {"name": "Loop", "from": "Fork", "to": "Fork", "length_m": 8, "width_m": 9}`),
+    (`["East road", "Bridge"]`, `["East road", "Loop", "Loop", "Bridge"]`),
+  ])
+  expect_agreement(plan, [0, 0], [each(30, 70, 110), 50])
 }

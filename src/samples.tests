@@ -71,6 +71,9 @@ pub const long_road_two_gates: Str = embed "../test/plans/long-road-two-gates.js
 // Two groups' roads merge at one junction, and fork at another.
 pub const merge_and_fork: Str = embed "../test/plans/merge-and-fork.json"
 
+// Two roads meet at a junction, and two leave it. A group takes each of the four ways through.
+pub const crossroads: Str = embed "../test/plans/crossroads.json"
+
 // A group crosses a court and climbs a ramp, and stops for a prayer on the way.
 pub const court_and_ramp: Str = embed "../test/plans/court-and-ramp.json"
 
