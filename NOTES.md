@@ -28,6 +28,9 @@ None.
 - A waiting area's density is its average: its people over its whole area, even if they're all queueing at one way out.
 - Speeds follow Weidmann's curve for ordinary pedestrians.
 - The density limit is at most 5 per m². The modelled crowd stops at 5.4, so a higher limit would pass even a jammed walkway.
+- A walkway's cell carries over up to 0.999 of a person that it could have sent, starting from a half. Its remainder is that, less a half. A waiting area's remainder is 0, and so is an empty cell's.
+- A cell's exact load is its people, minus its own remainder, plus the remainder of each cell that sent it somebody in the last step, all as that step left them. A sender counts once for each cell that it sent to, even across a junction. A cell that loops back to itself is its own sender.
+- What a walkway's cell may send goes by its exact load, and so do its speed and whether it sends a full stream. That density is rounded down to a hundredth, and the rate to a thousandth of a person. What it takes in, its room, waiting, and every density that's printed or judged go by whole people.
 - A cell takes the most whole people that fit at 5.4 per m². Under 2.5 m² that can be 5 per m² or less, which would let a jam pass. Such a cell takes one more person, so it can show up to 6 per m².
 - Crossing a waiting area takes a single step, so a long plaza is better drawn as a wide walkway.
 - A group stands in its waiting area from when it gathers, whether or not it fits. After its release it files out as fast as the walkway and its pace allow, even once its window has closed. Those yet to go count there, and are waiting.

@@ -97,22 +97,31 @@ pub fn Cell.room(self, people: Int) -> Int {
   max(most - people, 0)
 }
 
-// What a stretch of walkway can pass on and take in during a tick.
-pub data Rates { sending: Int, receiving: Int }
+// What a stretch of walkway can pass on during a tick, given its load in thousandths of a person.
+// A thin crowd leaves at its own speed, and a dense one as a full stream.
+pub fn Stretch.sending_rate(self, load: Int) -> Int {
+  density = @density(load)
+  if density < critical_density { @walking_rate(load, density) } else { @full_stream() }
+}
 
-// A thin crowd leaves at its own speed and lets a full stream in. A dense one leaves as a full
-// stream, but lets people in only as fast as it shuffles, which is how a queue spreads backward.
-pub fn Stretch.rates(self, people: Int) -> Rates {
-  capacity = critical_density * speeds_mm[critical_density] * tick_seconds * @speed_percent
-    * @width_cm / 1_000_000
-  if people == 0 { return Rates { sending: 0, receiving: capacity } }
+// What it can take in. A thin crowd lets a full stream in. A dense one lets people in only as fast
+// as it shuffles, which is how a queue spreads backward.
+pub fn Stretch.receiving_rate(self, people: Int) -> Int {
+  load = people * one_person
+  density = @density(load)
+  if density < critical_density { @full_stream() } else { @walking_rate(load, density) }
+}
 
-  // The last person into a very small cell can take it past the jam density.
-  density = min(people * 1_000_000 / (@length_cm * @width_cm), jam_density)
-  walking = people * speeds_mm[density] * tick_seconds * @speed_percent / @length_cm
-  if density < critical_density {
-    Rates { sending: walking, receiving: capacity }
-  } else {
-    Rates { sending: capacity, receiving: walking }
-  }
+// The last person into a very small cell can take it past the jam density.
+fn Stretch.density(self, load: Int) -> Density {
+  min(load * (1_000_000 / one_person) / (@length_cm * @width_cm), jam_density)
+}
+
+fn Stretch.walking_rate(self, load: Int, density: Density) -> Int {
+  load * speeds_mm[density] * tick_seconds * @speed_percent / (@length_cm * one_person)
+}
+
+fn Stretch.full_stream(self) -> Int {
+  critical_density * speeds_mm[critical_density] * tick_seconds * @speed_percent * @width_cm
+    / 1_000_000
 }

@@ -7,23 +7,31 @@ test "people slow down as the crowd gets denser, and stop when it's jammed" {
 }
 
 test "a metre of width carries Weidmann's 1.225 people a second" {
-  expect level.rates(0) == Rates { sending: 0, receiving: 7350 }
+  expect level.sending_rate(0) == 0 and level.receiving_rate(0) == 7350
 }
 
 test "a dense cell still sends a full stream, but takes in less and less" {
-  expect level.rates(30) == Rates { sending: 7350, receiving: 5958 }
-  expect level.rates(54) == Rates { sending: 7350, receiving: 0 }
+  expect level.sending_rate(30_000) == 7350 and level.receiving_rate(30) == 5958
+  expect level.sending_rate(54_000) == 7350 and level.receiving_rate(54) == 0
+}
+
+test "a fraction of a person counts toward a cell's speed, and toward a full stream" {
+  // The first two both round down to 1 per m², and the third is just short of 1.75.
+  expect [10_000, 10_099, 17_499, 17_500].map(load => level.sending_rate(load))
+    == [6348, 6410, 7391, 7350]
 }
 
 type LengthCm = Int where 402 <= it <= 65_535
 
-test "a cell never sends more people than it holds" (
+test "a cell's rate is never more than its load" (
   length_cm: LengthCm,
   speed_percent: SpeedPercent,
 ) {
   cell = walkway(length_cm, 200, speed_percent)[0]
   stretch = cell.stretch else panic("a walkway's cells are stretches")
-  for people in 0..=cell.room(0) { expect stretch.rates(people).sending <= people * one_person }
+  for people in 0..=cell.room(0) {
+    expect stretch.sending_rate(people * one_person) <= people * one_person
+  }
 }
 
 type WidthCm = Int where 50 <= it <= 1000
@@ -36,7 +44,7 @@ test "a cell within the highest limit still lets people in" (
 ) {
   cell = walkway(length_cm, width_cm, speed_percent)[0]
   stretch = cell.stretch else panic("a walkway's cells are stretches")
-  for people in 0..=5 * cell.area_cm2 / 10_000 { expect stretch.rates(people).receiving > 0 }
+  for people in 0..=5 * cell.area_cm2 / 10_000 { expect stretch.receiving_rate(people) > 0 }
 }
 
 test "a walkway is cut into cells of 4.02 m, and a ramp into shorter ones" {

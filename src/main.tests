@@ -83,7 +83,7 @@ test "each exit is closed in turn, or just those that --close names" with scenar
       "\nEast-gate closed: 1,100 of 1,100 people out.\n  East road is over the limit, with 4.15"
     )
     expect both.stdout.contains(
-      "\nWest-gate closed: 1,100 of 1,100 people out.\n  East road is over the limit, with 4.15"
+      "\nWest-gate closed: 1,100 of 1,100 people out.\n  East road is over the limit, with 4.23"
     )
 
     one = run_command("check gates.json together.csv --close West-gate")

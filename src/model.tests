@@ -104,10 +104,10 @@ fn Model.start_tick(edit self) {
     if full * 10_000 <= 5 * cell.area_cm2 { full += 1 }
     room = 1000 * max(full - patch.heads, 0)
     if cell.stretch is some(stretch) {
-      rates = stretch.rates(patch.heads)
+      receiving_rate = stretch.receiving_rate(patch.heads)
       patch.may_send = min(patch.may_send, 999) + sending_rate(stretch, loads[at])
       if patch.heads == 0 { patch.may_send = 500 }
-      patch.may_receive = min(min(patch.may_receive, 1000) + rates.receiving, room)
+      patch.may_receive = min(min(patch.may_receive, 1000) + receiving_rate, room)
     } else {
       patch.may_send = 1000 * patch.heads
       patch.may_receive = room

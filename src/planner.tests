@@ -200,10 +200,10 @@ test "a group that fails on empty ground gets the first minute that a later grou
 test "a group that fails on empty ground gets the first minute that a prayer helps" {
   // The prayer stops the back of A's stream for long enough that the queue at its gate clears.
   plan = plan_of(samples.shared_bridge.replace("08:30", "20:00"), [
-    (`"A", "size": 500`, `"A", "size": 400`),
+    (`"A", "size": 500`, `"A", "size": 420`),
     (`"groups"`, prayer("12:00", "12:10", `, "at": ["E"]`)),
   ])
-  expect place_in_order(plan, [], no_times(plan), [0]).releases() == free([12 * 60 - 2, none])
+  expect place_in_order(plan, [], no_times(plan), [0]).releases() == free([12 * 60 - 3, none])
 }
 
 test "a finding is from the first trial that fails, whichever the search ran first" {

@@ -30,8 +30,8 @@ END
 )
 
 plan_day 0 ''
-grep -qx 'G0,06:00,100' times.csv
-grep -qx 'G39,18:08,200' times.csv
+grep -qx 'G0,06:00,200' times.csv
+grep -qx 'G39,12:28,200' times.csv
 
 # No two groups are alike, and the day has its five prayers.
 plan_day 5 '{"name":"Fajr","start":"05:20","end":"05:40"},

@@ -3,7 +3,7 @@ Group  People  Window       Release    Pace  Delay  Route  All out   Spread  Uns
 A         130  08:00-08:30  08:00    60/min  0 min  R      08:03    2.2 min   1.1 min each
 B          80  08:00-08:30  08:01      free  1 min  R      08:03    0.5 min   2.3 min each
 C          80  08:00-08:30  08:01      free  1 min  L      08:03    0.9 min   1.3 min each
-D          80  08:00-08:30  08:00      free  0 min  U      08:02    0.8 min   0.3 min each
+D          80  08:00-08:30  08:00      free  0 min  U      08:02    0.7 min   0.3 min each
 
 Peak density, in people per m² (limit 3.00)
 Place  All exits open

@@ -7,12 +7,12 @@ Peak density, in people per m² (limit 3.00)
 Place        All exits open  North closed   South closed
 Camp         0.40 at 08:00   0.40 at 08:00  0.40 at 08:00
 Road         1.19 at 08:10   1.19 at 08:10  1.19 at 08:10
-Wide gate    0.63 at 08:11   empty          0.63 at 08:11
-Narrow gate  empty           1.41 at 08:11  empty
+Wide gate    0.56 at 08:11   empty          0.56 at 08:11
+Narrow gate  empty           1.33 at 08:11  empty
 
 Waiting without shade
                        All exits open    North closed      South closed
-Everyone, added up     2,214 person-min  2,220 person-min  2,214 person-min
+Everyone, added up     2,214 person-min  2,219 person-min  2,214 person-min
 Worst group's average  10.1 min          10.2 min          10.1 min
 
 All exits open: 800 of 800 people out.

@@ -6,7 +6,7 @@ Peak density, in people per m² (limit 3.00)
 Place  All exits open
 Camp   0.30 at 12:12
 Road   0.16 at 12:40
-Gate   0.75 at 12:43
+Gate   0.63 at 12:43
 
 Waiting without shade
                        All exits open

@@ -1,11 +1,11 @@
 Release times, with all exits open
 Group  People  Window       Release   Delay  Route  All out   Spread  Unshaded wait
-A         250  12:15-13:00  12:40    25 min  R      12:51    1.5 min   0.0 min each
+A         250  12:15-13:00  12:40    25 min  R      12:51    1.3 min   0.0 min each
 
 Peak density, in people per m² (limit 4.00)
 Place  All exits open
 Camp   0.13 at 12:15
-Road   1.41 at 12:40
+Road   1.46 at 12:40
 
 Waiting without shade
                        All exits open

@@ -5,11 +5,11 @@ A       1,200  12:19-12:30  12:19    0 min  R      12:49    9.0 min  24.1 min ea
 Peak density, in people per m² (limit 3.00)
 Place  All exits open
 Camp   0.24 at 12:19
-Road   1.75 at 12:42
+Road   1.75 at 12:41
 
 Waiting without shade
                        All exits open
-Everyone, added up     28,865 person-min
+Everyone, added up     28,857 person-min
 Worst group's average  24.1 min
 
 All exits open: 1,200 of 1,200 people out.

@@ -7,12 +7,12 @@ C         150  08:00-08:30  08:02    2 min  R      08:04    0.7 min   2.2 min ea
 Peak density, in people per m² (limit 3.00)
 Place  All exits open
 Camp   0.23 at 08:00
-Road   1.81 at 08:01
-Gate   1.50 at 08:01
+Road   1.84 at 08:01
+Gate   1.41 at 08:01
 
 Waiting without shade
                        All exits open
-Everyone, added up     538 person-min
+Everyone, added up     539 person-min
 Worst group's average  2.2 min
 
 All exits open: 450 of 450 people out.

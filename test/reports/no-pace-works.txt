@@ -3,7 +3,7 @@ Group  People  Window       Release   Delay  Route  All out  Spread  Unshaded wa
 A       1,000  08:00-08:03  unplaced
 
 Unplaced groups (left out of the figures, so keep them out of the waiting areas)
-A: no time in its window works. With a release at 08:00, Road is over the limit, with 4.11 per m² at 08:02. At 200/min, A is still leaving its waiting area when its window closes.
+A: no time in its window works. With a release at 08:00, Road is over the limit, with 4.08 per m² at 08:02. At 200/min, A is still leaving its waiting area when its window closes.
 
 Peak density, in people per m² (limit 3.00)
 Place  All exits open

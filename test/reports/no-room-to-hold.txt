@@ -1,7 +1,7 @@
 Release times, with all exits open
 Group  People  Window       Release  Delay  Route  All out   Spread  Unshaded wait
-A         300  12:15-13:00  12:15    0 min  R      12:46    1.7 min  20.0 min each
-B         300  12:45-13:00  12:45    0 min  R      12:56    1.7 min   0.0 min each
+A         300  12:15-13:00  12:15    0 min  R      12:46    1.5 min  20.0 min each
+B         300  12:45-13:00  12:45    0 min  R      12:56    1.5 min   0.0 min each
 
 Peak density, in people per m² (limit 4.00)
 Place  All exits open

@@ -1,9 +1,9 @@
 Release times, with all exits open
 Group    People  Window       Release  Delay  Route  All out   Spread  Unshaded wait
-Early       100  12:14-14:00  12:14    0 min  R      12:17    0.5 min   0.0 min each
-Covered     100  12:18-14:00  12:18    0 min  T      12:43    0.6 min   0.0 min each
-Open        100  12:18-14:00  12:18    0 min  FN     12:43    0.6 min  20.1 min each
-Night       100  19:29-21:00  19:29    0 min  R      19:47    0.5 min  15.0 min each
+Early       100  12:14-14:00  12:14    0 min  R      12:16    0.5 min   0.0 min each
+Covered     100  12:18-14:00  12:18    0 min  T      12:43    0.5 min   0.0 min each
+Open        100  12:18-14:00  12:18    0 min  FN     12:43    0.5 min  20.1 min each
+Night       100  19:29-21:00  19:29    0 min  R      19:46    0.5 min  15.0 min each
 
 Peak density, in people per m² (limit 4.00)
 Place      All exits open  North closed   South closed

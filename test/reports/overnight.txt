@@ -5,11 +5,11 @@ A       2,000  23:30-30:00  28:58    328 min  R      29:24    25.3 min   6.7 min
 Peak density, in people per m² (limit 4.00)
 Place  All exits open
 Camp   1.00 at 20:19
-Road   1.62 at 29:00
+Road   1.70 at 29:22
 
 Waiting without shade
                        All exits open
-Everyone, added up     13,249 person-min
+Everyone, added up     13,240 person-min
 Worst group's average  6.7 min
 
 All exits open: 2,000 of 2,000 people out.

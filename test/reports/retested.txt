@@ -10,16 +10,16 @@ Peak density, in people per m² (limit 3.00)
 Place      All exits open  East gate closed  West gate closed
 East camp  3.00 at 07:58   3.00 at 07:58     3.00 at 07:58
 West camp  empty           empty             empty
-East road  1.66 at 08:03   1.66 at 08:03     empty
+East road  1.75 at 08:05   1.75 at 08:05     empty
 West road  empty           empty             empty
 East ramp  empty           empty             empty
-West ramp  1.41 at 08:06   1.41 at 08:06     empty
+West ramp  1.50 at 08:08   1.50 at 08:08     empty
 Eastward   empty           empty             empty
-Westward   1.50 at 08:07   1.50 at 08:07     empty
+Westward   1.58 at 08:08   1.58 at 08:08     empty
 
 Waiting without shade
                        All exits open    East gate closed  West gate closed
-Everyone, added up     9,573 person-min  9,573 person-min  4,500 person-min
+Everyone, added up     9,561 person-min  9,561 person-min  4,500 person-min
 Worst group's average  6.4 min           6.4 min           3.0 min
 
 All exits open: 1,500 of 2,000 people out.

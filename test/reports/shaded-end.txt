@@ -7,7 +7,7 @@ Place  All exits open
 Camp   0.20 at 08:00
 W1     1.41 at 08:00
 W2     4.15 at 08:01 OVER
-Gate   1.62 at 08:01
+Gate   1.62 at 08:02
 
 Waiting without shade
                        All exits open

@@ -8,11 +8,11 @@ Peak density, in people per m² (limit 3.00)
 Place  All exits open
 Camp   0.35 at 08:00
 Road   1.19 at 08:05
-Gate   1.50 at 08:02
+Gate   1.33 at 08:02
 
 Waiting without shade
                        All exits open
-Everyone, added up     2,108 person-min
+Everyone, added up     2,105 person-min
 Worst group's average  10.2 min
 
 All exits open: 700 of 700 people out.

@@ -9,7 +9,7 @@ East camp  1.20 at 08:00
 West camp  1.00 at 08:00
 East road  4.15 at 08:02 OVER
 West road  4.23 at 08:02 OVER
-Bridge     1.66 at 08:02
+Bridge     1.66 at 08:04
 
 Waiting without shade
                        All exits open

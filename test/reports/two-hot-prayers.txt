@@ -6,7 +6,7 @@ Peak density, in people per m² (limit 4.00)
 Place  All exits open
 Camp   0.03 at 12:16
 Road   1.08 at 12:45
-Ramp   0.50 at 12:50
+Ramp   0.54 at 12:52
 
 Waiting without shade
                        All exits open
