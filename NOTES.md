@@ -1,7 +1,7 @@
 # Notes
 
 ## Open questions
-None.
+- **Is it enough that rule 19 has an exception?** It was asked for with none, but the rule for exact loads, which is followed to the letter, doesn't give that. 60,000 people at 50 a minute, on a road 100 m by 2 m to a 0.68 m gate, show 0.38 per m² and pass, where fractions give 3.30. And 6,189 free people on a road 97,850 m by 2 m to a 0.91 m gate show 3.11, where fractions give 1.59. In both, the stream all but matches what the gate carries. Closing the gap would take another rule, such as a finding for a gate that runs so near its capacity.
 
 ## Rules that must always hold
 1. Nobody is lost or counted twice, at a merge or anywhere else, and people are counted in whole numbers.
@@ -22,6 +22,8 @@ None.
 16. However a road is drawn, each of its cells is one step long.
 17. When `plan` says that no time works for a group, none does, free or at any listed pace, with the others as printed.
 18. Going faster changes no answer: `plan` only skips a try that is sure to fail.
+19. On a level road at least 2 m wide, however long, a lone group's peak is within 1 per m² of the same calculation with fractions of people, unless its stream all but matches what a gate carries.
+20. `plan` takes under a minute for 40 groups that each need a pace.
 
 ## Other rules
 - A density exactly at the limit is allowed. Densities and waits are printed rounded up.

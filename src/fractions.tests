@@ -99,3 +99,13 @@ test "they move it no further on a road of 10 km, with or without a queue at its
     each((200, 200, 300, none), (400, 100, 1000, none), (800, 300, 2000, some(200)))
   expect_close_peaks(Walk { length_m: 10_000, width_cm, gate_cm, size, pace })
 }
+
+// README.md gives this as the kind of stream that the bound doesn't cover.
+test "they can move it further if a stream all but matches what its gate carries" {
+  set_time_limit(120s)
+  (gate_cm, whole, in_fractions) =
+    each((67, "4.60", "4.52"), (68, "0.37", "3.30"), (69, "0.37", "0.31"))
+  walk = Walk { length_m: 100, width_cm: 200, gate_cm, size: 60_000, pace: 50 }
+  expect walk.peak_in_whole_people().to_fixed(2) == whole
+  expect walk.peak_in_fractions().to_fixed(2) == in_fractions
+}
