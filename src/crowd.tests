@@ -1,11 +1,8 @@
 import ./review
 import ./schedule
-import ./samples {
-  Leg, Sketch, SketchPace, corridor, free, free_at, merge, one_group, paced_at, plan_of, prayer,
-  two_gates,
-}
-
-const eight = 8 * 60
+import ./samples { Leg, corridor, merge, one_group, plan_of, prayer, two_gates }
+import ./sketches { Sketch, SketchPace }
+import ./times { eight, free, free_at, paced_at }
 
 // The highest density that any cell of a place has reached.
 fn Crowd.peak_in(self, plan: Plan, name: Str) -> Int {

@@ -1,7 +1,6 @@
 import ./clock { Minute }
-import ./samples { Leg, corridor, free, merge, one_group, plan_of, prayer }
-
-const eight = 8 * 60
+import ./samples { Leg, corridor, merge, one_group, plan_of, prayer }
+import ./times { eight, free }
 
 fn rehearsed(plan: Plan, minutes: [Minute?]) -> List<Fault> {
   releases = free(minutes)

@@ -1,24 +1,10 @@
-import ./faults { Fault }
 import ./release { Pace }
-import ./samples {
-  Choice, PrayerSketch, Sketch, SketchPace, edited, free, free_at, held_in_turn, hot_road, merge,
-  plan_of, prayer, two_hot_prayers,
-}
-
-const eight = 8 * 60
-const noon = 12 * 60
+import ./samples { edited, held_in_turn, hot_road, merge, plan_of, prayer, two_hot_prayers }
+import ./sketches { Choice, PrayerSketch, Sketch, SketchPace }
+import ./times { eight, free, noon, review_at }
 
 fn held_times(plan: Plan, closures: [Size] = []) -> List<Release?> {
   hold_caught(plan, find_schedule(plan, closures), closures).releases()
-}
-
-// What's found with all exits open, if the groups are released freely at these minutes.
-fn faults_at(plan: Plan, minutes: [Minute]) -> List<Fault> {
-  slots = List.filled_by(
-    plan.groups.size,
-    at => schedule.slot_at(plan, plan.groups[at], free_at(minutes[at])),
-  )
-  review.review(plan, Schedule { slots }, []).runs[0].faults
 }
 
 // Gives `hot_road` a second prayer, with these fields.
@@ -54,7 +40,7 @@ test "a held group may meet a prayer that isn't hot, unless that spreads it out 
   expect held_times(plan_of(source)) == free([noon + 40])
 
   strict = plan_of(source, [(`"groups"`, `"max_spread_minutes": 3, "groups"`)])
-  expect faults_at(strict, [noon + 40]) == [:spread_out(0)]
+  expect review_at(strict, [noon + 40]).runs[0].faults == [:spread_out(0)]
   expect held_times(strict) == free([noon + 41])
 }
 
@@ -67,7 +53,7 @@ test "a group that two prayers catch waits for the last, though it could slip pa
 test "a group isn't held if that would leave another still leaving when its window closes" {
   // B can start behind A at 12:40, but needs the whole minute.
   plan = plan_of(with_group(`"size": 400, "earliest": "12:40", "latest": "12:40"`))
-  expect faults_at(plan, [noon + 40, noon + 40]) == [:still_leaving(1)]
+  expect review_at(plan, [noon + 40, noon + 40]).runs[0].faults == [:still_leaving(1)]
   expect held_times(plan) == free([noon + 41, noon + 40])
 }
 
@@ -107,7 +93,7 @@ test "a group can be held until a minute that an earlier hold has cleared for it
     (`"groups"`, prayer("08:05", "08:20", `, "hot": true`)),
   ])
   expect find_schedule(plan, []).releases() == free([eight, eight + 2])
-  expect faults_at(plan, [eight, eight + 20]) is [:crowded(_, _), ..]
+  expect review_at(plan, [eight, eight + 20]).runs[0].faults is [:crowded(_, _), ..]
   expect held_times(plan) == free([eight + 20, eight + 20])
 }
 

@@ -7,7 +7,8 @@ import ./faults { Fault, PlacePeak }
 import ./plan { Plan }
 import ./release { Release }
 import ./review
-import ./samples { Choice, Sketch, SketchPace }
+import ./samples
+import ./sketches { Choice, Sketch, SketchPace }
 import ./schedule { Schedule, Slot }
 
 data Pilgrim { group: Size, position: Size }

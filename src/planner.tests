@@ -1,12 +1,10 @@
 import ./plan { Prayer }
 import ./review
 import ./release { Pace }
-import ./samples {
-  Choice, Sketch, SketchPace, at_narrow_gate, free, free_at, merge, paced_at, plan_of, prayer,
-  two_gates, with_paces,
-}
+import ./samples { at_narrow_gate, merge, plan_of, prayer, two_gates, with_paces }
+import ./sketches { Choice, Sketch, SketchPace }
+import ./times { eight, free, free_at, paced_at, review_at }
 
-const eight = 8 * 60
 const badr_window = `"earliest": "8:00", "latest": "8:30"`
 
 fn planned(plan: Plan) -> Schedule { find_schedule(plan, plan.usual_closures()) }
@@ -15,11 +13,7 @@ test "a group is delayed just long enough to miss the other at the merge" {
   plan = plan_of(merge)
   expect planned(plan).releases() == free([eight, eight + 3])
   expect review.review(plan, planned(plan), []).is_acceptable
-  expect not review.review(
-    plan,
-    Schedule { slots: [:released(free_at(eight)), :released(free_at(eight + 2))] },
-    [],
-  ).is_acceptable
+  expect not review_at(plan, [eight, eight + 2]).is_acceptable
 }
 
 test "a group is delayed for a closed exit too" {
@@ -28,8 +22,7 @@ test "a group is delayed for a closed exit too" {
   expect planned(plan).releases() == free([eight, eight + 4])
 
   // Amal's detour brings it to the merge later than in the plan with one gate.
-  sooner = Schedule { slots: [:released(free_at(eight)), :released(free_at(eight + 3))] }
-  expect review.review(plan, sooner, [0, 1]).runs.map(run => run.faults.is_empty())
+  expect review_at(plan, [eight, eight + 3], [0, 1]).runs.map(run => run.faults.is_empty())
     == [true, false, true]
 }
 
@@ -57,8 +50,7 @@ test "a group is delayed so that one that's already placed can all set off in ti
 
   tight = plan_of(merge, edits + [(`"08:30"`, `"08:06"`)])
   expect planned(tight).releases() == free([eight, eight + 2])
-  sooner = Schedule { slots: [:released(free_at(eight)), :released(free_at(eight + 1))] }
-  expect review.review(tight, sooner, []).runs[0].faults == [:still_leaving(0)]
+  expect review_at(tight, [eight, eight + 1]).runs[0].faults == [:still_leaving(0)]
 }
 
 test "a group isn't placed if it would overfill the waiting area where it gathers" {

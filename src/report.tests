@@ -1,4 +1,5 @@
-import ./samples { free_at, merge, paced_at, plan_of, prayer, two_gates }
+import ./samples { merge, plan_of, prayer, two_gates }
+import ./times { free_at, paced_at }
 
 test "each fault is put into words, with the right group's name" {
   plan = plan_of(merge)

@@ -1,26 +1,14 @@
-import ./clock { Minute }
-import ./samples { free_at, merge, one_group, plan_of, prayer, two_gates }
-
-const eight = 8 * 60
-
-fn reviewed(plan: Plan, minutes: [Minute], closures: [Size]) -> Review {
-  proved require plan.fits_together()
-
-  slots = List.filled_by(
-    plan.groups.size,
-    at => schedule.slot_at(plan, plan.groups[at], free_at(minutes[at])),
-  )
-  review(plan, Schedule { slots }, closures)
-}
+import ./samples { merge, one_group, plan_of, prayer, two_gates }
+import ./times { eight, review_at }
 
 test "a schedule that's only safe while every exit is open isn't acceptable" {
   plan = plan_of(two_gates)
-  expect reviewed(plan, [eight, eight], []).is_acceptable
+  expect review_at(plan, [eight, eight]).is_acceptable
 
-  retested = reviewed(plan, [eight, eight], [0, 1])
+  retested = review_at(plan, [eight, eight], [0, 1])
   expect not retested.is_acceptable
   expect retested.runs.map(run => run.faults.is_empty()) == [true, false, false]
-  expect reviewed(plan, [eight, eight + 4], [0, 1]).is_acceptable
+  expect review_at(plan, [eight, eight + 4], [0, 1]).is_acceptable
 }
 
 // Gives `one_group` a second exit, by a lane that's half as wide as its road.
@@ -32,7 +20,7 @@ const side_exit: List<(Str, Str)> = [
 ]
 
 test "all of a group has to set off inside its window in each retest too" {
-  retested = reviewed(plan_of(one_group(148, "08:00", "08:00"), side_exit), [eight], [0, 1])
+  retested = review_at(plan_of(one_group(148, "08:00", "08:00"), side_exit), [eight], [0, 1])
   expect not retested.is_acceptable
   expect retested.runs.map(run => run.faults) == [[], [:still_leaving(0)], []]
 }
@@ -40,19 +28,19 @@ test "all of a group has to set off inside its window in each retest too" {
 test "a prayer mustn't cut a group in two in a retest either" {
   dhuhr = prayer("08:01", "08:10")
   plan = plan_of(one_group(148, "08:00", "09:00"), side_exit + [(`"groups"`, dhuhr[..])])
-  retested = reviewed(plan, [eight], [0, 1])
+  retested = review_at(plan, [eight], [0, 1])
   expect not retested.is_acceptable
   expect retested.runs.map(run => run.faults) == [[], [:cut_by_prayer(0)], []]
 }
 
 test "a group takes its first route whose exit is open" {
-  runs = reviewed(plan_of(two_gates), [eight, eight + 4], [0, 1]).runs
+  runs = review_at(plan_of(two_gates), [eight, eight + 4], [0, 1]).runs
   expect runs.map(run => run.crowd.parties.map(party => party.route)) == [[0, 1], [2, 1], [0, 3]]
 }
 
 test "a group with no open route stays in its waiting area, where it still counts" {
   retested =
-    reviewed(plan_of(two_gates, [(`["East", "Cross west"]`, `["East"]`)]), [eight, eight], [0])
+    review_at(plan_of(two_gates, [(`["East", "Cross west"]`, `["East"]`)]), [eight, eight], [0])
   expect not retested.is_acceptable and retested.runs[1].faults == [:stranded(0)]
   expect retested.runs[1].crowd.parties.map(party => party.out) == [0, 500]
   expect retested.runs[1].crowd.peaks[0].people == 600
@@ -60,7 +48,7 @@ test "a group with no open route stays in its waiting area, where it still count
 
 test "a group with no open route has no other fault, even once its window has closed" {
   plan = plan_of(two_gates, [(`["East", "Cross west"]`, `["East"]`), (`"08:30"`, `"08:02"`)])
-  expect reviewed(plan, [eight, eight + 10], [0]).runs[1].faults == [:stranded(0)]
+  expect review_at(plan, [eight, eight + 10], [0]).runs[1].faults == [:stranded(0)]
 }
 
 test "each exit is retested, unless it's the only one" {

@@ -1,4 +1,5 @@
-import ./samples { free_at, merge, paced_at, plan_of, prayer }
+import ./samples { merge, plan_of, prayer }
+import ./times { free_at, paced_at }
 
 fn slots_for(rows: Str) -> List<Slot> { read(plan_of(merge), "group,release\n{rows}").slots }
 
