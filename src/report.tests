@@ -1,4 +1,5 @@
-import ./samples { merge, plan_of, prayer, two_gates }
+import ./edits { new_prayer, plan_of }
+import ./samples { merge, two_gates }
 import ./times { free_at, paced_at }
 
 test "each fault is put into words, with the right group's name" {
@@ -13,7 +14,7 @@ test "each fault is put into words, with the right group's name" {
 }
 
 test "an unplaced group is told what was in its way" {
-  plan = plan_of(merge, [(`"groups"`, prayer("08:10", "08:20"))])
+  plan = plan_of(merge, [new_prayer("08:10", "08:20")])
   badr = plan.groups[1]
   expect why_unplaced(plan, badr, :during_prayer(495, 0)) == "08:15 is during Dhuhr"
   expect why_unplaced(plan, badr, :window_in_prayer) == "its whole window is during prayer"

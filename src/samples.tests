@@ -1,5 +1,6 @@
 // Plans that several modules' tests use.
 
+import ./edits { object }
 import ./plan { Plan }
 import ./plan_file
 
@@ -167,6 +168,3 @@ pub fn corridor(legs: [Leg], sizes: [Int], edits: [(Str, Str)] = []) -> Plan {
 }
 
 pub fn metres(cm: Int) -> Text { "{cm / 100}.{(cm % 100).zero_pad(2)}" }
-
-// Makes a JSON object of these members, which are written with single quotes.
-pub fn object(members: Str) -> Text { "\{{members.replace("'", "\"")}}" }

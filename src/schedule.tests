@@ -1,4 +1,5 @@
-import ./samples { merge, plan_of, prayer }
+import ./edits { new_prayer, plan_of, set }
+import ./samples { merge }
 import ./times { free_at, paced_at }
 
 fn slots_for(rows: Str) -> List<Slot> { read(plan_of(merge), "group,release\n{rows}").slots }
@@ -55,7 +56,7 @@ test "a blank row counts as a line, and can't stand before the header" {
 }
 
 test "a group that has gathered early still waits for its window" {
-  plan = plan_of(merge, [(`"size": 600`, `"size": 600, "gathers": "07:30"`)])
+  plan = plan_of(merge, [set("groups.Amal.gathers", "07:30")])
   expect slot_at(plan, plan.groups[0], free_at(479)) == :unplaced(:outside_window(479))
 }
 
@@ -68,14 +69,14 @@ test "a row that can't be followed is refused" {
 }
 
 test "a group isn't released while its own waiting area is at prayer" {
-  plan = plan_of(merge, [(`"groups"`, prayer("08:10", "08:20", `, "at": ["East camp"]`))])
+  plan = plan_of(merge, [new_prayer("08:10", "08:20", at: ["East camp"])])
   expect slot_at(plan, plan.groups[0], free_at(each(490, 499))) is :unplaced(:during_prayer(_, 0))
   expect slot_at(plan, plan.groups[0], free_at(each(489, 500))) is :released(_)
   expect slot_at(plan, plan.groups[1], free_at(495)) == :released(free_at(495))
 }
 
 test "a schedule reads back as it was written" {
-  plan = plan_of(merge, [(`"Amal"`, `"أمل, \"the first\""`)])
+  plan = plan_of(merge, [set("groups.Amal.name", `أمل, "the first"`)])
   written = Schedule { slots: [:released(free_at(485)), :unplaced(:no_time_given)] }
   expect read(plan, write(plan, written)) == written
 }

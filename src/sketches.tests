@@ -1,7 +1,8 @@
 // Generates plans, for tests that have to hold on any of them.
 
 import ./plan { Plan }
-import ./samples { metres, object, plan_of }
+import ./edits { object, plan_of }
+import ./samples { metres }
 import ./clock
 
 // The choices in a generated plan. Two camps feed a merge, then a court, and then two gates.
