@@ -1,6 +1,7 @@
 import ./review
 import ./schedule
-import ./samples { Leg, corridor, merge, one_group, plan_of, prayer, two_gates }
+import ./edits { Edit, new_prayer, plan_of, set }
+import ./samples { Leg, corridor, loop_at_fork, merge, one_group, ring_road, two_gates }
 import ./sketches { Sketch, SketchPace }
 import ./times { eight, free, free_at, paced_at }
 
@@ -20,15 +21,15 @@ fn seconds_after_eight(tick: Tick?) -> Int {
 }
 
 test "one person walks 100 metres at 1.34 metres a second, after a tick to set off" {
-  crowd = rehearse(plan_of(merge, [("600", "1")]), free([eight, none]))
+  crowd = rehearse(plan_of(merge, [set("groups.Amal.size", 1)]), free([eight, none]))
   expect 72 <= seconds_after_eight(crowd.parties[0].last_out) <= 78
 }
 
 test "a ramp at 25% takes twice as long" {
   plan = plan_of(merge, [
-    ("600", "1"),
-    (`"width_m": 3}`, `"width_m": 3, "slope_percent": 25}`),
-    (`3.00}`, `3, "slope_percent": -25}`),
+    set("groups.Amal.size", 1),
+    set("walkways.East road.slope_percent", 25),
+    set("walkways.Bridge.slope_percent", -25),
   ])
   expect 147 <= seconds_after_eight(rehearse(plan, free([eight, none])).parties[0].last_out) <= 153
 }
@@ -97,7 +98,7 @@ test "on a clear road, nobody gets out long after the person ahead" (
 }
 
 test "a group on its own streams out at the walkway's capacity, with no queue" {
-  plan = plan_of(merge, [("600", "3675")])
+  plan = plan_of(merge, [set("groups.Amal.size", 3675)])
   crowd = rehearse(plan, free([eight, none]))
 
   // Three metres carry 3,675 people in 1,000 seconds, and the last then walks for 75 to 145.
@@ -121,24 +122,25 @@ test "a queue at a merge spreads back along both roads, and nobody is lost" {
 }
 
 test "two queues share a merge by their widths" {
-  plan = plan_of(merge, [("600", "2000"), (`"size": 500`, `"size": 2000`), ("3.0}", "6}")])
+  plan = plan_of(merge, [
+    set("groups.Amal.size", 2000),
+    set("groups.Badr.size", 2000),
+    set("walkways.West road.width_m", 6),
+  ])
   var crowd = Crowd.new(plan)
   while crowd.parties[1].out < 1600 { crowd.step(plan, free([eight, eight])) }
   expect 720 <= crowd.parties[0].out <= 880
 }
 
 test "a group fills its waiting area from when it gathers until it's released" {
-  plan = plan_of(merge, [(`"size": 600`, `"size": 600, "gathers": "07:30"`)])
+  plan = plan_of(merge, [set("groups.Amal.gathers", "07:30")])
   crowd = rehearse(plan, free([eight + 10, none]))
   expect crowd.peaks[0] == Peak { people: 600, tick: tick_of(eight - 30) }
   expect seconds_after_eight(crowd.parties[0].set_off) == 600
 }
 
 test "a route that loops back into its own queue ends in gridlock, not in an endless run" {
-  plan = plan_of(merge, [
-    (`3.00}`, `3}, {"name": "Loop", "from": "Fork", "to": "Fork", "length_m": 8, "width_m": 1}`),
-    (`["East road", "Bridge"]`, `["East road", "Loop", "Loop", "Bridge"]`),
-  ])
+  plan = plan_of(merge, loop_at_fork(width_m: 1))
   crowd = rehearse(plan, free([eight, none]))
   expect crowd.parties[0].last_out is none
   expect crowd.parties[0].out + crowd.loads.sum() == 600
@@ -156,7 +158,7 @@ test "a route that loops back into its own queue ends in gridlock, not in an end
 
 test "a prayer stops everyone where they stand, however long it lasts" {
   walking = rehearse(plan_of(merge), free([eight, none]))
-  plan = plan_of(merge, [(`"groups"`, prayer("08:02", "08:32"))])
+  plan = plan_of(merge, [new_prayer("08:02", "08:32")])
   praying = rehearse(plan, free([eight, none]))
   extra = seconds_after_eight(praying.parties[0].last_out)
     - seconds_after_eight(walking.parties[0].last_out)
@@ -165,7 +167,7 @@ test "a prayer stops everyone where they stand, however long it lasts" {
 }
 
 test "a prayer in one place makes the people behind it queue" {
-  plan = plan_of(merge, [(`"groups"`, prayer("08:01", "08:10", `, "at": ["Bridge"]`))])
+  plan = plan_of(merge, [new_prayer("08:01", "08:10", at: ["Bridge"])])
   crowd = rehearse(plan, free([eight, none]))
   expect crowd.peak_in(plan, "East road") > 500 and crowd.parties[0].out == 600
   expect seconds_after_eight(crowd.parties[0].first_out) > 600
@@ -176,22 +178,22 @@ fn caught_until(plan: Plan) -> Minute? {
 }
 
 test "a group is caught only by a hot prayer, in a place where it's on and there's no shade" {
-  (fields, road, is_caught) = each(
-    (`, "hot": true`, `"width_m": 3}`, true),
-    (`, "hot": true, "at": ["East road"]`, `"width_m": 3}`, true),
-    (`, "hot": false`, `"width_m": 3}`, false),
-    (`, "hot": true, "at": ["West road"]`, `"width_m": 3}`, false),
-    (`, "hot": true, "at": ["East road"]`, `"width_m": 3, "shaded": true}`, false),
+  (dhuhr, is_shaded, is_caught) = each(
+    (new_prayer("08:01", "08:05", is_hot: true), false, true),
+    (new_prayer("08:01", "08:05", at: ["East road"], is_hot: true), false, true),
+    (new_prayer("08:01", "08:05", is_hot: false), false, false),
+    (new_prayer("08:01", "08:05", at: ["West road"], is_hot: true), false, false),
+    (new_prayer("08:01", "08:05", at: ["East road"], is_hot: true), true, false),
   )
-  plan = plan_of(merge, [(`"groups"`, prayer("08:01", "08:05", fields)), (`"width_m": 3}`, road)])
+  plan = plan_of(merge, [dhuhr, set("walkways.East road.shaded", is_shaded)])
   expect caught_until(plan) == if is_caught { eight + 5 } else { none }
 }
 
 test "someone who gets out just as a hot prayer starts isn't caught" {
   // These take 20 and 21 ticks.
   (length_cm, expected) = each((7700, none), (8100, some(eight + 5)))
-  hot = prayer("08:01", "08:05", `, "hot": true`)
-  plan = corridor([Leg { length_cm, width_cm: 200 }], [1, 1], [(`"groups"`, hot)])
+  hot = new_prayer("08:01", "08:05", is_hot: true)
+  plan = corridor([Leg { length_cm, width_cm: 200 }], [1, 1], [hot])
   expect caught_until(plan) == expected
 }
 
@@ -199,31 +201,30 @@ test "someone who walks into a hot prayer is caught, unless it's just ending" {
   // These take 19 and 20 ticks.
   (length_cm, expected) = each((7300, some(eight + 1)), (7700, none))
   legs = [Leg { length_cm, width_cm: 200 }, Leg { length_cm: 1000, width_cm: 200 }]
-  hot = prayer("07:50", "08:01", `, "hot": true, "at": ["W1"]`)
-  expect caught_until(corridor(legs, [1, 1], [(`"groups"`, hot)])) == expected
+  hot = new_prayer("07:50", "08:01", at: ["W1"], is_hot: true)
+  expect caught_until(corridor(legs, [1, 1], [hot])) == expected
 }
 
 test "a group that several prayers catch is caught until the last of the hot ones ends" {
-  prayers = `"prayers": [`
-    + `{"name": "Long", "start": "08:01", "end": "08:20", "hot": true}, `
-    + `{"name": "Short", "start": "08:02", "end": "08:10", "hot": true}, `
-    + `{"name": "Cool", "start": "08:15", "end": "08:30"}, `
-    + `{"name": "Missed", "start": "09:00", "end": "09:10", "hot": true}], "groups"`
-  expect caught_until(plan_of(merge, [(`"groups"`, prayers)])) == eight + 20
+  plan = plan_of(merge, [
+    new_prayer("08:01", "08:20", is_hot: true, name: "Long"),
+    new_prayer("08:02", "08:10", is_hot: true, name: "Short"),
+    new_prayer("08:15", "08:30", name: "Cool"),
+    new_prayer("09:00", "09:10", is_hot: true, name: "Missed"),
+  ])
+  expect caught_until(plan) == eight + 20
 }
 
 test "each of a day's five prayers stops people, in whatever order the plan lists them" {
-  prayers = `"prayers": [`
-    + `{"name": "Asr", "start": "15:40", "end": "15:44"}, `
-    + `{"name": "Fajr", "start": "05:30", "end": "05:31"}, `
-    + `{"name": "Isha", "start": "19:30", "end": "19:46"}, `
-    + `{"name": "Dhuhr", "start": "12:20", "end": "12:22"}, `
-    + `{"name": "Maghrib", "start": "18:00", "end": "18:08"}], "groups"`
   plan = plan_of(merge, [
-    ("600", "1"),
-    (`"08:00"`, `"05:00"`),
-    (`"08:30"`, `"20:00"`),
-    (`"groups"`, prayers),
+    set("groups.Amal.size", 1),
+    set("groups.Amal.earliest", "05:00"),
+    set("groups.Amal.latest", "20:00"),
+    new_prayer("15:40", "15:44", name: "Asr"),
+    new_prayer("05:30", "05:31", name: "Fajr"),
+    new_prayer("19:30", "19:46", name: "Isha"),
+    new_prayer("12:20", "12:22", name: "Dhuhr"),
+    new_prayer("18:00", "18:08", name: "Maghrib"),
   ])
 
   // The walk takes 75 seconds, so the prayer begins before it's over.
@@ -261,8 +262,8 @@ test "a pace that the walkway can't carry changes nothing" {
 
 test "turns that go unused in a prayer or a jam aren't made up afterward" {
   // The road stands still, so its first cell fills, and has room for more once it moves again.
-  stopped = prayer("08:01", "08:05", each(`, "at": ["Camp"]`, `, "at": ["Road"]`))
-  plan = plan_of(one_group(200, "08:00", "09:00"), [(`"groups"`, stopped)])
+  stopped = new_prayer("08:01", "08:05", at: [each("Camp", "Road")])
+  plan = plan_of(one_group(200, "08:00", "09:00"), [stopped])
   counts = departures(plan, [paced_at(eight, 40)])[0]
   expect counts[60..100].sum() == 0 and counts.max() == 2 and counts.sum() == 200
 }
@@ -275,11 +276,8 @@ test "those whom a pace keeps back are waiting" {
 
 test "a pace doesn't slow a group once it has set off, even back in its own waiting area" {
   // A prayer collects the whole group in its camp after the ring road, and it leaves as a crowd.
-  plan = plan_of(one_group(100, "08:00", "09:00"), [
-    (`2}`, `2}, {"name": "Ring", "from": "Camp", "to": "Camp", "length_m": 600, "width_m": 2}`),
-    (`["Road"]`, `["Ring", "Road"]`),
-    (`"groups"`, prayer("08:05", "08:20", `, "at": ["Camp"]`)),
-  ])
+  in_camp = new_prayer("08:05", "08:20", at: ["Camp"])
+  plan = plan_of(one_group(100, "08:00", "09:00"), ring_road(length_m: 600) + [in_camp])
   crowd = rehearse(plan, [paced_at(eight, 20)])
   expect crowd.parties[0].spread(crowd.tick) < 2 * ticks_per_minute
 }
@@ -296,17 +294,16 @@ test "groups that leave by one walkway go in the order of their release, and the
 
 test "a pace holds another group only in a retest that sends both along one walkway" {
   plan = plan_of(two_gates, [
-    (`"from": "West camp"`, `"from": "East camp"`),
-    (`["East", "Cross west"]`, `["East", "West"]`),
-    (`["West", "Cross east"]`, `["West", "East"]`),
+    set("walkways.West road.from", "East camp"),
+    set("groups.Amal.routes", ["East", "West"]),
+    set("groups.Badr.routes", ["West", "East"]),
   ])
   releases: List<Release?> = [paced_at(eight, 200), free_at(eight)]
   expect seconds_after_eight(rehearse(plan, releases).parties[1].set_off) == 0
   expect seconds_after_eight(rehearse(plan, releases, each(0, 1)).parties[1].set_off) == 177
 }
 
-const shade_east_camp: (Str, Str) =
-  (`"East camp", "area_m2"`, `"East camp", "shaded": true, "area_m2"`)
+const shade_east_camp: Edit = set("waiting_areas.East camp.shaded", true)
 
 test "the whole group waits from when it gathers until it has filed out" {
   plan = plan_of(merge)
@@ -326,15 +323,15 @@ test "queueing and praying in the sun are waiting" {
   queued = rehearse(plan_of(merge, [shade_east_camp]), free([eight, eight]))
   expect queued.parties[0].average_unshaded_wait() > ticks_per_minute
 
-  plan = plan_of(merge, [shade_east_camp, ("600", "5"), (`"groups"`, prayer("08:01", "08:21"))])
+  plan = plan_of(merge, [shade_east_camp, set("groups.Amal.size", 5), new_prayer("08:01", "08:21")])
   expect rehearse(plan, free([eight, none])).unshaded_wait() == 5 * 20 * ticks_per_minute
 }
 
 test "a queue in a tunnel isn't waiting in the sun" {
   plan = plan_of(merge, [
     shade_east_camp,
-    (`"width_m": 3}`, `"width_m": 3, "shaded": true}`),
-    (`3.00}`, `3, "shaded": true}`),
+    set("walkways.East road.shaded", true),
+    set("walkways.Bridge.shaded", true),
   ])
   crowd = rehearse(plan, free([eight, eight]))
   expect crowd.peak_in(plan, "East road") > 400 and crowd.parties[0].unshaded_wait == 0
@@ -344,10 +341,10 @@ test "not advancing in a crowd of over 2 per m² is waiting, even with the way a
   // The bridge is one cell of 12 m², which fills up during a prayer and then drains by the exit.
   plan = plan_of(merge, [
     shade_east_camp,
-    ("600", "65"),
-    (`"width_m": 3}`, `"width_m": 3, "shaded": true}`),
-    (`"length_m": 40`, `"length_m": 5`),
-    (`"groups"`, prayer("08:00", "08:05", `, "at": ["Bridge"]`)),
+    set("groups.Amal.size", 65),
+    set("walkways.East road.shaded", true),
+    set("walkways.Bridge.length_m", 5),
+    new_prayer("08:00", "08:05", at: ["Bridge"]),
   ])
   var crowd = Crowd.new(plan)
   while crowd.tick < tick_of(eight + 5) { crowd.step(plan, free([eight, none])) }
@@ -406,8 +403,8 @@ test "a minute isn't skipped just because nobody moves in its first tick" {
   // The last few creep onto a ramp that's nearly full, at a time that depends on the road's length.
   road = Leg { length_cm: 402 * each(1..=20), width_cm: 50 }
   ramp = Leg { length_cm: 402, width_cm: 50, slope_percent: 24 }
-  on_ramp = prayer("08:00", "08:05", `, "at": ["W1"]`)
-  expect_minutes_to_match(corridor([road, ramp], [7], [(`"groups"`, on_ramp)]), free([eight]))
+  on_ramp = new_prayer("08:00", "08:05", at: ["W1"])
+  expect_minutes_to_match(corridor([road, ramp], [7], [on_ramp]), free([eight]))
 }
 
 test "finishing a minute is the same as stepping through it" (

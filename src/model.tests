@@ -7,7 +7,8 @@ import ./faults { Fault, PlacePeak }
 import ./plan { Plan }
 import ./release { Release }
 import ./review
-import ./samples
+import ./edits { plan_of }
+import ./samples { crossroads, loop_at_fork, merge }
 import ./sketches { Choice, Sketch, SketchPace }
 import ./schedule { Schedule, Slot }
 
@@ -340,15 +341,12 @@ test "they agree where streams merge and fork at one junction" (
   paces: [SketchPace?; 4],
 ) {
   set_time_limit(120s)
-  var plan = samples.plan_of(samples.crossroads)
+  var plan = plan_of(crossroads)
   for at, edit group in plan.groups { group.size = 256 - Int(sizes[at]) }
   expect_agreement(plan, delays.map(delay => Choice(delay / 3)), paces)
 }
 
 test "they agree where a cell sends people round a loop to itself" {
-  plan = samples.plan_of(samples.merge, [
-    (`3.00}`, `3}, {"name": "Loop", "from": "Fork", "to": "Fork", "length_m": 8, "width_m": 9}`),
-    (`["East road", "Bridge"]`, `["East road", "Loop", "Loop", "Bridge"]`),
-  ])
+  plan = plan_of(merge, loop_at_fork(width_m: 9))
   expect_agreement(plan, [0, 0], [each(30, 70, 110), 50])
 }

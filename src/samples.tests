@@ -1,6 +1,6 @@
 // Plans that several modules' tests use.
 
-import ./edits { object }
+import ./edits { Edit, new_route, new_walkway, object, set }
 import ./plan { Plan }
 import ./plan_file
 
@@ -134,12 +134,39 @@ pub fn with_paces(source: Str, paces: Str) -> Text {
   edited(source, [(`"groups"`, "\"paces\": {paces}, \"groups\"")])
 }
 
+// Gives `one_group` or `hot_road` a second exit, Side, at the end of a lane from the camp. A takes
+// its route, L, if Out is closed.
+pub fn side_exit(length_m: Int, width_m: Int) -> List<Edit> {
+  [
+    set("exits", ["Out", "Side"]),
+    new_walkway("Lane", "Camp", "Side", length_m, width_m),
+    new_route("L", ["Lane"]),
+    set("groups.A.routes", ["R", "L"]),
+  ]
+}
+
+// Takes `one_group` round a ring road and back through its own camp.
+pub fn ring_road(length_m: Int) -> List<Edit> {
+  [
+    new_walkway("Ring", "Camp", "Camp", length_m, width_m: 2),
+    set("routes.R.walkways", ["Ring", "Road"]),
+  ]
+}
+
+// Takes `merge`'s Amal twice round a loop of one cell, from the fork back to the fork.
+pub fn loop_at_fork(width_m: Int) -> List<Edit> {
+  [
+    new_walkway("Loop", "Fork", "Fork", length_m: 8, width_m: width_m),
+    set("routes.East.walkways", ["East road", "Loop", "Loop", "Bridge"]),
+  ]
+}
+
 // One walkway of a `corridor`.
 pub data Leg { length_cm: Int, width_cm: Int, slope_percent: Int = 0 }
 
 // Walkways named W0, W1 and so on lead in a row from a roomy camp to an exit. There's a group of
 // each size, which may go from 08:00 on, and the density limit is 3.
-pub fn corridor(legs: [Leg], sizes: [Int], edits: [(Str, Str)] = []) -> Plan {
+pub fn corridor(legs: [Leg], sizes: [Int], changes: [Edit] = []) -> Plan {
   junctions = List.filled_by(legs.size - 1, at => "'J{at}'")
   points: List<Text> = ["'Camp'"] + junctions + ["'Out'"]
   names = List.filled_by(legs.size, at => "'W{at}'")
@@ -164,7 +191,7 @@ pub fn corridor(legs: [Leg], sizes: [Int], edits: [(Str, Str)] = []) -> Plan {
       + "'exits': ['Out'], 'walkways': [{walkways.join(", ")}], 'routes': [{route}], "
       + "'groups': [{groups.join(", ")}]"
   )
-  plan_of(source, edits)
+  edits.plan_of(source, changes)
 }
 
 pub fn metres(cm: Int) -> Text { "{cm / 100}.{(cm % 100).zero_pad(2)}" }
