@@ -18,6 +18,9 @@ pub fn set_json(path: Str, text: Str) -> Edit { :put(path, tree_of(text)) }
 
 pub fn remove(path: Str) -> Edit { :drop(path) }
 
+// Clears the way for a test's own groups.
+pub const no_groups: Edit = set_json("groups", "[]")
+
 pub fn new_walkway(name: Str, from: Str, to: Str, length_m: Int, width_m: Int) -> Edit {
   new_entry(
     "walkways",

@@ -1,5 +1,6 @@
 import ./release { Pace }
-import ./samples { edited, held_in_turn, hot_road, merge, plan_of, prayer, two_hot_prayers }
+import ./edits { new_group, new_prayer, plan_of, set }
+import ./samples { held_in_turn, hot_road, merge, side_exit, two_hot_prayers }
 import ./sketches { Choice, PrayerSketch, Sketch, SketchPace }
 import ./times { eight, free, noon, review_at }
 
@@ -7,90 +8,76 @@ fn held_times(plan: Plan, closures: [Size] = []) -> List<Release?> {
   hold_caught(plan, find_schedule(plan, closures), closures).releases()
 }
 
-// Gives `hot_road` a second prayer, with these fields.
-fn with_prayer(fields: Str) -> Text {
-  edited(hot_road, [(`"hot": true}`, `"hot": true}, {"name": "Other", ` + fields + "}")])
-}
-
-// Gives `hot_road` a second group, with these fields.
-fn with_group(fields: Str) -> Text {
-  edited(hot_road, [(`"13:00"}`, `"13:00"}, {"name": "B", "routes": ["R"], ` + fields + "}")])
-}
-
 test "a group keeps its time unless all of it can set off in its window after the prayer" {
   (size, latest, minute) =
-    each(("250", "12:39", 15), ("250", "12:40", 40), ("600", "12:40", 15), ("600", "12:41", 40))
-  plan = plan_of(hot_road, [("250", size), ("13:00", latest)])
+    each((250, "12:39", 15), (250, "12:40", 40), (600, "12:40", 15), (600, "12:41", 40))
+  plan = plan_of(hot_road, [set("groups.A.size", size), set("groups.A.latest", latest)])
   expect held_times(plan) == free([noon + minute])
 }
 
 test "a group can be held until the last minute that a plan may name" {
-  plan = plan_of(hot_road, [("12:40", "99:59"), ("13:00", "99:59")])
+  plan = plan_of(hot_road, [set("prayers.Dhuhr.end", "99:59"), set("groups.A.latest", "99:59")])
   expect held_times(plan) == free([99 * 60 + 59])
 }
 
 test "a group isn't held until its camp is at prayer, or until it would be cut in two" {
-  start = each("12:35", "12:40", "12:41")
-  source = with_prayer(`"start": "` + start + `", "end": "12:45", "at": ["Camp"]`)
-  expect held_times(plan_of(source, [("250", "600")])) == free([noon + 45])
+  in_camp = new_prayer(each("12:35", "12:40", "12:41"), "12:45", at: ["Camp"], name: "Other")
+  expect held_times(plan_of(hot_road, [in_camp, set("groups.A.size", 600)])) == free([noon + 45])
 }
 
 test "a held group may meet a prayer that isn't hot, unless that spreads it out too far" {
-  source = with_prayer(`"start": "12:50", "end": "12:55"`)
-  expect held_times(plan_of(source)) == free([noon + 40])
+  cool = new_prayer("12:50", "12:55", name: "Other")
+  expect held_times(plan_of(hot_road, [cool])) == free([noon + 40])
 
-  strict = plan_of(source, [(`"groups"`, `"max_spread_minutes": 3, "groups"`)])
+  strict = plan_of(hot_road, [cool, set("max_spread_minutes", 3)])
   expect review_at(strict, [noon + 40]).runs[0].faults == [:spread_out(0)]
   expect held_times(strict) == free([noon + 41])
 }
 
 test "a group that two prayers catch waits for the last, though it could slip past in between" {
   // From 12:30 it would reach the ramp after the prayer there.
-  plan = plan_of(two_hot_prayers, [("12:40", "12:30"), ("12:45", "12:31"), ("12:50", "12:34")])
+  plan = plan_of(two_hot_prayers, [
+    set("prayers.Dhuhr.end", "12:30"),
+    set("prayers.Late Dhuhr.start", "12:31"),
+    set("prayers.Late Dhuhr.end", "12:34"),
+  ])
   expect held_times(plan) == free([noon + 34])
 }
 
 test "a group isn't held if that would leave another still leaving when its window closes" {
   // B can start behind A at 12:40, but needs the whole minute.
-  plan = plan_of(with_group(`"size": 400, "earliest": "12:40", "latest": "12:40"`))
+  plan = plan_of(hot_road, [new_group("B", 400, "R", "12:40", "12:40")])
   expect review_at(plan, [noon + 40, noon + 40]).runs[0].faults == [:still_leaving(1)]
   expect held_times(plan) == free([noon + 41, noon + 40])
 }
 
 test "nobody is held in a schedule that isn't acceptable" {
-  plan = plan_of(with_group(`"size": 5000, "earliest": "14:00", "latest": "14:00"`))
+  plan = plan_of(hot_road, [new_group("B", 5000, "R", "14:00", "14:00")])
   expect held_times(plan) == free([noon + 15, none])
 }
 
 test "a hold has to pass each retest that was asked for" {
   // With Out closed, a lane takes A so slowly that B couldn't follow it at 12:41.
-  plan = plan_of(with_group(`"size": 10, "earliest": "12:41", "latest": "12:41"`), [
-    (`["Out"]`, `["Out", "Side"]`),
-    (`6}`, `6}, {"name": "Lane", "from": "Camp", "to": "Side", "length_m": 50, "width_m": 1}`),
-    (`["Road"]}`, `["Road"]}, {"name": "L", "walkways": ["Lane"]}`),
-    (`["R"], "earliest"`, `["R", "L"], "earliest"`),
-    (`["R"], "size"`, `["R", "L"], "size"`),
-  ])
+  follower = [new_group("B", 10, "R", "12:41", "12:41"), set("groups.B.routes", ["R", "L"])]
+  plan = plan_of(hot_road, side_exit(length_m: 50, width_m: 1) + follower)
   expect held_times(plan, [1]) == free([noon + 40, noon + 41])
   expect held_times(plan, [0, 1]) == free([noon + 42, noon + 41])
 }
 
 test "a held group may be caught in a retest" {
-  plan = plan_of(with_prayer(`"start": "12:45", "end": "12:50", "at": ["Lane"], "hot": true`), [
-    (`["Out"]`, `["Out", "Side"]`),
-    (`6}`, `6}, {"name": "Lane", "from": "Camp", "to": "Side", "length_m": 800, "width_m": 6}`),
-    (`["Road"]}`, `["Road"]}, {"name": "L", "walkways": ["Lane"]}`),
-    (`["R"]`, `["R", "L"]`),
-  ])
+  on_lane = new_prayer("12:45", "12:50", at: ["Lane"], is_hot: true, name: "Other")
+  plan = plan_of(hot_road, side_exit(length_m: 800, width_m: 6) + [on_lane])
   expect held_times(plan, [0, 1]) == free([noon + 40])
 }
 
 test "a group can be held until a minute that an earlier hold has cleared for it" {
   // From its first time, Amal would reach the merge just after the prayer, along with Badr.
-  plan = plan_of(merge.replace(`"area_m2"`, `"shaded": true, "area_m2"`), [
-    (`60, "width_m": 3}`, `520, "width_m": 3}`),
-    (`"8:00"`, `"8:02"`),
-    (`"groups"`, prayer("08:05", "08:20", `, "hot": true`)),
+  plan = plan_of(merge, [
+    set("waiting_areas.East camp.shaded", true),
+    set("waiting_areas.West camp.shaded", true),
+    set("walkways.East road.length_m", 520),
+    set("groups.Badr.earliest", "08:02"),
+    new_prayer("08:05", "08:20", is_hot: true),
   ])
   expect find_schedule(plan, []).releases() == free([eight, eight + 2])
   expect review_at(plan, [eight, eight + 20]).runs[0].faults is [:crowded(_, _), ..]
@@ -99,14 +86,18 @@ test "a group can be held until a minute that an earlier hold has cleared for it
 
 test "of groups that were released in the same minute, the first in the plan is held first" {
   // C can follow one of them in its minute, but not both.
-  plan = plan_of(held_in_turn.replace("400", "130"), [("12:12", "12:16")])
+  smaller = ["A", "B", "C"].map(name => set("groups.{name}.size", 130))
+  plan = plan_of(held_in_turn, smaller + [set("groups.A.earliest", "12:16")])
   expect find_schedule(plan, []).releases() == free([noon + 16, noon + 16, noon + 40])
   expect held_times(plan) == free([noon + 40, noon + 41, noon + 40])
 }
 
 test "a group isn't held if it was only caught behind one that has now been held" {
-  source = with_group(`"size": 10, "earliest": "12:16", "latest": "13:00"`)
-  plan = plan_of(source, [("250", "800"), ("800, \"width", "280, \"width")])
+  plan = plan_of(hot_road, [
+    set("walkways.Road.length_m", 280),
+    set("groups.A.size", 800),
+    new_group("B", 10, "R", "12:16", "13:00"),
+  ])
   found = review.review(plan, find_schedule(plan, []), [])
   expect found.runs[0].crowd.parties.all(party => party.caught_until == noon + 40)
   expect held_times(plan) == free([noon + 40, noon + 16])

@@ -1,5 +1,6 @@
 // These tests run the real main on a simulated machine.
 import server/scenarios { CommandResult, check_all_or_nothing, read_file, run_command, write_file }
+import ./edits { edited, new_group, new_prayer, no_groups, remove, set }
 import ./samples
 
 const together_report: Str = embed "../test/reports/together.txt"
@@ -97,9 +98,10 @@ test "each exit is closed in turn, or just those that --close names" with scenar
 
 test "a report shows each retest, an unplaced group and a place at the limit" with scenarios {
   with_tool(() => {
-    write_file("full.json", samples.edited(samples.two_gates, [
-      (`"size": 600`, `"size": 1500, "gathers": "07:58"`),
-      (`["East", "Cross west"]`, `["Cross west"]`),
+    write_file("full.json", edited(samples.two_gates, [
+      set("groups.Amal.size", 1500),
+      set("groups.Amal.gathers", "07:58"),
+      set("groups.Amal.routes", ["Cross west"]),
     ]))
     write_file("half.csv", "group,release\nAmal,08:01\n")
     expect run_command("check full.json half.csv")
@@ -118,9 +120,9 @@ test "plan saves times that check then reports in the same words" with scenarios
 
 test "plan lists a group that it can't place, and says why" with scenarios {
   with_tool(() => {
-    write_file("tight.json", samples.edited(samples.two_gates, [
-      (`"08:30"`, `"08:02"`),
-      (`"8:30"`, `"8:02"`),
+    write_file("tight.json", edited(samples.two_gates, [
+      set("groups.Amal.latest", "08:02"),
+      set("groups.Badr.latest", "08:02"),
     ]))
     result = run_command("plan tight.json")
     expect result.exit_code == 1 and result.stdout.ends_with("\nNOT ACCEPTABLE\n")
@@ -150,8 +152,7 @@ test "plan leaves out a group that can't all set off inside its window" with sce
 
 // The group's window opens a minute before the prayer.
 fn before_dhuhr(size: Int, latest: Str) -> Text {
-  dhuhr = samples.prayer("12:20", "12:40")
-  samples.edited(samples.one_group(size, "12:19", latest), [(`"groups"`, dhuhr)])
+  edited(samples.one_group(size, "12:19", latest), [new_prayer("12:20", "12:40")])
 }
 
 test "check refuses a group that a prayer in its waiting area cuts in two" with scenarios {
@@ -186,11 +187,11 @@ test "an overnight plan's dawn prayer is an error if it has the first day's time
 
 test "a dawn prayer that has the next day's time cuts a group in two" with scenarios {
   with_tool(() => {
-    write_file("night.json", samples.edited(samples.overnight, [
-      (`"30:00"`, `"30:00", "gathers": "20:19"`),
-      (`{"name": "Fajr"`, `{"name": "Isha", "start": "20:00", "end": "20:20"}, {"name": "Fajr"`),
-      ("05:00", "29:00"),
-      ("05:20", "29:20"),
+    write_file("night.json", edited(samples.overnight, [
+      set("groups.A.gathers", "20:19"),
+      remove("prayers"),
+      new_prayer("20:00", "20:20", name: "Isha"),
+      new_prayer("29:00", "29:20", name: "Fajr"),
     ]))
     write_file("times.csv", "group,release\nA,28:58\n")
     expect run_command("check night.json times.csv")
@@ -204,7 +205,7 @@ test "a walkway of 4.02 m is rehearsed, and a shorter one is refused" with scena
     write_file("landing.json", samples.landing)
     expect run_command("check landing.json times.csv") == CommandResult { stdout: landing_report }
 
-    write_file("short.json", samples.edited(samples.landing, [("4.02", "1")]))
+    write_file("short.json", edited(samples.landing, [set("walkways.Landing.length_m", 1)]))
     expect run_command("check short.json times.csv") == CommandResult {
       exit_code: 2,
       stderr: "pilgrim: short.json: walkway \"Landing\": it has to be at least 4.02 m long\n",
@@ -267,7 +268,10 @@ test "a report has no column for paces unless a placed group has one" with scena
 
 test "an invalid pace is an error that names the group" with scenarios {
   with_tool(() => {
-    expect check_paces(samples.edited(samples.narrow_gate, [(`"A"`, `"Amal"`)]), "Amal,08:00,19\n")
+    expect check_paces(
+      edited(samples.narrow_gate, [set("groups.A.name", "Amal")]),
+      "Amal,08:00,19\n",
+    )
       == CommandResult {
         exit_code: 2,
         stderr: `pilgrim: paces.csv: group "Amal": "19" isn't a pace from 20 to 100000, `
@@ -291,8 +295,8 @@ test "a column headed Pace is an error that says what to write" with scenarios {
 
 test "an extra column is ignored, and so is a one-day plan's earlier prayer" with scenarios {
   with_tool(() => {
-    fajr = samples.prayer("05:00", "05:20")
-    write_file("plan.json", samples.edited(samples.paced_gates, [(`"groups"`, fajr)]))
+    fajr = new_prayer("05:00", "05:20")
+    write_file("plan.json", edited(samples.paced_gates, [fajr]))
     write_file("times.csv", "group,release,pace,Steward\nA,08:00,200,North team\nB,08:10,,\n")
     expect run_command("check plan.json times.csv") == CommandResult { stdout: extra_column_report }
   })
@@ -315,7 +319,7 @@ test "plan saves the fastest pace that passes each retest, for check and compare
 test "plan uses no pace if it can place everyone without one" with scenarios {
   with_tool(() => {
     plan = samples.at_narrow_gate([150, 150, 150], "08:30")
-    write_file("gate.json", samples.with_paces(plan, "[100]"))
+    write_file("gate.json", edited(plan, [set("paces", [100])]))
     expect run_command("plan gate.json --save times.csv")
       == CommandResult { stdout: no_pace_needed_report }
     expect read_file("times.csv") == "group,release\nA,08:00\nB,08:01\nC,08:02\n"
@@ -325,7 +329,7 @@ test "plan uses no pace if it can place everyone without one" with scenarios {
 test "plan says what stopped the slowest pace too" with scenarios {
   with_tool(() => {
     plan = samples.at_narrow_gate([1000], "08:03")
-    write_file("gate.json", samples.with_paces(plan, "[200, 500]"))
+    write_file("gate.json", edited(plan, [set("paces", [200, 500])]))
     expect run_command("plan gate.json")
       == CommandResult { exit_code: 1, stdout: no_pace_works_report }
   })
@@ -350,7 +354,7 @@ test "a long road doesn't invent a queue at a gate that carries the pace" with s
   with_tool(() => {
     accepted = CommandResult { stdout: long_road_paced_report }
     expect check_paces(samples.long_road_two_gates, "A,08:00,200\n") == accepted
-    expect plan_for(samples.with_paces(samples.long_road_two_gates, "[100, 200]")) == accepted
+    expect plan_for(edited(samples.long_road_two_gates, [set("paces", [100, 200])])) == accepted
   })
 }
 
@@ -373,10 +377,14 @@ test "plan places a group that only fits once a later one has its time" with sce
 
 test "what plan says of an unplaced group is true with the others as printed" with scenarios {
   with_tool(() => {
-    first = `{"name": "C", "size": 3100, "routes": ["RB"], "earliest": "08:00", "latest": "08:30"}`
-    plan = samples.edited(samples.shared_bridge, [(`"groups": [`, "\"groups\": [{first},")])
-    expect plan_for(samples.with_paces(plan.replace("08:30", "08:02"), "[100]"))
-      == CommandResult { exit_code: 1, stdout: left_out_of_every_round_report }
+    plan = edited(samples.shared_bridge, [
+      set("paces", [100]),
+      no_groups,
+      new_group("C", 3100, "RB", "08:00", "08:02"),
+      new_group("A", 500, "RA", "08:00", "08:02"),
+      new_group("B", 500, "RB", "08:00", "08:02"),
+    ])
+    expect plan_for(plan) == CommandResult { exit_code: 1, stdout: left_out_of_every_round_report }
   })
 }
 
@@ -420,14 +428,14 @@ test "a held group keeps its pace, and being caught isn't a finding" with scenar
     expect run_command("compare plan.json early.csv times.csv")
       == CommandResult { stdout: held_comparison }
 
-    write_file("cool.json", samples.edited(samples.held_at_a_pace, [(`, "hot": true`, "")]))
+    write_file("cool.json", edited(samples.held_at_a_pace, [remove("prayers.Dhuhr.hot")]))
     expect run_command("check plan.json early.csv") == run_command("plan cool.json")
   })
 }
 
 test "a `hot` that isn't true or false is an error that names it" with scenarios {
   with_tool(() => {
-    result = plan_for(samples.edited(samples.hot_road, [(`"hot": true`, `"hot": "yes"`)]))
+    result = plan_for(edited(samples.hot_road, [set("prayers.Dhuhr.hot", "yes")]))
     expect result.exit_code == 2 and result.stdout == "" and result.stderr.contains("hot")
   })
 }

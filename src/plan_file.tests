@@ -1,5 +1,6 @@
 import ./edits {
-  Edit, edited, new_entry, new_group, new_prayer, new_walkway, plan_of, remove, set, set_json,
+  Edit, edited, new_entry, new_group, new_prayer, new_walkway, no_groups, plan_of, remove, set,
+  set_json,
 }
 import ./samples { merge }
 
@@ -97,7 +98,7 @@ test "each number is accepted at both ends of its range, and refused just beyond
 }
 
 test "a plan needs a group, and a group needs a route" {
-  expect refusal([set_json("groups", "[]")]) == "the plan has no groups"
+  expect refusal([no_groups]) == "the plan has no groups"
   expect refusal([set_json("groups.Amal.routes", "[]")]) == `"groups[0].routes": can't be empty`
 }
 
@@ -147,7 +148,7 @@ test "an overnight plan is refused for its first prayer that's over before anyon
   closings: [Offset; 2],
   ends: [Offset; 3],
 ) {
-  var edits: List<Edit> = [set_json("groups", "[]")]
+  var edits: List<Edit> = [no_groups]
   for at in 0..2 {
     edits.push(new_group("G{at}", 1, "East", "23:00", clock.format(24 * 60 + closings[at])))
     edits.push(set("groups.G{at}.gathers", clock.format(20 * 60 + gatherings[at])))

@@ -1,11 +1,13 @@
 import ./plan { Prayer }
 import ./review
 import ./release { Pace }
-import ./samples { at_narrow_gate, merge, plan_of, prayer, two_gates, with_paces }
+import ./edits { new_prayer, plan_of, remove, set }
+import ./samples {
+  at_narrow_gate, merge, narrow_gate, paced_gates, shared_bridge, three_on_a_bridge, two_gates,
+  two_ways_out,
+}
 import ./sketches { Choice, Sketch, SketchPace }
 import ./times { eight, free, free_at, paced_at, review_at }
-
-const badr_window = `"earliest": "8:00", "latest": "8:30"`
 
 fn planned(plan: Plan) -> Schedule { find_schedule(plan, plan.usual_closures()) }
 
@@ -27,7 +29,7 @@ test "a group is delayed for a closed exit too" {
 }
 
 test "a group with no safe time is unplaced, with what stopped it first" {
-  plan = plan_of(merge, [(`"08:30"`, `"08:02"`), (`"8:30"`, `"8:03"`)])
+  plan = plan_of(merge, [set("groups.Amal.latest", "08:02"), set("groups.Badr.latest", "08:03")])
   expect planned(plan).slots is [
     :released(Release { minute: 480, pace: none }),
     :unplaced(
@@ -45,16 +47,16 @@ test "a group with no safe time is unplaced, with what stopped it first" {
 
 test "a group is delayed so that one that's already placed can all set off in time" {
   // The queue at the merge is within this limit, but it reaches back to Amal's camp.
-  edits: List<(Str, Str)> = [(`"density_limit": 3`, `"density_limit": 5`), ("600", "1500")]
+  edits = [set("density_limit", 5), set("groups.Amal.size", 1500)]
   expect planned(plan_of(merge, edits)).releases() == free([eight, eight])
 
-  tight = plan_of(merge, edits + [(`"08:30"`, `"08:06"`)])
+  tight = plan_of(merge, edits + [set("groups.Amal.latest", "08:06")])
   expect planned(tight).releases() == free([eight, eight + 2])
   expect review_at(tight, [eight, eight + 1]).runs[0].faults == [:still_leaving(0)]
 }
 
 test "a group isn't placed if it would overfill the waiting area where it gathers" {
-  plan = plan_of(merge, [("600", "1100"), (`["West"]`, `["East"]`)])
+  plan = plan_of(merge, [set("groups.Amal.size", 1100), set("groups.Badr.routes", ["East"])])
   expect planned(plan).slots is [
     :released(Release { minute: 480, pace: none }),
     :unplaced(:no_safe_time(Obstacle { fault: :crowded(0, _), .. }, none)),
@@ -62,29 +64,30 @@ test "a group isn't placed if it would overfill the waiting area where it gather
 }
 
 test "a group that gathers early takes up room long before its window opens" {
-  (gathers, fits) = each(("8:00", false), ("8:01", true))
+  (gathers, fits) = each(("08:00", false), ("08:01", true))
   plan = plan_of(merge, [
-    ("600", "1100"),
-    (`["West"]`, `["East"]`),
-    (`"earliest": "8:00"`, `"earliest": "8:20", "gathers": "` + gathers + `"`),
+    set("groups.Amal.size", 1100),
+    set("groups.Badr.routes", ["East"]),
+    set("groups.Badr.earliest", "08:20"),
+    set("groups.Badr.gathers", gathers),
   ])
   expect planned(plan).releases()
     == if fits { free([eight, eight + 20]) } else { free([eight, none]) }
 }
 
 test "groups go in the order that their windows open, and not the order that they gather" {
-  plan = plan_of(merge, [(`"earliest": "8:00"`, `"earliest": "8:01", "gathers": "7:00"`)])
+  plan = plan_of(merge, [set("groups.Badr.earliest", "08:01"), set("groups.Badr.gathers", "07:00")])
   expect planned(plan).releases() == free([eight, eight + 3])
 }
 
 test "a plan may start at midnight" {
-  plan = plan_of(merge, [(`"08:00"`, `"00:00"`), (`"8:00"`, `"0:00"`)])
+  plan = plan_of(merge, [set("groups.Amal.earliest", "00:00"), set("groups.Badr.earliest", "0:00")])
   expect planned(plan).releases() == free([0, 3])
   expect review.review(plan, planned(plan), []).is_acceptable
 }
 
 test "a tight window goes first when that's the only way to place everyone" {
-  plan = plan_of(merge, [(badr_window, `"earliest": "8:01", "latest": "8:03"`)])
+  plan = plan_of(merge, [set("groups.Badr.earliest", "08:01"), set("groups.Badr.latest", "08:03")])
   expect planned(plan).releases() == free([eight + 4, eight + 1])
 }
 
@@ -92,36 +95,37 @@ test "if only one group fits, the order that places more people wins, and the fi
   // Amal's window opens first and Badr's closes first. They'd meet at the merge at any time.
   size = each(599, 600, 601)
   plan = plan_of(merge, [
-    (`"size": 500`, "\"size\": {size}"),
-    (`"08:30"`, `"08:04"`),
-    (badr_window, `"earliest": "8:01", "latest": "8:03"`),
+    set("groups.Badr.size", size),
+    set("groups.Amal.latest", "08:04"),
+    set("groups.Badr.earliest", "08:01"),
+    set("groups.Badr.latest", "08:03"),
   ])
   expect planned(plan).releases()
     == if size > 600 { free([none, eight + 1]) } else { free([eight, none]) }
 }
 
 test "a group waits for a prayer to end, if its window lasts that long" {
-  expect planned(plan_of(merge, [(`"groups"`, prayer("07:50", "08:10"))])).releases()
+  expect planned(plan_of(merge, [new_prayer("07:50", "08:10")])).releases()
     == free([eight + 10, eight + 13])
-  expect planned(plan_of(merge, [(`"groups"`, prayer("07:50", "08:31"))])).slots
+  expect planned(plan_of(merge, [new_prayer("07:50", "08:31")])).slots
     == [:unplaced(:window_in_prayer), :unplaced(:window_in_prayer)]
 }
 
 test "a group with no fallback route is placed, and the retest then fails" {
-  plan = plan_of(two_gates, [(`["East", "Cross west"]`, `["East"]`)])
+  plan = plan_of(two_gates, [set("groups.Amal.routes", ["East"])])
   expect planned(plan).unplaced_count() == 0
   expect review.review(plan, planned(plan), [0, 1]).runs.map(run => run.faults)
     == [[], [:stranded(0)], []]
 }
 
 test "a group gets the fastest pace that works" {
-  plan = plan_of(with_paces(at_narrow_gate([500], "09:00"), "[100, 500, 200]"))
+  plan = plan_of(at_narrow_gate([500], "09:00"), [set("paces", [100, 500, 200])])
   expect planned(plan).releases() == [paced_at(eight, 200)]
 }
 
 test "in the search with paces, an earlier minute at a pace wins over a later one that's free" {
   // Paces aren't needed here, so only a direct search with them shows it.
-  plan = plan_of(with_paces(merge, "[20]"))
+  plan = plan_of(merge, [set("paces", [20])])
   expect planned(plan).releases() == free([eight, eight + 3])
   expect search(plan, []).releases() == [free_at(eight), paced_at(eight, 20)]
 }
@@ -129,7 +133,7 @@ test "in the search with paces, an earlier minute at a pace wins over a later on
 test "the answer with paces is kept unless it places fewer people" {
   // A needs a pace, and then takes the whole window, which the other two could have shared.
   (size, latest) = each((280, "08:13"), (300, "08:14"), (320, "08:15"))
-  plan = plan_of(with_paces(at_narrow_gate([size, 150, 150], latest), "[20]"))
+  plan = plan_of(at_narrow_gate([size, 150, 150], latest), [set("paces", [20])])
   found = planned(plan)
   if size < 300 {
     expect found.releases() == free([none, eight, eight + 1])
@@ -141,24 +145,23 @@ test "the answer with paces is kept unless it places fewer people" {
 }
 
 test "the search with paces also tries the order that the windows close" {
-  plan = plan_of(with_paces(samples.narrow_gate, "[100]"), [
-    (
-      `"C", "size": 100, "routes": ["R"], "earliest": "08:00", "latest": "09:00"`,
-      `"C", "size": 100, "routes": ["R"], "earliest": "08:01", "latest": "08:01"`,
-    ),
+  plan = plan_of(narrow_gate, [
+    set("paces", [100]),
+    set("groups.C.earliest", "08:01"),
+    set("groups.C.latest", "08:01"),
   ])
   expect planned(plan).releases() == [paced_at(eight + 2, 100), free_at(eight), free_at(eight + 1)]
 }
 
 test "paces aren't used if a round without them places everyone" {
-  plan = plan_of(with_paces(samples.shared_bridge, "[100]"))
+  plan = plan_of(shared_bridge, [set("paces", [100])])
   expect search(plan, []).releases()[0] == paced_at(eight, 100)
   expect planned(plan).releases() == free([eight, eight])
 }
 
 test "the rounds go on until one places nobody" {
   // B needs C beside it on the bridge, and A's gate is so narrow that it needs both.
-  plan = plan_of(samples.three_on_a_bridge)
+  plan = plan_of(three_on_a_bridge)
   one_round = place_in_order(plan, [], search(plan, []), [0, 1])
   expect one_round.releases() == free([none, eight, eight])
   expect planned(plan).releases() == free([eight, eight, eight])
@@ -166,7 +169,7 @@ test "the rounds go on until one places nobody" {
 
 test "the answer without paces, if it's kept, gets a round with them" {
   // With paces, the search gives A the whole window, which the next four could have shared.
-  var plan = plan_of(with_paces(at_narrow_gate([280, 150], "08:13"), "[20]"))
+  var plan = plan_of(at_narrow_gate([280, 150], "08:13"), [set("paces", [20])])
   plan.groups.grow_by(3, copy plan.groups[1])
   plan.groups.push(Group { ..plan.groups[0], earliest: eight + 60, latest: eight + 90 })
   expect search(plan, []).unplaced_count() == 4
@@ -176,34 +179,29 @@ test "the answer without paces, if it's kept, gets a round with them" {
 
 test "a group that fails on empty ground gets the first minute that a later group helps" {
   gathers = each("08:00", "11:00", "12:00")
-  plan = plan_of(samples.shared_bridge, [
-    (
-      `["RA"], "earliest": "08:00", "latest": "08:30"`,
-      `["RA"], "earliest": "08:00", "latest": "20:00"`,
-    ),
-    (
-      `"earliest": "08:00", "latest": "08:30"`,
-      `"earliest": "12:00", "latest": "12:30", "gathers": "` + gathers + `"`,
-    ),
+  plan = plan_of(shared_bridge, [
+    set("groups.A.latest", "20:00"),
+    set("groups.B.earliest", "12:00"),
+    set("groups.B.latest", "12:30"),
+    set("groups.B.gathers", gathers),
   ])
   expect planned(plan).releases() == free([12 * 60 - 1, 12 * 60])
 }
 
 test "a group that fails on empty ground gets the first minute that a prayer helps" {
   // The prayer stops the back of A's stream for long enough that the queue at its gate clears.
-  plan = plan_of(samples.shared_bridge.replace("08:30", "20:00"), [
-    (`"A", "size": 500`, `"A", "size": 420`),
-    (`"groups"`, prayer("12:00", "12:10", `, "at": ["E"]`)),
+  plan = plan_of(shared_bridge, [
+    set("groups.A.size", 420),
+    set("groups.A.latest", "20:00"),
+    set("groups.B.latest", "20:00"),
+    new_prayer("12:00", "12:10", at: ["E"]),
   ])
   expect place_in_order(plan, [], no_times(plan), [0]).releases() == free([12 * 60 - 3, none])
 }
 
 test "a finding is from the first trial that fails, whichever the search ran first" {
   // Only closing North stops A. B would overfill the camp in every trial.
-  plan = plan_of(samples.paced_gates, [
-    (`"paces": [100, 500, 200],`, ""),
-    (`"size": 100`, `"size": 7000`),
-  ])
+  plan = plan_of(paced_gates, [remove("paces"), set("groups.B.size", 7000)])
   expect planned(plan).slots is [
     :unplaced(:no_safe_time(Obstacle { closed: some(0), .. }, none)),
     :unplaced(:no_safe_time(Obstacle { closed: none, .. }, none)),
@@ -213,22 +211,23 @@ test "a finding is from the first trial that fails, whichever the search ran fir
 test "a group follows one that has a pace in the first minute that it can" {
   // At 100 a minute, the last of 1,000 sets off in the last tick of 08:09.
   (size, minute) = each((1000, 9), (1001, 10))
-  plan = plan_of(with_paces(at_narrow_gate([size, 10], "09:00"), "[100]"))
+  plan = plan_of(at_narrow_gate([size, 10], "09:00"), [set("paces", [100])])
   expect planned(plan).releases() == [paced_at(eight, 100), free_at(eight + minute)]
 }
 
 test "a pace on another walkway doesn't rule out a group's minutes" {
   // A takes half an hour to leave by the road. C only has to wait for a prayer on the lane.
-  on_lane = prayer("08:00", "08:10", `, "at": ["Lane"]`)
-  plan = plan_of(samples.two_ways_out, [("130", "600"), (`"groups"`, on_lane)])
+  on_lane = new_prayer("08:00", "08:10", at: ["Lane"])
+  plan = plan_of(two_ways_out, [set("groups.A.size", 600), on_lane])
   var times = no_times(plan)
   times.slots[0] = :released(paced_at(eight, 20))
   expect place_in_order(plan, [], times, [2]).releases()[2] == free_at(eight + 10)
 }
 
 test "both findings for an unplaced group are at its first minute after a prayer" {
-  plan = plan_of(with_paces(at_narrow_gate([1000], "08:05"), "[200, 500, 600, 700, 800, 900]"), [
-    (`"groups"`, prayer("07:50", "08:02")),
+  plan = plan_of(at_narrow_gate([1000], "08:05"), [
+    set("paces", [200, 500, 600, 700, 800, 900]),
+    new_prayer("07:50", "08:02"),
   ])
   expect planned(plan).slots is [:unplaced(:no_safe_time(first, some(slowest)))]
     and first.release == free_at(eight + 2)
@@ -348,7 +347,7 @@ fn people_out(reviewed: review.Review) -> Int {
 data Crossing { size: Choice, takes_gate: Bool, opens: Choice, window: Choice }
 
 fn bridge_plan(crossings: [Crossing], paces: [SketchPace]) -> Plan {
-  sample = plan_of(samples.shared_bridge)
+  sample = plan_of(shared_bridge)
   var plan = Plan { ..sample, groups: [], paces: listed(paces) }
   for at, crossing in crossings {
     earliest = eight + crossing.opens / 2

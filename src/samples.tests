@@ -1,8 +1,7 @@
-// Plans that several modules' tests use.
+// The plans that tests start from. They change them by the edits in edits.tests.
 
-import ./edits { Edit, new_route, new_walkway, object, set }
+import ./edits { Edit, edited, new_group, new_route, new_walkway, no_groups, object, plan_of, set }
 import ./plan { Plan }
-import ./plan_file
 
 // Two camps, whose roads merge onto a bridge that's no wider than either of them.
 pub const merge: Str = embed "../test/plans/merge.json"
@@ -84,54 +83,17 @@ const road: Str = embed "../test/plans/road.json"
 // One group in a roomy camp, whose road takes 148 people in the first minute.
 pub fn one_group(size: Int, earliest: Str, latest: Str) -> Text {
   edited(road, [
-    ("148", "{size}"),
-    (`"08:00", "latest": "08:00"`, "\"{earliest}\", \"latest\": \"{latest}\""),
+    set("groups.A.size", size),
+    set("groups.A.earliest", earliest),
+    set("groups.A.latest", latest),
   ])
 }
 
 // Puts groups of these sizes, named A, B and so on, on the road to `narrow_gate`'s gate.
 pub fn at_narrow_gate(sizes: [Int], latest: Str) -> Text {
-  groups = List.filled_by(
-    sizes.size,
-    at => object(
-      "'name': '{"ABC"[at..at + 1]}', 'size': {sizes[at]}, 'routes': ['R'], "
-        + "'earliest': '08:00', 'latest': '{latest}'"
-    ),
-  )
-  (ground, _) = narrow_gate.cut_text(`"groups"`)
-  "{ground}\"groups\": [{groups.join(", ")}]}"
-}
-
-// Replaces pieces of a plan's text, each of which has to be there exactly once.
-pub fn edited(source: Str, edits: [(Str, Str)]) -> Text {
-  var text: Text = source
-  for (before, after) in edits {
-    if text.count(before) != 1 { panic("an edit has to match once") }
-    text = text.replace(before, after)
-  }
-
-  text
-}
-
-pub fn plan_of(source: Str, edits: [(Str, Str)] = []) -> Plan {
-  plan_file.read(edited(source, edits)) catch _ { panic("a sample is a valid plan") }
-}
-
-// Replaces `"groups"` in a sample, to give it a prayer. `more` has any other fields, each after a
-// comma.
-pub fn prayer(start: Str, end: Str, more: Str = "") -> Text {
-  `"prayers": [{"name": "Dhuhr", "start": "`
-    + start
-    + `", "end": "`
-    + end
-    + `"`
-    + more
-    + `}], "groups"`
-}
-
-// Gives a sample this JSON as its paces.
-pub fn with_paces(source: Str, paces: Str) -> Text {
-  edited(source, [(`"groups"`, "\"paces\": {paces}, \"groups\"")])
+  groups =
+    List.filled_by(sizes.size, at => new_group("ABC"[at..at + 1], sizes[at], "R", "08:00", latest))
+  edited(narrow_gate, [no_groups] + groups)
 }
 
 // Gives `one_group` or `hot_road` a second exit, Side, at the end of a lane from the camp. A takes
@@ -166,7 +128,7 @@ pub data Leg { length_cm: Int, width_cm: Int, slope_percent: Int = 0 }
 
 // Walkways named W0, W1 and so on lead in a row from a roomy camp to an exit. There's a group of
 // each size, which may go from 08:00 on, and the density limit is 3.
-pub fn corridor(legs: [Leg], sizes: [Int], changes: [Edit] = []) -> Plan {
+pub fn corridor(legs: [Leg], sizes: [Int], edits: [Edit] = []) -> Plan {
   junctions = List.filled_by(legs.size - 1, at => "'J{at}'")
   points: List<Text> = ["'Camp'"] + junctions + ["'Out'"]
   names = List.filled_by(legs.size, at => "'W{at}'")
@@ -191,7 +153,7 @@ pub fn corridor(legs: [Leg], sizes: [Int], changes: [Edit] = []) -> Plan {
       + "'exits': ['Out'], 'walkways': [{walkways.join(", ")}], 'routes': [{route}], "
       + "'groups': [{groups.join(", ")}]"
   )
-  edits.plan_of(source, changes)
+  plan_of(source, edits)
 }
 
 pub fn metres(cm: Int) -> Text { "{cm / 100}.{(cm % 100).zero_pad(2)}" }

@@ -5,8 +5,8 @@
   "exits": ["Gate"],
   "walkways": [
     {"name": "East road", "from": "East camp", "to": "Fork", "length_m": 60, "width_m": 3},
-    {"name": "West road", "from": "West camp", "to": "Fork", "length_m": 60, "width_m": 3.0},
-    {"name": "Bridge", "from": "Fork", "to": "Gate", "length_m": 40, "width_m": 3.00}
+    {"name": "West road", "from": "West camp", "to": "Fork", "length_m": 60, "width_m": 3},
+    {"name": "Bridge", "from": "Fork", "to": "Gate", "length_m": 40, "width_m": 3}
   ],
   "routes": [
     {"name": "East", "walkways": ["East road", "Bridge"]},
@@ -14,6 +14,6 @@
   ],
   "groups": [
     {"name": "Amal", "size": 600, "routes": ["East"], "earliest": "08:00", "latest": "08:30"},
-    {"name": "Badr", "size": 500, "routes": ["West"], "earliest": "8:00", "latest": "8:30"}
+    {"name": "Badr", "size": 500, "routes": ["West"], "earliest": "08:00", "latest": "08:30"}
   ]
 }

@@ -19,6 +19,6 @@
   ],
   "groups": [
     {"name": "Amal", "size": 600, "routes": ["East", "Cross west"], "earliest": "08:00", "latest": "08:30"},
-    {"name": "Badr", "size": 500, "routes": ["West", "Cross east"], "earliest": "8:00", "latest": "8:30"}
+    {"name": "Badr", "size": 500, "routes": ["West", "Cross east"], "earliest": "08:00", "latest": "08:30"}
   ]
 }
