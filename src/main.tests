@@ -1,4 +1,4 @@
-// These tests run the real main on a simulated machine.
+// These tests run the real main on a simulated machine. They follow the helpers, by subject.
 import server/scenarios { CommandResult, check_all_or_nothing, read_file, run_command, write_file }
 import ./edits { edited, new_group, new_prayer, no_groups, remove, set }
 import ./samples
@@ -47,6 +47,8 @@ fn before_dhuhr(size: Int, latest: Str) -> Text {
   edited(samples.one_group(size, "12:19", latest), [new_prayer("12:20", "12:40")])
 }
 
+// ---- Checking and comparing schedules ----
+
 test "check reports a crowded schedule, and doesn't accept it" with scenarios {
   with_tool(() => {
     expect run_check(samples.merge, together)
@@ -70,6 +72,23 @@ test "a schedule that leaves a group out isn't acceptable" with scenarios {
     expect result.stdout.contains("\nBadr: 09:00 is outside its window, 08:00-08:30.\n")
   })
 }
+
+test "compare gives each schedule a row, and succeeds if any is acceptable" with scenarios {
+  with_tool(() => {
+    half = free_csv("Amal,08:00\n")
+    schedules: [(Str, Str)] = [
+      ("together.csv", together),
+      ("in-turn.csv", in_turn),
+      ("half.csv", half),
+    ]
+    expect run_compare(samples.two_gates, schedules)
+      == CommandResult { stdout: expected("comparison.txt") }
+    expect run_compare(samples.two_gates, [schedules[0], schedules[2]]).exit_code == 1
+    expect run_compare(samples.two_gates, []).exit_code == 2
+  })
+}
+
+// ---- Retests with an exit closed ----
 
 test "each exit is closed in turn, or just those that --close names" with scenarios {
   with_tool(() => {
@@ -103,6 +122,8 @@ test "a report shows each retest, an unplaced group and a place at the limit" wi
   })
 }
 
+// ---- Finding times, and saving them ----
+
 test "plan saves times that check then reports in the same words" with scenarios {
   with_tool(() => {
     planned = run_plan(samples.two_gates, "--save found.csv")
@@ -122,6 +143,39 @@ test "plan lists a group that it can't place, and says why" with scenarios {
     )
   })
 }
+
+test "plan places a group that only fits once a later one has its time" with scenarios {
+  with_tool(() => {
+    expect run_plan(samples.shared_bridge)
+      == CommandResult { stdout: expected("placed-in-a-round.txt") }
+  })
+}
+
+test "what plan says of an unplaced group is true with the others as printed" with scenarios {
+  with_tool(() => {
+    plan = edited(samples.shared_bridge, [
+      set("paces", [100]),
+      no_groups,
+      new_group("C", 3100, "RB", "08:00", "08:02"),
+      new_group("A", 500, "RA", "08:00", "08:02"),
+      new_group("B", 500, "RB", "08:00", "08:02"),
+    ])
+    expect run_plan(plan)
+      == CommandResult { exit_code: 1, stdout: expected("left-out-of-every-round.txt") }
+  })
+}
+
+test "--save never replaces the plan, or leaves half a file" with scenarios {
+  with_tool(() => {
+    expect run_plan(samples.merge, "--save ./plan.json")
+      == CommandResult { exit_code: 2, stderr: "pilgrim: --save would overwrite the plan\n" }
+
+    write_file("times.csv", together)
+    check_all_or_nothing("plan plan.json --save times.csv")
+  })
+}
+
+// ---- Windows and prayers ----
 
 test "check refuses a group whose last person sets off after its window" with scenarios {
   with_tool(() => {
@@ -184,6 +238,8 @@ test "a dawn prayer that has the next day's time cuts a group in two" with scena
   })
 }
 
+// ---- The crowd on its way ----
+
 test "a walkway of 4.02 m is rehearsed, and a shorter one is refused" with scenarios {
   with_tool(() => {
     csv = free_csv("A,12:20\n")
@@ -203,104 +259,6 @@ test "a crowded road is over the limit, even if it's drawn in parts" with scenar
       each((samples.four_parts, "four-parts.txt"), (samples.shaded_end, "shaded-end.txt"))
     expect run_check(plan, free_csv("A,08:00\n"))
       == CommandResult { exit_code: 1, stdout: expected(name) }
-  })
-}
-
-test "a spreadsheet's blank rows are skipped" with scenarios {
-  with_tool(() => {
-    expect run_check(samples.one_group(148, "08:00", "08:00"), free_csv(",\nA,08:00\n , \n"))
-      == CommandResult { stdout: expected("just-in-time.txt") }
-  })
-}
-
-test "check rehearses paces that the plan doesn't list, and shows them" with scenarios {
-  with_tool(() => {
-    expect run_check(samples.narrow_gate, paced_csv("A,08:00,210\nB,08:05,\nC,08:10,1200\n"))
-      == CommandResult { stdout: expected("three-paces.txt") }
-  })
-}
-
-test "a slow pace can miss a window, or be cut by a prayer" with scenarios {
-  with_tool(() => {
-    expect run_check(samples.short_windows, paced_csv("A,08:00,50\nB,08:10,50\nC,08:19,30\n"))
-      == CommandResult { exit_code: 1, stdout: expected("slow-paces.txt") }
-  })
-}
-
-test "a pace holds the next group, but not one that goes another way or passes by" with scenarios {
-  with_tool(() => {
-    expect run_check(samples.two_ways_out, paced_csv("A,08:00,60\nB,08:01,\nC,08:01,\nD,08:00,\n"))
-      == CommandResult { exit_code: 1, stdout: expected("behind-a-pace.txt") }
-  })
-}
-
-test "a report has no column for paces unless a placed group has one" with scenarios {
-  with_tool(() => {
-    expect run_check(samples.merge, paced_csv("Amal,08:00,\nBadr,09:00,200\n"))
-      == run_check(samples.merge, free_csv("Amal,08:00\nBadr,09:00\n"))
-  })
-}
-
-test "an invalid pace is an error that names the group" with scenarios {
-  with_tool(() => {
-    plan = edited(samples.narrow_gate, [set("groups.A.name", "Amal")])
-    expect run_check(plan, paced_csv("Amal,08:00,19\n")) == CommandResult {
-      exit_code: 2,
-      stderr: `pilgrim: times.csv: group "Amal": "19" isn't a pace from 20 to 100000, `
-        + "in plain digits\n",
-    }
-  })
-}
-
-test "a column headed Pace is an error that says what to write" with scenarios {
-  with_tool(() => {
-    csv = "group,release,Pace\nA,08:00,20\nB,08:10,\n"
-    refusal = CommandResult {
-      exit_code: 2,
-      stderr: `pilgrim: times.csv: heading "Pace": write exactly "pace" for a column of paces, `
-        + "and leave those letters out of any other heading\n",
-    }
-
-    expect run_check(samples.paced_gates, csv, "--close South") == refusal
-    expect run_compare(samples.paced_gates, [("times.csv", csv)], "--close South") == refusal
-  })
-}
-
-test "an extra column is ignored, and so is a one-day plan's earlier prayer" with scenarios {
-  with_tool(() => {
-    plan = edited(samples.paced_gates, [new_prayer("05:00", "05:20")])
-    csv = "group,release,pace,Steward\nA,08:00,200,North team\nB,08:10,,\n"
-    expect run_check(plan, csv) == CommandResult { stdout: expected("extra-column.txt") }
-  })
-}
-
-test "plan saves the fastest pace that passes each retest, for check and compare" with scenarios {
-  with_tool(() => {
-    planned = run_plan(samples.paced_gates, "--save times.csv")
-    expect planned == CommandResult { stdout: expected("paced-for-a-retest.txt") }
-    expect read_file("times.csv") == "group,release,pace\nA,08:00,200\nB,08:03,\n"
-    expect run_command("check plan.json times.csv") == planned
-
-    write_file("free.csv", free_csv("A,08:00\nB,08:03\n"))
-    expect run_command("compare plan.json free.csv times.csv")
-      == CommandResult { stdout: expected("paced-comparison.txt") }
-  })
-}
-
-test "plan uses no pace if it can place everyone without one" with scenarios {
-  with_tool(() => {
-    plan = samples.at_narrow_gate([150, 150, 150], "08:30")
-    expect run_plan(edited(plan, [set("paces", [100])]), "--save times.csv")
-      == CommandResult { stdout: expected("no-pace-needed.txt") }
-    expect read_file("times.csv") == "group,release\nA,08:00\nB,08:01\nC,08:02\n"
-  })
-}
-
-test "plan says what stopped the slowest pace too" with scenarios {
-  with_tool(() => {
-    plan = samples.at_narrow_gate([1000], "08:03")
-    expect run_plan(edited(plan, [set("paces", [200, 500])]))
-      == CommandResult { exit_code: 1, stdout: expected("no-pace-works.txt") }
   })
 }
 
@@ -334,26 +292,67 @@ test "a stream stays even past junctions, a court and a prayer, or on a thin roa
   })
 }
 
-test "plan places a group that only fits once a later one has its time" with scenarios {
+// ---- Paces ----
+
+test "check rehearses paces that the plan doesn't list, and shows them" with scenarios {
   with_tool(() => {
-    expect run_plan(samples.shared_bridge)
-      == CommandResult { stdout: expected("placed-in-a-round.txt") }
+    expect run_check(samples.narrow_gate, paced_csv("A,08:00,210\nB,08:05,\nC,08:10,1200\n"))
+      == CommandResult { stdout: expected("three-paces.txt") }
   })
 }
 
-test "what plan says of an unplaced group is true with the others as printed" with scenarios {
+test "a slow pace can miss a window, or be cut by a prayer" with scenarios {
   with_tool(() => {
-    plan = edited(samples.shared_bridge, [
-      set("paces", [100]),
-      no_groups,
-      new_group("C", 3100, "RB", "08:00", "08:02"),
-      new_group("A", 500, "RA", "08:00", "08:02"),
-      new_group("B", 500, "RB", "08:00", "08:02"),
-    ])
-    expect run_plan(plan)
-      == CommandResult { exit_code: 1, stdout: expected("left-out-of-every-round.txt") }
+    expect run_check(samples.short_windows, paced_csv("A,08:00,50\nB,08:10,50\nC,08:19,30\n"))
+      == CommandResult { exit_code: 1, stdout: expected("slow-paces.txt") }
   })
 }
+
+test "a pace holds the next group, but not one that goes another way or passes by" with scenarios {
+  with_tool(() => {
+    expect run_check(samples.two_ways_out, paced_csv("A,08:00,60\nB,08:01,\nC,08:01,\nD,08:00,\n"))
+      == CommandResult { exit_code: 1, stdout: expected("behind-a-pace.txt") }
+  })
+}
+
+test "a report has no column for paces unless a placed group has one" with scenarios {
+  with_tool(() => {
+    expect run_check(samples.merge, paced_csv("Amal,08:00,\nBadr,09:00,200\n"))
+      == run_check(samples.merge, free_csv("Amal,08:00\nBadr,09:00\n"))
+  })
+}
+
+test "plan saves the fastest pace that passes each retest, for check and compare" with scenarios {
+  with_tool(() => {
+    planned = run_plan(samples.paced_gates, "--save times.csv")
+    expect planned == CommandResult { stdout: expected("paced-for-a-retest.txt") }
+    expect read_file("times.csv") == "group,release,pace\nA,08:00,200\nB,08:03,\n"
+    expect run_command("check plan.json times.csv") == planned
+
+    write_file("free.csv", free_csv("A,08:00\nB,08:03\n"))
+    expect run_command("compare plan.json free.csv times.csv")
+      == CommandResult { stdout: expected("paced-comparison.txt") }
+  })
+}
+
+test "plan uses no pace if it can place everyone without one" with scenarios {
+  with_tool(() => {
+    plan = samples.at_narrow_gate([150, 150, 150], "08:30")
+    expect run_plan(edited(plan, [set("paces", [100])]), "--save times.csv")
+      == CommandResult { stdout: expected("no-pace-needed.txt") }
+    expect read_file("times.csv") == "group,release\nA,08:00\nB,08:01\nC,08:02\n"
+  })
+}
+
+test "plan says what stopped the slowest pace too" with scenarios {
+  with_tool(() => {
+    plan = samples.at_narrow_gate([1000], "08:03")
+    expect run_plan(edited(plan, [set("paces", [200, 500])]))
+      == CommandResult { exit_code: 1, stdout: expected("no-pace-works.txt") }
+  })
+}
+
+// ---- Hot prayers ----
 
 test "plan holds a group in the shade until a hot prayer is over" with scenarios {
   with_tool(() => {
@@ -405,35 +404,52 @@ test "a held group keeps its pace, and being caught isn't a finding" with scenar
   })
 }
 
+// ---- Untidy or wrong input ----
+
+test "a spreadsheet's blank rows are skipped" with scenarios {
+  with_tool(() => {
+    expect run_check(samples.one_group(148, "08:00", "08:00"), free_csv(",\nA,08:00\n , \n"))
+      == CommandResult { stdout: expected("just-in-time.txt") }
+  })
+}
+
+test "an extra column is ignored, and so is a one-day plan's earlier prayer" with scenarios {
+  with_tool(() => {
+    plan = edited(samples.paced_gates, [new_prayer("05:00", "05:20")])
+    csv = "group,release,pace,Steward\nA,08:00,200,North team\nB,08:10,,\n"
+    expect run_check(plan, csv) == CommandResult { stdout: expected("extra-column.txt") }
+  })
+}
+
+test "a column headed Pace is an error that says what to write" with scenarios {
+  with_tool(() => {
+    csv = "group,release,Pace\nA,08:00,20\nB,08:10,\n"
+    refusal = CommandResult {
+      exit_code: 2,
+      stderr: `pilgrim: times.csv: heading "Pace": write exactly "pace" for a column of paces, `
+        + "and leave those letters out of any other heading\n",
+    }
+
+    expect run_check(samples.paced_gates, csv, "--close South") == refusal
+    expect run_compare(samples.paced_gates, [("times.csv", csv)], "--close South") == refusal
+  })
+}
+
+test "an invalid pace is an error that names the group" with scenarios {
+  with_tool(() => {
+    plan = edited(samples.narrow_gate, [set("groups.A.name", "Amal")])
+    expect run_check(plan, paced_csv("Amal,08:00,19\n")) == CommandResult {
+      exit_code: 2,
+      stderr: `pilgrim: times.csv: group "Amal": "19" isn't a pace from 20 to 100000, `
+        + "in plain digits\n",
+    }
+  })
+}
+
 test "a `hot` that isn't true or false is an error that names it" with scenarios {
   with_tool(() => {
     result = run_plan(edited(samples.hot_road, [set("prayers.Dhuhr.hot", "yes")]))
     expect result.exit_code == 2 and result.stdout == "" and result.stderr.contains("hot")
-  })
-}
-
-test "--save never replaces the plan, or leaves half a file" with scenarios {
-  with_tool(() => {
-    expect run_plan(samples.merge, "--save ./plan.json")
-      == CommandResult { exit_code: 2, stderr: "pilgrim: --save would overwrite the plan\n" }
-
-    write_file("times.csv", together)
-    check_all_or_nothing("plan plan.json --save times.csv")
-  })
-}
-
-test "compare gives each schedule a row, and succeeds if any is acceptable" with scenarios {
-  with_tool(() => {
-    half = free_csv("Amal,08:00\n")
-    schedules: [(Str, Str)] = [
-      ("together.csv", together),
-      ("in-turn.csv", in_turn),
-      ("half.csv", half),
-    ]
-    expect run_compare(samples.two_gates, schedules)
-      == CommandResult { stdout: expected("comparison.txt") }
-    expect run_compare(samples.two_gates, [schedules[0], schedules[2]]).exit_code == 1
-    expect run_compare(samples.two_gates, []).exit_code == 2
   })
 }
 
