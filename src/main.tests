@@ -73,6 +73,14 @@ test "a schedule that leaves a group out isn't acceptable" with scenarios {
   })
 }
 
+test "check says why each unplaced group's time won't do" with scenarios {
+  with_tool(() => {
+    groups = ["A", "B", "C", "D"].map(name => new_group(name, 100, "R", "12:00", "12:50"))
+    expect run_check(samples.around_dhuhr(groups), free_csv("A,12:40\nB,12:51\nC,12:39\n"))
+      == CommandResult { exit_code: 1, stdout: expected("three-unplaced.txt") }
+  })
+}
+
 test "compare gives each schedule a row, and succeeds if any is acceptable" with scenarios {
   with_tool(() => {
     half = free_csv("Amal,08:00\n")
@@ -106,6 +114,21 @@ test "each exit is closed in turn, or just those that --close names" with scenar
     expect run_check(samples.two_gates, together, "--close 'West gate' --close 'West gate'") == one
     expect run_check(samples.two_gates, together, "--close 'East gate' --close 'West gate'") == both
     expect run_check(samples.two_gates, together, "--close Door")
+      == CommandResult { exit_code: 2, stderr: "pilgrim: --close: Door isn't an exit\n" }
+  })
+}
+
+test "--close can be repeated, and closes one exit at a time, in that order" with scenarios {
+  with_tool(() => {
+    csv = free_csv("A,08:00\nB,08:00\n")
+    expect run_check(samples.three_exits, csv, "--close West --close North")
+      == CommandResult { exit_code: 1, stdout: expected("two-of-three-closed.txt") }
+  })
+}
+
+test "plan refuses to close an exit that isn't there" with scenarios {
+  with_tool(() => {
+    expect run_plan(samples.one_group(100, "08:00", "08:30"), "--close Door")
       == CommandResult { exit_code: 2, stderr: "pilgrim: --close: Door isn't an exit\n" }
   })
 }
@@ -165,10 +188,30 @@ test "what plan says of an unplaced group is true with the others as printed" wi
   })
 }
 
+test "--save replaces a steward's own schedule, even with one that isn't acceptable"
+    with scenarios {
+  with_tool(() => {
+    plan = samples.around_dhuhr([
+      new_group("A", 600, "R", "12:00", "12:15"),
+      new_group("B", 200, "R", "12:01", "12:03"),
+      new_group("C", 100, "R", "12:20", "12:39"),
+    ])
+    write_file("s.csv", "group,release,steward\nA,12:00,North team\nB,12:01,South team\n")
+    expect run_plan(plan, "--save s.csv")
+      == CommandResult { exit_code: 1, stdout: expected("window-in-prayer.txt") }
+    expect read_file("s.csv") == "group,release\nA,12:02\nB,12:01\nC,\n"
+
+    write_file("early.csv", free_csv("A,12:00\nB,12:01\n"))
+    expect run_command("compare plan.json s.csv early.csv")
+      == CommandResult { exit_code: 1, stdout: expected("none-acceptable.txt") }
+  })
+}
+
 test "--save never replaces the plan, or leaves half a file" with scenarios {
   with_tool(() => {
-    expect run_plan(samples.merge, "--save ./plan.json")
+    expect run_plan(samples.merge, "--save {each("plan.json", "./plan.json")}")
       == CommandResult { exit_code: 2, stderr: "pilgrim: --save would overwrite the plan\n" }
+    expect read_file("plan.json") == samples.merge
 
     write_file("times.csv", together)
     check_all_or_nothing("plan plan.json --save times.csv")
@@ -289,6 +332,13 @@ test "a stream stays even past junctions, a court and a prayer, or on a thin roa
       (samples.thin_road, "A,08:00,\nB,08:05,\n", "thin-road.txt"),
     )
     expect run_check(plan, paced_csv(rows)) == CommandResult { stdout: expected(name) }
+  })
+}
+
+test "a report says how many are stuck in gridlock" with scenarios {
+  with_tool(() => {
+    expect run_check(samples.tight_loop, free_csv("A,08:00\n"))
+      == CommandResult { exit_code: 1, stdout: expected("gridlock.txt") }
   })
 }
 

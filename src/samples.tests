@@ -1,6 +1,8 @@
 // The plans that tests start from. They change them by the edits in edits.tests.
 
-import ./edits { Edit, edited, new_group, new_route, new_walkway, no_groups, object, plan_of, set }
+import ./edits {
+  Edit, edited, new_group, new_prayer, new_route, new_walkway, no_groups, object, plan_of, set,
+}
 import ./plan { Plan }
 
 // Two camps, whose roads merge onto a bridge that's no wider than either of them.
@@ -78,6 +80,12 @@ pub const court_and_ramp: Str = embed "../test/plans/court-and-ramp.json"
 // One person, and then a small group, walk a kilometre of road that's 1 m wide.
 pub const thin_road: Str = embed "../test/plans/thin-road.json"
 
+// A group goes twice round a narrow loop, and runs into its own tail.
+pub const tight_loop: Str = embed "../test/plans/tight-loop.json"
+
+// One group has a narrow lane to fall back on, and the other has only one route.
+pub const three_exits: Str = embed "../test/plans/three-exits.json"
+
 const road: Str = embed "../test/plans/road.json"
 
 // One group in a roomy camp, whose road takes 148 people in the first minute.
@@ -87,6 +95,14 @@ pub fn one_group(size: Int, earliest: Str, latest: Str) -> Text {
     set("groups.A.earliest", earliest),
     set("groups.A.latest", latest),
   ])
+}
+
+// Puts these groups on `one_group`'s road, with a smaller camp and a prayer from 12:20 to 12:40.
+pub fn around_dhuhr(groups: List<Edit>) -> Text {
+  edited(
+    road,
+    [set("waiting_areas.Camp.area_m2", 1000), new_prayer("12:20", "12:40"), no_groups] + groups,
+  )
 }
 
 // Puts groups of these sizes, named A, B and so on, on the road to `narrow_gate`'s gate.
