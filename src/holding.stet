@@ -52,7 +52,7 @@ fn hold_each(plan: Plan, accepted: Review, closures: [Size]) -> Schedule {
 
   found = accepted.schedule
   var standing = accepted
-  var trials = start_trials(plan, closures, found)
+  var trials = Trials.new(plan, closures, found)
   for at in release_order(found) {
     invariant schedule.keeps_windows(plan, standing.schedule.slots)
     invariant only_holds(plan, found, standing.schedule)
@@ -64,11 +64,11 @@ fn hold_each(plan: Plan, accepted: Review, closures: [Size]) -> Schedule {
 
     // No hold that's still to be decided can change what happens before this group's release.
     given = release_of(found, at)
-    trials.parallel_each((_, edit trial) => trial.run_until(plan, given.minute))
+    trials.run_until(plan, given.minute)
 
     later = later_releases(plan, group, given, prayer_end)
-    standing = first_hold(plan, standing.schedule, closures, copy trials, at, later) else continue
-    for edit trial in trials { trial.releases = standing.schedule.releases() }
+    standing = first_hold(plan, standing.schedule, closures, edit trials, at, later) else continue
+    trials.set_release(at, release_of(standing.schedule, at))
   }
 
   standing.schedule
@@ -109,7 +109,7 @@ fn first_hold(
   plan: Plan,
   times: Schedule,
   closures: [Size],
-  take trials: List<Trial>,
+  edit trials: Trials,
   at: Size,
   later: [Release],
 ) -> Review? {
@@ -127,38 +127,11 @@ fn first_hold(
       and every other, slot in held.slots { other == at or slot == times.slots[other] }
   }
 
-  for batch in later.chunks(batch_size) {
-    skip_to(plan, edit trials, at, batch[0])
-    ruled_out = parallel.map(batch, release => is_ruled_out(plan, trials, at, release))
-    for tried, release in batch {
-      if ruled_out[tried] { continue }
-
-      var held = copy times
-      held.slots[at] = :released(release)
-      reviewed = review.review(plan, held, closures)
-      if reviewed.is_acceptable and reviewed.runs[0].crowd.parties[at].caught_until is none {
-        return reviewed
-      }
-    }
-  }
-
-  none
-}
-
-// Whether this release would get the group caught, or cause a fault before all of the group is out.
-fn is_ruled_out(plan: Plan, trials: [Trial], group: Size, release: Release) -> Bool {
-  for paused in trials {
-    var trial = copy paused
-    trial.set_release(group, release)
-    while trial.crowd.parties[group].last_out is none {
-      for _ in 0..ticks_per_minute { trial.crowd.step(plan, trial.releases) }
-      if trial.closed is none and trial.crowd.parties[group].caught_until is not none {
-        return true
-      }
-
-      if not faults.faults_of(plan, trial.releases, trial.crowd).is_empty() { return true }
-    }
-  }
-
-  false
+  trials.first_accepted(plan, at, later, :holding, release => {
+    var held = copy times
+    held.slots[at] = :released(release)
+    reviewed = review.review(plan, held, closures)
+    is_caught = reviewed.runs[0].crowd.parties[at].caught_until is not none
+    if reviewed.is_acceptable and not is_caught { some(reviewed) } else { none }
+  })
 }

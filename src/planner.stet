@@ -3,109 +3,14 @@
 // At each minute it tries the group free, and then at each of the plan's paces. One group can make
 // room for another, so those that are left out are tried again whenever another has been placed.
 
-part holding, tries
+part holding
 
-import parallel
-import ./clock { Minute, Tick, tick_of, ticks_per_minute }
-import ./crowd { Crowd }
-import ./faults
+import ./clock { Minute }
 import ./plan { Group, Plan }
-import ./release { Pace, Release }
+import ./release { Release }
 import ./review { Review }
-import ./schedule { Obstacle, Schedule, Slot }
-
-// A rehearsal that's under way. A copy of it can go on with different times from here on.
-type Trial { closed: Size?, releases: List<Release?>, crowd: Crowd }
-
-fn Trial.new(plan: Plan, closed: Size?) -> Trial {
-  Trial { closed, releases: List.filled(plan.groups.size, none), crowd: Crowd.new(plan, closed) }
-}
-
-// One has all exits open, and each of the others has one closed.
-fn start_trials(plan: Plan, closures: [Size], times: Schedule) -> List<Trial> {
-  var trials: List<Trial> = [Trial.new(plan, none)]
-  for exit in closures { trials.push(Trial.new(plan, exit)) }
-  for at, slot in times.slots {
-    :released(release) = slot else continue
-    for edit trial in trials { trial.set_release(at, release) }
-  }
-
-  trials
-}
-
-// No choice of time helps a group that has no open route. It's left for the review to report, so
-// that it doesn't keep itself and the other groups from being placed.
-fn Trial.set_release(edit self, group: Size, release: Release) {
-  if @crowd.parties[group].route is not none { @releases[group] = release }
-}
-
-// Stops just before this minute, so anything that happens in it or later can still be changed.
-fn Trial.run_until(edit self, plan: Plan, minute: Minute) {
-  while @crowd.tick + 1 < tick_of(minute) {
-    @crowd.step(plan, @releases)
-    @crowd.finish_minute(plan, @releases)
-  }
-}
-
-// Runs to the end, or until a fault shows at the start of a minute.
-fn Trial.first_fault(edit self, plan: Plan) -> faults.Fault? {
-  loop {
-    @crowd.step(plan, @releases)
-    if faults.faults_of(plan, @releases, @crowd).first() is some(fault) { return fault }
-    if @crowd.is_over(@releases) { return none }
-    @crowd.finish_minute(plan, @releases)
-  }
-}
-
-// How many releases are tried at once, each on its own core. It doesn't affect the result.
-const batch_size = 4
-
-// Runs the trials up to this release, so that it and later ones can be tried from there.
-fn skip_to(plan: Plan, edit trials: List<Trial>, group: Size, release: Release) {
-  trials.parallel_each((_, edit trial) => {
-    trial.set_release(group, release)
-    trial.run_until(plan, release.minute)
-  })
-}
-
-// The trials mustn't have reached the time that the group gathers.
-fn first_safe_slot(plan: Plan, trials: [Trial], at: Size, edit suspect: Size) -> Slot {
-  claim if result is :released(release) {
-    plan.groups[at].earliest <= release.minute <= plan.groups[at].latest
-  }
-
-  group = plan.groups[at]
-  permitted = permitted_releases(plan, group)
-  if permitted.is_empty() { return :unplaced(:window_in_prayer) }
-
-  var paused = copy trials
-  skip_to(plan, edit paused, at, permitted[0])
-  if first_safe_release(plan, copy paused, at, permitted, edit suspect) is some(release) {
-    return schedule.slot_at(plan, group, release)
-  }
-
-  first = obstacle_to(plan, paused, at, permitted[0])
-  if plan.paces.is_empty() { return :unplaced(:no_safe_time(first, none)) }
-  :unplaced(:no_safe_time(first, obstacle_to(plan, paused, at, permitted[plan.paces.size])))
-}
-
-// What's reported of a release that has failed. It's from the first trial that fails it.
-fn obstacle_to(plan: Plan, trials: [Trial], group: Size, release: Release) -> Obstacle {
-  failure = failure_of(plan, trials, group, release, suspect: 0) else panic("it has failed before")
-  Obstacle { release, closed: trials[failure.trial].closed, fault: failure.fault }
-}
-
-// In the order that they're tried.
-fn permitted_releases(plan: Plan, group: Group) -> List<Release> {
-  var releases = List<Release>()
-  for minute in group.earliest..=group.latest {
-    if schedule.slot_at(plan, group, Release { minute }) is :unplaced(_) { continue }
-    releases.push(Release { minute })
-    for pace in plan.paces { releases.push(Release { minute, pace }) }
-  }
-
-  releases
-}
+import ./schedule { Schedule, Slot }
+import ./trials { Trials }
 
 // The slot of a group that has yet to be tried with the others as they now stand.
 const untried = Slot.unplaced(:no_time_given)
@@ -130,18 +35,18 @@ fn place_in_order(plan: Plan, closures: [Size], given: Schedule, order: [Size]) 
   claim schedule.keeps_windows(plan, result.slots) and keeps_releases(given.slots, result.slots)
 
   var times = copy given
-  var trials = start_trials(plan, closures, given), suspect: Size = 0
+  var trials = Trials.new(plan, closures, given)
   for turn, at in order {
     if times.slots[at] != untried { continue }
 
     // Nothing that's still to be decided can change what happens before this.
     next_gathering = order[turn..].map(later => plan.groups[later].gathers).min()
       else panic("this group is still to be placed")
-    for edit trial in trials { trial.run_until(plan, next_gathering) }
+    trials.run_until(plan, next_gathering)
 
-    times.slots[at] = first_safe_slot(plan, trials, at, edit suspect)
+    times.slots[at] = trials.first_safe_slot(plan, at)
     if times.slots[at] is :released(release) {
-      for edit trial in trials { trial.set_release(at, release) }
+      trials.set_release(at, release)
       times = without_findings(times)
     }
   }

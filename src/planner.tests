@@ -1,6 +1,7 @@
 import ./plan { Prayer }
 import ./review
 import ./release { Pace }
+import ./schedule { Obstacle }
 import ./edits { new_prayer, plan_of, remove, set }
 import ./samples {
   at_narrow_gate, merge, narrow_gate, paced_gates, shared_bridge, three_on_a_bridge, two_gates,
@@ -376,8 +377,8 @@ test "if no time works for a group, a review fails it at every minute and pace" 
     expect plain_release(plan, [], found, at) is none
     expect slot is :unplaced(:no_safe_time(_, slowest)) and slowest?.release.pace == pace
 
-    var suspect: Size = 0
-    expect slot == first_safe_slot(plan, start_trials(plan, [], found), at, edit suspect)
+    var afresh = Trials.new(plan, [], found)
+    expect slot == afresh.first_safe_slot(plan, at)
   }
 }
 
