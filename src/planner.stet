@@ -12,8 +12,7 @@ import ./review { Review }
 import ./schedule { Schedule, Slot }
 import ./trials { Trials }
 
-// The slot of a group that has yet to be tried with the others as they now stand.
-const untried = Slot.unplaced(:no_time_given)
+const untried = Slot.unplaced(:untried)
 
 fn no_times(plan: Plan) -> Schedule { Schedule { slots: List.filled(plan.groups.size, untried) } }
 
@@ -59,6 +58,7 @@ fn place_in_order(plan: Plan, closures: [Size], given: Schedule, order: [Size]) 
 fn place_left_out(plan: Plan, closures: [Size], found: Schedule) -> Schedule {
   proved require schedule.keeps_windows(plan, found.slots)
   claim schedule.keeps_windows(plan, result.slots) and keeps_releases(found.slots, result.slots)
+  claim not result.slots.has(untried)
 
   var times = copy found
   while times.slots.has(untried) {
@@ -110,7 +110,7 @@ fn search(plan: Plan, closures: [Size]) -> Schedule {
 // search with them is kept if it places at least as many people, and either way they're tried in
 // the rounds.
 pub fn find_schedule(plan: Plan, closures: [Size]) -> Schedule {
-  claim schedule.keeps_windows(plan, result.slots)
+  claim schedule.keeps_windows(plan, result.slots) and not result.slots.has(untried)
 
   // This is the answer if the plan lists no paces. Listing some never places fewer people, or
   // changes a schedule that placed everyone.

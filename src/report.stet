@@ -125,6 +125,7 @@ fn unplaced_groups(plan: Plan, review: Review) -> Text {
 
 fn why_unplaced(plan: Plan, group: Group, reason: Unplaced) -> Text {
   match reason {
+    :untried => panic("the planner goes on until it has tried every group")
     :no_time_given => "the schedule gives it no time"
     :outside_window(minute) => "{clock.format(minute)} is outside its window, {window(group)}"
     :during_prayer(minute, prayer) => "{clock.format(minute)} is during {plan.prayers[prayer].name}"

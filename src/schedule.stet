@@ -8,6 +8,7 @@ import ./plan { Group, Plan }
 import ./release { Pace, Release }
 
 pub type Unplaced =
+  | untried  // The planner has yet to try it with the others as they stand. It's never reported.
   | no_time_given
   | outside_window(Minute)
   | during_prayer(Minute, prayer: Size)
