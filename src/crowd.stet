@@ -131,7 +131,7 @@ pub fn Crowd.step(edit self, plan: Plan, releases: [Release?]) {
   }
 
   spec was_in_file = is_in_file(old @parcels, releases, old @tick)
-  claim if was_in_file { @now().keeps_turns_since((old self).now(), releases) }
+  claim if was_in_file { @now().is_paced_since((old self).now(), releases) }
   claim if was_in_file
       and (old self).now().is_on_time(plan, releases)
       and follow_gathering(plan, releases) {
@@ -207,14 +207,14 @@ pub fn rehearse(plan: Plan, releases: [Release?], closed: Size? = none) -> Crowd
     invariant every snapshot in crowd.past { snapshot.has_no_early_start(releases) }
     invariant every snapshot in crowd.past { snapshot.has_everyone() }
     invariant is_in_file(crowd.parcels, releases, crowd.tick)
-    invariant crowd.keeps_turns(releases)
+    invariant crowd.is_paced_between_any_ticks(releases)
     invariant crowd.now().keeps_order(plan, releases)
     invariant every snapshot in crowd.past { snapshot.keeps_order(plan, releases) }
 
     crowd.step(plan, releases)
   }
 
-  proof turns_keep_paces(crowd, releases)
+  proof pacing_limits_each_minute(crowd, releases)
   crowd
 }
 
@@ -264,7 +264,7 @@ fn Crowd.walk(edit self, plan: Plan, releases: [Release?]) {
   spec was_in_file = is_in_file(old @parcels, releases, old @tick)
   claim if was_in_file {
     is_in_file(@parcels, releases, @tick) and every at, party in @parties {
-      is_within_turns(releases, at, party.departed - (old @parties)[at].departed, @tick, @tick + 1)
+      is_within_pace(releases, at, party.departed - (old @parties)[at].departed, @tick, @tick + 1)
     }
   }
 
@@ -330,7 +330,7 @@ fn Crowd.walk(edit self, plan: Plan, releases: [Release?]) {
     invariant if was_in_file {
       every at, party in @parties {
         gone = party.departed - before.parties[at].departed
-        is_within_turns(releases, at, gone, @tick, @tick + 1)
+        is_within_pace(releases, at, gone, @tick, @tick + 1)
           and (gone == 0 or is_ahead_of(releases, at, @parcels, done))
       }
     }

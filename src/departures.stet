@@ -37,22 +37,22 @@ spec fn is_ahead_of(releases: [Release?], party: Int, parcels: [Parcel], from: I
 }
 
 // If this group has a pace, this many people are within its turns from one tick up to another.
-spec fn is_within_turns(releases: [Release?], group: Int, people: Int, from: Int, to: Int) -> Bool {
+spec fn is_within_pace(releases: [Release?], group: Int, people: Int, from: Int, to: Int) -> Bool {
   if releases.get(group) is some(some(release)) and release.pace is not none {
     people <= release.turns_before(to) - release.turns_before(from)
   }
 }
 
-spec fn Snapshot.keeps_turns_since(self, earlier: Snapshot, releases: [Release?]) -> Bool {
+spec fn Snapshot.is_paced_since(self, earlier: Snapshot, releases: [Release?]) -> Bool {
   every at, _ in @parties {
-    is_within_turns(releases, at, @departed(at) - earlier.departed(at), earlier.tick, @tick)
+    is_within_pace(releases, at, @departed(at) - earlier.departed(at), earlier.tick, @tick)
   }
 }
 
-spec fn Crowd.keeps_turns(self, releases: [Release?]) -> Bool {
+spec fn Crowd.is_paced_between_any_ticks(self, releases: [Release?]) -> Bool {
   every later in @history() {
     every earlier in @history() {
-      if earlier.tick <= later.tick { later.keeps_turns_since(earlier, releases) }
+      if earlier.tick <= later.tick { later.is_paced_since(earlier, releases) }
     }
   }
 }
@@ -75,8 +75,8 @@ spec fn Crowd.keeps_paces(self, releases: [Release?]) -> Bool {
   }
 }
 
-proof fn turns_keep_paces(crowd: Crowd, releases: [Release?]) {
-  require crowd.keeps_turns(releases)
+proof fn pacing_limits_each_minute(crowd: Crowd, releases: [Release?]) {
+  require crowd.is_paced_between_any_ticks(releases)
   require every snapshot in crowd.history() { snapshot.parties.size == releases.size }
   claim crowd.keeps_paces(releases)
 }

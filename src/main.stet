@@ -67,7 +67,7 @@ fn chosen_closures(plan: Plan, names: [Text]) -> List<Size> {
   closures
 }
 
-fn find_schedule(plan_path: cli.File, save: cli.File?, close: [Text]) -> Answer {
+fn plan_command(plan_path: cli.File, save: cli.File?, close: [Text]) -> Answer {
   claim if succeeds and result.is_acceptable {
     any review.review returned reviewed { reviewed.is_acceptable }
   }
@@ -100,7 +100,7 @@ fn save_schedule(text: Str, file: cli.File, plan_path: cli.File) {
   }
 }
 
-fn check_schedule(plan_path: cli.File, schedule_path: cli.File, close: [Text]) -> Answer {
+fn check_command(plan_path: cli.File, schedule_path: cli.File, close: [Text]) -> Answer {
   claim if succeeds and result.is_acceptable {
     any review.review returned reviewed { reviewed.is_acceptable }
   }
@@ -111,7 +111,7 @@ fn check_schedule(plan_path: cli.File, schedule_path: cli.File, close: [Text]) -
   Answer { text: report.full(loaded, reviewed), is_acceptable: reviewed.is_acceptable }
 }
 
-fn compare_schedules(plan_path: cli.File, files: [cli.File], close: [Text]) -> Answer {
+fn compare_command(plan_path: cli.File, files: [cli.File], close: [Text]) -> Answer {
   claim if succeeds and result.is_acceptable {
     any review.review returned reviewed { reviewed.is_acceptable }
   }
@@ -150,9 +150,9 @@ fn run(options: Options) -> Answer {
   }
 
   match options.command {
-    :plan(plan_path, planning) => find_schedule(plan_path, planning.save, options.close)
-    :check(plan_path, schedule_path) => check_schedule(plan_path, schedule_path, options.close)
-    :compare(plan_path, files) => compare_schedules(plan_path, files, options.close)
+    :plan(plan_path, planning) => plan_command(plan_path, planning.save, options.close)
+    :check(plan_path, schedule_path) => check_command(plan_path, schedule_path, options.close)
+    :compare(plan_path, files) => compare_command(plan_path, files, options.close)
   }
 }
 

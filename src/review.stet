@@ -52,7 +52,7 @@ spec fn keeps_slot(snapshot: Snapshot, at: Int, group: Group, slot: Slot) -> Boo
 
 // If any of a group has set off, so has all of each that was released earlier along the same
 // walkway, or in the same minute and is earlier in the plan.
-spec fn takes_turns(snapshot: Snapshot, plan: Plan, slots: [Slot]) -> Bool {
+spec fn sets_off_in_order(snapshot: Snapshot, plan: Plan, slots: [Slot]) -> Bool {
   every first, group in plan.groups {
     every second, slot in slots {
       if slots.get(first) is some(:released(ahead))
@@ -66,11 +66,11 @@ spec fn takes_turns(snapshot: Snapshot, plan: Plan, slots: [Slot]) -> Bool {
   }
 }
 
-proof fn order_gives_turns(snapshot: Snapshot, plan: Plan, schedule: Schedule, closed: Size?) {
+proof fn order_holds_for_slots(snapshot: Snapshot, plan: Plan, schedule: Schedule, closed: Size?) {
   claim if snapshot.follows(plan, closed)
       and snapshot.keeps_order(plan, schedule.releases())
       and schedule.slots.size == plan.groups.size {
-    takes_turns(snapshot, plan, schedule.slots)
+    sets_off_in_order(snapshot, plan, schedule.slots)
   }
 }
 
@@ -118,7 +118,7 @@ pub fn review(plan: Plan, take schedule: Schedule, closures: [Size]) -> Review {
   // Counting heads, groups that set off along one walkway do so one after the other.
   claim every each_run in result.runs {
     every snapshot in each_run.crowd.history() {
-      takes_turns(snapshot, plan, result.schedule.slots)
+      sets_off_in_order(snapshot, plan, result.schedule.slots)
     }
   }
 
@@ -192,9 +192,9 @@ pub fn review(plan: Plan, take schedule: Schedule, closures: [Size]) -> Review {
   }
 
   prove every each_run in runs {
-    every snapshot in each_run.crowd.history() { takes_turns(snapshot, plan, schedule.slots) }
+    every snapshot in each_run.crowd.history() { sets_off_in_order(snapshot, plan, schedule.slots) }
   } by {
-    order_gives_turns(snapshot, plan, schedule, each_run.closed)
+    order_holds_for_slots(snapshot, plan, schedule, each_run.closed)
   }
 
   is_acceptable =
