@@ -1,6 +1,6 @@
 // Steps the groups along their routes, and keeps count of where everybody is.
 
-part departures, history
+part departures, history, walking
 
 import ./cells { Cell }
 import ./clock { Minute, Tick, tick_of, ticks_per_minute }
@@ -251,202 +251,6 @@ fn Crowd.wait_for_release(edit self, plan: Plan) {
       party.unshaded_wait += party.size
     }
   }
-}
-
-fn Crowd.walk(edit self, plan: Plan, releases: [Release?]) {
-  claim @now().is_step_after((old self).now(), plan)
-  claim if (old self).now().keeps_to_routes(plan) { @now().keeps_to_routes(plan) }
-  claim every at, party in @parties {
-    party.keeps_set_off_times((old @parties)[at], @tick)
-      and @now().departed(at) <= (old self).now().released(at)
-  }
-
-  spec was_in_file = is_in_file(old @parcels, releases, old @tick)
-  claim if was_in_file {
-    is_in_file(@parcels, releases, @tick) and every at, party in @parties {
-      is_within_pace(releases, at, party.departed - (old @parties)[at].departed, @tick, @tick + 1)
-    }
-  }
-
-  claim if was_in_file
-      and (old self).now().is_on_time(plan, releases)
-      and follow_gathering(plan, releases)
-      and (old self).now().keeps_order(plan, releases) {
-    @now().keeps_order(plan, releases)
-  }
-
-  spec before = @now()
-  var staying = List<Parcel>(), moving = List<Parcel>()
-  staying.reserve(2 * @parcels.size)
-  moving.reserve(@parcels.size)
-  for done, parcel in @parcels {
-    invariant @parties.size == (old @parties).size
-    invariant every at, party in @parties {
-      party.size == (old @parties)[at].size
-        and party.stage == (old @parties)[at].stage
-        and on_the_way(staying, at) + on_the_way(moving, at) + party.out
-          == on_the_way(@parcels[..done], at) + (old @parties)[at].out
-    }
-
-    invariant every at, party in @parties {
-      party.has_set_off_times() and party.keeps_set_off_times(before.parties[at], @tick)
-    }
-
-    invariant every at, party in @parties {
-      party.departed + at_or_past(@parcels[..done], at, 1)
-        == at_or_past(@parcels, at, 1)
-          + at_or_past(staying, at, 1)
-          + at_or_past(moving, at, 1)
-          + party.out
-    }
-
-    invariant every at, party in @parties { party.route == before.parties[at].route }
-    invariant if before.keeps_to_routes(plan) {
-      Snapshot { ..before, parcels: staying }.keeps_to_routes(plan)
-        and Snapshot { ..before, parcels: moving }.keeps_to_routes(plan)
-    }
-
-    invariant every at, party in @parties {
-      party.out
-        <= before.parties[at].out + at_or_past(@parcels[..done], at, before.path(plan, at).size - 1)
-    }
-
-    invariant every at, party in @parties {
-      every position in 1..before.path(plan, at).size {
-        left = party.out - before.parties[at].out
-        at_or_past(@parcels[..done], at, position)
-          <= at_or_past(staying, at, position) + at_or_past(moving, at, position) + left
-          <= at_or_past(@parcels[..done], at, position - 1)
-      }
-    }
-
-    invariant every moved in moving { moved.position > 0 }
-    invariant if was_in_file {
-      is_in_file(staying, releases, @tick) and every stayed in staying {
-        if stayed.position == 0 { is_ahead_of(releases, stayed.party, @parcels, done) }
-      }
-    }
-
-    invariant if was_in_file {
-      every at, party in @parties {
-        gone = party.departed - before.parties[at].departed
-        is_within_pace(releases, at, gone, @tick, @tick + 1)
-          and (gone == 0 or is_ahead_of(releases, at, @parcels, done))
-      }
-    }
-
-    invariant every stayed in staying {
-      if stayed.position == 0 and before.path(plan, stayed.party).get(1) is some(way) {
-        @flow.is_taken(way)
-      }
-    }
-
-    invariant if was_in_file {
-      every at, party in @parties {
-        party.departed == before.parties[at].departed
-          or before.is_way_clear(plan, releases, at, staying)
-      }
-    }
-
-    edit party = @parties[parcel.party]
-    route = party.route else panic("only a group with a route is released")
-    next = plan.routes[route].cells.get(parcel.position + 1)
-    going = if parcel.position == 0 {
-      way = next else panic("a route has a walkway")
-      release = releases[parcel.party] else panic("only a group with a time is released")
-      turns = release.may_set_off(parcel.people, @tick)
-      @flow.let_set_off(plan.cells, parcel.cell, way, parcel.people, turns)
-    } else {
-      @flow.let_through(plan.cells, parcel.cell, next, parcel.people)
-    }
-
-    if going < parcel.people {
-      staying.push(Parcel { ..parcel, people: parcel.people - going })
-      here = plan.cells[parcel.cell]
-      is_waiting = @flow.is_blocked(parcel.cell) or here.is_for_waiting(@loads[parcel.cell])
-      if is_waiting and not here.is_shaded { party.unshaded_wait += parcel.people - going }
-    }
-
-    if going == 0 { continue }
-
-    @last_movement = @tick
-    if parcel.position == 0 { party.depart(going, @tick) }
-    if next is some(cell) {
-      moving.push(Parcel { ..parcel, position: parcel.position + 1, cell, people: going })
-    } else {
-      party.leave(going, @tick + 1)
-    }
-  }
-
-  staying.append(moving)
-  @parcels = joined(staying, plan.cells)
-  prove if was_in_file {
-    every at, party in @parties {
-      party.departed == before.parties[at].departed
-        or before.is_way_clear(plan, releases, at, @parcels)
-    }
-  }
-
-  proof order_is_kept(before, @now(), plan, releases)
-}
-
-fn Party.depart(edit self, people: Size, tick: Tick) {
-  @departed += people
-  if @set_off is none { @set_off = tick }
-  if @departed == @size { @last_set_off = tick }
-}
-
-fn Party.leave(edit self, people: Size, tick: Tick) {
-  @out += people
-  if @first_out is none { @first_out = tick }
-  if @out == @size { @last_out = tick }
-}
-
-// Joins each parcel to the one just ahead in its cell, if they're of the same party, which keeps
-// the list short. That isn't done at a walkway's end, where newcomers would gain the front parcel's
-// long wait, and so shut the other walkways out of a merge.
-fn joined(parcels: [Parcel], ground: [Cell]) -> List<Parcel> {
-  claim every party: Int { on_the_way(result, party) == on_the_way(parcels, party) }
-  claim every party: Int {
-    every position: Int {
-      at_or_past(result, party, position) == at_or_past(parcels, party, position)
-    }
-  }
-
-  claim every kept in result {
-    any parcel in parcels { kept == Parcel { ..parcel, people: kept.people } }
-  }
-
-  claim every releases: [Release?] {
-    every now: Int {
-      if is_in_file(parcels, releases, now) { is_in_file(result, releases, now) }
-    }
-  }
-
-  var fewer = List<Parcel>(), rearmost = List<Size?>.filled(ground.size, none)
-  fewer.reserve(parcels.size)
-  for done, parcel in parcels {
-    invariant every releases: [Release?] {
-      every now: Int {
-        if is_in_file(parcels, releases, now) {
-          is_in_file(fewer, releases, now) and every kept in fewer {
-            if kept.position == 0 { is_ahead_of(releases, kept.party, parcels, done) }
-          }
-        }
-      }
-    }
-
-    if rearmost[parcel.cell] is some(ahead)
-        and fewer[ahead].party == parcel.party
-        and fewer[ahead].position == parcel.position {
-      fewer[ahead].people += parcel.people
-    } else {
-      if not ground[parcel.cell].ends_walkway { rearmost[parcel.cell] = fewer.size }
-      fewer.push(parcel)
-    }
-  }
-
-  fewer
 }
 
 // Gathers and releases the groups whose time has come.

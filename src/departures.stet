@@ -101,6 +101,19 @@ spec fn Snapshot.is_way_clear(
   }
 }
 
+// Each of these parties that has had anyone set off since this snapshot had a clear way.
+spec fn Snapshot.had_clear_ways(
+  self,
+  plan: Plan,
+  releases: [Release?],
+  parties: [Party],
+  parcels: [Parcel],
+) -> Bool {
+  parties.size == @parties.size and every at, party in parties {
+    party.departed == @parties[at].departed or @is_way_clear(plan, releases, at, parcels)
+  }
+}
+
 // Counting heads, nobody has set off ahead of anyone who was released before them the same way.
 pub spec fn Snapshot.keeps_order(self, plan: Plan, releases: [Release?]) -> Bool {
   every first, party in @parties {
