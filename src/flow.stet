@@ -14,7 +14,7 @@ pub type Flow {
   blocked: List<Bool>,        // Someone at its front can't move on, so nobody behind them can.
   senders: List<List<Size>>,  // The cells that have sent it somebody in this tick, each once.
   inlets: List<Inlet>,
-}
+} where sending.size == blocked.size == senders.size == inlets.size
 
 // The way into a cell.
 type Inlet {
@@ -46,6 +46,8 @@ pub fn Flow.new(ground: [Cell]) -> Flow {
 
 // Starts a tick. Every rate comes from how full the cells are before anyone has moved.
 pub fn Flow.start_tick(edit self, ground: [Cell], loads: [Int]) {
+  require ground.size == loads.size == @inlets.size
+
   @renew_sending(ground, loads)
   for at, edit inlet in @inlets { inlet.renew(ground[at], loads[at]) }
   @blocked.fill(false)
@@ -74,6 +76,8 @@ fn Inlet.renew(edit self, cell: Cell, people: Int) {
 // Uses up the last tick's senders. It fills a new list, as each exact load goes by what that tick
 // left in other cells.
 fn Flow.renew_sending(edit self, ground: [Cell], loads: [Int]) {
+  require ground.size == loads.size == @sending.size
+
   var sending = List.filled(ground.size, fresh_sending)
   for at, people in loads {
     if people == 0 { continue }  // An empty cell can't have had a sender.
