@@ -106,38 +106,22 @@ pub fn Crowd.new(plan: Plan, closed: Size? = none) -> Crowd {
 
 // Moves on by one tick. A group with no release time stays away altogether.
 pub fn Crowd.step(edit self, plan: Plan, releases: [Release?]) {
+  spec before = (old self).now()
+
+  // The records that a verdict goes by miss nothing.
   claim @tick == old @tick + 1 and @past == (old self).history()
+  claim @has_raised_peaks_from(old @peaks)
+  claim @now().notes_departures_since(before)
 
-  // A cell's peak covers everyone who's in it now, and everyone who was at any earlier tick.
-  claim @peaks.size == (old @peaks).size
-  claim every cell, peak in @peaks {
-    peak.people == max(@now().people_in(cell), (old @peaks)[cell].people)
-  }
+  // Groups keep their size, their route and their times.
+  claim @now().has_same_groups_as(before)
+  claim @now().has_followed_routes_since(before, plan)
+  claim if before.is_on_time(plan, releases) { @now().is_on_time(plan, releases) }
 
-  claim @parties.size == (old @parties).size
-  claim every at, party in @parties {
-    party.size == (old @parties)[at].size
-      and party.start_cell == (old @parties)[at].start_cell
-      and party.route == (old @parties)[at].route
-  }
-
-  claim every at, party in @parties { party.keeps_set_off_times((old @parties)[at], old @tick) }
-  claim every at, party in old @parties { party.stage is :released or @now().departed(at) == 0 }
-
-  claim if (old self).now().is_on_time(plan, releases) { @now().is_on_time(plan, releases) }
-  claim @now().is_step_after((old self).now(), plan)
-  claim if (old self).now().keeps_to_routes(plan) and (old self).now().starts_on_routes(plan) {
-    @now().keeps_to_routes(plan)
-  }
-
+  // They keep their paces and their order, since those who have yet to set off are in file.
   spec was_in_file = is_in_file(old @parcels, releases, old @tick)
-  claim if was_in_file { @now().is_paced_since((old self).now(), releases) }
-  claim if was_in_file
-      and (old self).now().is_on_time(plan, releases)
-      and follow_gathering(plan, releases) {
-    is_in_file(@parcels, releases, @tick)
-      and if (old self).now().keeps_order(plan, releases) { @now().keeps_order(plan, releases) }
-  }
+  claim if was_in_file { @now().is_paced_since(before, releases) }
+  claim if was_in_file { @now().stays_in_order_since(before, plan, releases) }
 
   @past = proof_only(@history())
   @flow.start_tick(plan.cells, @loads)
@@ -183,33 +167,24 @@ pub fn Crowd.is_at_rest(self, plan: Plan) -> Bool {
 // In ticks, added up over everybody.
 pub fn Crowd.unshaded_wait(self) -> Int { @parties.sum(party => party.unshaded_wait) }
 
+// Steps from before the first group gathers until there's nothing left to happen.
 pub fn rehearse(plan: Plan, releases: [Release?], closed: Size? = none) -> Crowd {
   proved require follow_gathering(plan, releases) and plan.groups_start_on_routes()
   claim result.is_rehearsal_of(plan, releases, closed) and result.is_over(releases)
 
   var crowd = Crowd.new(plan, closed)
   while not crowd.is_over(releases) {
-    invariant crowd.now().follows(plan, closed)
-    invariant every snapshot in crowd.past { snapshot.follows(plan, closed) }
-    invariant crowd.has_every_tick(plan)
-    invariant crowd.peaks_cover_history()
-    invariant crowd.set_off_times_cover_history()
+    // Each of the promises holds so far.
+    invariant crowd.now().keeps_rules(plan, releases, closed)
+    invariant every snapshot in crowd.past { snapshot.keeps_rules(plan, releases, closed) }
+    invariant crowd.has_true_records(plan) and crowd.moves_cell_by_cell(plan)
+    invariant crowd.is_paced_between_any_ticks(releases)
+
+    // The next step relies on these.
+    invariant is_in_file(crowd.parcels, releases, crowd.tick)
     invariant every party in crowd.parties {
       if party.set_off is some(tick) { tick < crowd.tick }
     }
-
-    invariant crowd.moves_cell_by_cell(plan)
-    invariant crowd.now().keeps_to_routes(plan)
-    invariant every snapshot in crowd.past { snapshot.keeps_to_routes(plan) }
-    invariant crowd.now().is_on_time(plan, releases)
-    invariant every snapshot in crowd.past { snapshot.is_on_time(plan, releases) }
-    invariant crowd.now().has_no_early_start(releases)
-    invariant every snapshot in crowd.past { snapshot.has_no_early_start(releases) }
-    invariant every snapshot in crowd.past { snapshot.has_everyone() }
-    invariant is_in_file(crowd.parcels, releases, crowd.tick)
-    invariant crowd.is_paced_between_any_ticks(releases)
-    invariant crowd.now().keeps_order(plan, releases)
-    invariant every snapshot in crowd.past { snapshot.keeps_order(plan, releases) }
 
     crowd.step(plan, releases)
   }
@@ -253,59 +228,46 @@ fn Crowd.wait_for_release(edit self, plan: Plan) {
   }
 }
 
-// Gathers and releases the groups whose time has come.
+// Gathers the party if its time has come, and returns whether it's released in this tick.
+fn Party.admit(edit self, group: Group, release: Release, tick: Tick) -> Bool {
+  if @stage is :expected and tick_of(group.gathers) <= tick { @stage = :gathered }
+  is_due = @stage is :gathered and @route is not none and tick_of(release.minute) <= tick
+  if is_due { @stage = :released }
+  is_due
+}
+
+// Admits each party that has a time. One that's released joins the back of the file, as one parcel.
 fn Crowd.admit(edit self, plan: Plan, releases: [Release?]) {
+  // The clock has already moved on.
+  spec before = Snapshot { ..(old self).now(), tick: old @tick - 1 }
+  spec was_on_time = before.is_on_time(plan, releases)
+  spec was_in_file = was_on_time
+    and is_in_file(before.parcels, releases, before.tick)
+    and follow_gathering(plan, releases)
+
+  // Groups keep their times, and nothing but their stage changes.
+  claim if was_on_time { @now().is_on_time(plan, releases) }
   claim @parties.size == (old @parties).size
   claim every at, party in @parties { party == Party { ..(old @parties)[at], stage: party.stage } }
 
-  claim if Snapshot { ..(old self).now(), tick: @tick - 1 }.is_on_time(plan, releases) {
-    @now().is_on_time(plan, releases)
-  }
-
-  claim if (old self).now().keeps_to_routes(plan) and (old self).now().starts_on_routes(plan) {
+  // Those who are released start at the beginning of their route, behind any who are still there.
+  claim if before.keeps_to_routes(plan) and before.starts_on_routes(plan) {
     @now().keeps_to_routes(plan)
   }
 
-  // Those who are released start at the beginning of their route.
-  claim every party: Int {
-    every position: Int {
-      if position > 0 {
-        at_or_past(@parcels, party, position) == at_or_past(old @parcels, party, position)
-      }
-    }
-  }
-
-  spec was_in_file = is_in_file(old @parcels, releases, old @tick - 1)
-    and Snapshot { ..(old self).now(), tick: old @tick - 1 }.is_on_time(plan, releases)
-    and follow_gathering(plan, releases)
+  claim only_adds_at_start(old @parcels, @parcels)
   claim if was_in_file { is_in_file(@parcels, releases, @tick) }
 
-  for at, release in releases {
+  for at, given in releases {
+    // The parties before this one are on time, and the rest are untouched.
     invariant @parties.size == (old @parties).size
     invariant every later in at..@parties.size { @parties[later] == (old @parties)[later] }
-    invariant if Snapshot { ..(old self).now(), tick: @tick - 1 }.is_on_time(plan, releases) {
-      every done in 0..at {
-        @parties[done].stage
-          == stage_due(plan.groups[done], releases[done], @parties[done].route, @tick)
-      }
-    }
+    invariant if was_on_time { are_on_time(@parties, at, plan, releases, @tick) }
+    invariant if was_in_file { is_in_file_before(at, @parcels, releases, @tick) }
 
-    invariant if was_in_file {
-      is_in_file(@parcels, releases, @tick) and every parcel in @parcels {
-        if parcel.position == 0 {
-          release_tick(releases, parcel.party) < @tick or parcel.party < at
-        }
-      }
-    }
-
-    minute = release?.minute else continue
+    release = given else continue
     edit party = @parties[at]
-    if party.stage is :expected and tick_of(plan.groups[at].gathers) <= @tick {
-      party.stage = :gathered
-    }
-
-    if party.stage is :gathered and party.route is not none and tick_of(minute) <= @tick {
-      party.stage = :released
+    if party.admit(plan.groups[at], release, @tick) {
       @last_movement = @tick
       @parcels.push(Parcel { party: at, position: 0, cell: party.start_cell, people: party.size })
     }

@@ -29,6 +29,15 @@ spec fn is_in_file(parcels: [Parcel], releases: [Release?], now: Int) -> Bool {
   }
 }
 
+// They're in file, and this party would be behind them all if it were released now.
+spec fn is_in_file_before(party: Int, parcels: [Parcel], releases: [Release?], now: Int) -> Bool {
+  is_in_file(parcels, releases, now) and every parcel in parcels {
+    if parcel.position == 0 {
+      release_tick(releases, parcel.party) < now or parcel.party < party
+    }
+  }
+}
+
 // This party is ahead of all who have yet to set off, in the parcels from this one on.
 spec fn is_ahead_of(releases: [Release?], party: Int, parcels: [Parcel], from: Int) -> Bool {
   every at, parcel in parcels {
@@ -125,6 +134,19 @@ pub spec fn Snapshot.keeps_order(self, plan: Plan, releases: [Release?]) -> Bool
         @departed(first) == party.size
       }
     }
+  }
+}
+
+// In one step, nobody has set off out of order, and those who have yet to are still in file.
+spec fn Snapshot.stays_in_order_since(
+  self,
+  earlier: Snapshot,
+  plan: Plan,
+  releases: [Release?],
+) -> Bool {
+  if earlier.is_on_time(plan, releases) and follow_gathering(plan, releases) {
+    is_in_file(@parcels, releases, @tick)
+      and if earlier.keeps_order(plan, releases) { @keeps_order(plan, releases) }
   }
 }
 

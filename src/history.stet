@@ -13,20 +13,26 @@ pub spec fn Crowd.history(self) -> List<Snapshot> { @past + [@now()] }
 
 // All that a rehearsal promises.
 pub spec fn Crowd.is_rehearsal_of(self, plan: Plan, releases: [Release?], closed: Size?) -> Bool {
-  @has_every_tick(plan)
+  @has_true_records(plan)
     and @has_reached(releases)
-    and @peaks_cover_history()
-    and @set_off_times_cover_history()
     and @moves_cell_by_cell(plan)
     and @keeps_paces(releases)
-    and every snapshot in @history() {
-      snapshot.follows(plan, closed)
-        and snapshot.has_everyone()
-        and snapshot.is_on_time(plan, releases)
-        and snapshot.has_no_early_start(releases)
-        and snapshot.keeps_to_routes(plan)
-        and snapshot.keeps_order(plan, releases)
-    }
+    and every snapshot in @history() { snapshot.keeps_rules(plan, releases, closed) }
+}
+
+// What holds at every tick.
+pub spec fn Snapshot.keeps_rules(self, plan: Plan, releases: [Release?], closed: Size?) -> Bool {
+  @follows(plan, closed)
+    and @has_everyone()
+    and @is_on_time(plan, releases)
+    and @has_no_early_start(releases)
+    and @keeps_to_routes(plan)
+    and @keeps_order(plan, releases)
+}
+
+// A verdict goes by the peaks and the times of setting off, so they have to miss nothing.
+spec fn Crowd.has_true_records(self, plan: Plan) -> Bool {
+  @has_every_tick(plan) and @peaks_cover_history() and @set_off_times_cover_history()
 }
 
 // The history starts before any group gathers, and leaves no tick out.
@@ -59,6 +65,13 @@ pub spec fn Crowd.peaks_cover_history(self) -> Bool {
   }
 }
 
+// Each cell's peak covers everyone who's in it now, and otherwise is as it was.
+spec fn Crowd.has_raised_peaks_from(self, earlier: [Peak]) -> Bool {
+  @peaks.size == earlier.size and every cell, peak in @peaks {
+    peak.people == max(@now().people_in(cell), earlier[cell].people)
+  }
+}
+
 // How many of this group have been released, whether they're on the way or out.
 pub spec fn Snapshot.released(self, group: Int) -> Int {
   on_the_way(@parcels, group) + (@parties.get(group)?.out else 0)
@@ -80,6 +93,19 @@ pub spec fn Snapshot.is_on_time(self, plan: Plan, releases: [Release?]) -> Bool 
     }
 }
 
+// The same, for just the first few parties.
+spec fn are_on_time(
+  parties: [Party],
+  count: Int,
+  plan: Plan,
+  releases: [Release?],
+  tick: Int,
+) -> Bool {
+  count <= min(parties.size, min(plan.groups.size, releases.size)) and every at in 0..count {
+    parties[at].stage == stage_due(plan.groups[at], releases[at], parties[at].route, tick)
+  }
+}
+
 spec fn stage_due(group: Group, release: Release?, route: Size?, tick: Int) -> Stage {
   minute = release?.minute else return :expected
   if tick < tick_of(group.gathers) { return :expected }
@@ -96,6 +122,15 @@ pub spec fn Snapshot.follows(self, plan: Plan, closed: Size?) -> Bool {
       } else {
         every other in plan.groups[at].routes { not plan.is_open(other, closed) }
       }
+  }
+}
+
+// No group has changed its size, its waiting area or its route.
+spec fn Snapshot.has_same_groups_as(self, earlier: Snapshot) -> Bool {
+  @parties.size == earlier.parties.size and every at, party in @parties {
+    party.size == earlier.parties[at].size
+      and party.start_cell == earlier.parties[at].start_cell
+      and party.route == earlier.parties[at].route
   }
 }
 
@@ -127,6 +162,17 @@ spec fn at_or_past(parcels: [Parcel], party: Int, position: Int) -> Int {
   })
 }
 
+// Past the first cell of its route, each party has just the people that it had.
+spec fn only_adds_at_start(before: [Parcel], after: [Parcel]) -> Bool {
+  every party: Int {
+    every position: Int {
+      if position > 0 {
+        at_or_past(after, party, position) == at_or_past(before, party, position)
+      }
+    }
+  }
+}
+
 // How many of this group have got as far as this position on its route, counting those who are out.
 pub spec fn Snapshot.reached(self, group: Int, position: Int) -> Int {
   at_or_past(@parcels, group, position) + (@parties.get(group)?.out else 0)
@@ -138,6 +184,14 @@ pub spec fn Snapshot.departed(self, group: Int) -> Int { @reached(group, 1) }
 spec fn Snapshot.has_no_early_start(self, releases: [Release?]) -> Bool {
   every at, release in releases {
     if release is some(due) and @tick <= tick_of(due.minute) { @departed(at) == 0 }
+  }
+}
+
+// In one step, only those who had been released have set off, and any new time is that step's.
+spec fn Snapshot.notes_departures_since(self, earlier: Snapshot) -> Bool {
+  @parties.size == earlier.parties.size and every at, party in @parties {
+    party.keeps_set_off_times(earlier.parties[at], earlier.tick)
+      and (earlier.parties[at].stage is :released or @departed(at) == 0)
   }
 }
 
@@ -163,6 +217,14 @@ pub spec fn Snapshot.is_step_after(self, earlier: Snapshot, plan: Plan) -> Bool 
         <= earlier.reached(group, position - 1)
     }
   }
+}
+
+// In one step, everyone has gone a cell at most, and nobody has left their route.
+spec fn Snapshot.has_followed_routes_since(self, earlier: Snapshot, plan: Plan) -> Bool {
+  @is_step_after(earlier, plan)
+    and if earlier.keeps_to_routes(plan) and earlier.starts_on_routes(plan) {
+      @keeps_to_routes(plan)
+    }
 }
 
 pub spec fn Crowd.moves_cell_by_cell(self, plan: Plan) -> Bool {

@@ -66,11 +66,13 @@ spec fn sets_off_in_order(snapshot: Snapshot, plan: Plan, slots: [Slot]) -> Bool
   }
 }
 
-proof fn order_holds_for_slots(snapshot: Snapshot, plan: Plan, schedule: Schedule, closed: Size?) {
-  claim if snapshot.follows(plan, closed)
-      and snapshot.keeps_order(plan, schedule.releases())
-      and schedule.slots.size == plan.groups.size {
-    sets_off_in_order(snapshot, plan, schedule.slots)
+// Puts a rehearsal's rules in terms of the schedule that it followed.
+proof fn rules_hold_for_slots(snapshot: Snapshot, plan: Plan, schedule: Schedule, closed: Size?) {
+  spec is_kept =
+    snapshot.keeps_rules(plan, schedule.releases(), closed) and keeps_windows(plan, schedule.slots)
+  claim if is_kept { sets_off_in_order(snapshot, plan, schedule.slots) }
+  claim if is_kept {
+    every at, slot in schedule.slots { keeps_slot(snapshot, at, plan.groups[at], slot) }
   }
 }
 
@@ -192,9 +194,12 @@ pub fn review(plan: Plan, take schedule: Schedule, closures: [Size]) -> Review {
   }
 
   prove every each_run in runs {
-    every snapshot in each_run.crowd.history() { sets_off_in_order(snapshot, plan, schedule.slots) }
+    every snapshot in each_run.crowd.history() {
+      sets_off_in_order(snapshot, plan, schedule.slots)
+        and every at, slot in schedule.slots { keeps_slot(snapshot, at, plan.groups[at], slot) }
+    }
   } by {
-    order_holds_for_slots(snapshot, plan, schedule, each_run.closed)
+    rules_hold_for_slots(snapshot, plan, schedule, each_run.closed)
   }
 
   is_acceptable =
