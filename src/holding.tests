@@ -1,8 +1,8 @@
 import ./release { Pace }
-import ./edits { new_group, new_prayer, plan_of, set }
-import ./samples { held_in_turn, hot_road, merge, side_exit, two_hot_prayers }
+import ./edits { new_group, new_prayer, plan_of, remove, set }
+import ./samples { held_in_turn, hot_road, merge, shared_bridge, side_exit, two_hot_prayers }
 import ./sketches { Choice, PrayerSketch, Sketch, SketchPace }
-import ./times { eight, free, noon, review_at }
+import ./times { eight, free, free_at, noon, paced_at, review_at }
 
 fn held_times(plan: Plan, closures: [Size] = []) -> List<Release?> {
   hold_caught(plan, find_schedule(plan, closures), closures).releases()
@@ -90,6 +90,33 @@ test "of groups that were released in the same minute, the first in the plan is 
   plan = plan_of(held_in_turn, smaller + [set("groups.A.earliest", "12:16")])
   expect find_schedule(plan, []).releases() == free([noon + 16, noon + 16, noon + 40])
   expect held_times(plan) == free([noon + 40, noon + 41, noon + 40])
+}
+
+test "a held group follows one that has a pace in the first minute that it can" {
+  // The prayer only stops the ramp. At 20 a minute, the last of 400 sets off at the end of 12:49.
+  (size, minute) = each((400, 49), (401, 50))
+  plan = plan_of(two_hot_prayers, [
+    remove("prayers"),
+    new_prayer("12:20", "12:33", at: ["Ramp"], is_hot: true),
+    new_group("B", size, "R", "12:30", "13:00"),
+  ])
+  found = Schedule { slots: [:released(free_at(noon + 16)), :released(paced_at(noon + 30, 20))] }
+  held = hold_caught(plan, found, [])
+  expect held.slots[0] == :released(free_at(noon + minute)) and held == plain_holds(plan, found, [])
+}
+
+test "a held group that fails on empty ground gets the first minute that a later group helps" {
+  // A can only pass its gate with another group beside it on the bridge.
+  plan = plan_of(shared_bridge, [
+    set("waiting_areas.East.shaded", true),
+    set("groups.A.latest", "09:30"),
+    new_group("C", 500, "RB", "09:00", "09:30"),
+    new_prayer("08:04", "08:15", is_hot: true),
+  ])
+  found = find_schedule(plan, [])
+  expect found.releases() == free([eight, eight, eight + 60])
+  held = hold_caught(plan, found, [])
+  expect held.slots[0] == :released(free_at(eight + 59)) and held == plain_holds(plan, found, [])
 }
 
 test "a group isn't held if it was only caught behind one that has now been held" {
