@@ -130,8 +130,8 @@ test "a group isn't held if it was only caught behind one that has now been held
   expect held_times(plan) == free([noon + 40, noon + 16])
 }
 
-// The rule for holding that README.md and NOTES.md give, without the shortcuts: each try is a whole
-// review, from the very start.
+// The rule for holding that NOTES.md gives, without the shortcuts: each try is a whole review, from
+// the very start.
 fn plain_holds(plan: Plan, found: Schedule, closures: [Size]) -> Schedule {
   if not review.review(plan, found, closures).is_acceptable { return found }
   var turns = List<(Minute, Size, Pace?)>()

@@ -14,7 +14,9 @@ expect_exit() {
 
 expect_exit 0 plan "$examples/mina.json" --save times.csv
 printf 'group,release\nAmal,11:50\nBadr,11:55\nHuda,11:57\nNoor,12:15\n' | diff - times.csv
-grep -qx 'North closed: 4,200 of 4,200 people out.' out
+
+# README.md shows that whole report, indented by four spaces.
+sed -n '/^    Release times/,/^    ACCEPTABLE$/p' "$examples/../README.md" | sed 's/^    //' | diff - out
 
 expect_exit 1 check "$examples/mina.json" "$examples/no-delays.csv" --close North
 grep -q 'Hill road is over the limit' out
