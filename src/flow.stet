@@ -10,11 +10,30 @@ const fresh_sending = one_person / 2
 // Each list has an entry for each cell. Amounts are in thousandths of a person. Up to a person is
 // carried over, so a rate of half a person lets one through every second tick.
 pub type Flow {
-  sending: List<Int>,         // What it may still send in this tick.
-  blocked: List<Bool>,        // Someone at its front can't move on, so nobody behind them can.
-  senders: List<List<Size>>,  // The cells that have sent it somebody in this tick, each once.
+  sending: List<Int>,      // What it may still send in this tick.
+  blocked: List<Bool>,     // Someone at its front can't move on, so nobody behind them can.
+  senders: List<Senders>,  // The cells that have sent it somebody in this tick.
   inlets: List<Inlet>,
 } where sending.size == blocked.size == senders.size == inlets.size
+
+// A set of cells. Only a merge needs a list, and one for every cell would slow a rehearsal down.
+type Senders = nobody | one(Size) | several(List<Size>)
+
+fn Senders.add(edit self, cell: Size) {
+  match self {
+    :nobody => self = :one(cell)
+    :one(first) => if first != cell { self = :several([first, cell]) }
+    :several(cells) => if not cells.has(cell) { self = :several(cells + [cell]) }
+  }
+}
+
+inline fn Senders.sum(self, amount: fn(Size) -> Int) -> Int {
+  match self {
+    :nobody => 0
+    :one(cell) => amount(cell)
+    :several(cells) => cells.sum(cell => amount(cell))
+  }
+}
 
 // The way into a cell.
 type Inlet {
@@ -39,7 +58,7 @@ pub fn Flow.new(ground: [Cell]) -> Flow {
   Flow {
     sending: List.filled(ground.size, fresh_sending),
     blocked: List.filled(ground.size, false),
-    senders: List.filled(ground.size, []),
+    senders: List.filled(ground.size, Senders.nobody),
     inlets: ground.map(cell => Inlet { intake: Intake(cell, 0) }),
   }
 }
@@ -48,8 +67,16 @@ pub fn Flow.new(ground: [Cell]) -> Flow {
 pub fn Flow.start_tick(edit self, ground: [Cell], loads: [Int]) {
   require ground.size == loads.size == @inlets.size
 
-  @renew_sending(ground, loads)
-  for at, edit inlet in @inlets { inlet.renew(ground[at], loads[at]) }
+  // This is a new list, as an exact load goes by what the last tick left in other cells.
+  var sending = List.filled(ground.size, fresh_sending)
+  for at, people in loads {
+    @inlets[at].renew(ground[at], people)
+    if people == 0 { continue }  // An empty cell can't have had a sender.
+    sending[at] = @renewed_sending(ground, loads, at)
+    @senders[at] = :nobody
+  }
+
+  @sending = sending
   @blocked.fill(false)
 }
 
@@ -73,24 +100,10 @@ fn Inlet.renew(edit self, cell: Cell, people: Int) {
   @is_taken = false
 }
 
-// Uses up the last tick's senders. It fills a new list, as each exact load goes by what that tick
-// left in other cells.
-fn Flow.renew_sending(edit self, ground: [Cell], loads: [Int]) {
-  require ground.size == loads.size == @sending.size
-
-  var sending = List.filled(ground.size, fresh_sending)
-  for at, people in loads {
-    if people == 0 { continue }  // An empty cell can't have had a sender.
-    sending[at] = if ground[at].stretch is some(stretch) {
-      @carried_over(at) + stretch.sending_rate(@exact_load(ground, loads, at))
-    } else {
-      people * one_person
-    }
-
-    @senders[at].clear()
-  }
-
-  @sending = sending
+// What a cell that isn't empty may send in the coming tick.
+inline fn Flow.renewed_sending(self, ground: [Cell], loads: [Int], at: Size) -> Int {
+  stretch = ground[at].stretch else return loads[at] * one_person
+  @carried_over(at) + stretch.sending_rate(@exact_load(ground, loads, at))
 }
 
 // What a cell would hold if neither it nor its senders had rounded. Going by whole people, each
@@ -118,16 +131,15 @@ pub fn Flow.let_through(edit self, ground: [Cell], from: Size, to: Size?, people
   if @blocked[from] { return 0 }
   var going = min(people, @sending[from] / one_person)
   if to is some(next) {
-    room = @inlets[next].receiving / one_person
-    if room < going {
-      going = room
+    if @inlets[next].receiving < going * one_person {
+      going = @inlets[next].receiving / one_person
 
       // In a waiting area, people can walk around a queue to reach another walkway.
       @blocked[from] = ground[from].stretch is not none
     }
 
     @inlets[next].receiving -= going * one_person
-    if going > 0 { @senders[next].push_unique(from) }
+    if going > 0 { @senders[next].add(from) }
   }
 
   @sending[from] -= going * one_person

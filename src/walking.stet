@@ -7,13 +7,13 @@ part of crowd
 data Walk { tick: Tick, staying: List<Parcel> = [], moving: List<Parcel> = [] }
 
 // Takes as many of a parcel as can go into their next cell, or out by their exit, and returns how
-// many that is. The rest stay. `load` is how many were in their cell when the tick began.
+// many that is. The rest stay. `loads` is as it was when the tick began.
 inline fn Walk.advance(
   edit self,
   plan: Plan,
   releases: [Release?],
   parcel: Parcel,
-  load: Int,
+  loads: [Int],
   edit party: Party,
   edit flow: Flow,
 ) -> Size {
@@ -31,7 +31,7 @@ inline fn Walk.advance(
   if going < parcel.people {
     @staying.push(Parcel { ..parcel, people: parcel.people - going })
     here = plan.cells[parcel.cell]
-    is_waiting = flow.is_blocked(parcel.cell) or here.is_for_waiting(load)
+    is_waiting = flow.is_blocked(parcel.cell) or here.is_for_waiting(loads[parcel.cell])
     if is_waiting and not here.is_shaded { party.unshaded_wait += parcel.people - going }
   }
 
@@ -102,7 +102,7 @@ fn Crowd.walk(edit self, plan: Plan, releases: [Release?]) {
     invariant if was_in_file { walk.keeps_order(before, done, @parties, plan, releases) }
 
     edit party = @parties[parcel.party]
-    going = walk.advance(plan, releases, parcel, @loads[parcel.cell], edit party, edit @flow)
+    going = walk.advance(plan, releases, parcel, @loads, edit party, edit @flow)
     if going > 0 { @last_movement = @tick }
   }
 
